@@ -1,0 +1,83 @@
+// Which days the consultant can work, and for how long.
+import time { Date }
+import ./units { DailyQuarters, Day }
+
+// The days from `first` to `last`, including both.
+pub data Span { first: Date, last: Date }
+
+pub fn Span.has(self, date: Date) -> Bool { @first <= date <= @last }
+
+// Hours that replace the usual ones for a while.
+pub data Change { span: Span, quarters: DailyQuarters }
+
+pub data Availability {
+  weekly: [DailyQuarters; 7] = [0; 7],  // Monday is first.
+  changes: List<Change> = [],
+  days_off: List<Span> = [],
+}
+
+// A change for several days leaves out the weekdays that have no hours, so that a fortnight of
+// short days doesn't take the weekend between them. A change for one day always applies.
+fn Change.applies(self, date: Date, usual: DailyQuarters) -> Bool {
+  @span.has(date) and (usual > 0 or @span.first == @span.last)
+}
+
+pub fn Availability.quarters_on(self, date: Date) -> DailyQuarters {
+  // A day off has no hours, whatever else is said about it.
+  claim if @days_off.any(off => off.first <= date <= off.last) { result == 0 }
+
+  // Hours are never made up: the user gave them for this weekday or for this date.
+  claim result == 0
+    or result == @weekly[date.weekday() - 1]
+    or @changes.any(change => change.span.has(date) and change.quarters == result)
+
+  if @days_off.any(off => off.has(date)) { return 0 }
+  usual = @weekly[date.weekday() - 1]
+  latest = @changes.last_where(change => change.applies(date, usual)) else return usual
+  latest.quarters
+}
+
+// How many days a calendar can cover, which is a century. It has to end somewhere, as work with no
+// hours for it is never finished.
+pub const max_days = 36_525
+
+pub type DayCount = Int where 1 <= it <= max_days
+
+pub data Workday { day: Day, quarters: DailyQuarters }
+
+pub type Calendar {
+  pub readonly first: Date,
+  pub readonly day_count: DayCount,
+  // These are in order, and leave out the days with no hours.
+  pub readonly workdays: List<Workday>,
+}
+
+// Covers `day_count` days from `first`, or fewer if that would pass the year 9999.
+pub fn Calendar.new(availability: Availability, first: Date, day_count: DayCount) -> Calendar {
+  var workdays = List<Workday>(), covered: DayCount = 1
+  for day in 0..day_count {
+    date = first.plus_days(day) else break
+    covered = day + 1
+    quarters = availability.quarters_on(date)
+    if quarters > 0 { workdays.push(Workday { day: Day(day), quarters }) }
+  }
+
+  Calendar { first, day_count: covered, workdays }
+}
+
+pub fn Calendar.date_of(self, day: Day) -> Date {
+  require day < @day_count
+
+  @first.plus_days(day) else panic("a calendar only covers days that have dates")
+}
+
+// Returns none for a date that the calendar doesn't cover.
+pub fn Calendar.day_of(self, date: Date) -> Day? {
+  day = time.days_between(@first, date)
+  if 0 <= day < @day_count { Day(day) } else { none }
+}
+
+// The position in `workdays` of the first one that's on or after `day`.
+pub fn Calendar.position_from(self, day: Day) -> Size {
+  @workdays.partition_point(workday => workday.day < day)
+}

@@ -1,0 +1,44 @@
+// The 4th of January 2027 is a Monday.
+fn january(day: Int) -> Date { Date.of(2027, 1, day) else panic("January has that day") }
+
+fn span(first: Int, last: Int) -> Span { Span { first: january(first), last: january(last) } }
+
+const weekdays: [DailyQuarters; 7] = [24, 24, 24, 24, 16, 0, 0]
+
+// Lists each workday of the nine days from Monday the 4th, as its date in January and its quarters.
+fn workdays_of(availability: Availability) -> List<(Int, Int)> {
+  calendar = Calendar.new(availability, january(4), 9)
+  calendar.workdays.map(workday => (Int(calendar.date_of(workday.day).day), Int(workday.quarters)))
+}
+
+test "the week repeats, without its empty days" {
+  expect workdays_of(Availability { weekly: weekdays })
+    == [(4, 24), (5, 24), (6, 24), (7, 24), (8, 16), (11, 24), (12, 24)]
+}
+
+test "a day off includes both its ends, and beats a change of hours" {
+  changes: List<Change> = [Change { span: span(6, 6), quarters: 40 }]
+  expect workdays_of(Availability { weekly: weekdays, changes, days_off: [span(5, 11)] })
+    == [(4, 24), (12, 24)]
+}
+
+test "a change for several days leaves the weekend alone, and one for a single day doesn't" {
+  changes: List<Change> = [
+    Change { span: span(10, 10), quarters: 8 },
+    Change { span: span(1, 11), quarters: 4 },
+    Change { span: span(5, 7), quarters: 0 },
+  ]
+  expect workdays_of(Availability { weekly: weekdays, changes })
+    == [(4, 4), (8, 4), (10, 8), (11, 4), (12, 24)]
+}
+
+test "days are counted from the first, and end with the calendar" {
+  calendar = Calendar.new(Availability { weekly: weekdays }, january(4), 9)
+  expect [3, 4, 12, 13].map(day => calendar.day_of(january(day))) == [none, 0, 8, none]
+  expect [Day(0), 4, 5, 7, 9].map(day => calendar.position_from(day)) == [0, 4, 5, 5, 7]
+}
+
+test "a calendar stops at the last date there is" {
+  first = Date.of(9999, 12, 30) else panic("that's a date")
+  expect Calendar.new(Availability { weekly: weekdays }, first, max_days).day_count == 2
+}
