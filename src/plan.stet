@@ -1,0 +1,31 @@
+// All that the consultant tells us.
+import ./calendar { Calendar }
+import ./units { Chance, Day, Quarters, certain }
+
+// How many calendar days a client may take to give feedback.
+pub data Wait { shortest: u16 = 0, longest: u16 = 0 } where shortest <= longest
+
+// A stretch of work that can begin once the wait before it is over.
+pub data Round { wait: Wait = Wait {}, estimate: Quarters }
+
+pub data Job {
+  name: Text,
+  start: Day = 0,
+  chance: Chance = certain,  // It's below certain for a proposal that may be turned down.
+  rounds: List<Round>,
+}
+
+// A job that already has a deadline: a client's, or that of a proposal which has been sent.
+pub data Commitment { job: Job, due: Day, allowed_risk: Chance }
+
+pub data PastJob { estimate: Quarters, actual: Quarters } where estimate > 0
+
+pub type History = List<PastJob> where it.size > 0
+
+pub data Plan {
+  calendar: Calendar,
+  confidence: Chance,
+  history: History,
+  commitments: List<Commitment>,  // They're worked on in this order.
+  new_job: Job,
+} where every i in 1..commitments.size { commitments[i - 1].due <= commitments[i].due }
