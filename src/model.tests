@@ -1,6 +1,7 @@
 // The plain version of the simulation, written from the words of the spec. It lives through one
 // future, a quarter hour at a time, and chooses what to work on afresh each time.
-import ./futures { DrawnJob }
+import ./futures { Dice, DrawnJob, lanes }
+import ./plan { Job, Plan }
 
 pub data Step { wait: Int, work: Int }
 
@@ -49,4 +50,41 @@ fn most_urgent(tasks: [Task], progress: [Progress], day: Int) -> Int? {
   }
 
   chosen
+}
+
+// How many futures ended in each way. The lists have a count for each commitment.
+pub data Counts { won: List<Int>, late: List<Int>, on_time: Int = 0 }
+
+// Lives through each future with the new job due on `due`, or without it if that's none.
+pub fn count_futures(plan: Plan, trials: Int, seed: Int, due: Int?) -> Counts {
+  var available = List.filled(plan.calendar.day_count, 0)
+  for workday in plan.calendar.workdays { available[workday.day] = workday.quarters }
+
+  var counts = Counts { won: plan.commitments.map(_ => 0), late: plan.commitments.map(_ => 0) }
+  for future in 0..trials {
+    var tasks = plan.commitments.map(each => task_in_future(plan, each.job, each.due, seed, future))
+    if due is some(day) {
+      tasks.push(task_in_future(plan, plan.new_job, day, seed, future))
+    }
+
+    life = live(available, tasks)
+    for i, task in tasks {
+      is_on_time = life.done[i] is some(day) and day <= task.due
+      if i == plan.commitments.size {
+        counts.on_time += Int(is_on_time)
+      } else if not task.steps.is_empty() {
+        counts.won[i] += 1
+        counts.late[i] += Int(not is_on_time)
+      }
+    }
+  }
+
+  counts
+}
+
+fn task_in_future(plan: Plan, job: Job, due: Int, seed: Int, future: Int) -> Task {
+  dice = Dice.new(job, plan.history, seed) catch _ { panic("the tests' jobs are small") }
+  var drawn = DrawnJob {}
+  dice.draw(future / lanes, edit drawn)
+  task_in_lane(drawn, future % lanes, job.start, due)
 }

@@ -1,0 +1,41 @@
+import random
+import ./model
+import ./samples
+
+fn expect_plain_counts(plan: Plan, trials: Trials, seed: Int, due: Day) {
+  forecast = run(plan, trials, seed)
+  without = model.count_futures(plan, trials, seed, none)
+  expect forecast.won == without.won and forecast.late_without == without.late
+
+  with_job = model.count_futures(plan, trials, seed, due)
+  place = forecast.places[plan.commitments.count(commitment => commitment.due <= due)]
+  expect place.late == with_job.late and place.on_time(due) == with_job.on_time
+}
+
+test "the counts for any date are the plain version's" (seed: u32) {
+  var rng = random.new(seed)
+  plan = samples.any_plan(edit rng)
+  expect_plain_counts(plan, rng.between(1, 70), seed, Day(rng.below(samples.day_count)))
+}
+
+test "each future is counted once, however the batches are shared out" {
+  var rng = random.new(3)
+  plan = samples.any_plan(edit rng)
+  expect plan.commitments.size >= 2
+  expect_plain_counts(plan, each(1, 31, 32, 33, 16 * 32, 37 * 32 + 5), 1, 10)
+}
+
+test "the futures without the job don't depend on the job" (seed: u32) {
+  var rng = random.new(seed)
+  plan = samples.any_plan(edit rng)
+  first = run(plan, 100, seed)
+  second = run(Plan { ..plan, new_job: samples.any_plan(edit rng).new_job }, 100, seed)
+  expect first.won == second.won and first.late_without == second.late_without
+}
+
+test "a job that takes no time changes nobody's count, in any place" (seed: u32) {
+  var rng = random.new(seed), sample = samples.any_plan(edit rng)
+  sample.new_job.rounds.clear()
+  forecast = run(sample, 100, seed)
+  expect forecast.places.all(place => place.late == forecast.late_without)
+}
