@@ -1,0 +1,102 @@
+// Decides from the counts which dates are safe. It compares whole numbers, and never rounds.
+import ./forecast { Forecast }
+import ./plan { Plan }
+import ./units { Chance, Day, certain }
+
+// How many commitments come before the new job if it's due on `due`. A promise that has already
+// been made wins a tie.
+pub fn place_for(plan: Plan, due: Day) -> Size {
+  plan.commitments.count(commitment => commitment.due <= due)
+}
+
+// A proposal's risk is counted among the futures in which it's won.
+pub fn is_over_risk(late: Size, won: Size, allowed: Chance) -> Bool {
+  i128(late) * certain > i128(won) * allowed
+}
+
+fn meets_confidence(plan: Plan, forecast: Forecast, due: Day) -> Bool {
+  on_time = forecast.places[place_for(plan, due)].on_time(due)
+  i128(on_time) * certain >= forecast.trials * plan.confidence
+}
+
+fn keeps_promises(plan: Plan, forecast: Forecast, due: Day) -> Bool {
+  late = forecast.places[place_for(plan, due)].late
+  for i, commitment in plan.commitments {
+    if is_over_risk(late[i], forecast.won[i], commitment.allowed_risk) { return false }
+  }
+
+  true
+}
+
+pub fn is_safe(plan: Plan, forecast: Forecast, due: Day) -> Bool {
+  require fits(forecast, plan)
+  claim result == (is_sure_enough(plan, forecast, due) and harms_nobody(plan, forecast, due))
+
+  meets_confidence(plan, forecast, due) and keeps_promises(plan, forecast, due)
+}
+
+// Every day is tried, since a later date isn't always safer: it may put the job behind a large one.
+pub fn first_safe_day(plan: Plan, forecast: Forecast) -> Day? {
+  require fits(forecast, plan)
+
+  // The suggested date keeps every existing deadline within its risk, and meets the confidence.
+  claim if result is some(day) {
+    day < plan.calendar.day_count
+      and harms_nobody(plan, forecast, day)
+      and is_sure_enough(plan, forecast, day)
+  }
+
+  // No date before it would do, and there's no suggestion only if no date would.
+  claim every day in 0..(if result is some(found) { Int(found) } else { plan.calendar.day_count }) {
+    not (is_sure_enough(plan, forecast, day) and harms_nobody(plan, forecast, day))
+  }
+
+  for day in 0..plan.calendar.day_count {
+    if is_safe(plan, forecast, Day(day)) { return Day(day) }
+  }
+
+  none
+}
+
+// The first date that the job could meet, whatever that did to the others.
+pub fn first_confident_day(plan: Plan, forecast: Forecast) -> Day? {
+  for day in 0..plan.calendar.day_count {
+    if meets_confidence(plan, forecast, Day(day)) { return Day(day) }
+  }
+
+  none
+}
+
+// Whether the forecast has a count for each of the plan's commitments.
+pub fn fits(forecast: Forecast, plan: Plan) -> Bool {
+  size = plan.commitments.size
+  forecast.won.size == size
+    and forecast.places.size == size + 1
+    and forecast.places.all(place => place.late.size == size)
+}
+
+// These say the rules in the spec's terms, and share no code with the functions above.
+spec fn ahead_of(plan: Plan, due: Int) -> Int {
+  plan.commitments.count(commitment => commitment.due <= due)
+}
+
+spec fn is_sure_enough(plan: Plan, forecast: Forecast, due: Int) -> Bool {
+  done_by = forecast.places[ahead_of(plan, due)].done_by
+  on_time = if done_by.size == 0 { 0 } else { done_by[min(due, done_by.size - 1)] }
+  on_time * 10_000 >= plan.confidence * forecast.trials
+}
+
+spec fn harms_nobody(plan: Plan, forecast: Forecast, due: Int) -> Bool {
+  late = forecast.places[ahead_of(plan, due)].late
+  every i in 0..plan.commitments.size {
+    late[i] * 10_000 <= plan.commitments[i].allowed_risk * forecast.won[i]
+  }
+}
+
+// The harm, from a client's side: one who allows no risk is late in no future at all.
+pub proof fn no_risk_means_never_late(plan: Plan, forecast: Forecast, i: Size) {
+  require fits(forecast, plan), i < plan.commitments.size, plan.commitments[i].allowed_risk == 0
+  claim if first_safe_day(plan, forecast) is some(day) {
+    forecast.places[ahead_of(plan, day)].late[i] == 0
+  }
+}

@@ -1,0 +1,71 @@
+import random
+import time { Date }
+import ./calendar { Availability, Calendar }
+import ./forecast
+import ./model
+import ./plan { Commitment, Job, PastJob, Round }
+import ./samples
+
+fn job_of(name: Str, hours: u16) -> Job { Job { name, rounds: [Round { estimate: 4 * hours }] } }
+
+fn client(hours: u16, due: Day, allowed_risk: Chance = 0) -> Commitment {
+  Commitment { job: job_of("Due on {due}", hours), due, allowed_risk }
+}
+
+// There's one hour on each of 30 days, and every estimate is exact.
+fn exact_plan(commitments: List<Commitment>, new_hours: u16) -> Plan {
+  first = Date.of(2027, 1, 4) else panic("that's a date")
+  Plan {
+    calendar: Calendar.new(Availability { weekly: [4; 7] }, first, 30),
+    confidence: certain,
+    history: [PastJob { estimate: 1, actual: 1 }],
+    commitments,
+    new_job: job_of("New", new_hours),
+  }
+}
+
+fn suggestion(plan: Plan) -> Day? { first_safe_day(plan, forecast.run(plan, 10, 1)) }
+
+test "the job goes first if the others can spare the time, and otherwise waits" {
+  expect suggestion(exact_plan([], 3)) == 2
+  expect suggestion(exact_plan([client(7, due: 9)], 3)) == 2
+  expect suggestion(exact_plan([client(8, due: 9)], 3)) == 10
+  expect suggestion(exact_plan([client(8, due: 9, allowed_risk: certain)], 3)) == 2
+}
+
+test "an existing client wins a tie" {
+  plan = exact_plan([client(8, due: 9, allowed_risk: certain)], 10)
+  expect suggestion(plan) == 17
+}
+
+test "no date is safe if a client is over its risk already, or if the job never fits" {
+  expect suggestion(exact_plan([client(11, due: 9)], 1)) is none
+  expect suggestion(exact_plan([], 30)) == 29
+  expect suggestion(exact_plan([], 31)) is none
+}
+
+test is_over_risk {
+  100, 1000, 1000 => false
+  101, 1000, 1000 => true
+  1, 1_000_000, 0 => true
+  0, 0, 0         => false
+}
+
+test "the suggestion is the first date that the plain version finds safe" (seed: u32) {
+  var rng = random.new(seed)
+  plan = samples.any_plan(edit rng)
+  trials = rng.between(1, 8)
+
+  var expected: Day? = none
+  for day in reverse 0..samples.day_count {
+    counts = model.count_futures(plan, trials, seed, day)
+    var is_good = counts.on_time * 10_000 >= plan.confidence * trials
+    for i, commitment in plan.commitments {
+      if counts.late[i] * 10_000 > commitment.allowed_risk * counts.won[i] { is_good = false }
+    }
+
+    if is_good { expected = Day(day) }
+  }
+
+  expect first_safe_day(plan, forecast.run(plan, trials, seed)) == expected
+}
