@@ -2,6 +2,8 @@
 import time { Date }
 import ./units { DailyQuarters, Day }
 
+pub const weekday_names: [Str; 7] = ["Mon", "Tue", "Wed", "Thu", "Fri", "Sat", "Sun"]
+
 // The days from `first` to `last`, including both.
 pub data Span { first: Date, last: Date }
 
