@@ -159,6 +159,8 @@ fn Draft.finish(take self) -> Plan {
   }
 
   commitments.sort_by(commitment => commitment.due)
+
+  // allow(slow-guard): the order is checked once in a run.
   Plan {
     calendar: days,
     confidence,

@@ -1,0 +1,126 @@
+// Puts the advice into words.
+import printf
+import unicode
+import ./advice
+import ./calendar
+import ./forecast { Forecast }
+import ./plan { Plan }
+import ./units { Day, certain, chance_text }
+
+pub data Report { text: Text, is_safe: Bool }
+
+// Gives the earliest safe date, and shows who would pay for an earlier one.
+pub fn suggest(plan: Plan, forecast: Forecast) -> Report {
+  // allow(slow-guard): the forecast's shape is checked once in a run.
+  safe = advice.first_safe_day(plan, forecast)
+  confident = advice.first_confident_day(plan, forecast)
+  var text = ""
+  if safe is some(day) {
+    text.add("Offer {job_name(plan)} delivery on {date_text(plan, day)}.\n")
+    text.add(outlook(plan, forecast, day))
+  } else {
+    text.add("No date is safe to offer {job_name(plan)}.\n")
+    text.add(already_over(plan, forecast))
+  }
+
+  if confident is some(day) {
+    if safe != day {
+      text.add("\nYou could deliver on {date_text(plan, day)}, but not keep your other promises.\n")
+      text.add(outlook(plan, forecast, day))
+    }
+  } else {
+    last = date_text(plan, Day(plan.calendar.day_count - 1))
+    text.add("Your free hours up to {last} aren't enough to be {chance_text(plan.confidence)} ")
+    text.add("sure of it.\n")
+  }
+
+  Report { text: text + footer(plan, forecast), is_safe: safe is not none }
+}
+
+fn footer(plan: Plan, forecast: Forecast) -> Text {
+  futures = if forecast.trials == 1 { "future" } else { "futures" }
+  "\nBased on {forecast.trials.with_commas()} {futures} from {date_text(plan, 0)}.\n"
+}
+
+// What happens to the new job and to each commitment, if the job is due on `due`.
+fn outlook(plan: Plan, forecast: Forecast, due: Day) -> Text {
+  place = forecast.places[advice.place_for(plan, due)]
+  on_time = percent_text(share_rounded_down(place.on_time(due), forecast.trials))
+  summary =
+    "It's on time in {on_time} of futures, and you asked for {chance_text(plan.confidence)}.\n"
+  if plan.commitments.is_empty() { return summary }
+
+  var rows: List<List<Text>> = [["Client", "Due", "Allowed", "Late without", "Late with"]]
+  for i, commitment in plan.commitments {
+    (job, won, allowed) = (commitment.job, forecast.won[i], commitment.allowed_risk)
+    rows.push([
+      if job.chance == certain { job.name } else { "{job.name} (if won)" },
+      date_text(plan, commitment.due),
+      chance_text(allowed),
+      risk_text(forecast.late_without[i], won),
+      risk_text(place.late[i], won),
+      remark(
+        is_over_without: advice.is_over_risk(forecast.late_without[i], won, allowed),
+        is_over_with: advice.is_over_risk(place.late[i], won, allowed),
+      ),
+    ])
+  }
+
+  "{summary}\n{unicode.format_table(rows, [:left, :left, :right, :right, :right])}"
+}
+
+table remark(is_over_without: Bool, is_over_with: Bool) -> Str {
+  false | true  => "PUT AT RISK"
+  true  | true  => "already at risk"
+  _     | false => ""
+}
+
+fn already_over(plan: Plan, forecast: Forecast) -> Text {
+  var text = ""
+  for i, commitment in plan.commitments {
+    (late, won) = (forecast.late_without[i], forecast.won[i])
+    if advice.is_over_risk(late, won, commitment.allowed_risk) {
+      text.add("Even without it, the risk to {printf.replace_control_chars(commitment.job.name)} ")
+      text.add("is {risk_text(late, won)}, and you allow {chance_text(commitment.allowed_risk)}.\n")
+    }
+  }
+
+  text
+}
+
+fn risk_text(late: Size, won: Size) -> Text {
+  if won == 0 { "never won" } else { percent_text(share_rounded_up(late, won)) }
+}
+
+// These return hundredths of a percent. A risk is rounded up and a success down, so that neither
+// looks better than it was.
+fn share_rounded_up(part: Size, whole: Size) -> Int {
+  require whole > 0
+  claim (result - 1) * whole < part * 10_000 <= result * whole
+
+  (part * certain).ceil_div(whole)
+}
+
+fn share_rounded_down(part: Size, whole: Size) -> Int {
+  require whole > 0
+  claim result * whole <= part * 10_000 < (result + 1) * whole
+
+  part * certain / whole
+}
+
+fn percent_text(hundredths: Int) -> Text { "{hundredths / 100}.{(hundredths % 100).zero_pad(2)}%" }
+
+fn date_text(plan: Plan, day: Day) -> Text {
+  date = plan.calendar.date_of(day)
+  "{calendar.weekday_names[date.weekday() - 1]} {date}"
+}
+
+fn job_name(plan: Plan) -> Text { printf.replace_control_chars(plan.new_job.name) }
+
+test risk_text {
+  1, 3         => "33.34%"
+  1, 1_000_000 => "0.01%"
+  0, 7         => "0.00%"
+  7, 7         => "100.00%"
+  0, 0         => "never won"
+}
