@@ -52,19 +52,20 @@ pub type Calendar {
   pub readonly day_count: DayCount,
   // These are in order, and leave out the days with no hours.
   pub readonly workdays: List<Workday>,
+  positions: List<u16>,  // For each day, how many workdays come before it.
 }
 
 // Covers `day_count` days from `first`, or fewer if that would pass the year 9999.
 pub fn Calendar.new(availability: Availability, first: Date, day_count: DayCount) -> Calendar {
-  var workdays = List<Workday>(), covered: DayCount = 1
+  var workdays = List<Workday>(), positions = List<u16>()
   for day in 0..day_count {
     date = first.plus_days(day) else break
-    covered = day + 1
+    positions.push(u16(workdays.size))
     quarters = availability.quarters_on(date)
     if quarters > 0 { workdays.push(Workday { day: Day(day), quarters }) }
   }
 
-  Calendar { first, day_count: covered, workdays }
+  Calendar { first, day_count: positions.size, workdays, positions }
 }
 
 pub fn Calendar.date_of(self, day: Day) -> Date {
@@ -81,5 +82,5 @@ pub fn Calendar.day_of(self, date: Date) -> Day? {
 
 // The position in `workdays` of the first one that's on or after `day`.
 pub fn Calendar.position_from(self, day: Day) -> Size {
-  @workdays.partition_point(workday => workday.day < day)
+  if day < @positions.size { @positions[day] } else { @workdays.size }
 }

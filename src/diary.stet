@@ -3,6 +3,7 @@
 // Deadlines don't move, so working on the earliest one that isn't waiting comes to the same thing
 // as booking whole jobs in the order of their deadlines, each into the first hours that the others
 // left free. That way all the lanes are on the same round and the same day, and none needs a queue.
+import masks
 import ./calendar { Calendar, Workday }
 import ./futures { DrawnJob, Row, lanes }
 import ./units { Day, Quarters }
@@ -93,8 +94,5 @@ inline fn Diary.open_through(edit self, workdays: [Workday], last: Size) {
   for workday in workdays[@free.size..last + 1] { @free.push([workday.quarters; lanes]) }
 }
 
-inline fn is_all_zero(row: Row) -> Bool {
-  var bits: u16 = 0
-  for lane in 0..lanes { bits |= row[lane] }
-  bits == 0
-}
+// A mask is one compare, where an `|` of the lanes would be a chain of shuffles.
+inline fn is_all_zero(row: Row) -> Bool { masks.bitmask_x32(lane => row[lane] != 0) == 0 }

@@ -2,6 +2,7 @@
 //
 // The new job's deadline only matters through its *place*: how many commitments are worked on ahead
 // of it. So trying each place once answers for every date.
+import masks
 import parallel
 import ./diary { Diary }
 import ./futures { Batch, Dice, DrawnJob, Row, lanes }
@@ -119,11 +120,7 @@ inline fn book_commitment(edit booked: Diary, plan: Plan, batch: Futures, i: Siz
 }
 
 inline fn count_lanes(flags: Row, counted: u16) -> Size {
-  var mask: u32 = 0
-  for lane in 0..lanes {
-    mask |= if flags[lane] != 0 { u32(1) << lane } else { 0 }
-  }
-
+  mask = masks.bitmask_x32(lane => flags[lane] != 0)
   (u64(mask) & ((u64(1) << counted) - 1)).count_ones()
 }
 
