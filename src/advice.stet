@@ -67,6 +67,17 @@ pub fn first_confident_day(plan: Plan, forecast: Forecast) -> Day? {
   none
 }
 
+// The first date after `safe_day` that isn't safe, for someone who'd like to round the date up.
+pub fn next_unsafe_day(plan: Plan, forecast: Forecast, safe_day: Day) -> Day? {
+  require fits(forecast, plan)
+
+  for day in Int(safe_day) + 1..plan.calendar.day_count {
+    if not is_safe(plan, forecast, Day(day)) { return Day(day) }
+  }
+
+  none
+}
+
 // Whether the forecast has a count for each of the plan's commitments.
 pub fn fits(forecast: Forecast, plan: Plan) -> Bool {
   size = plan.commitments.size

@@ -38,6 +38,14 @@ test "an existing client wins a tie" {
   expect suggestion(plan) == 17
 }
 
+test "a later date can be unsafe, as it puts the job behind a large one" {
+  plan = exact_plan([client(12, due: 9, allowed_risk: certain)], 3)
+  counts = forecast.run(plan, 10, 1)
+  expect first_safe_day(plan, counts) == 2
+  expect next_unsafe_day(plan, counts, 2) == 9
+  expect next_unsafe_day(plan, counts, 14) is none
+}
+
 test "no date is safe if a client is over its risk already, or if the job never fits" {
   expect suggestion(exact_plan([client(11, due: 9)], 1)) is none
   expect suggestion(exact_plan([], 30)) == 29

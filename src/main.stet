@@ -2,6 +2,7 @@
 import cli
 import io
 import system
+import time { Date }
 import ./forecast
 import ./futures
 import ./plan_file
@@ -11,11 +12,12 @@ import ./report
 // one, and with 1 if there isn't.
 data Options {
   plan: cli.FileOrDash,
+  date: Date?,                       // judge this delivery date instead
   trials: forecast.Trials = 10_000,  // how many futures to live through
   seed: Int = 1,                     // another seed gives other futures
 }
 
-Options is cli.Cli { plan as "PLAN" }
+Options is cli.Cli { plan as "PLAN", date as "--date YYYY-MM-DD" }
 
 table Exit    | code: u8 {
   safe        | 0
@@ -25,11 +27,17 @@ table Exit    | code: u8 {
 }
 
 data NotText {}
+data DateOutOfRange { first: Date }
 
 fn advise(options: Options) -> report.Report {
   bytes = io.reader_or_stdin(options.plan.path()).read_all()
   plan = plan_file.parse(bytes.utf8() else fail NotText {})
-  report.suggest(plan, forecast.run(plan, options.trials, options.seed))
+  if options.date is some(date) {
+    due = plan.calendar.day_of(date) else fail DateOutOfRange { first: plan.calendar.first }
+    report.judge(plan, forecast.run(plan, options.trials, options.seed), due)
+  } else {
+    report.suggest(plan, forecast.run(plan, options.trials, options.seed))
+  }
 }
 
 // Prints the message on standard error, with any control characters escaped.
@@ -43,6 +51,7 @@ fn main() -> u8 {
     return stop(:bad_input, match e {
       io.Error(reason) => "{reason}"
       NotText(_) => "the plan isn't UTF-8 text"
+      DateOutOfRange { first } => "--date must be in the century from {first}, when the plan begins"
       plan_file.Mistake { line: some(line), message } => "line {line}: {message}"
       plan_file.Mistake { line: none, message } => message
       futures.TooMuchWork { name } => "a round of {name} could overrun to more than 16383.75 hours"

@@ -96,6 +96,42 @@ test "there's no date if the free hours run out" with scenarios {
   })
 }
 
+test "--date judges a date that the client asks for" with scenarios {
+  with_tool(() => {
+    jobs = "client Acme\ndue 2027-01-08\nwork 27\njob Logo\nwork 6"
+    expect run_exact(jobs, "--date 2027-01-07") == CommandResult {
+      exit_code: 1,
+      stdout: """
+        Thu 2027-01-07 isn't safe to offer Logo.
+        It's on time in 100.00% of futures, and you asked for 90%.
+
+        Client  Due             Allowed  Late without  Late with
+        Acme    Fri 2027-01-08      10%         0.00%    100.00%  PUT AT RISK
+
+        The earliest safe date is Mon 2027-01-11.
+
+        Based on 50 futures from Mon 2027-01-04.
+
+        """,
+    }
+
+    too_soon = run_exact(jobs, "--date 2027-01-10")
+    expect too_soon.exit_code == 1 and too_soon.stdout.contains("on time in 0.00%")
+    later = run_exact(jobs, "--date 2027-01-12")
+    expect later.exit_code == 0 and later.stdout.starts_with("Tue 2027-01-12 is safe to offer")
+    expect run_exact(jobs, "--date 2027-01-03")
+      == refusal("--date must be in the century from 2027-01-04, when the plan begins")
+  })
+}
+
+test "it warns if rounding the date up could be unsafe" with scenarios {
+  with_tool(() => {
+    output = run_exact("client Big\ndue 2027-01-08\nrisk 100%\nwork 60\njob Logo\nwork 6").stdout
+    expect output.starts_with("Offer Logo delivery on Mon 2027-01-04.")
+    expect output.contains("The first that isn't is Fri 2027-01-08.")
+  })
+}
+
 test "a name can't send control characters to the terminal" with scenarios {
   with_tool(() => {
     output = run_exact("client A\u{1b}[2J\ndue 2027-01-04\nwork 7\njob B\u{1b}[2J\nwork 1").stdout

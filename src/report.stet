@@ -12,12 +12,19 @@ pub data Report { text: Text, is_safe: Bool }
 // Gives the earliest safe date, and shows who would pay for an earlier one.
 pub fn suggest(plan: Plan, forecast: Forecast) -> Report {
   // allow(slow-guard): the forecast's shape is checked once in a run.
+  require advice.fits(forecast, plan)
+
   safe = advice.first_safe_day(plan, forecast)
   confident = advice.first_confident_day(plan, forecast)
   var text = ""
   if safe is some(day) {
     text.add("Offer {job_name(plan)} delivery on {date_text(plan, day)}.\n")
     text.add(outlook(plan, forecast, day))
+    if advice.next_unsafe_day(plan, forecast, day) is some(later) {
+      text.add(
+        "\nA later date isn't always safe. The first that isn't is {date_text(plan, later)}.\n"
+      )
+    }
   } else {
     text.add("No date is safe to offer {job_name(plan)}.\n")
     text.add(already_over(plan, forecast))
@@ -35,6 +42,24 @@ pub fn suggest(plan: Plan, forecast: Forecast) -> Report {
   }
 
   Report { text: text + footer(plan, forecast), is_safe: safe is not none }
+}
+
+// Says whether a date that the client has asked for is safe, and who would pay for it.
+pub fn judge(plan: Plan, forecast: Forecast, due: Day) -> Report {
+  // allow(slow-guard): the forecast's shape is checked once in a run.
+  require advice.fits(forecast, plan)
+
+  is_safe = advice.is_safe(plan, forecast, due)
+  verdict = if is_safe { "is" } else { "isn't" }
+  var text = "{date_text(plan, due)} {verdict} safe to offer {job_name(plan)}.\n"
+  text.add(outlook(plan, forecast, due))
+  if advice.first_safe_day(plan, forecast) is some(day) {
+    text.add("\nThe earliest safe date is {date_text(plan, day)}.\n")
+  } else {
+    text.add("\nNo date is safe.\n")
+  }
+
+  Report { text: text + footer(plan, forecast), is_safe }
 }
 
 fn footer(plan: Plan, forecast: Forecast) -> Text {
