@@ -12,3 +12,16 @@
 4. A date that I'm told to offer meets my confidence, and no earlier date would have been safe. If there's a safe date, I'm told one.
 5. The figures with and without the job come from the same futures, so any difference is the job's doing.
 6. Rounding never makes a risk look smaller, or a date look surer, than the trials found.
+
+## Other rules
+- The `from` day counts in full. The clock is never read, so the same plan and seed always give the same answer.
+- Work that's finished on its due date is on time. A late job keeps its place until it's done.
+- When deadlines tie, existing ones go before the new job, and among themselves in the order of the file.
+- The suggested date can be a day off. That happens when it has to be as late as a client's deadline which is on one.
+- `wait 3` after work that ends on a Monday lets the next round begin on Thursday. A first `wait` counts from the job's start.
+- `off` beats any `hours` line, and hours for a date beat those for a weekday. Otherwise the later line wins. Hours for a range of dates skip the weekdays that have no hours, but hours for a single date can open one.
+- A `start` before `from` counts as `from`. A `due` before `from` is refused, as that client needs a new date.
+- Names must differ. A job's futures come from its name, so adding or removing a job leaves the others' draws alone, and renaming one draws it afresh.
+- A proposal that's won in no future is shown as "never won", and holds up no date.
+- A comment is a line that begins with `#`, or the rest of a line after a `#` that stands alone.
+- Two limits come from the 16-bit lanes, and a plan that passes one is refused: deadlines and starts are within a century of `from`, and no `work` line can overrun to more than 16,383.75 hours.
