@@ -11,3 +11,10 @@ code=0
 "$PROGRAM" missing 2> err || code=$?
 [ "$code" = 2 ]
 grep -q 'no such file or folder' err
+
+# An answer that was lost mustn't look like a yes or a no.
+if [ -w /dev/full ]; then
+  code=0
+  "$PROGRAM" - < "$examples/spring.plan" > /dev/full 2> err || code=$?
+  [ "$code" = 3 ]
+fi
