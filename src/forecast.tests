@@ -1,6 +1,10 @@
 import random
 import ./model
+import ./plain
+import ./plan_file
 import ./samples
+
+const year_plan: [u8] = embed "../examples/year.plan"
 
 fn expect_plain_counts(plan: Plan, trials: Trials, seed: Int, due: Day) {
   forecast = run(plan, trials, seed)
@@ -38,4 +42,16 @@ test "a job that takes no time changes nobody's count, in any place" (seed: u32)
   sample.new_job.rounds.clear()
   forecast = run(sample, 100, seed)
   expect forecast.places.all(place => place.late == forecast.late_without)
+}
+
+test "a busy year has the plain forecast" {
+  plan = plan_file.parse(year_plan.utf8_lossy())
+  expect run(plan, 70, 1) == plain.run(plan, 70, 1)
+}
+
+test "a generated plan has the plain forecast" (seed: u32) {
+  var rng = random.new(seed)
+  plan = samples.any_plan(edit rng)
+  trials = rng.between(1, 600)
+  expect run(plan, trials, seed) == plain.run(plan, trials, seed)
 }

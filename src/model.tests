@@ -1,9 +1,8 @@
 // The plain version of the simulation, written from the words of the spec. It lives through one
 // future, a quarter hour at a time, and chooses what to work on afresh each time.
-import ./futures { Dice, DrawnJob, lanes }
+import ./futures { DrawnJob }
+import ./plain { Step }
 import ./plan { Job, Plan }
-
-pub data Step { wait: Int, work: Int }
 
 pub data Task { due: Int, start: Int, steps: List<Step> }
 
@@ -83,8 +82,5 @@ pub fn count_futures(plan: Plan, trials: Int, seed: Int, due: Int?) -> Counts {
 }
 
 fn task_in_future(plan: Plan, job: Job, due: Int, seed: Int, future: Int) -> Task {
-  dice = Dice.new(job, plan.history, seed) catch _ { panic("the tests' jobs are small") }
-  var drawn = DrawnJob {}
-  dice.draw(future / lanes, edit drawn)
-  task_in_lane(drawn, future % lanes, job.start, due)
+  Task { due, start: job.start, steps: plain.steps_of(job, plan.history, seed, future) }
 }
