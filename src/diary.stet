@@ -1,11 +1,11 @@
-// Books work into 32 futures at once, one in each vector lane.
+// Books work into a batch of futures at once, one in each vector lane.
 //
 // Deadlines don't move, so working on the earliest one that isn't waiting comes to the same thing
 // as booking whole jobs in the order of their deadlines, each into the first hours that the others
 // left free. That way all the lanes are on the same round and the same day, and none needs a queue.
-import masks
 import ./calendar { Calendar, Workday }
-import ./futures { DrawnJob, Row, lanes }
+import ./futures { DrawnJob }
+import ./rows { Row, lanes }
 import ./units { Day, Quarters }
 
 // The day on which work ends if the calendar ends first. It's after every real day.
@@ -94,5 +94,4 @@ inline fn Diary.open_through(edit self, workdays: [Workday], last: Size) {
   for workday in workdays[@free.size..last + 1] { @free.push([workday.quarters; lanes]) }
 }
 
-// A mask is one compare, where an `|` of the lanes would be a chain of shuffles.
-inline fn is_all_zero(row: Row) -> Bool { masks.bitmask_x32(lane => row[lane] != 0) == 0 }
+inline fn is_all_zero(row: Row) -> Bool { rows.count(lane => row[lane] != 0) == 0 }

@@ -2,11 +2,11 @@
 //
 // The new job's deadline only matters through its *place*: how many commitments are worked on ahead
 // of it. So trying each place once answers for every date.
-import masks
 import parallel
 import ./diary { Diary }
-import ./futures { Batch, Dice, DrawnJob, Row, lanes }
+import ./futures { Batch, Dice, DrawnJob }
 import ./plan { Plan }
+import ./rows { Row, lanes }
 import ./units { Day }
 
 pub type Trials = Int where 1 <= it <= 1 << 32
@@ -58,10 +58,11 @@ type Futures {
   counted: u16 = 0,  // The last batch may have lanes to spare.
 }
 
-fn Futures.draw(edit self, dice: [Dice], new_dice: Dice, batch: Batch, trials: Trials) {
+fn Futures.draw(edit self, dice: [Dice], new_dice: Dice, number: Int, trials: Trials) {
+  batch = Batch.from(u32(number * lanes))
   for i, edit job in @commitments { dice[i].draw(batch, edit job) }
   new_dice.draw(batch, edit @new_job)
-  @counted = u16(min(trials - batch * lanes, lanes))
+  @counted = u16(min(trials - number * lanes, lanes))
 }
 
 // Working memory, which is reused from one batch to the next.
@@ -120,8 +121,7 @@ inline fn book_commitment(edit booked: Diary, plan: Plan, batch: Futures, i: Siz
 }
 
 inline fn count_lanes(flags: Row, counted: u16) -> Size {
-  mask = masks.bitmask_x32(lane => flags[lane] != 0)
-  (u64(mask) & ((u64(1) << counted) - 1)).count_ones()
+  rows.count(lane => (flags[lane] != 0) & (u16(lane) < counted))
 }
 
 fn count_days(edit counts: List<Size>, days: [Day]) {

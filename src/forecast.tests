@@ -26,7 +26,12 @@ test "each future is counted once, however the batches are shared out" {
   var rng = random.new(3)
   plan = samples.any_plan(edit rng)
   expect plan.commitments.size >= 2
-  expect_plain_counts(plan, each(1, 31, 32, 33, 16 * 32, 37 * 32 + 5), 1, 10)
+  expect_plain_counts(
+    plan,
+    each(1, 31, lanes - 1, lanes, lanes + 1, 16 * lanes, 37 * lanes + 5),
+    1,
+    10,
+  )
 }
 
 test "the futures without the job don't depend on the job" (seed: u32) {

@@ -5,17 +5,23 @@
 // future's number, so it can't depend on the other jobs, on their order or on the number of cores.
 import fnv
 import random
+import ./rows { Row, Table, lanes }
 import ./plan { History, Job, PastJob, Wait }
 import ./units { Chance, Quarters, certain }
 
-// How many futures are lived through side by side.
-pub const lanes = 32
+// Some futures, one for each lane. Futures are numbered by a u32.
+pub type Batch {
+  folded: [u32; lanes],  // Each number after the hash's first step, which all the dice can share.
+}
 
-// One number for each of them.
-pub type Row = [u16; lanes]
+pub inline fn Batch.of(number: fn(Int) -> u32) -> Batch {
+  var folded = [u32(0); lanes]
+  for lane in 0..lanes { folded[lane] = fold(number(lane)) }
+  Batch { folded }
+}
 
-// Futures are numbered by a u32, and a batch is a run of `lanes` of them.
-pub type Batch = Int where 0 <= it < (1 << 32) / lanes
+// The futures from `first` on. Lanes that would pass the last number start again at 0.
+pub inline fn Batch.from(first: u32) -> Batch { Batch.of(lane => first +% u32(lane)) }
 
 pub data DrawnRound { wait: Row, work: Row }
 
@@ -33,26 +39,46 @@ type Die { inner_key: u32, outer_key: u32 }
 
 fn Die.new(edit keys: random.Rng) -> Die {
   bits = keys.next()
-  Die { inner_key: u32.wrap(bits), outer_key: u32(bits >> 32) }
+  Die { inner_key: fold(u32.wrap(bits)), outer_key: u32(bits >> 32) }
 }
 
-// This is the integer hash that's known as lowbias32. It only needs 32-bit lanes.
-inline fn mix(input: u32) -> u32 {
-  first = (input ^ (input >> 16)) *% 0x7feb_352d
-  second = (first ^ (first >> 15)) *% 0x846c_a68b
-  second ^ (second >> 16)
+// The integer hash that's known as lowbias32 is `fold(scramble(fold(x)))`.
+inline fn fold(bits: u32) -> u32 { bits ^ (bits >> 16) }
+
+inline fn scramble(bits: u32) -> u32 {
+  first = bits *% 0x7feb_352d
+  (first ^ (first >> 15)) *% 0x846c_a68b
 }
 
-// Returns a number below `sides` for each future of the batch.
-simd fn Die.roll(self, batch: Batch, sides: u32) -> [u32; lanes] {
-  first = u32(batch * lanes)
-  var rolls = [u32(0); lanes]
+// A future's number is hashed twice, once with each key. This is all of that but the last fold.
+inline fn Die.unfolded_bits(self, folded: u32) -> u32 {
+  scramble(fold(fold(scramble(folded ^ @inner_key)) +% @outer_key))
+}
+
+// Returns a number below `sides` for each future. It's the top 32 bits of the hash times `sides`,
+// but it's worked out in 16-bit halves, of which a vector holds twice as many.
+inline fn Die.roll(self, batch: Batch, sides: u16) -> Row {
+  var bits = [u32(0); lanes], high: Row = [0; lanes], low: Row = [0; lanes]
+  for lane in 0..lanes { bits[lane] = @unfolded_bits(batch.folded[lane]) }
+  for lane in 0..lanes { high[lane] = u16(bits[lane] >> 16) }
+  for lane in 0..lanes { low[lane] = u16.wrap(bits[lane]) }
+
+  var rolls: Row = [0; lanes]
   for lane in 0..lanes {
-    bits = mix(mix((first | u32(lane)) ^ @inner_key) +% @outer_key)
-    rolls[lane] = u32((u64(bits) * u64(sides)) >> 32)
+    middle = high[lane] *% sides
+    has_carry = middle +% high_half(low[lane] ^ high[lane], sides) < middle
+    top = high_half(high[lane], sides)
+    rolls[lane] = if has_carry { top +% 1 } else { top }
   }
 
   rolls
+}
+
+inline fn high_half(a: u16, b: u16) -> u16 { u16((u32(a) * u32(b)) >> 16) }
+
+// The same for one future, and for any number of sides.
+fn Die.roll_one(self, batch: Batch, lane: Int, sides: u32) -> u32 {
+  u32((u64(fold(@unfolded_bits(batch.folded[lane]))) * u64(sides)) >> 32)
 }
 
 // The time that an estimate takes if it goes as `past` did. A quarter hour that's begun is counted.
@@ -63,7 +89,7 @@ fn overrun(estimate: Quarters, past: PastJob) -> Int {
   (Int(estimate) * Int(past.actual)).ceil_div(past.estimate)
 }
 
-type RoundDice { wait: Wait, wait_die: Die, work_by_past_job: List<Quarters> }
+type RoundDice { wait: Wait, wait_die: Die, work_by_past_job: Table }
 
 // All that's needed to draw one job in any future.
 pub type Dice {
@@ -80,9 +106,9 @@ pub fn Dice.new(job: Job, history: History, seed: Int) -> Dice {
   past_job_die = Die.new(edit keys)
   var rounds = List<RoundDice>()
   for round in job.rounds {
-    work_by_past_job = history.map(past => {
+    work_by_past_job = Table.of(history.map(past => {
       Quarters.of(overrun(round.estimate, past)) else fail TooMuchWork { name: job.name }
-    })
+    }))
 
     rounds.push(RoundDice { wait: round.wait, wait_die: Die.new(edit keys), work_by_past_job })
   }
@@ -92,27 +118,55 @@ pub fn Dice.new(job: Job, history: History, seed: Int) -> Dice {
 
 // Fills in `job`, whose memory is reused from one batch to the next.
 pub simd fn Dice.draw(self, batch: Batch, edit job: DrawnJob) {
-  wins = @win_die.roll(batch, certain)
-  chance = u32(@chance)
-  var is_won: Row = [0; lanes]
-  for lane in 0..lanes {
-    is_won[lane] = if wins[lane] < chance { 1 } else { 0 }
-  }
-
+  is_won = @draw_wins(batch)
   job.is_won = is_won
+  job.rounds.truncate(@rounds.size)
+  job.rounds.grow_to(@rounds.size, DrawnRound { wait: [0; lanes], work: [0; lanes] })
 
   // All the rounds share one past job, since a job that's harder than it looked stays so.
-  past_jobs = @past_job_die.roll(batch, @past_job_count)
-  job.rounds.clear()
-  for round in @rounds {
-    delays = round.wait_die.roll(batch, u32(round.wait.longest - round.wait.shortest) + 1)
-    var wait: Row = [0; lanes], work: Row = [0; lanes]
-    for lane in 0..lanes { wait[lane] = round.wait.shortest + u16(delays[lane]) }
-    for lane in 0..lanes { work[lane] = round.work_by_past_job[past_jobs[lane]] }
+  past_jobs = @draw_past_jobs(batch)
+  for i, round in @rounds {
+    var work = @look_up(round.work_by_past_job, batch, past_jobs)
     for lane in 0..lanes {
-      work[lane] = if is_won[lane] == 1 { work[lane] } else { 0 }
+      work[lane] = if is_won[lane] != 0 { work[lane] } else { 0 }
     }
 
-    job.rounds.push(DrawnRound { wait, work })
+    job.rounds[i].work = work
+    job.rounds[i].wait = round.draw_waits(batch)
   }
+}
+
+inline fn Dice.draw_wins(self, batch: Batch) -> Row {
+  var is_won: Row = [1; lanes]
+  if @chance == certain { return is_won }
+
+  rolls = @win_die.roll(batch, certain)
+  chance = u16(@chance)
+  for lane in 0..lanes {
+    is_won[lane] = if rolls[lane] < chance { 1 } else { 0 }
+  }
+
+  is_won
+}
+
+// A lane can't number the past jobs of a very long history, so `look_up` then draws them itself.
+inline fn Dice.draw_past_jobs(self, batch: Batch) -> Row {
+  if u16.of(@past_job_count) is some(count) { @past_job_die.roll(batch, count) } else { [0; lanes] }
+}
+
+inline fn Dice.look_up(self, by_past_job: Table, batch: Batch, past_jobs: Row) -> Row {
+  if @past_job_count <= u16.max_value() { return by_past_job.look_up(past_jobs) }
+  rows.one_by_one(lane => by_past_job.at(@past_job_die.roll_one(batch, lane, @past_job_count)))
+}
+
+inline fn RoundDice.draw_waits(self, batch: Batch) -> Row {
+  (shortest, spread) = (@wait.shortest, @wait.longest - @wait.shortest)
+  if spread == 0 { return [shortest; lanes] }
+  if spread == u16.max_value() {
+    return rows.one_by_one(lane => u16(@wait_die.roll_one(batch, lane, 1 << 16)))
+  }
+
+  var waits = @wait_die.roll(batch, spread + 1)
+  for lane in 0..lanes { waits[lane] += shortest }
+  waits
 }

@@ -1,3 +1,4 @@
+import ./plain { Step }
 import ./plan { Round }
 
 // One job in one future.
@@ -16,8 +17,8 @@ fn two_rounds(name: Str, chance: Chance) -> Job {
 fn futures_of(job: Job, seed: Int = 1) -> List<Future> {
   dice = Dice.new(job, history(), seed)
   var futures = List<Future>(), drawn = DrawnJob {}
-  for batch in 0..200 {
-    dice.draw(batch, edit drawn)
+  for first in 0..6400 by lanes {
+    dice.draw(Batch.from(u32(first)), edit drawn)
     for lane in 0..lanes {
       futures.push(Future {
         is_won: drawn.is_won[lane] == 1,
@@ -73,4 +74,25 @@ test "work that a lane can't count is refused" {
 
   too_large = Job { name: "Dam", rounds: [Round { estimate: 43_691 }] }
   expect Dice.new(too_large, history(), 1) fails TooMuchWork { name: "Dam" }
+}
+
+test "any futures are drawn as the plain version draws them, from any number of past jobs" {
+  count = each(1, 2, 64, 65, 512, 513, 65_535, 65_536, 70_000)
+  var rng = random.new(count), drawn = DrawnJob {}
+  past_jobs: History = List.filled_by(count, _ => {
+    PastJob { estimate: 100, actual: u16(rng.between(1, 60_000)) }
+  })
+
+  waits = [(u16(3), u16(3)), (1, 10), (1, 65_535), (0, 65_535), (7, 50_000)]
+  rounds =
+    waits.map(((shortest, longest)) => { Round { wait: Wait { shortest, longest }, estimate: 90 } })
+
+  job = Job { name: "Acme", chance: 7500, rounds }
+  numbers = List.filled_by(lanes, _ => u32(rng.below(1 << 32)))
+  Dice.new(job, past_jobs, 5).draw(Batch.of(lane => numbers[lane]), edit drawn)
+  for lane, number in numbers {
+    steps = drawn.rounds.map(round => Step { wait: round.wait[lane], work: round.work[lane] })
+    expect plain.steps_of(job, past_jobs, 5, number)
+      == if drawn.is_won[lane] == 1 { steps } else { [] }
+  }
 }

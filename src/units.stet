@@ -1,6 +1,6 @@
 // The units that the whole program counts in, and how they're written.
 
-// An amount of work, in quarter hours. Sixteen bits keep 32 futures in one 64-byte vector.
+// An amount of work, in quarter hours. It has to fit in a 16-bit lane.
 pub type Quarters = u16
 
 // The quarter hours that are free on one day.

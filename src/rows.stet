@@ -1,0 +1,75 @@
+// Rows of numbers, which have a lane for each of the futures that are lived through side by side.
+import hint
+import masks
+
+// That's several vectors, so that the processor always has work that isn't waiting for a result.
+pub const lanes = 128
+
+pub type Row = [u16; lanes]
+
+// The number of lanes that pass a test.
+pub inline fn count(passes: fn(Int) -> Bool) -> Size {
+  var total = 0
+  for first in 0..lanes by 32 {
+    total += masks.bitmask_x32(k => passes(first + k)).count_ones()
+  }
+
+  total
+}
+
+pub inline fn least(row: Row) -> u16 {
+  var found = u16.max_value()
+  for lane in 0..lanes { found = min(found, row[lane]) }
+  found
+}
+
+pub inline fn greatest(row: Row) -> u16 {
+  var found: u16 = 0
+  for lane in 0..lanes { found = max(found, row[lane]) }
+  found
+}
+
+// Makes a row without vectors. It's kept out of line, so that its callers' rows stay in registers.
+pub fn one_by_one(value: fn(Int) -> u16) -> Row {
+  hint.no_inline()
+  var row: Row = [0; lanes]
+  for lane in 0..lanes { row[lane] = value(lane) }
+  row
+}
+
+const page_size = 64
+
+// Looking through more pages than this is slower than reading one lane at a time.
+const max_shuffled_pages = 8
+
+// A list of numbers that all the lanes can read at once, as each page of it is read by shuffles.
+pub type Table { pages: List<[u16; page_size]> }
+
+pub fn Table.of(values: [u16]) -> Table {
+  var pages = List.filled(values.size.ceil_div(page_size), [u16(0); page_size])
+  for i, value in values { pages[i / page_size][i % page_size] = value }
+  Table { pages }
+}
+
+pub fn Table.at(self, index: Size) -> u16 { @pages[index / page_size][index % page_size] }
+
+pub inline fn Table.look_up(self, indexes: Row) -> Row {
+  if @pages.size > max_shuffled_pages { return one_by_one(lane => @at(indexes[lane])) }
+
+  var found = look_up_in(@pages[0], indexes)
+  for number in 1..@pages.size {
+    first = u16(number * page_size)
+    in_page = look_up_in(@pages[number], indexes)
+    for lane in 0..lanes {
+      found[lane] = if indexes[lane] >= first { in_page[lane] } else { found[lane] }
+    }
+  }
+
+  found
+}
+
+inline fn look_up_in(page: [u16; page_size], indexes: Row) -> Row {
+  var found: Row = [0; lanes]
+  for lane in 0..lanes { found[lane] = page[Int(indexes[lane] & (page_size - 1))] }
+  found
+}
