@@ -38,6 +38,15 @@ test "work that doesn't fit in the calendar is never done, and nor are the round
   expect diary.book(short_days(), 0, job) == [never_done; lanes]
 }
 
+test "a copy of a diary takes work as the original would, whatever it held before" {
+  var original = Diary.new(), other = Diary.new()
+  _ = original.book(short_days(), 0, fixed_job([(0, 20), (7, 8)]))
+  _ = other.book(short_days(), 0, fixed_job([(0, each(1, 160))]))
+  other.copy_from(original)
+  expect other.book(short_days(), 0, fixed_job([(0, 132)])) == [25; lanes]
+  expect other.book(short_days(), 0, fixed_job([(0, 1)])) == [never_done; lanes]
+}
+
 fn any_availability(edit rng: random.Rng) -> Availability {
   var availability = Availability {}
   for edit quarters in availability.weekly { quarters = u16(rng.below(3) * rng.below(6)) }
@@ -53,15 +62,15 @@ fn any_span(edit rng: random.Rng) -> Span {
 }
 
 // Every lane differs from the others, and some don't win the job.
-fn any_job(edit rng: random.Rng) -> DrawnJob {
+fn any_job(edit rng: random.Rng, most_work: Int, longest_wait: Int) -> DrawnJob {
   var job = DrawnJob {}
   for edit is_won in job.is_won { is_won = u16(rng.chance(0.9)) }
   for _ in 0..rng.between(1, 3) {
     var round = DrawnRound { wait: [0; lanes], work: [0; lanes] }
-    longest = rng.below(7)
+    longest = rng.between(0, longest_wait)
     for lane in 0..lanes {
       round.wait[lane] = u16(rng.between(0, longest))
-      round.work[lane] = job.is_won[lane] * u16(rng.between(1, 16))
+      round.work[lane] = job.is_won[lane] * u16(rng.between(1, most_work))
     }
 
     job.rounds.push(round)
@@ -71,15 +80,25 @@ fn any_job(edit rng: random.Rng) -> DrawnJob {
 }
 
 test "every lane agrees with the plain version, and fits in the hours of each day" (seed: u32) {
+  expect_plain_lives(seed, day_count: 40, most_work: 16, longest_wait: 6)
+}
+
+test "so do rounds that are too large or too long to book in bytes" (seed: u32) {
+  (most_work, longest_wait) = [(255, 3), (256, 3), (300, 300), (16, 300)][seed % 4]
+  expect_plain_lives(seed, day_count: 700, most_work, longest_wait)
+}
+
+fn expect_plain_lives(seed: u32, day_count: Int, most_work: Int, longest_wait: Int) {
   var rng = random.new(seed), diary = Diary.new()
   availability = any_availability(edit rng)
-  calendar = Calendar.new(availability, monday(), 40)
-  available = List.filled_by(40, day => Int(availability.quarters_on(calendar.date_of(Day(day)))))
+  calendar = Calendar.new(availability, monday(), day_count)
+  available =
+    List.filled_by(day_count, day => Int(availability.quarters_on(calendar.date_of(Day(day)))))
 
   var jobs = List<(Day, DrawnJob, Row)>()
   for _ in 0..rng.between(1, 5) {
     start = Day(rng.below(2) * rng.below(12))
-    job = any_job(edit rng)
+    job = any_job(edit rng, most_work, longest_wait)
     jobs.push((start, job, diary.book(calendar, start, job)))
   }
 
@@ -91,13 +110,13 @@ test "every lane agrees with the plain version, and fits in the hours of each da
       if job.is_won[lane] == 1 { expect done[lane] == (life.done[i] else never_done) }
     }
 
-    var worked = List.filled(40, 0)
+    var worked = List.filled(day_count, 0)
     for at, free in diary.free {
       workday = calendar.workdays[at]
       worked[workday.day] = Int(workday.quarters) - Int(free[lane])
     }
 
     expect worked == life.worked
-    for day in 0..40 { expect 0 <= worked[day] <= available[day] }
+    for day in 0..day_count { expect 0 <= worked[day] <= available[day] }
   }
 }

@@ -6,6 +6,7 @@ import masks
 pub const lanes = 128
 
 pub type Row = [u16; lanes]
+pub type ByteRow = [u8; lanes]
 
 // The number of lanes that pass a test.
 pub inline fn count(passes: fn(Int) -> Bool) -> Size {
@@ -15,6 +16,25 @@ pub inline fn count(passes: fn(Int) -> Bool) -> Size {
   }
 
   total
+}
+
+// These join the row's vectors into one, so that a single compare answers for all the lanes.
+pub inline fn is_all_zero(row: ByteRow) -> Bool {
+  var joined = [u8(0); 64]
+  for first in 0..lanes by 64 {
+    for k in 0..64 { joined[k] |= row[first + k] }
+  }
+
+  masks.bitmask_x64(k => joined[k] != 0) == 0
+}
+
+pub inline fn is_all_at_most(row: Row, limit: u16) -> Bool {
+  var joined = [u16(0); 32]
+  for first in 0..lanes by 32 {
+    for k in 0..32 { joined[k] = max(joined[k], row[first + k]) }
+  }
+
+  masks.bitmask_x32(k => joined[k] > limit) == 0
 }
 
 pub inline fn least(row: Row) -> u16 {
