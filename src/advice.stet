@@ -15,12 +15,11 @@ pub fn is_over_risk(late: Size, won: Size, allowed: Chance) -> Bool {
 }
 
 fn meets_confidence(plan: Plan, forecast: Forecast, due: Day) -> Bool {
-  on_time = forecast.places[place_for(plan, due)].on_time(due)
-  i128(on_time) * certain >= forecast.trials * plan.confidence
+  i128(forecast.on_time(due)) * certain >= forecast.trials * plan.confidence
 }
 
 fn keeps_promises(plan: Plan, forecast: Forecast, due: Day) -> Bool {
-  late = forecast.places[place_for(plan, due)].late
+  late = forecast.late_with[place_for(plan, due)]
   for i, commitment in plan.commitments {
     if is_over_risk(late[i], forecast.won[i], commitment.allowed_risk) { return false }
   }
@@ -35,7 +34,13 @@ pub fn is_safe(plan: Plan, forecast: Forecast, due: Day) -> Bool {
   meets_confidence(plan, forecast, due) and keeps_promises(plan, forecast, due)
 }
 
-// Every day is tried, since a later date isn't always safer: it may put the job behind a large one.
+// Once a date is past every deadline and the counts have stopped changing, the rest are all alike.
+fn days_to_try(plan: Plan, forecast: Forecast) -> Size {
+  last_due = plan.commitments.last()?.due else 0
+  min(max(Int(last_due) + 1, forecast.on_time_by_day.size), plan.calendar.day_count)
+}
+
+// Each day is tried, since a later date isn't always safer: it may put the job behind a large one.
 pub fn first_safe_day(plan: Plan, forecast: Forecast) -> Day? {
   require fits(forecast, plan)
 
@@ -47,11 +52,15 @@ pub fn first_safe_day(plan: Plan, forecast: Forecast) -> Day? {
   }
 
   // No date before it would do, and there's no suggestion only if no date would.
-  claim every day in 0..(if result is some(found) { Int(found) } else { plan.calendar.day_count }) {
+  tested claim every day in 0..(if result is some(found) {
+    Int(found)
+  } else {
+    plan.calendar.day_count
+  }) {
     not (is_sure_enough(plan, forecast, day) and harms_nobody(plan, forecast, day))
   }
 
-  for day in 0..plan.calendar.day_count {
+  for day in 0..days_to_try(plan, forecast) {
     if is_safe(plan, forecast, Day(day)) { return Day(day) }
   }
 
@@ -60,7 +69,7 @@ pub fn first_safe_day(plan: Plan, forecast: Forecast) -> Day? {
 
 // The first date that the job could meet, whatever that did to the others.
 pub fn first_confident_day(plan: Plan, forecast: Forecast) -> Day? {
-  for day in 0..plan.calendar.day_count {
+  for day in 0..days_to_try(plan, forecast) {
     if meets_confidence(plan, forecast, Day(day)) { return Day(day) }
   }
 
@@ -71,7 +80,7 @@ pub fn first_confident_day(plan: Plan, forecast: Forecast) -> Day? {
 pub fn next_unsafe_day(plan: Plan, forecast: Forecast, safe_day: Day) -> Day? {
   require fits(forecast, plan)
 
-  for day in Int(safe_day) + 1..plan.calendar.day_count {
+  for day in Int(safe_day) + 1..days_to_try(plan, forecast) {
     if not is_safe(plan, forecast, Day(day)) { return Day(day) }
   }
 
@@ -82,8 +91,8 @@ pub fn next_unsafe_day(plan: Plan, forecast: Forecast, safe_day: Day) -> Day? {
 pub fn fits(forecast: Forecast, plan: Plan) -> Bool {
   size = plan.commitments.size
   forecast.won.size == size
-    and forecast.places.size == size + 1
-    and forecast.places.all(place => place.late.size == size)
+    and forecast.late_with.size == size + 1
+    and forecast.late_with.all(late => late.size == size)
 }
 
 // These say the rules in the spec's terms, and share no code with the functions above.
@@ -92,13 +101,13 @@ spec fn ahead_of(plan: Plan, due: Int) -> Int {
 }
 
 spec fn is_sure_enough(plan: Plan, forecast: Forecast, due: Int) -> Bool {
-  done_by = forecast.places[ahead_of(plan, due)].done_by
-  on_time = if done_by.size == 0 { 0 } else { done_by[min(due, done_by.size - 1)] }
+  counts = forecast.on_time_by_day
+  on_time = if counts.size == 0 { 0 } else { counts[min(due, counts.size - 1)] }
   on_time * 10_000 >= plan.confidence * forecast.trials
 }
 
 spec fn harms_nobody(plan: Plan, forecast: Forecast, due: Int) -> Bool {
-  late = forecast.places[ahead_of(plan, due)].late
+  late = forecast.late_with[ahead_of(plan, due)]
   every i in 0..plan.commitments.size {
     late[i] * 10_000 <= plan.commitments[i].allowed_risk * forecast.won[i]
   }
@@ -108,6 +117,6 @@ spec fn harms_nobody(plan: Plan, forecast: Forecast, due: Int) -> Bool {
 pub proof fn no_risk_means_never_late(plan: Plan, forecast: Forecast, i: Size) {
   require fits(forecast, plan), i < plan.commitments.size, plan.commitments[i].allowed_risk == 0
   claim if first_safe_day(plan, forecast) is some(day) {
-    forecast.places[ahead_of(plan, day)].late[i] == 0
+    forecast.late_with[ahead_of(plan, day)][i] == 0
   }
 }

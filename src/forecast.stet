@@ -11,21 +11,21 @@ import ./units { Day }
 
 pub type Trials = Int where 1 <= it <= 1 << 32
 
-// How many futures ended in each way, with the new job in one place.
-pub data Place {
-  late: List<Size>,  // This has a count for each commitment.
-  // For each day, the futures in which the new job is done by then. It stops after the last change.
-  done_by: List<Size> = [],
-}
-
+// How many futures ended in each way.
 pub data Forecast {
   trials: Trials,
   won: List<Size>,  // These two have a count for each commitment.
   late_without: List<Size>,
-  places: List<Place>,  // There's one ahead of each commitment, and one after them all.
+  // The same with the new job in each place: one ahead of each commitment, and one after them all.
+  late_with: List<List<Size>>,
+  // For each day, the futures in which the new job is on time if that's its deadline. The last
+  // count also stands for every later day.
+  on_time_by_day: List<Size>,
 }
 
-pub fn Place.on_time(self, due: Day) -> Size { @done_by.get(due) else (@done_by.last() else 0) }
+pub fn Forecast.on_time(self, due: Day) -> Size {
+  @on_time_by_day.get(due) else (@on_time_by_day.last() else 0)
+}
 
 // The batches are shared out in this many parts, so that a slow core doesn't hold up the others.
 const max_parts = 16
@@ -48,7 +48,7 @@ pub fn run(plan: Plan, trials: Trials, seed: Int) -> Forecast {
 
   var total = Tally.new(dice.size)
   for tally in tallies { total.add(tally) }
-  total.into_forecast(trials)
+  total.into_forecast(plan, trials)
 }
 
 // One batch of futures. It's drawn once, and every comparison then reads the same one.
@@ -144,14 +144,19 @@ fn add_counts(edit totals: List<Size>, counts: [Size]) {
   for i, count in counts { totals[i] += count }
 }
 
-fn Tally.into_forecast(take self, trials: Trials) -> Forecast {
-  var places = List<Place>()
+fn Tally.into_forecast(take self, plan: Plan, trials: Trials) -> Forecast {
+  var late_with = List<List<Size>>(), on_time_by_day = List<Size>()
   for place, behind in @late_behind {
-    var late = copy @late_without[..place], done_by = @done_on[place]
-    late.extend(behind)
-    for day in 1..done_by.size { done_by[day] += done_by[day - 1] }
-    places.push(Place { late, done_by })
+    late_with.push(@late_without[..place] + behind)
+
+    done_on = @done_on[place]
+    end = plan.commitments.get(place)?.due else max(done_on.size, on_time_by_day.size + 1)
+    var on_time: Size = 0
+    for day in 0..end {
+      on_time += done_on.get(day) else 0
+      if day == on_time_by_day.size { on_time_by_day.push(on_time) }
+    }
   }
 
-  Forecast { trials, won: @won, late_without: @late_without, places }
+  Forecast { trials, won: @won, late_without: @late_without, late_with, on_time_by_day }
 }

@@ -12,8 +12,8 @@ fn expect_plain_counts(plan: Plan, trials: Trials, seed: Int, due: Day) {
   expect forecast.won == without.won and forecast.late_without == without.late
 
   with_job = model.count_futures(plan, trials, seed, due)
-  place = forecast.places[plan.commitments.count(commitment => commitment.due <= due)]
-  expect place.late == with_job.late and place.on_time(due) == with_job.on_time
+  late = forecast.late_with[plan.commitments.count(commitment => commitment.due <= due)]
+  expect late == with_job.late and forecast.on_time(due) == with_job.on_time
 }
 
 test "the counts for any date are the plain version's" (seed: u32) {
@@ -46,7 +46,7 @@ test "a job that takes no time changes nobody's count, in any place" (seed: u32)
   var rng = random.new(seed), sample = samples.any_plan(edit rng)
   sample.new_job.rounds.clear()
   forecast = run(sample, 100, seed)
-  expect forecast.places.all(place => place.late == forecast.late_without)
+  expect forecast.late_with.all(late => late == forecast.late_without)
 }
 
 test "a busy year has the plain forecast" {

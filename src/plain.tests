@@ -3,7 +3,7 @@
 import fnv
 import random
 import ./calendar { Calendar }
-import ./forecast { Forecast, Place, Trials }
+import ./forecast { Forecast, Trials }
 import ./plan { History, Job, Plan }
 
 pub data Step { wait: Int, work: Int }
@@ -62,6 +62,9 @@ fn count_late(edit used: List<Int>, plan: Plan, i: Int, steps: [Step]) -> Size {
   if steps.is_empty() or (done is some(day) and day <= commitment.due) { 0 } else { 1 }
 }
 
+// The counts with the new job in one place.
+data Place { late: List<Size>, done_days: List<Int> = [] }
+
 pub fn run(plan: Plan, trials: Trials, seed: Int) -> Forecast {
   count = plan.commitments.size
   var won = List<Size>.filled(count, 0), late_without = List<Size>.filled(count, 0)
@@ -74,8 +77,7 @@ pub fn run(plan: Plan, trials: Trials, seed: Int) -> Forecast {
       var with_job = copy without
       edit place = places[position]
       if book(edit with_job, plan.calendar, plan.new_job.start, new_steps) is some(day) {
-        if day >= place.done_by.size { place.done_by.grow_to(day + 1, 0) }
-        place.done_by[day] += 1
+        place.done_days.push(day)
       }
 
       for i in position..count {
@@ -91,8 +93,13 @@ pub fn run(plan: Plan, trials: Trials, seed: Int) -> Forecast {
 
   for position, edit place in places {
     for i in 0..position { place.late[i] = late_without[i] }
-    for day in 1..place.done_by.size { place.done_by[day] += place.done_by[day - 1] }
   }
 
-  Forecast { trials, won, late_without, places }
+  last_due = plan.commitments.last()?.due else 0
+  last_day = max(Int(last_due), places[count].done_days.max() else 0)
+  on_time_by_day = List<Size>.filled_by(last_day + 1, due => {
+    places[plan.commitments.count(each => each.due <= due)].done_days.count(day => day <= due)
+  })
+
+  Forecast { trials, won, late_without, late_with: places.map(place => place.late), on_time_by_day }
 }

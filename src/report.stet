@@ -69,8 +69,8 @@ fn footer(plan: Plan, forecast: Forecast) -> Text {
 
 // What happens to the new job and to each commitment, if the job is due on `due`.
 fn outlook(plan: Plan, forecast: Forecast, due: Day) -> Text {
-  place = forecast.places[advice.place_for(plan, due)]
-  on_time = percent_text(share_rounded_down(place.on_time(due), forecast.trials))
+  late_with = forecast.late_with[advice.place_for(plan, due)]
+  on_time = percent_text(share_rounded_down(forecast.on_time(due), forecast.trials))
   summary =
     "It's on time in {on_time} of futures, and you asked for {chance_text(plan.confidence)}.\n"
   if plan.commitments.is_empty() { return summary }
@@ -83,10 +83,10 @@ fn outlook(plan: Plan, forecast: Forecast, due: Day) -> Text {
       date_text(plan, commitment.due),
       chance_text(allowed),
       risk_text(forecast.late_without[i], won),
-      risk_text(place.late[i], won),
+      risk_text(late_with[i], won),
       remark(
         is_over_without: advice.is_over_risk(forecast.late_without[i], won, allowed),
-        is_over_with: advice.is_over_risk(place.late[i], won, allowed),
+        is_over_with: advice.is_over_risk(late_with[i], won, allowed),
       ),
     ])
   }
