@@ -1,7 +1,7 @@
 import random
 import time { Date }
 import ./calendar { Availability, Calendar }
-import ./forecast
+import ./inquiry
 import ./model
 import ./plan { Commitment, Job, PastJob, Round }
 import ./samples
@@ -24,7 +24,7 @@ fn exact_plan(commitments: List<Commitment>, new_hours: u16) -> Plan {
   }
 }
 
-fn suggestion(plan: Plan) -> Day? { first_safe_day(plan, forecast.run(plan, 10, 1)) }
+fn suggestion(plan: Plan) -> Day? { first_safe_day(plan, inquiry.run(plan, 10, 1, :suggest)) }
 
 test "the job goes first if the others can spare the time, and otherwise waits" {
   expect suggestion(exact_plan([], 3)) == 2
@@ -40,7 +40,7 @@ test "an existing client wins a tie" {
 
 test "a later date can be unsafe, as it puts the job behind a large one" {
   plan = exact_plan([client(12, due: 9, allowed_risk: certain)], 3)
-  counts = forecast.run(plan, 10, 1)
+  counts = inquiry.run(plan, 10, 1, :suggest)
   expect first_safe_day(plan, counts) == 2
   expect next_unsafe_day(plan, counts, 2) == 9
   expect next_unsafe_day(plan, counts, 14) is none
@@ -75,5 +75,5 @@ test "the suggestion is the first date that the plain version finds safe" (seed:
     if is_good { expected = Day(day) }
   }
 
-  expect first_safe_day(plan, forecast.run(plan, trials, seed)) == expected
+  expect first_safe_day(plan, inquiry.run(plan, trials, seed, :suggest)) == expected
 }

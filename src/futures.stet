@@ -11,17 +11,20 @@ import ./units { Chance, Quarters, certain }
 
 // Some futures, one for each lane. Futures are numbered by a u32.
 pub type Batch {
-  folded: [u32; lanes],  // Each number after the hash's first step, which all the dice can share.
+  folded: [u32; lanes],    // Each number after the hash's first step, which all the dice can share.
+  pub readonly size: u16,  // In any lanes after these, no job is won.
 }
 
-pub inline fn Batch.of(number: fn(Int) -> u32) -> Batch {
+pub inline fn Batch.of(size: Size, number: fn(Int) -> u32) -> Batch {
   var folded = [u32(0); lanes]
   for lane in 0..lanes { folded[lane] = fold(number(lane)) }
-  Batch { folded }
+  Batch { folded, size: u16(min(size, lanes)) }
 }
 
-// The futures from `first` on. Lanes that would pass the last number start again at 0.
-pub inline fn Batch.from(first: u32) -> Batch { Batch.of(lane => first +% u32(lane)) }
+// Up to `size` futures from `first` on. Only the spare lanes can pass the last number.
+pub inline fn Batch.from(first: u32, size: Size) -> Batch {
+  Batch.of(size, lane => first +% u32(lane))
+}
 
 pub data DrawnRound { wait: Row, work: Row }
 
@@ -137,13 +140,17 @@ pub simd fn Dice.draw(self, batch: Batch, edit job: DrawnJob) {
 }
 
 inline fn Dice.draw_wins(self, batch: Batch) -> Row {
-  var is_won: Row = [1; lanes]
+  var is_won: Row = [0; lanes]
+  for lane in 0..lanes {
+    is_won[lane] = if u16(lane) < batch.size { 1 } else { 0 }
+  }
+
   if @chance == certain { return is_won }
 
   rolls = @win_die.roll(batch, certain)
   chance = u16(@chance)
   for lane in 0..lanes {
-    is_won[lane] = if rolls[lane] < chance { 1 } else { 0 }
+    is_won[lane] = if rolls[lane] < chance { is_won[lane] } else { 0 }
   }
 
   is_won

@@ -18,7 +18,7 @@ fn futures_of(job: Job, seed: Int = 1) -> List<Future> {
   dice = Dice.new(job, history(), seed)
   var futures = List<Future>(), drawn = DrawnJob {}
   for first in 0..6400 by lanes {
-    dice.draw(Batch.from(u32(first)), edit drawn)
+    dice.draw(Batch.from(u32(first), lanes), edit drawn)
     for lane in 0..lanes {
       futures.push(Future {
         is_won: drawn.is_won[lane] == 1,
@@ -89,7 +89,7 @@ test "any futures are drawn as the plain version draws them, from any number of 
 
   job = Job { name: "Acme", chance: 7500, rounds }
   numbers = List.filled_by(lanes, _ => u32(rng.below(1 << 32)))
-  Dice.new(job, past_jobs, 5).draw(Batch.of(lane => numbers[lane]), edit drawn)
+  Dice.new(job, past_jobs, 5).draw(Batch.of(lanes, lane => numbers[lane]), edit drawn)
   for lane, number in numbers {
     steps = drawn.rounds.map(round => Step { wait: round.wait[lane], work: round.work[lane] })
     expect plain.steps_of(job, past_jobs, 5, number)

@@ -5,6 +5,7 @@ import system
 import time { Date }
 import ./forecast
 import ./futures
+import ./inquiry
 import ./plan_file
 import ./report
 
@@ -34,9 +35,9 @@ fn advise(options: Options) -> report.Report {
   plan = plan_file.parse(bytes.utf8() else fail NotText {})
   if options.date is some(date) {
     due = plan.calendar.day_of(date) else fail DateOutOfRange { first: plan.calendar.first }
-    report.judge(plan, forecast.run(plan, options.trials, options.seed), due)
+    report.judge(plan, inquiry.run(plan, options.trials, options.seed, :judge(due)), due)
   } else {
-    report.suggest(plan, forecast.run(plan, options.trials, options.seed))
+    report.suggest(plan, inquiry.run(plan, options.trials, options.seed, :suggest))
   }
 }
 

@@ -29,3 +29,14 @@ pub data Plan {
   commitments: List<Commitment>,  // They're worked on in this order.
   new_job: Job,
 } where every i in 1..commitments.size { commitments[i - 1].due <= commitments[i].due }
+
+// The days from `first` up to `end`.
+pub data Days { first: Day, end: Day }
+
+// The deadlines that would put the new job behind exactly `place` commitments.
+pub fn Plan.days_of(self, place: Size) -> Days {
+  Days {
+    first: if place == 0 { 0 } else { @commitments[place - 1].due },
+    end: @commitments.get(place)?.due else Day(@calendar.day_count),
+  }
+}

@@ -1,5 +1,5 @@
 import random
-import ./forecast
+import ./plain
 import ./samples
 
 test "a date that's called safe has no client marked, and is the same date in both reports" (
@@ -7,7 +7,7 @@ test "a date that's called safe has no client marked, and is the same date in bo
 ) {
   var rng = random.new(seed)
   plan = samples.any_plan(edit rng)
-  counts = forecast.run(plan, rng.between(1, 40), seed)
+  counts = plain.run(plan, rng.between(1, 40), seed)
 
   var first_safe: Text? = none
   for day in reverse 0..samples.day_count {

@@ -1,7 +1,7 @@
 // Generates small plans in which jobs compete, deadlines tie and some work never fits.
 import random
 import time { Date }
-import ./calendar { Availability, Calendar }
+import ./calendar { Availability, Calendar, Change, Span }
 import ./plan { Commitment, Job, PastJob, Plan, Round, Wait }
 import ./units { Chance, Day, certain }
 
@@ -42,4 +42,70 @@ fn any_job(edit rng: random.Rng, name: Str, chance: Chance) -> Job {
   })
 
   Job { name, start: Day(rng.below(3)), chance, rounds }
+}
+
+// A longer plan, with about as much work as there are hours. Its risks are often near their limits,
+// and its later clients often have time to spare.
+pub fn any_season(edit rng: random.Rng) -> Plan {
+  first = Date.of(2027, 1, rng.between(1, 7)) else panic("that's a date")
+  daily = rng.between(4, 60)
+  var availability = Availability {}
+  for edit quarters in availability.weekly {
+    quarters = if rng.chance(0.25) { 0 } else { u16(rng.between(daily / 2, daily * 3 / 2)) }
+  }
+
+  availability.days_off.push(any_span(edit rng, first))
+  availability.changes.push(Change {
+    span: any_span(edit rng, first),
+    quarters: u16(rng.below(97)),
+  })
+
+  spacing = rng.between(4, 12)
+  size = max(daily * spacing * rng.between(15, 45) / 100, 3)
+  var commitments = List.filled_by(rng.between(1, 10), i => {
+    due = 15 + i * spacing + rng.below(spacing + 1)
+    start = if rng.chance(0.5) { 0 } else { max(due - rng.between(12, 50), 0) }
+    chance = if rng.chance(0.7) { certain } else { any_chance(edit rng) }
+    Commitment {
+      job: Job {
+        name: "Client {i}",
+        start: Day(start),
+        chance,
+        rounds: any_rounds(edit rng, size),
+      },
+      due: Day(due),
+      allowed_risk: [0, 300, 1000, 1000, 3000, certain][rng.below(6)],
+    }
+  })
+
+  commitments.sort_by(commitment => commitment.due)
+  Plan {
+    calendar: Calendar.new(availability, first, rng.between(140, 200)),
+    confidence: [5000, 9000, 9900, certain][rng.below(4)],
+    history: List.filled_by(rng.between(1, 9), _ => {
+      PastJob { estimate: 10, actual: u16(rng.between(7, 18)) }
+    }),
+    commitments,
+    new_job: Job {
+      name: "New",
+      start: Day(rng.below(2) * rng.below(60)),
+      rounds: any_rounds(edit rng, 3 * size),
+    },
+  }
+}
+
+fn any_span(edit rng: random.Rng, from: Date) -> Span {
+  first = from.plus_days(rng.below(100)) else panic("that's a date")
+  Span { first, last: first.plus_days(rng.below(12)) else panic("that's a date") }
+}
+
+// Up to four rounds, which come to about `size` quarter hours.
+fn any_rounds(edit rng: random.Rng, size: Int) -> List<Round> {
+  count = rng.between(1, 4)
+  List.filled_by(count, i => {
+    shortest = u16(rng.below(3))
+    has_wait = i > 0 or rng.chance(0.2)
+    wait = if has_wait { Wait { shortest, longest: shortest + u16(rng.below(5)) } } else { Wait {} }
+    Round { wait, estimate: u16(rng.between(1, max(2 * size / count, 1))) }
+  })
 }

@@ -1,0 +1,150 @@
+// Lives through some of the futures, with the new job and without it, and counts what happens.
+import parallel
+import ./diary { Diary }
+import ./futures { Batch, Dice, DrawnJob }
+import ./plan { Days, Plan }
+import ./rows { Row, lanes }
+import ./units { Day }
+
+// Asks for the new job to be booked in a place, and then the commitments behind it up to `end`.
+pub data Order { place: Size, end: Size }
+
+// What an order found.
+pub data Outcome {
+  late: List<Size>,  // This has a count for each commitment from `place` up to `end`.
+  // The futures in which the new job ends on each of the place's days. The first count includes the
+  // days before it, and the list stops after the last count that isn't 0.
+  done_on: List<Size> = [],
+}
+
+// What happens without the new job. The lists have a count for each commitment.
+pub data Baseline { won: List<Size>, late: List<Size> }
+
+pub fn Baseline.new(plan: Plan) -> Baseline {
+  zeros = List<Size>.filled(plan.commitments.size, 0)
+  Baseline { won: zeros, late: zeros }
+}
+
+pub fn Baseline.add(edit self, other: Baseline) {
+  add_counts(edit @won, other.won)
+  add_counts(edit @late, other.late)
+}
+
+pub data Tally { baseline: Baseline, outcomes: List<Outcome> }
+
+fn Tally.new(plan: Plan, orders: [Order]) -> Tally {
+  outcomes = orders.map(order => Outcome { late: List.filled(order.end - order.place, 0) })
+  Tally { baseline: Baseline.new(plan), outcomes }
+}
+
+fn Tally.add(edit self, other: Tally) {
+  @baseline.add(other.baseline)
+  for i, outcome in other.outcomes {
+    add_counts(edit @outcomes[i].late, outcome.late)
+    add_counts(edit @outcomes[i].done_on, outcome.done_on)
+  }
+}
+
+pub fn add_counts(edit totals: List<Size>, counts: [Size]) {
+  totals.grow_to(counts.size, 0)
+  for i, count in counts { totals[i] += count }
+}
+
+// All that's needed to live through any of a plan's futures.
+pub type Simulator { plan: read Plan, dice: List<Dice>, new_dice: Dice }
+
+pub fn Simulator.new(plan: Plan, seed: Int) -> Simulator {
+  dice = plan.commitments.map(commitment => Dice.new(commitment.job, plan.history, seed))
+  Simulator { plan, dice, new_dice: Dice.new(plan.new_job, plan.history, seed) }
+}
+
+// The futures are shared out in this many parts, so that a slow core doesn't hold up the others.
+const max_parts = 16
+
+// Counts the futures from `first` up to `end`. The orders must be sorted by their places.
+pub fn Simulator.count(self, first: Size, end: Size, orders: [Order]) -> Tally {
+  batch_count = (end - first).ceil_div(lanes)
+  part_count = min(batch_count, max_parts)
+  tallies = parallel.filled_by(part_count, part => {
+    var tally = Tally.new(@plan, orders), desk = Desk {}
+    for number in batch_count * part / part_count..batch_count * (part + 1) / part_count {
+      start = first + number * lanes
+      @count_batch(Batch.from(u32(start), end - start), orders, edit desk, edit tally)
+    }
+
+    tally
+  })
+
+  var total = Tally.new(@plan, orders)
+  for tally in tallies { total.add(tally) }
+  total
+}
+
+// Working memory, which is reused from one batch to the next.
+type Desk {
+  commitments: List<DrawnJob> = [],
+  new_job: DrawnJob = DrawnJob {},
+  without: Diary = Diary.new(),
+  with_job: Diary = Diary.new(),
+}
+
+simd fn Simulator.count_batch(
+  self,
+  batch: Batch,
+  orders: [Order],
+  edit desk: Desk,
+  edit tally: Tally,
+) {
+  // The batch is drawn once, and every comparison then reads the same one.
+  desk.commitments.grow_to(@dice.size, DrawnJob {})
+  for i, dice in @dice { dice.draw(batch, edit desk.commitments[i]) }
+  @new_dice.draw(batch, edit desk.new_job)
+
+  desk.without.clear()
+  var next = 0
+  for place in 0..=@dice.size {
+    // Here `without` holds the commitments that are ahead of this place.
+    if orders.get(next) is some(order) and order.place == place {
+      edit outcome = tally.outcomes[next]
+      desk.with_job.copy_from(desk.without)
+      done = desk.with_job.book(@plan.calendar, @plan.new_job.start, desk.new_job)
+      count_days(edit outcome.done_on, done, @plan.days_of(place))
+      for i in place..order.end {
+        outcome.late[i - place] += count_late(edit desk.with_job, @plan, i, desk.commitments[i])
+      }
+
+      next += 1
+    }
+
+    if place < @dice.size {
+      job = desk.commitments[place]
+      tally.baseline.late[place] += count_late(edit desk.without, @plan, place, job)
+      tally.baseline.won[place] += rows.count(lane => job.is_won[lane] != 0)
+    }
+  }
+}
+
+// Books commitment `i`, and returns the number of futures in which it's late.
+inline fn count_late(edit booked: Diary, plan: Plan, i: Size, job: DrawnJob) -> Size {
+  commitment = plan.commitments[i]
+  done = booked.book(plan.calendar, commitment.job.start, job)
+  rows.count(lane => (done[lane] > commitment.due) & (job.is_won[lane] != 0))
+}
+
+inline fn count_days(edit counts: List<Size>, done: Row, days: Days) {
+  var last: Day = 0
+  for lane in 0..lanes {
+    last = max(last, if done[lane] < days.end { done[lane] } else { 0 })
+  }
+
+  var before = 0
+  for day in max(rows.least(done), days.first)..=max(last, days.first) {
+    done_by = rows.count(lane => done[lane] <= day)
+    if done_by > before {
+      counts.grow_to(day - days.first + 1, 0)
+      counts[day - days.first] += done_by - before
+    }
+
+    before = done_by
+  }
+}

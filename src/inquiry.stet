@@ -1,0 +1,141 @@
+// Decides which counts to make, and makes them.
+//
+// A report prints the figures for a place or two. Of the others it only needs to know whether
+// they're safe, and often not even that. So this follows the search for a date as the futures so
+// far suggest that it will go, and orders just the counts that would settle each step. A wrong
+// guess costs time and nothing else, as it only stops when every step is settled.
+import ./advice
+import ./counting { Order, Simulator }
+import ./evidence { Evidence, Verdict }
+import ./forecast { Forecast, Trials }
+import ./plan { Plan }
+import ./units { Day }
+
+// Which report the forecast is for.
+pub type Question = suggest | judge(Day)
+
+// Every count that the report prints is exact. Any other may be worse than the true one, but never
+// by enough to change the report.
+pub fn run(plan: Plan, trials: Trials, seed: Int, question: Question) -> Forecast {
+  simulator = Simulator.new(plan, seed)
+  var evidence = Evidence.new(plan, trials)
+  var wanted = open_places(plan).map(place => in_full(plan, place))
+  loop {
+    // Counts that have fallen behind catch up first.
+    stage = wanted.map(order => evidence.next_stage_for(order)).min() else evidence.next_stage()
+    if evidence.is_last(stage) { return evidence.worst_case() }
+
+    orders = wanted.filter(order => evidence.next_stage_for(order) == stage)
+    (first, end) = evidence.futures_of(stage)
+    evidence.add(stage, orders, simulator.count(first, end, orders))
+    wanted = orders_for(plan, evidence, question)
+  }
+}
+
+// No date puts the new job between two commitments that are due on the same day.
+fn open_places(plan: Plan) -> List<Size> {
+  List<Size>
+    .filled_by(plan.commitments.size + 1, place => place)
+    .filter(place => plan.days_of(place).first < plan.days_of(place).end)
+}
+
+fn in_full(plan: Plan, place: Size) -> Order { Order { place, end: plan.commitments.size } }
+
+fn job_alone(place: Size) -> Order { Order { place, end: place } }
+
+// The dates that a report looks for, in the order in which they come.
+type Goal = first_confident | first_safe | next_unsafe
+
+fn orders_for(plan: Plan, evidence: Evidence, question: Question) -> List<Order> {
+  var orders = List<Order>()
+  var goal: Goal? = if question is :suggest { :first_confident } else { :first_safe }
+  first_over = evidence.first_over_risk() else plan.commitments.size
+  for place in open_places(plan) {
+    // The new job can't help a commitment that's ahead of it.
+    if place > first_over and goal != :first_confident { break }
+
+    var step = match goal else break {
+      :first_confident => seek_confident(plan, evidence, place)
+      :first_safe => seek_safe(plan, evidence, place)
+      :next_unsafe => seek_unsafe(plan, evidence, place)
+    }
+
+    if step.order is some(order) { orders.push(order) }
+    goal = if question is :judge(_) and step.goal == :next_unsafe { none } else { step.goal }
+  }
+
+  if question is :judge(due) {
+    place = advice.place_for(plan, due)
+    orders.retain(order => order.place != place)
+    orders.push(in_full(plan, place))
+    orders.sort_by(order => order.place)
+  }
+
+  orders.filter(order => not evidence.is_last(evidence.next_stage_for(order)))
+}
+
+// What has yet to be counted in one place, and what to look for in the next.
+data Step { order: Order?, goal: Goal? }
+
+// Within a place, a later day is at least as sure as an earlier one, and has the same risks.
+fn seek_confident(plan: Plan, evidence: Evidence, place: Size) -> Step {
+  confident = evidence.is_confident(place, Day(plan.days_of(place).end - 1))
+  if not confident.is_yes {
+    return Step { order: to_settle(confident, place), goal: :first_confident }
+  }
+
+  is_safe = promises(plan, evidence, place).are_kept
+  Step { order: in_full(plan, place), goal: if is_safe { :next_unsafe } else { :first_safe } }
+}
+
+fn seek_safe(plan: Plan, evidence: Evidence, place: Size) -> Step {
+  confident = evidence.is_confident(place, Day(plan.days_of(place).end - 1))
+  found = promises(plan, evidence, place)
+  if confident.is_yes and found.are_kept {
+    return Step { order: in_full(plan, place), goal: :next_unsafe }
+  }
+
+  Step { order: to_show_unsafe(confident, found, place), goal: :first_safe }
+}
+
+fn seek_unsafe(plan: Plan, evidence: Evidence, place: Size) -> Step {
+  confident = evidence.is_confident(place, plan.days_of(place).first)
+  found = promises(plan, evidence, place)
+  if confident.is_yes and found.are_kept {
+    return Step { order: found.order else to_settle(confident, place), goal: :next_unsafe }
+  }
+
+  Step { order: to_show_unsafe(confident, found, place), goal: none }
+}
+
+fn to_settle(confident: Verdict, place: Size) -> Order? {
+  if confident.is_settled { none } else { job_alone(place) }
+}
+
+// One settled reason is enough, and the new job alone is the cheaper one to count.
+fn to_show_unsafe(confident: Verdict, found: Promises, place: Size) -> Order? {
+  if not found.are_kept and found.order is none { return none }
+  if confident.is_yes { found.order } else { to_settle(confident, place) }
+}
+
+// Whether the commitments behind a place seem to stay within their risks, and the order that would
+// settle that, unless it's settled already.
+data Promises { are_kept: Bool, order: Order? }
+
+fn promises(plan: Plan, evidence: Evidence, place: Size) -> Promises {
+  var unsettled: Order? = none, witness: Order? = none, least_cost = F64.infinity()
+  for i in place..plan.commitments.size {
+    over = evidence.is_over_risk(place, i)
+    if over.is_yes and over.is_settled { return Promises { are_kept: false, order: none } }
+    if over.is_settled { continue }
+
+    unsettled = Order { place, end: i + 1 }
+    if over.is_yes {
+      // The new job has to be booked too, and so do the commitments in between.
+      cost = F64(i - place + 2) * evidence.futures_to_show(place, i)
+      if cost < least_cost { (witness, least_cost) = (unsettled, cost) }
+    }
+  }
+
+  Promises { are_kept: witness is none, order: witness else unsettled }
+}
