@@ -4,6 +4,7 @@ import ./diary { Diary }
 import ./futures { Batch, Dice, DrawnJob }
 import ./plan { Days, Plan }
 import ./rows { Row, lanes }
+import ./screen { Doubts, Idleness, Reach, Screen }
 import ./units { Day }
 
 // Asks for the new job to be booked in a place, and then the commitments behind it up to `end`.
@@ -17,16 +18,18 @@ pub data Outcome {
   done_on: List<Size> = [],
 }
 
-// What happens without the new job. The lists have a count for each commitment.
-pub data Baseline { won: List<Size>, late: List<Size> }
+// What every order shares: the screen's counts, and how often each commitment is late without the
+// job.
+pub data Baseline { doubts: Doubts, late: List<Size> }
 
 pub fn Baseline.new(plan: Plan) -> Baseline {
-  zeros = List<Size>.filled(plan.commitments.size, 0)
-  Baseline { won: zeros, late: zeros }
+  Baseline { doubts: Doubts.new(plan), late: List.filled(plan.commitments.size, 0) }
 }
 
 pub fn Baseline.add(edit self, other: Baseline) {
-  add_counts(edit @won, other.won)
+  add_counts(edit @doubts.won, other.doubts.won)
+  add_counts(edit @doubts.commitments, other.doubts.commitments)
+  add_counts(edit @doubts.new_job, other.doubts.new_job)
   add_counts(edit @late, other.late)
 }
 
@@ -51,11 +54,12 @@ pub fn add_counts(edit totals: List<Size>, counts: [Size]) {
 }
 
 // All that's needed to live through any of a plan's futures.
-pub type Simulator { plan: read Plan, dice: List<Dice>, new_dice: Dice }
+pub type Simulator { plan: read Plan, dice: List<Dice>, new_dice: Dice, screen: Screen }
 
 pub fn Simulator.new(plan: Plan, seed: Int) -> Simulator {
   dice = plan.commitments.map(commitment => Dice.new(commitment.job, plan.history, seed))
-  Simulator { plan, dice, new_dice: Dice.new(plan.new_job, plan.history, seed) }
+  new_dice = Dice.new(plan.new_job, plan.history, seed)
+  Simulator { plan, screen: Screen.new(plan, dice, new_dice), dice, new_dice }
 }
 
 // The futures are shared out in this many parts, so that a slow core doesn't hold up the others.
@@ -69,7 +73,9 @@ pub fn Simulator.count(self, first: Size, end: Size, orders: [Order]) -> Tally {
     var tally = Tally.new(@plan, orders), desk = Desk {}
     for number in batch_count * part / part_count..batch_count * (part + 1) / part_count {
       start = first + number * lanes
-      @count_batch(Batch.from(u32(start), end - start), orders, edit desk, edit tally)
+      batch = Batch.from(u32(start), end - start)
+      grades = @screen.run(@dice, @new_dice, batch, edit desk.idleness, edit tally.baseline.doubts)
+      @count_batch(batch, @screen.reach_of(rows.greatest(grades)), orders, edit desk, edit tally)
     }
 
     tally
@@ -82,6 +88,7 @@ pub fn Simulator.count(self, first: Size, end: Size, orders: [Order]) -> Tally {
 
 // Working memory, which is reused from one batch to the next.
 type Desk {
+  idleness: Idleness = Idleness.new(),
   commitments: List<DrawnJob> = [],
   new_job: DrawnJob = DrawnJob {},
   without: Diary = Diary.new(),
@@ -91,36 +98,41 @@ type Desk {
 simd fn Simulator.count_batch(
   self,
   batch: Batch,
+  reach: Reach,
   orders: [Order],
   edit desk: Desk,
   edit tally: Tally,
 ) {
   // The batch is drawn once, and every comparison then reads the same one.
-  desk.commitments.grow_to(@dice.size, DrawnJob {})
-  for i, dice in @dice { dice.draw(batch, edit desk.commitments[i]) }
+  desk.commitments.grow_to(reach.commitments, DrawnJob {})
+  for i, dice in @dice[..reach.commitments] { dice.draw(batch, edit desk.commitments[i]) }
   @new_dice.draw(batch, edit desk.new_job)
 
   desk.without.clear()
   var next = 0
-  for place in 0..=@dice.size {
+  for place in 0..reach.places {
     // Here `without` holds the commitments that are ahead of this place.
     if orders.get(next) is some(order) and order.place == place {
       edit outcome = tally.outcomes[next]
       desk.with_job.copy_from(desk.without)
       done = desk.with_job.book(@plan.calendar, @plan.new_job.start, desk.new_job)
       count_days(edit outcome.done_on, done, @plan.days_of(place))
-      for i in place..order.end {
+      for i in place..min(order.end, reach.commitments) {
         outcome.late[i - place] += count_late(edit desk.with_job, @plan, i, desk.commitments[i])
       }
 
       next += 1
     }
 
-    if place < @dice.size {
+    if place < reach.commitments {
       job = desk.commitments[place]
       tally.baseline.late[place] += count_late(edit desk.without, @plan, place, job)
-      tally.baseline.won[place] += rows.count(lane => job.is_won[lane] != 0)
     }
+  }
+
+  // In the places that are left, the new job is sure to be done by the first day.
+  for edit outcome in tally.outcomes[next..] {
+    add_counts(edit outcome.done_on, [Size(batch.size)])
   }
 }
 

@@ -124,7 +124,9 @@ fn Evidence.in_rest(self, count: Size) -> Size {
 pub fn Evidence.first_over_risk(self) -> Size? {
   baseline = @baselines[@next_stage()]
   for i, commitment in @plan.commitments {
-    if advice.is_over_risk(baseline.late[i], baseline.won[i], commitment.allowed_risk) { return i }
+    if advice.is_over_risk(baseline.late[i], baseline.doubts.won[i], commitment.allowed_risk) {
+      return i
+    }
   }
 
   none
@@ -133,23 +135,33 @@ pub fn Evidence.first_over_risk(self) -> Size? {
 // Whether commitment `i` is over its risk, if the new job is ahead of it in `place`.
 pub fn Evidence.is_over_risk(self, place: Size, i: Size) -> Verdict {
   count = @places[place].behind[i - place]
-  (won, allowed) = (@baselines[@next_stage()].won[i], @plan.commitments[i].allowed_risk)
+  (won, allowed) = (@baselines[@next_stage()].doubts.won[i], @plan.commitments[i].allowed_risk)
   verdict(
     is_surely: advice.is_over_risk(count.late, @at_most(won), allowed),
     is_possibly: advice.is_over_risk(@most_late(count, i), @at_least(won), allowed),
-    is_probably: advice.is_over_risk(count.late, @baselines[count.stages].won[i], allowed),
+    is_probably: advice.is_over_risk(count.late, @baselines[count.stages].doubts.won[i], allowed),
   )
 }
 
-// It's taken to be late in every future that wins it and hasn't been counted.
+// It's taken to be late in every future that the screen left in doubt, and that hasn't been
+// counted.
 fn Evidence.most_late(self, count: LateCount, i: Size) -> Size {
-  count.late + @at_most(@baselines[@next_stage()].won[i]) - @baselines[count.stages].won[i]
+  in_doubt = @at_most(@baselines[@next_stage()].doubts.commitments[i])
+  count.late + in_doubt - @baselines[count.stages].doubts.commitments[i]
+}
+
+// The futures that haven't been counted for a place, but in which the screen found that the new job
+// is done by its first day.
+fn Evidence.sure_of_job(self, place: Size) -> Size {
+  stages = @places[place].stages
+  in_doubt = @at_most(@baselines[@next_stage()].doubts.new_job[place])
+  @trials - @ends[stages] - (in_doubt - @baselines[stages].doubts.new_job[place])
 }
 
 // Roughly how many more futures it will take to show that commitment `i` is over its risk.
 pub fn Evidence.futures_to_show(self, place: Size, i: Size) -> F64 {
   count = @places[place].behind[i - place]
-  won = @at_most(@baselines[@next_stage()].won[i])
+  won = @at_most(@baselines[@next_stage()].doubts.won[i])
   limit = F64(won) * F64(@plan.commitments[i].allowed_risk) / F64(certain)
   (limit + 1.0 - F64(count.late)) * F64(@ends[count.stages]) / F64(count.late)
 }
@@ -161,7 +173,7 @@ pub fn Evidence.is_confident(self, place: Size, due: Day) -> Verdict {
   seen = @ends[counts.stages]
   confidence = @plan.confidence
   verdict(
-    is_surely: on_time * certain >= @trials * confidence,
+    is_surely: (on_time + @sure_of_job(place)) * certain >= @trials * confidence,
     is_possibly: (on_time + @trials - seen) * certain >= @trials * confidence,
     is_probably: on_time * certain >= seen * confidence,
   )
@@ -178,7 +190,7 @@ pub fn Evidence.worst_case(self) -> Forecast {
 
     days = @plan.days_of(place)
     is_last = place == @plan.commitments.size
-    var on_time: Size = 0
+    var on_time = @sure_of_job(place)
     for i in 0..(if is_last { max(counts.done_on.size, 1) } else { days.end - days.first }) {
       on_time += counts.done_on.get(i) else 0
       on_time_by_day.push(on_time)
@@ -187,7 +199,7 @@ pub fn Evidence.worst_case(self) -> Forecast {
 
   Forecast {
     trials: @trials,
-    won: baseline.won,
+    won: baseline.doubts.won,
     late_without: baseline.late,
     late_with,
     on_time_by_day,

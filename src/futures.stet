@@ -92,7 +92,7 @@ fn overrun(estimate: Quarters, past: PastJob) -> Int {
   (Int(estimate) * Int(past.actual)).ceil_div(past.estimate)
 }
 
-type RoundDice { wait: Wait, wait_die: Die, work_by_past_job: Table }
+pub type RoundDice { pub readonly wait: Wait, wait_die: Die, pub readonly work_by_past_job: Table }
 
 // All that's needed to draw one job in any future.
 pub type Dice {
@@ -100,7 +100,7 @@ pub type Dice {
   win_die: Die,
   past_job_count: u32,
   past_job_die: Die,
-  rounds: List<RoundDice>,
+  pub readonly rounds: List<RoundDice>,
 }
 
 pub fn Dice.new(job: Job, history: History, seed: Int) -> Dice {
@@ -129,17 +129,12 @@ pub simd fn Dice.draw(self, batch: Batch, edit job: DrawnJob) {
   // All the rounds share one past job, since a job that's harder than it looked stays so.
   past_jobs = @draw_past_jobs(batch)
   for i, round in @rounds {
-    var work = @look_up(round.work_by_past_job, batch, past_jobs)
-    for lane in 0..lanes {
-      work[lane] = if is_won[lane] != 0 { work[lane] } else { 0 }
-    }
-
-    job.rounds[i].work = work
+    job.rounds[i].work = rows.only_where(is_won, @look_up(round.work_by_past_job, batch, past_jobs))
     job.rounds[i].wait = round.draw_waits(batch)
   }
 }
 
-inline fn Dice.draw_wins(self, batch: Batch) -> Row {
+pub inline fn Dice.draw_wins(self, batch: Batch) -> Row {
   var is_won: Row = [0; lanes]
   for lane in 0..lanes {
     is_won[lane] = if u16(lane) < batch.size { 1 } else { 0 }
@@ -157,11 +152,11 @@ inline fn Dice.draw_wins(self, batch: Batch) -> Row {
 }
 
 // A lane can't number the past jobs of a very long history, so `look_up` then draws them itself.
-inline fn Dice.draw_past_jobs(self, batch: Batch) -> Row {
+pub inline fn Dice.draw_past_jobs(self, batch: Batch) -> Row {
   if u16.of(@past_job_count) is some(count) { @past_job_die.roll(batch, count) } else { [0; lanes] }
 }
 
-inline fn Dice.look_up(self, by_past_job: Table, batch: Batch, past_jobs: Row) -> Row {
+pub inline fn Dice.look_up(self, by_past_job: Table, batch: Batch, past_jobs: Row) -> Row {
   if @past_job_count <= u16.max_value() { return by_past_job.look_up(past_jobs) }
   rows.one_by_one(lane => by_past_job.at(@past_job_die.roll_one(batch, lane, @past_job_count)))
 }
@@ -176,4 +171,26 @@ inline fn RoundDice.draw_waits(self, batch: Batch) -> Row {
   var waits = @wait_die.roll(batch, spread + 1)
   for lane in 0..lanes { waits[lane] += shortest }
   waits
+}
+
+// The draws of a wait fall in this many equal bands, from the shortest to the longest. A future's
+// band is quicker to find than its wait, as it's just the top bits of the hash.
+pub const wait_bands = 32
+
+const band_width = (1 << 32) / wait_bands
+
+pub inline fn RoundDice.draw_bands(self, batch: Batch) -> Row {
+  var bands: Row = [0; lanes]
+  for lane in 0..lanes {
+    bands[lane] = u16(@wait_die.unfolded_bits(batch.folded[lane]) >> 16)
+  }
+
+  for lane in 0..lanes { bands[lane] /= band_width >> 16 }
+  bands
+}
+
+// The longest wait that a future in this band can have.
+pub fn RoundDice.longest_in(self, band: Int) -> Int {
+  sides = Int(@wait.longest - @wait.shortest) + 1
+  @wait.shortest + ((((band + 1) * band_width - 1) * sides) >> 32)
 }

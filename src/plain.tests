@@ -65,11 +65,11 @@ fn count_late(edit used: List<Int>, plan: Plan, i: Int, steps: [Step]) -> Size {
 // The counts with the new job in one place.
 data Place { late: List<Size>, done_days: List<Int> = [] }
 
-pub fn run(plan: Plan, trials: Trials, seed: Int) -> Forecast {
+pub fn run(plan: Plan, trials: Trials, seed: Int, first: Int = 0) -> Forecast {
   count = plan.commitments.size
   var won = List<Size>.filled(count, 0), late_without = List<Size>.filled(count, 0)
   var places = List.filled(count + 1, Place { late: List.filled(count, 0) })
-  for future in 0..trials {
+  for future in first..first + trials {
     drawn = plan.commitments.map(each => steps_of(each.job, plan.history, seed, future))
     new_steps = steps_of(plan.new_job, plan.history, seed, future)
     var without = List<Int>()

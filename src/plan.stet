@@ -6,7 +6,7 @@ import ./units { Chance, Day, Quarters, certain }
 pub data Wait { shortest: u16 = 0, longest: u16 = 0 } where shortest <= longest
 
 // A stretch of work that can begin once the wait before it is over.
-pub data Round { wait: Wait = Wait {}, estimate: Quarters }
+pub data Round { wait: Wait = Wait {}, estimate: Quarters } where estimate > 0
 
 pub data Job {
   name: Text,
@@ -18,7 +18,7 @@ pub data Job {
 // A job that already has a deadline: a client's, or that of a proposal which has been sent.
 pub data Commitment { job: Job, due: Day, allowed_risk: Chance }
 
-pub data PastJob { estimate: Quarters, actual: Quarters } where estimate > 0
+pub data PastJob { estimate: Quarters, actual: Quarters } where estimate > 0 and actual > 0
 
 pub type History = List<PastJob> where it.size > 0
 

@@ -8,6 +8,24 @@ pub const lanes = 128
 pub type Row = [u16; lanes]
 pub type ByteRow = [u8; lanes]
 
+inline fn combine(a: Row, b: Row, operation: fn(u16, u16) -> u16) -> Row {
+  var row: Row = [0; lanes]
+  for lane in 0..lanes { row[lane] = operation(a[lane], b[lane]) }
+  row
+}
+
+// A sum stops at the largest u16, and a difference stops at 0.
+pub inline fn plus(a: Row, b: Row) -> Row { combine(a, b, (x, y) => x.saturating_add(y)) }
+pub inline fn minus(a: Row, b: Row) -> Row { combine(a, b, (x, y) => x.saturating_sub(y)) }
+
+pub inline fn larger(a: Row, b: Row) -> Row { combine(a, b, (x, y) => max(x, y)) }
+pub inline fn smaller(a: Row, b: Row) -> Row { combine(a, b, (x, y) => min(x, y)) }
+
+// Returns `row`, with 0 wherever `flags` has 0.
+pub inline fn only_where(flags: Row, row: Row) -> Row {
+  combine(flags, row, (flag, x) => if flag != 0 { x } else { 0 })
+}
+
 // The number of lanes that pass a test.
 pub inline fn count(passes: fn(Int) -> Bool) -> Size {
   var total = 0

@@ -1,0 +1,336 @@
+// Finds, without booking anything, the futures in which a job is sure to be on time.
+//
+// Here time is counted in free quarter hours from the start of the plan. Take a job together with
+// those ahead of it. Until it's done, each quarter hour either goes to one of them or is *idle*,
+// and it can only be idle before the job starts or while it waits for feedback. So it's done by
+//
+//   all of their work + the idle time before its start + the most hours that its waits can span.
+//
+// That holds in whatever order the others are worked on, so one bound covers every place that the
+// new job could have. A job whose bound passes its deadline is *in doubt*, and has to be booked to
+// find out. Sums stop at the largest u16, which is taken to be past every deadline.
+import ./futures { Batch, Dice, RoundDice, wait_bands }
+import ./plan { Job, Plan }
+import ./rows { Row, Table, lanes }
+
+// A moment, or a length of time, in free quarter hours.
+type Time = u16
+
+fn time_of(quarters: Int) -> Time { Time(min(quarters, Time.max_value())) }
+
+// The free quarter hours before each day, as far as the last one that's named in the plan.
+type Timeline { before: List<Int>, spans: Map<Int, Time> = Map() }
+
+fn Timeline.new(plan: Plan) -> Timeline {
+  var last = plan.new_job.start
+  for commitment in plan.commitments { last = max(last, max(commitment.due, commitment.job.start)) }
+
+  var before = List.filled(Int(last) + 2, 0)
+  for workday in plan.calendar.workdays {
+    if workday.day > last { break }
+    before[Int(workday.day) + 1] = workday.quarters
+  }
+
+  for day in 1..before.size { before[day] += before[day - 1] }
+  Timeline { before }
+}
+
+fn Timeline.start_of(self, day: Int) -> Int { @before[min(day, @before.size - 1)] }
+
+// The first time at which a job would be late.
+fn Timeline.late_from(self, job: Job, due: Int) -> Time {
+  if due < job.start { 0 } else { time_of(@start_of(due + 1) + 1) }
+}
+
+// The most free hours that there are in this many days running.
+fn Timeline.span_of(edit self, days: Int) -> Time {
+  length = min(days, @before.size - 1)
+  if @spans.get(length) is some(span) { return span }
+
+  var most = 0
+  for end in length..@before.size { most = max(most, @before[end] - @before[end - length]) }
+  @spans[length] = time_of(most)
+  time_of(most)
+}
+
+// A wait whose length varies, and the most hours that it can span in each band of its draws.
+type VaryingWait { round: Size, span_by_band: [Time; wait_bands] }
+
+// What the screen needs to know of a job, worked out for each draw that it could have.
+type Profile {
+  start: Time,
+  first_ready: Time,  // Its first round is ready by then.
+  first_by_past_job: Table,
+  rest_by_past_job: Table,
+  least_last: Time,  // Its last round takes at least this long.
+  fixed_waits: Time,
+  varying_waits: List<VaryingWait>,
+}
+
+fn Profile.new(job: Job, dice: Dice, past_job_count: Size, edit timeline: Timeline) -> Profile {
+  var fixed_waits = 0, varying_waits = List<VaryingWait>()
+  for i, round in dice.rounds {
+    if round.wait.shortest == round.wait.longest {
+      fixed_waits += timeline.span_of(round.wait.longest)
+    } else {
+      var span_by_band = [Time(0); wait_bands]
+      for band in 0..wait_bands {
+        span_by_band[band] = timeline.span_of(round.longest_in(band))
+      }
+
+      varying_waits.push(VaryingWait { round: i, span_by_band })
+    }
+  }
+
+  first = dice.rounds.first_items(1)
+  first_wait = first.sum(round => Int(round.wait.longest))
+  last_work = work_of(dice.rounds.last_items(1), past_job_count)
+  Profile {
+    start: time_of(timeline.start_of(job.start)),
+    first_ready: time_of(timeline.start_of(job.start + first_wait)),
+    first_by_past_job: Table.of(work_of(first, past_job_count)),
+    rest_by_past_job: Table.of(work_of(dice.rounds[first.size..], past_job_count)),
+    least_last: last_work.min() else 0,
+    fixed_waits: time_of(fixed_waits),
+    varying_waits,
+  }
+}
+
+// The work of some rounds together, if they go as each past job did.
+fn work_of(rounds: [RoundDice], past_job_count: Size) -> List<Time> {
+  List.filled_by(past_job_count, past => {
+    time_of(rounds.sum(round => Int(round.work_by_past_job.at(past))))
+  })
+}
+
+// A job in one batch of futures. Where it isn't won, it has no work.
+type Outline { is_won: Row, first: Row, rest: Row, waits: Row }
+
+inline fn Profile.draw(self, dice: Dice, batch: Batch) -> Outline {
+  var waits: Row = [@fixed_waits; lanes]
+  for wait in @varying_waits {
+    bands = dice.rounds[wait.round].draw_bands(batch)
+    var spans: Row = [0; lanes]
+    for lane in 0..lanes {
+      spans[lane] = wait.span_by_band[Int(bands[lane] & (wait_bands - 1))]
+    }
+
+    waits = rows.plus(waits, spans)
+  }
+
+  is_won = dice.draw_wins(batch)
+  past_jobs = dice.draw_past_jobs(batch)
+  Outline {
+    is_won,
+    first: rows.only_where(is_won, dice.look_up(@first_by_past_job, batch, past_jobs)),
+    rest: rows.only_where(is_won, dice.look_up(@rest_by_past_job, batch, past_jobs)),
+    waits,
+  }
+}
+
+// To bound the idle time, time is cut into slices of this length. Shorter ones give a closer bound,
+// but take longer to go through.
+const slice_length = 128
+
+// The work that's known to be ready by the start of a slice.
+type TimeSlice {
+  newly_ready: Row = [0; lanes],
+  ready: Row = [0; lanes],  // That's the sum of `newly_ready`, from slice 1 to this one.
+  // The bound for the start of this slice, before slice 0 is taken off.
+  most_idle: Row = [0; lanes],
+}
+
+// Bounds the time that a set of jobs leaves idle. At an idle moment, all the work that was ready by
+// then has been done, so the idle time until then is at most the moment less that work.
+pub type Idleness {
+  slices: List<TimeSlice> = [],
+  first_stale: Size = 1,  // From this slice on, `ready` and `most_idle` are out of date.
+}
+
+pub fn Idleness.new() -> Idleness { Idleness {} }
+
+inline fn Idleness.clear(edit self, slice_count: Size) {
+  @slices.grow_to(slice_count, TimeSlice {})
+  for edit slice in @slices { slice.newly_ready = [0; lanes] }
+  @first_stale = 1
+}
+
+// Adds work that's ready by the same time in every future.
+inline fn Idleness.add_at(edit self, ready: Time, work: Row) {
+  number = Int(ready).ceil_div(slice_length)
+  if number >= @slices.size { return }
+
+  @slices[number].newly_ready = rows.plus(@slices[number].newly_ready, work)
+  if number > 0 { @first_stale = min(@first_stale, number) }
+}
+
+inline fn Idleness.add(edit self, ready: Row, work: Row) {
+  var numbers: Row = [0; lanes]
+  for lane in 0..lanes { numbers[lane] = ready[lane] / slice_length + 1 }
+
+  first = Int(rows.least(numbers))
+  for number in first..min(Int(rows.greatest(numbers)) + 1, @slices.size) {
+    var sums = @slices[number].newly_ready
+    for lane in 0..lanes {
+      sums[lane] = if numbers[lane] == u16(number) {
+        sums[lane].saturating_add(work[lane])
+      } else {
+        sums[lane]
+      }
+    }
+
+    @slices[number].newly_ready = sums
+  }
+
+  @first_stale = min(@first_stale, first)
+}
+
+inline fn Idleness.before(edit self, end: Time) -> Row {
+  if end == 0 { return [0; lanes] }
+
+  last = Int(end - 1) / slice_length
+  known = min(@first_stale - 1, last)
+  var ready = @slices[known].ready, most_idle = @slices[known].most_idle
+  for number in known + 1..=last {
+    most_idle = rows.larger(most_idle, rows.minus([Time(number * slice_length); lanes], ready))
+    ready = rows.plus(ready, @slices[number].newly_ready)
+    @slices[number].ready = ready
+    @slices[number].most_idle = most_idle
+  }
+
+  @first_stale = max(@first_stale, last + 1)
+  most_idle = rows.larger(most_idle, rows.minus([end; lanes], ready))
+  rows.minus(most_idle, @slices[0].newly_ready)
+}
+
+// Bounds the idle time once the new job is among the others. `idle` is the bound without it, and
+// `before_new` is that for the time before its first round is ready. The last idle moment either
+// comes before that round, or during one of the job's waits, or after all of its work.
+inline fn idle_with(new_job: Outline, idle: Row, before_new: Row) -> Row {
+  after_first = rows.minus(idle, new_job.first)
+  in_a_wait = rows.smaller(after_first, rows.plus(before_new, new_job.waits))
+  after_all = rows.minus(after_first, new_job.rest)
+  rows.larger(rows.smaller(before_new, idle), rows.larger(in_a_wait, after_all))
+}
+
+// How many futures the screen has found of each kind.
+pub data Doubts {
+  won: List<Size>,  // These two have a count for each commitment.
+  commitments: List<Size>,
+  // For each place, those in which it might not be done by the place's first day.
+  new_job: List<Size>,
+}
+
+pub fn Doubts.new(plan: Plan) -> Doubts {
+  zeros = List<Size>.filled(plan.commitments.size, 0)
+  Doubts { won: zeros, commitments: zeros, new_job: List.filled(zeros.size + 1, 0) }
+}
+
+// How far a future has to be lived through: the new job in the first `places` places, and the first
+// `commitments` commitments. Everything after those is on time.
+pub data Reach { places: Size, commitments: Size }
+
+// A reach is kept in a lane as a grade, which is rounded up if there are too many reaches for each
+// to have its own.
+pub const grade_count = 128
+
+pub type Screen {
+  profiles: List<Profile>,
+  new_profile: Profile,
+  late_from: List<Time>,       // This is for each commitment.
+  new_late_from: List<Time?>,  // This is for each place that has any days.
+  slice_count: Size,
+  reaches_per_grade: Int where it > 0,
+}
+
+pub fn Screen.new(plan: Plan, dice: [Dice], new_dice: Dice) -> Screen {
+  var timeline = Timeline.new(plan), profiles = List<Profile>()
+  for i, commitment in plan.commitments {
+    profiles.push(Profile.new(commitment.job, dice[i], plan.history.size, edit timeline))
+  }
+
+  new_profile = Profile.new(plan.new_job, new_dice, plan.history.size, edit timeline)
+  last_start = max(new_profile.first_ready, profiles.map(profile => profile.start).max() else 0)
+  Screen {
+    profiles,
+    new_profile,
+    late_from: plan.commitments.map(each => timeline.late_from(each.job, each.due)),
+    new_late_from: List.filled_by(dice.size + 1, place => {
+      days = plan.days_of(place)
+      if days.first < days.end { timeline.late_from(plan.new_job, days.first) } else { none }
+    }),
+    slice_count: Int(last_start) / slice_length + 1,
+    reaches_per_grade: (2 * dice.size + 1).ceil_div(grade_count - 1),
+  }
+}
+
+inline fn Screen.grade_of(self, reach: Reach) -> u16 {
+  u16((reach.places + reach.commitments).ceil_div(@reaches_per_grade))
+}
+
+pub fn Screen.reach_of(self, grade: u16) -> Reach {
+  both = min(grade * @reaches_per_grade, 2 * @profiles.size + 1)
+  Reach { places: both.ceil_div(2), commitments: both / 2 }
+}
+
+// Adds a batch to `doubts`, and returns the grade of each future.
+pub simd fn Screen.run(
+  self,
+  dice: [Dice],
+  new_dice: Dice,
+  batch: Batch,
+  edit idleness: Idleness,
+  edit doubts: Doubts,
+) -> Row {
+  idleness.clear(@slice_count)
+  new_job = @new_profile.draw(new_dice, batch)
+  var work = rows.plus(new_job.first, new_job.rest), grades: Row = [0; lanes]
+  for place in 0..=@profiles.size {
+    before_new = idleness.before(@new_profile.first_ready)
+    if @new_late_from[place] is some(late_from) {
+      done = rows.plus(work, rows.plus(before_new, new_job.waits))
+      grade = @grade_of(Reach { places: place + 1, commitments: place })
+      doubts.new_job[place] += mark_doubts(edit grades, grade, new_job.is_won, done, late_from)
+    }
+
+    profile = @profiles.get(place) else break
+    job = profile.draw(dice[place], batch)
+    var idle = job.waits
+    if profile.start > 0 {
+      idle = rows.plus(idle, idle_with(new_job, idleness.before(profile.start), before_new))
+    }
+
+    work = rows.plus(work, rows.plus(job.first, job.rest))
+    grade = @grade_of(Reach { places: place + 1, commitments: place + 1 })
+    doubts.commitments[place] += mark_doubts(
+      edit grades,
+      grade,
+      job.is_won,
+      rows.plus(work, idle),
+      @late_from[place],
+    )
+    doubts.won[place] += rows.count(lane => job.is_won[lane] != 0)
+
+    // The later rounds are all taken to be ready when the last one is.
+    idleness.add_at(profile.first_ready, job.first)
+    idleness.add(rows.plus(rows.minus(work, [profile.least_last; lanes]), idle), job.rest)
+  }
+
+  grades
+}
+
+// Gives `grade` to the futures in which a job is in doubt, and returns how many there are.
+inline fn mark_doubts(
+  edit grades: Row,
+  grade: u16,
+  is_won: Row,
+  done: Row,
+  late_from: Time,
+) -> Size {
+  for lane in 0..lanes {
+    is_in_doubt = (done[lane] >= late_from) & (is_won[lane] != 0)
+    grades[lane] = if is_in_doubt { grade } else { grades[lane] }
+  }
+
+  rows.count(lane => (done[lane] >= late_from) & (is_won[lane] != 0))
+}
