@@ -2,6 +2,7 @@
 import parallel
 import ./diary { Diary }
 import ./futures { Batch, Dice, DrawnJob }
+import ./lineup { Lineup }
 import ./plan { Days, Plan }
 import ./rows { Row, lanes }
 import ./screen { Doubts, Idleness, Reach, Screen }
@@ -70,12 +71,11 @@ pub fn Simulator.count(self, first: Size, end: Size, orders: [Order]) -> Tally {
   batch_count = (end - first).ceil_div(lanes)
   part_count = min(batch_count, max_parts)
   tallies = parallel.filled_by(part_count, part => {
+    part_first = first + batch_count * part / part_count * lanes
+    part_end = min(first + batch_count * (part + 1) / part_count * lanes, end)
     var tally = Tally.new(@plan, orders), desk = Desk {}
-    for number in batch_count * part / part_count..batch_count * (part + 1) / part_count {
-      start = first + number * lanes
-      batch = Batch.from(u32(start), end - start)
-      grades = @screen.run(@dice, @new_dice, batch, edit desk.idleness, edit tally.baseline.doubts)
-      @count_batch(batch, @screen.reach_of(rows.greatest(grades)), orders, edit desk, edit tally)
+    for start in part_first..part_end by lineup.max_size {
+      @count_lineup(start, min(start + lineup.max_size, part_end), orders, edit desk, edit tally)
     }
 
     tally
@@ -89,10 +89,34 @@ pub fn Simulator.count(self, first: Size, end: Size, orders: [Order]) -> Tally {
 // Working memory, which is reused from one batch to the next.
 type Desk {
   idleness: Idleness = Idleness.new(),
+  lineup: Lineup = Lineup.new(),
   commitments: List<DrawnJob> = [],
   new_job: DrawnJob = DrawnJob {},
   without: Diary = Diary.new(),
   with_job: Diary = Diary.new(),
+}
+
+// Screens some futures, sorts them, and then books what's still in doubt.
+simd fn Simulator.count_lineup(
+  self,
+  first: Size,
+  end: Size,
+  orders: [Order],
+  edit desk: Desk,
+  edit tally: Tally,
+) {
+  desk.lineup.restart(u32(first))
+  for start in first..end by lanes {
+    batch = Batch.from(u32(start), end - start)
+    findings = @screen.run(@dice, @new_dice, batch, edit desk.idleness, edit tally.baseline.doubts)
+    desk.lineup.add(findings, batch.size)
+  }
+
+  desk.lineup.sort()
+  for number in 0..desk.lineup.batch_count() {
+    (batch, grade) = desk.lineup.batch(number)
+    @count_batch(batch, @screen.reach_of(grade), orders, edit desk, edit tally)
+  }
 }
 
 simd fn Simulator.count_batch(

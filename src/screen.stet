@@ -273,7 +273,10 @@ pub fn Screen.reach_of(self, grade: u16) -> Reach {
   Reach { places: both.ceil_div(2), commitments: both / 2 }
 }
 
-// Adds a batch to `doubts`, and returns the grade of each future.
+// The grade of each future's reach, and all the work that's within that reach.
+pub data Findings { grades: Row = [0; lanes], loads: Row = [0; lanes] }
+
+// Screens a batch, and adds it to `doubts`.
 pub simd fn Screen.run(
   self,
   dice: [Dice],
@@ -281,16 +284,18 @@ pub simd fn Screen.run(
   batch: Batch,
   edit idleness: Idleness,
   edit doubts: Doubts,
-) -> Row {
+) -> Findings {
   idleness.clear(@slice_count)
   new_job = @new_profile.draw(new_dice, batch)
-  var work = rows.plus(new_job.first, new_job.rest), grades: Row = [0; lanes]
+  var work = rows.plus(new_job.first, new_job.rest), findings = Findings {}
   for place in 0..=@profiles.size {
     before_new = idleness.before(@new_profile.first_ready)
     if @new_late_from[place] is some(late_from) {
       done = rows.plus(work, rows.plus(before_new, new_job.waits))
       grade = @grade_of(Reach { places: place + 1, commitments: place })
-      doubts.new_job[place] += mark_doubts(edit grades, grade, new_job.is_won, done, late_from)
+      doubts.new_job[place] += findings.note(grade, work, lane => {
+        (done[lane] >= late_from) & (new_job.is_won[lane] != 0)
+      })
     }
 
     profile = @profiles.get(place) else break
@@ -302,13 +307,11 @@ pub simd fn Screen.run(
 
     work = rows.plus(work, rows.plus(job.first, job.rest))
     grade = @grade_of(Reach { places: place + 1, commitments: place + 1 })
-    doubts.commitments[place] += mark_doubts(
-      edit grades,
-      grade,
-      job.is_won,
-      rows.plus(work, idle),
-      @late_from[place],
-    )
+    (done, late_from) = (rows.plus(work, idle), @late_from[place])
+    doubts.commitments[place] += findings.note(grade, work, lane => {
+      (done[lane] >= late_from) & (job.is_won[lane] != 0)
+    })
+
     doubts.won[place] += rows.count(lane => job.is_won[lane] != 0)
 
     // The later rounds are all taken to be ready when the last one is.
@@ -316,21 +319,15 @@ pub simd fn Screen.run(
     idleness.add(rows.plus(rows.minus(work, [profile.least_last; lanes]), idle), job.rest)
   }
 
-  grades
+  findings
 }
 
-// Gives `grade` to the futures in which a job is in doubt, and returns how many there are.
-inline fn mark_doubts(
-  edit grades: Row,
-  grade: u16,
-  is_won: Row,
-  done: Row,
-  late_from: Time,
-) -> Size {
+// Notes the futures in which a job is in doubt, and returns how many there are.
+inline fn Findings.note(edit self, grade: u16, load: Row, is_in_doubt: fn(Int) -> Bool) -> Size {
   for lane in 0..lanes {
-    is_in_doubt = (done[lane] >= late_from) & (is_won[lane] != 0)
-    grades[lane] = if is_in_doubt { grade } else { grades[lane] }
+    @grades[lane] = if is_in_doubt(lane) { grade } else { @grades[lane] }
+    @loads[lane] = if is_in_doubt(lane) { load[lane] } else { @loads[lane] }
   }
 
-  rows.count(lane => (done[lane] >= late_from) & (is_won[lane] != 0))
+  rows.count(is_in_doubt)
 }

@@ -12,8 +12,8 @@ fn screen_futures(plan: Plan, seed: Int, first: u32, size: Size) -> (Doubts, Lis
   new_dice = Dice.new(plan.new_job, plan.history, seed)
   screen = Screen.new(plan, dice, new_dice)
   var doubts = Doubts.new(plan), idleness = Idleness.new()
-  grades = screen.run(dice, new_dice, Batch.from(first, size), edit idleness, edit doubts)
-  (doubts, grades[..size].map(grade => screen.reach_of(grade)))
+  findings = screen.run(dice, new_dice, Batch.from(first, size), edit idleness, edit doubts)
+  (doubts, findings.grades[..size].map(grade => screen.reach_of(grade)))
 }
 
 // Whatever is late in the plain version, in any place, was left in doubt and is within reach.
