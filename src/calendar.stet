@@ -47,12 +47,19 @@ pub type DayCount = Int where 1 <= it <= max_days
 
 pub data Workday { day: Day, quarters: DailyQuarters }
 
+// A diary reads this many low bytes at once, from any workday on.
+pub const low_bytes_padding = 320
+
 pub type Calendar {
   pub readonly first: Date,
   pub readonly day_count: DayCount,
   // These are in order, and leave out the days with no hours.
   pub readonly workdays: List<Workday>,
+  pub readonly longest_day: DailyQuarters,
+  // The low byte of each workday's number, and then `low_bytes_padding` zeros.
+  pub readonly low_bytes: List<u8>,
   positions: List<u16>,  // For each day, how many workdays come before it.
+  totals: List<u32>,     // The quarter hours before each workday, and then all of them.
 }
 
 // Covers `day_count` days from `first`, or fewer if that would pass the year 9999.
@@ -65,7 +72,15 @@ pub fn Calendar.new(availability: Availability, first: Date, day_count: DayCount
     if quarters > 0 { workdays.push(Workday { day: Day(day), quarters }) }
   }
 
-  Calendar { first, day_count: positions.size, workdays, positions }
+  var totals = List.filled(workdays.size + 1, u32(0)), longest_day: DailyQuarters = 0
+  var low_bytes = List.filled(workdays.size + low_bytes_padding, u8(0))
+  for i, workday in workdays {
+    totals[i + 1] = totals[i] + workday.quarters
+    low_bytes[i] = u8.wrap(workday.day)
+    longest_day = max(longest_day, workday.quarters)
+  }
+
+  Calendar { first, day_count: positions.size, workdays, longest_day, low_bytes, positions, totals }
 }
 
 pub fn Calendar.date_of(self, day: Day) -> Date {
@@ -84,3 +99,6 @@ pub fn Calendar.day_of(self, date: Date) -> Day? {
 pub fn Calendar.position_from(self, day: Day) -> Size {
   if day < @positions.size { @positions[day] } else { @workdays.size }
 }
+
+// The quarter hours of all the workdays before this position.
+pub fn Calendar.quarters_before(self, position: Size) -> Int { @totals[position] }

@@ -4,8 +4,9 @@
 // as booking whole jobs in the order of their deadlines, each into the first hours that the others
 // left free. That way all the lanes are on the same round and the same day, and none needs a queue.
 import hint
-import ./calendar { Calendar, Workday }
+import ./calendar { Calendar, Workday, low_bytes_padding }
 import ./futures { DrawnJob }
+import ./pieces { Piece, Pieces }
 import ./rows { ByteRow, Row, lanes }
 import ./units { Day, Quarters }
 
@@ -38,122 +39,180 @@ pub fn Diary.copy_from(edit self, other: Diary) {
   (@first_open, @first_blank) = (first, end)
 }
 
-// A round that's being booked.
-type Booking {
-  at: Size,   // The position of the next workday to try.
-  left: Row,  // The work that has yet to be booked.
-  done: Row,  // The day on which the work was finished, in the lanes that have none left.
-}
-
 // Books a job behind all those that are booked already, and returns the day on which it's done in
-// each future that has it.
-pub simd fn Diary.book(edit self, calendar: Calendar, start: Day, job: DrawnJob) -> Row {
-  // The lanes that haven't won the job are never ready, so they don't hold the others back.
-  var done: Row = [0; lanes]
-  for lane in 0..lanes {
-    done[lane] = if job.is_won[lane] != 0 { start } else { never_done }
-  }
-
-  for round in job.rounds {
-    // A wait that runs past `never_done` ends there.
-    var ready: Row = [0; lanes]
-    for lane in 0..lanes { ready[lane] = done[lane].saturating_add(round.wait[lane]) }
-    done = @book_round(calendar, ready, round.work)
+// each future that has it. `pieces` must have been cut from `job`.
+pub simd fn Diary.book(
+  edit self,
+  calendar: Calendar,
+  start: Day,
+  job: DrawnJob,
+  pieces: Pieces,
+) -> Row {
+  hint.no_inline()
+  first = max(@first_open, calendar.position_from(start))
+  done = if @fits_in_bytes(calendar, first, pieces) {
+    @book_in_bytes(calendar, first, start, job.is_won, pieces.list)
+  } else {
+    @book_in_full(calendar, start, job)
   }
 
   while @first_open < @first_blank and rows.is_all_zero(@free[@first_open]) { @first_open += 1 }
   done
 }
 
-// Most rounds are under 64 hours and are over within 255 days, so they can be booked in bytes, of
-// which a vector holds twice as many. The rest are booked, or finished, in 16 bits.
-inline fn Diary.book_round(edit self, calendar: Calendar, ready: Row, work: Row) -> Row {
-  at = max(@first_open, calendar.position_from(rows.least(ready)))
-  if at >= calendar.workdays.size { return [never_done; lanes] }
+// A job that's booked in bytes counts its days from the first workday that it could use. This
+// number stands for any day that it doesn't reach.
+const out_of_range: u8 = 255
 
-  var booking = Booking { at, left: work, done: ready }
-  if rows.is_all_at_most(work, 255) and @book_in_bytes(calendar, ready, edit booking) {
-    return booking.done
-  }
+// Whether a job is sure to be done before its days are out of range. From the first blank day on,
+// every hour goes to it unless it's waiting.
+inline fn Diary.fits_in_bytes(self, calendar: Calendar, first: Size, pieces: Pieces) -> Bool {
+  if pieces.list.is_empty() or first >= calendar.workdays.size { return false }
 
-  @book_in_full(calendar.workdays, ready, edit booking)
-  booking.done
+  end = calendar.position_from(calendar.workdays[first].day + out_of_range)
+  blank = min(max(first, @first_blank), end)
+  Int(pieces.most_work) + Int(pieces.most_waiting) * calendar.longest_day
+    <= calendar.quarters_before(end) - calendar.quarters_before(blank)
 }
 
-// Books as much as fits in the next 255 days, and returns whether that was all of it.
+// Few pieces are done in every lane within this many workdays, so these are booked without looking.
+const head_size = 12
+
+// The rest are booked this many days at a time.
+const step_size = 4
+
 inline fn Diary.book_in_bytes(
   edit self,
   calendar: Calendar,
-  ready_on: Row,
-  edit booking: Booking,
-) -> Bool {
-  // Here days are counted from `base`. A lane that's ready on day 255 or later is never reached.
-  base = calendar.workdays[booking.at].day
-  end = calendar.position_from(base + 255)
-  var ready: ByteRow = [0; lanes], left: ByteRow = [0; lanes], done: ByteRow = [0; lanes]
+  first: Size,
+  start: Day,
+  is_won: Row,
+  pieces: [Piece],
+) -> Row {
+  base = calendar.workdays[first].day
+  low_bytes = calendar.low_bytes[first..][..low_bytes_padding]
+  var days = [u8(0); low_bytes_padding]
+  for i in 0..low_bytes_padding { days[i] = low_bytes[i] -% u8.wrap(base) }
+
+  // The first wait counts from the job's start, which may be before `base`. The lanes that haven't
+  // won the job are never ready, so they don't hold the others back.
+  elapsed = u8(min(base - start, out_of_range))
+  var done: ByteRow = [0; lanes]
+  won = rows.to_bytes(is_won)
   for lane in 0..lanes {
-    ready[lane] = u8(min(ready_on[lane].saturating_sub(base), 255))
-  }
-
-  for lane in 0..lanes { left[lane] = u8.wrap(booking.left[lane]) }
-
-  var is_finished = false
-  for at in booking.at..end {
-    if at >= @first_blank { @open_past(calendar.workdays, at) }
-
-    day = u8.wrap(calendar.workdays[at].day -% base)
-    var free = @free[at]
-    for lane in 0..lanes {
-      done[lane] = if left[lane] > 0 { day } else { done[lane] }
-      (left[lane], free[lane]) = work_for_day(day, ready[lane], left[lane], free[lane])
-    }
-
-    @free[at] = free
-    if rows.is_all_zero(left) {
-      is_finished = true
-      break
-    }
-  }
-
-  for lane in 0..lanes {
-    booking.done[lane] = if booking.left[lane] > 0 {
-      base +% u16(done[lane])
+    done[lane] = if won[lane] != 0 {
+      pieces[0].wait[lane].saturating_sub(elapsed)
     } else {
-      ready_on[lane]
+      out_of_range
     }
   }
 
-  if is_finished { return true }
+  var from = first
+  for number, piece in pieces {
+    ready = done
+    var left = copy piece.work
+    if from + head_size > @first_blank { @open_past(calendar.workdays, from + head_size) }
 
-  for lane in 0..lanes { booking.left[lane] = left[lane] }
-  booking.at = end
-  false
+    head_days = days[from - first..][..head_size]
+    edit head = @free[from..][..head_size]
+    for i in 0..head_size {
+      book_day(head_days[i], ready, edit left, edit done, edit head[i])
+    }
+
+    // No lane will be done before the day that it has now. Finding the least of a row is slow, so
+    // it's begun here, and goes on while the rest of this piece is booked.
+    next_wait = pieces[min(number + 1, pieces.size - 1)].wait
+    var next_ready = out_of_range
+    for lane in 0..lanes {
+      next_ready = min(next_ready, done[lane].saturating_add(next_wait[lane]))
+    }
+
+    var at = from + head_size
+    from = calendar.position_from(base + next_ready)
+    while not rows.is_all_zero(left) {
+      if at + step_size > @first_blank {
+        hint.cold_path()
+        @open_past(calendar.workdays, at)
+      }
+
+      step_days = days[at - first..][..step_size]
+      edit step = @free[at..][..step_size]
+      for i in 0..step_size {
+        book_day(step_days[i], ready, edit left, edit done, edit step[i])
+      }
+
+      at += step_size
+    }
+
+    if number + 1 == pieces.size or next_ready == out_of_range { break }
+    for lane in 0..lanes { done[lane] = done[lane].saturating_add(next_wait[lane]) }
+  }
+
+  var dates: Row = [0; lanes]
+  for lane in 0..lanes {
+    dates[lane] = if is_won[lane] != 0 { base +% u16(done[lane]) } else { never_done }
+  }
+
+  dates
 }
 
-inline fn Diary.book_in_full(edit self, workdays: [Workday], ready: Row, edit booking: Booking) {
-  var left = copy booking.left, done = copy booking.done
-  for at in booking.at..workdays.size {
-    if at >= @first_blank { @open_past(workdays, at) }
+inline fn book_day(
+  day: u8,
+  ready: ByteRow,
+  edit left: ByteRow,
+  edit done: ByteRow,
+  edit row: ByteRow,
+) {
+  var free = row
+  for lane in 0..lanes {
+    done[lane] = if left[lane] > 0 { day } else { done[lane] }
+    (left[lane], free[lane]) = work_for_day(day, ready[lane], left[lane], free[lane])
+  }
 
-    day = workdays[at].day
-    var free: Row = [0; lanes]
-    for lane in 0..lanes { free[lane] = @free[at][lane] }
+  row = free
+}
+
+simd fn Diary.book_in_full(edit self, calendar: Calendar, start: Day, job: DrawnJob) -> Row {
+  hint.no_inline()
+
+  // The lanes that haven't won the job are never ready, so they don't hold the others back.
+  var done: Row = [0; lanes]
+  for lane in 0..lanes {
+    done[lane] = if job.is_won[lane] != 0 { start } else { never_done }
+  }
+
+  // A wait that runs past `never_done` ends there.
+  for round in job.rounds {
+    done = @book_round(calendar, rows.plus(done, round.wait), round.work)
+  }
+
+  done
+}
+
+inline fn Diary.book_round(edit self, calendar: Calendar, ready: Row, work: Row) -> Row {
+  var left = work, done = ready
+  for at in max(@first_open, calendar.position_from(rows.least(ready)))..calendar.workdays.size {
+    if at >= @first_blank { @open_past(calendar.workdays, at) }
+
+    day = calendar.workdays[at].day
+    was_free = @free[at]
+    var spent: Row = [0; lanes], free: ByteRow = [0; lanes]
     for lane in 0..lanes {
-      spent = quarters_spent(day, ready[lane], left[lane], free[lane])
+      spent[lane] = quarters_spent(day, ready[lane], left[lane], was_free[lane])
       done[lane] = if left[lane] > 0 { day } else { done[lane] }
-      left[lane] -= spent
-      free[lane] -= spent
+      left[lane] -= spent[lane]
     }
 
-    var still_free: ByteRow = [0; lanes]
-    for lane in 0..lanes { still_free[lane] = u8.wrap(free[lane]) }
-    @free[at] = still_free
-    if rows.is_all_at_most(left, 0) { break }
+    for lane in 0..lanes { free[lane] = was_free[lane] -% u8.wrap(spent[lane]) }
+    @free[at] = free
+    if rows.is_all_at_most(left, 0) { return done }
   }
 
   for lane in 0..lanes {
-    booking.done[lane] = if left[lane] > 0 { never_done } else { done[lane] }
+    done[lane] = if left[lane] > 0 { never_done } else { done[lane] }
   }
+
+  done
 }
 
 // How much of a round is done on `day`, in one future.
@@ -179,12 +238,13 @@ inline fn work_for_day(day: u8, ready: u8, left: u8, free: u8) -> (u8, u8) {
   )
 }
 
-// Fills in the blank workdays up to `position`, and a few more.
+// Fills in the blank workdays up to `position`, and a few more. Any past the calendar have no
+// hours.
 inline fn Diary.open_past(edit self, workdays: [Workday], position: Size) {
-  end = min(position + days_opened_at_once, workdays.size)
+  end = position + days_opened_at_once
   if end > @free.size { @make_room(end) }
   for at in @first_blank..end {
-    quarters = u8(workdays[at].quarters)
+    quarters = if at < workdays.size { u8(workdays[at].quarters) } else { 0 }
     var free: ByteRow = [0; lanes]
     for lane in 0..lanes { free[lane] = quarters }
     @free[at] = free

@@ -19,32 +19,61 @@ fn fixed_job(rounds: [(u16, u16)]) -> DrawnJob {
   }
 }
 
+fn Diary.cut_and_book(edit self, calendar: Calendar, start: Day, job: DrawnJob) -> Row {
+  var cut = Pieces.new()
+  cut.cut(job)
+  @book(calendar, start, job, cut)
+}
+
 test "one quarter hour too many for the week is done after the weekend" {
   (work, day) = each((u16(40), u16(4)), (41, 7))
   var diary = Diary.new()
-  expect diary.book(short_days(), 0, fixed_job([(0, work)])) == [day; lanes]
+  expect diary.cut_and_book(short_days(), 0, fixed_job([(0, work)])) == [day; lanes]
 }
 
 test "a later deadline gets the days on which an earlier one waits for feedback" {
   var diary = Diary.new()
-  expect diary.book(short_days(), 0, fixed_job([(0, 10), (3, 8)])) == [4; lanes]
-  expect diary.book(short_days(), 0, fixed_job([(0, 22)])) == [3; lanes]
-  expect diary.book(short_days(), 0, fixed_job([(0, 1)])) == [7; lanes]
+  expect diary.cut_and_book(short_days(), 0, fixed_job([(0, 10), (3, 8)])) == [4; lanes]
+  expect diary.cut_and_book(short_days(), 0, fixed_job([(0, 22)])) == [3; lanes]
+  expect diary.cut_and_book(short_days(), 0, fixed_job([(0, 1)])) == [7; lanes]
 }
 
 test "work that doesn't fit in the calendar is never done, and nor are the rounds after it" {
   var diary = Diary.new()
   job = fixed_job(each([(u16(0), u16(161)), (1, 1)], [(0, 1), (65_535, 1)], [(0, 65_535), (0, 1)]))
-  expect diary.book(short_days(), 0, job) == [never_done; lanes]
+  expect diary.cut_and_book(short_days(), 0, job) == [never_done; lanes]
 }
 
 test "a copy of a diary takes work as the original would, whatever it held before" {
   var original = Diary.new(), other = Diary.new()
-  _ = original.book(short_days(), 0, fixed_job([(0, 20), (7, 8)]))
-  _ = other.book(short_days(), 0, fixed_job([(0, each(1, 160))]))
+  _ = original.cut_and_book(short_days(), 0, fixed_job([(0, 20), (7, 8)]))
+  _ = other.cut_and_book(short_days(), 0, fixed_job([(0, each(1, 160))]))
   other.copy_from(original)
-  expect other.book(short_days(), 0, fixed_job([(0, 132)])) == [25; lanes]
-  expect other.book(short_days(), 0, fixed_job([(0, 1)])) == [never_done; lanes]
+  expect other.cut_and_book(short_days(), 0, fixed_job([(0, 132)])) == [25; lanes]
+  expect other.cut_and_book(short_days(), 0, fixed_job([(0, 1)])) == [never_done; lanes]
+}
+
+test "a round is done on the right day, on both sides of each limit of a byte" {
+  (wait, work) = each(
+    (u16(0), u16(255)),
+    (0, 256),
+    (0, 510),
+    (0, 511),
+    (0, 765),
+    (0, 766),
+    (253, 3),
+    (254, 3),
+    (255, 3),
+    (256, 3),
+    (200, 162),
+    (200, 163),
+    (200, 166),
+  )
+
+  calendar = Calendar.new(Availability { weekly: [3; 7] }, monday(), 600)
+  var diary = Diary.new()
+  done = diary.cut_and_book(calendar, 5, fixed_job([(wait, work)]))
+  expect done == [5 + wait + (work - 1) / 3; lanes]
 }
 
 fn any_availability(edit rng: random.Rng) -> Availability {
@@ -83,8 +112,9 @@ test "every lane agrees with the plain version, and fits in the hours of each da
   expect_plain_lives(seed, day_count: 40, most_work: 16, longest_wait: 6)
 }
 
-test "so do rounds that are too large or too long to book in bytes" (seed: u32) {
-  (most_work, longest_wait) = [(255, 3), (256, 3), (300, 300), (16, 300)][seed % 4]
+test "so do rounds that are cut in pieces, or are too large or too long for bytes" (seed: u32) {
+  (most_work, longest_wait) =
+    [(255, 3), (256, 3), (300, 300), (16, 300), (16, 12), (800, 3)][seed % 6]
   expect_plain_lives(seed, day_count: 700, most_work, longest_wait)
 }
 
@@ -99,7 +129,7 @@ fn expect_plain_lives(seed: u32, day_count: Int, most_work: Int, longest_wait: I
   for _ in 0..rng.between(1, 5) {
     start = Day(rng.below(2) * rng.below(12))
     job = any_job(edit rng, most_work, longest_wait)
-    jobs.push((start, job, diary.book(calendar, start, job)))
+    jobs.push((start, job, diary.cut_and_book(calendar, start, job)))
   }
 
   for lane in 0..lanes {
@@ -112,7 +142,11 @@ fn expect_plain_lives(seed: u32, day_count: Int, most_work: Int, longest_wait: I
 
     var worked = List.filled(day_count, 0)
     for at, free in diary.free {
-      workday = calendar.workdays[at]
+      workday = calendar.workdays.get(at) else {
+        expect free[lane] == 0
+        continue
+      }
+
       worked[workday.day] = Int(workday.quarters) - Int(free[lane])
     }
 

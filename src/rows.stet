@@ -26,6 +26,13 @@ pub inline fn only_where(flags: Row, row: Row) -> Row {
   combine(flags, row, (flag, x) => if flag != 0 { x } else { 0 })
 }
 
+// Keeps the low byte of each lane.
+pub inline fn to_bytes(row: Row) -> ByteRow {
+  var bytes: ByteRow = [0; lanes]
+  for lane in 0..lanes { bytes[lane] = u8.wrap(row[lane]) }
+  bytes
+}
+
 // The number of lanes that pass a test.
 pub inline fn count(passes: fn(Int) -> Bool) -> Size {
   var total = 0
