@@ -4,6 +4,7 @@
 // There's no stream of random numbers. Each draw is a hash of the seed, the job's name and the
 // future's number, so it can't depend on the other jobs, on their order or on the number of cores.
 import fnv
+import hint
 import random
 import ./rows { Row, Table, lanes }
 import ./plan { History, Job, PastJob, Wait }
@@ -45,24 +46,38 @@ fn Die.new(edit keys: random.Rng) -> Die {
   Die { inner_key: fold(u32.wrap(bits)), outer_key: u32(bits >> 32) }
 }
 
-// The integer hash that's known as lowbias32 is `fold(scramble(fold(x)))`.
 inline fn fold(bits: u32) -> u32 { bits ^ (bits >> 16) }
 
-inline fn scramble(bits: u32) -> u32 {
-  first = bits *% 0x7feb_352d
-  (first ^ (first >> 15)) *% 0x846c_a68b
+type Words = [u32; lanes]
+
+inline fn apply(edit words: Words, step: fn(u32) -> u32) {
+  for lane in 0..lanes { words[lane] = step(words[lane]) }
+}
+
+// The integer hash that's known as lowbias32 is a fold, then this, and then another fold. Each step
+// goes over the whole row, so that the processor has several vectors to work on at once.
+inline fn scramble(edit words: Words) {
+  apply(edit words, bits => bits *% 0x7feb_352d)
+  apply(edit words, bits => bits ^ (bits >> 15))
+  apply(edit words, bits => bits *% 0x846c_a68b)
 }
 
 // A future's number is hashed twice, once with each key. This is all of that but the last fold.
-inline fn Die.unfolded_bits(self, folded: u32) -> u32 {
-  scramble(fold(fold(scramble(folded ^ @inner_key)) +% @outer_key))
+inline fn Die.unfolded_bits(self, batch: Batch) -> Words {
+  var words = batch.folded
+  apply(edit words, bits => bits ^ @inner_key)
+  scramble(edit words)
+  apply(edit words, bits => fold(bits) +% @outer_key)
+  apply(edit words, bits => fold(bits))
+  scramble(edit words)
+  words
 }
 
 // Returns a number below `sides` for each future. It's the top 32 bits of the hash times `sides`,
 // but it's worked out in 16-bit halves, of which a vector holds twice as many.
 inline fn Die.roll(self, batch: Batch, sides: u16) -> Row {
-  var bits = [u32(0); lanes], high: Row = [0; lanes], low: Row = [0; lanes]
-  for lane in 0..lanes { bits[lane] = @unfolded_bits(batch.folded[lane]) }
+  bits = @unfolded_bits(batch)
+  var high: Row = [0; lanes], low: Row = [0; lanes]
   for lane in 0..lanes { high[lane] = u16(bits[lane] >> 16) }
   for lane in 0..lanes { low[lane] = u16.wrap(bits[lane]) }
 
@@ -79,9 +94,11 @@ inline fn Die.roll(self, batch: Batch, sides: u16) -> Row {
 
 inline fn high_half(a: u16, b: u16) -> u16 { u16((u32(a) * u32(b)) >> 16) }
 
-// The same for one future, and for any number of sides.
-fn Die.roll_one(self, batch: Batch, lane: Int, sides: u32) -> u32 {
-  u32((u64(fold(@unfolded_bits(batch.folded[lane]))) * u64(sides)) >> 32)
+// The same for any number of sides. It returns what `value` makes of each roll.
+fn Die.roll_large(self, batch: Batch, sides: u32, value: fn(u32) -> u16) -> Row {
+  hint.no_inline()
+  bits = @unfolded_bits(batch)
+  rows.one_by_one(lane => value(u32((u64(fold(bits[lane])) * u64(sides)) >> 32)))
 }
 
 // The time that an estimate takes if it goes as `past` did. A quarter hour that's begun is counted.
@@ -158,14 +175,14 @@ pub inline fn Dice.draw_past_jobs(self, batch: Batch) -> Row {
 
 pub inline fn Dice.look_up(self, by_past_job: Table, batch: Batch, past_jobs: Row) -> Row {
   if @past_job_count <= u16.max_value() { return by_past_job.look_up(past_jobs) }
-  rows.one_by_one(lane => by_past_job.at(@past_job_die.roll_one(batch, lane, @past_job_count)))
+  @past_job_die.roll_large(batch, @past_job_count, past => by_past_job.at(past))
 }
 
 inline fn RoundDice.draw_waits(self, batch: Batch) -> Row {
   (shortest, spread) = (@wait.shortest, @wait.longest - @wait.shortest)
   if spread == 0 { return [shortest; lanes] }
   if spread == u16.max_value() {
-    return rows.one_by_one(lane => u16(@wait_die.roll_one(batch, lane, 1 << 16)))
+    return @wait_die.roll_large(batch, 1 << 16, days => u16(days))
   }
 
   var waits = @wait_die.roll(batch, spread + 1)
@@ -180,10 +197,9 @@ pub const wait_bands = 32
 const band_width = (1 << 32) / wait_bands
 
 pub inline fn RoundDice.draw_bands(self, batch: Batch) -> Row {
+  bits = @wait_die.unfolded_bits(batch)
   var bands: Row = [0; lanes]
-  for lane in 0..lanes {
-    bands[lane] = u16(@wait_die.unfolded_bits(batch.folded[lane]) >> 16)
-  }
+  for lane in 0..lanes { bands[lane] = u16(bits[lane] >> 16) }
 
   for lane in 0..lanes { bands[lane] /= band_width >> 16 }
   bands
