@@ -39,6 +39,19 @@ pub fn Availability.quarters_on(self, date: Date) -> DailyQuarters {
   latest.quarters
 }
 
+// How many days there are from `first` to the last one that's off, or has a change of hours.
+fn Availability.days_until_usual(self, first: Date) -> Int {
+  var days = 0
+  for change in @changes {
+    days = max(days, time.days_between(first, change.span.last) + 1)
+  }
+
+  for off in @days_off { days = max(days, time.days_between(first, off.last) + 1) }
+  days
+}
+
+fn last_date() -> Date { Date.of(9999, 12, 31) else panic("that's a date") }
+
 // How many days a calendar can cover, which is a century. It has to end somewhere, as work with no
 // hours for it is never finished.
 pub const max_days = 36_525
@@ -64,11 +77,19 @@ pub type Calendar {
 
 // Covers `day_count` days from `first`, or fewer if that would pass the year 9999.
 pub fn Calendar.new(availability: Availability, first: Date, day_count: DayCount) -> Calendar {
-  var workdays = List<Workday>(), positions = List<u16>()
-  for day in 0..day_count {
-    date = first.plus_days(day) else break
-    positions.push(u16(workdays.size))
-    quarters = availability.quarters_on(date)
+  days = min(day_count, time.days_between(first, last_date()) + 1)
+  unusual_days = min(availability.days_until_usual(first), days)
+  first_weekday = first.weekday() - 1
+  var workdays = List<Workday>(), positions = List.filled(days, u16(0))
+  workdays.reserve(days)
+  for day in 0..days {
+    positions[day] = u16(workdays.size)
+    quarters = if day < unusual_days {
+      availability.quarters_on(first.plus_days(day) else panic("it's before the last date"))
+    } else {
+      availability.weekly[(first_weekday + day) % 7]
+    }
+
     if quarters > 0 { workdays.push(Workday { day: Day(day), quarters }) }
   }
 

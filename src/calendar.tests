@@ -42,3 +42,16 @@ test "a calendar stops at the last date there is" {
   first = Date.of(9999, 12, 30) else panic("that's a date")
   expect Calendar.new(Availability { weekly: weekdays }, first, max_days).day_count == 2
 }
+
+test "the weeks go on as usual after the last change" {
+  (changed, off) =
+    each((span(6, 8), span(1, 5)), (span(1, 2), span(7, 12)), (span(1, 1), span(2, 3)))
+  changes: List<Change> = [Change { span: changed, quarters: 1 }]
+  availability = Availability { weekly: [1, 2, 3, 4, 5, 0, 7], changes, days_off: [off] }
+  calendar = Calendar.new(availability, january(each(4..11)), 30)
+  for day in 0..30 {
+    before = calendar.quarters_before(calendar.position_from(Day(day)))
+    after = calendar.quarters_before(calendar.position_from(Day(day + 1)))
+    expect after - before == availability.quarters_on(calendar.date_of(Day(day)))
+  }
+}

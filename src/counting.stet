@@ -1,10 +1,9 @@
 // Lives through some of the futures, with the new job and without it, and counts what happens.
-import hint
 import parallel
 import ./diary { Diary }
 import ./futures { Batch, Dice, DrawnJob }
 import ./lineup { Lineup }
-import ./pieces { Pieces }
+import ./pieces { CutJob }
 import ./plan { Days, Plan }
 import ./rows { Row, lanes }
 import ./screen { Doubts, Idleness, Reach, Screen }
@@ -88,21 +87,13 @@ pub fn Simulator.count(self, first: Size, end: Size, orders: [Order]) -> Tally {
   total
 }
 
-// A job in the batch that's being counted.
-type BatchJob { drawn: DrawnJob = DrawnJob {}, pieces: Pieces = Pieces.new() }
-
-simd fn BatchJob.draw(edit self, dice: Dice, batch: Batch) {
-  hint.no_inline()
-  dice.draw(batch, edit @drawn)
-  @pieces.cut(@drawn)
-}
-
 // Working memory, which is reused from one batch to the next.
 type Desk {
   idleness: Idleness = Idleness.new(),
   lineup: Lineup = Lineup.new(),
-  commitments: List<BatchJob> = [],
-  new_job: BatchJob = BatchJob {},
+  drawn: DrawnJob = DrawnJob {},
+  commitments: List<CutJob> = [],
+  new_job: CutJob = CutJob.new(),
   without: Diary = Diary.new(),
   with_job: Diary = Diary.new(),
 }
@@ -139,9 +130,14 @@ simd fn Simulator.count_batch(
   edit tally: Tally,
 ) {
   // The batch is drawn once, and every comparison then reads the same one.
-  desk.commitments.grow_to(reach.commitments, BatchJob {})
-  for i, dice in @dice[..reach.commitments] { desk.commitments[i].draw(dice, batch) }
-  desk.new_job.draw(@new_dice, batch)
+  desk.commitments.grow_to(@dice.size, CutJob.new())
+  for i, dice in @dice[..reach.commitments] {
+    dice.draw(batch, edit desk.drawn)
+    desk.commitments[i].cut(desk.drawn)
+  }
+
+  @new_dice.draw(batch, edit desk.drawn)
+  desk.new_job.cut(desk.drawn)
 
   desk.without.clear()
   var next = 0
@@ -150,9 +146,7 @@ simd fn Simulator.count_batch(
     if orders.get(next) is some(order) and order.place == place {
       edit outcome = tally.outcomes[next]
       desk.with_job.copy_from(desk.without)
-      done = desk.with_job.book(
-        @plan.calendar, @plan.new_job.start, desk.new_job.drawn, desk.new_job.pieces,
-      )
+      done = desk.with_job.book(@plan.calendar, @plan.new_job.start, desk.new_job)
       count_days(edit outcome.done_on, done, @plan.days_of(place))
       for i in place..min(order.end, reach.commitments) {
         outcome.late[i - place] += count_late(edit desk.with_job, @plan, i, desk.commitments[i])
@@ -174,10 +168,10 @@ simd fn Simulator.count_batch(
 }
 
 // Books commitment `i`, and returns the number of futures in which it's late.
-inline fn count_late(edit booked: Diary, plan: Plan, i: Size, job: BatchJob) -> Size {
+inline fn count_late(edit booked: Diary, plan: Plan, i: Size, job: CutJob) -> Size {
   commitment = plan.commitments[i]
-  done = booked.book(plan.calendar, commitment.job.start, job.drawn, job.pieces)
-  rows.count(lane => (done[lane] > commitment.due) & (job.drawn.is_won[lane] != 0))
+  done = booked.book(plan.calendar, commitment.job.start, job)
+  rows.count(lane => (done[lane] > commitment.due) & (job.is_won[lane] != 0))
 }
 
 inline fn count_days(edit counts: List<Size>, done: Row, days: Days) {

@@ -5,8 +5,7 @@
 // left free. That way all the lanes are on the same round and the same day, and none needs a queue.
 import hint
 import ./calendar { Calendar, Workday, low_bytes_padding }
-import ./futures { DrawnJob }
-import ./pieces { Piece, Pieces }
+import ./pieces { CutJob, Piece }
 import ./rows { ByteRow, Row, lanes }
 import ./units { Day, Quarters }
 
@@ -40,18 +39,12 @@ pub fn Diary.copy_from(edit self, other: Diary) {
 }
 
 // Books a job behind all those that are booked already, and returns the day on which it's done in
-// each future that has it. `pieces` must have been cut from `job`.
-pub simd fn Diary.book(
-  edit self,
-  calendar: Calendar,
-  start: Day,
-  job: DrawnJob,
-  pieces: Pieces,
-) -> Row {
+// each future that has it.
+pub simd fn Diary.book(edit self, calendar: Calendar, start: Day, job: CutJob) -> Row {
   hint.no_inline()
   first = max(@first_open, calendar.position_from(start))
-  done = if @fits_in_bytes(calendar, first, pieces) {
-    @book_in_bytes(calendar, first, start, job.is_won, pieces.list)
+  done = if @fits_in_bytes(calendar, first, job) {
+    @book_in_bytes(calendar, first, start, job.is_won, job.pieces)
   } else {
     @book_in_full(calendar, start, job)
   }
@@ -66,12 +59,12 @@ const out_of_range: u8 = 255
 
 // Whether a job is sure to be done before its days are out of range. From the first blank day on,
 // every hour goes to it unless it's waiting.
-inline fn Diary.fits_in_bytes(self, calendar: Calendar, first: Size, pieces: Pieces) -> Bool {
-  if pieces.list.is_empty() or first >= calendar.workdays.size { return false }
+inline fn Diary.fits_in_bytes(self, calendar: Calendar, first: Size, job: CutJob) -> Bool {
+  if job.pieces.is_empty() or first >= calendar.workdays.size { return false }
 
   end = calendar.position_from(calendar.workdays[first].day + out_of_range)
   blank = min(max(first, @first_blank), end)
-  Int(pieces.most_work) + Int(pieces.most_waiting) * calendar.longest_day
+  Int(job.most_work) + Int(job.most_waiting) * calendar.longest_day
     <= calendar.quarters_before(end) - calendar.quarters_before(blank)
 }
 
@@ -172,7 +165,7 @@ inline fn book_day(
   row = free
 }
 
-simd fn Diary.book_in_full(edit self, calendar: Calendar, start: Day, job: DrawnJob) -> Row {
+simd fn Diary.book_in_full(edit self, calendar: Calendar, start: Day, job: CutJob) -> Row {
   hint.no_inline()
 
   // The lanes that haven't won the job are never ready, so they don't hold the others back.
@@ -184,6 +177,11 @@ simd fn Diary.book_in_full(edit self, calendar: Calendar, start: Day, job: Drawn
   // A wait that runs past `never_done` ends there.
   for round in job.rounds {
     done = @book_round(calendar, rows.plus(done, round.wait), round.work)
+  }
+
+  for piece in job.pieces {
+    ready = rows.plus(done, rows.from_bytes(piece.wait))
+    done = @book_round(calendar, ready, rows.from_bytes(piece.work))
   }
 
   done

@@ -1,7 +1,7 @@
 import random
 import time { Date }
 import ./calendar { Availability, Change, Span }
-import ./futures { DrawnRound }
+import ./futures { DrawnJob, DrawnRound }
 import ./model
 
 fn monday() -> Date { Date.of(2027, 1, 4) else panic("that's a date") }
@@ -20,9 +20,9 @@ fn fixed_job(rounds: [(u16, u16)]) -> DrawnJob {
 }
 
 fn Diary.cut_and_book(edit self, calendar: Calendar, start: Day, job: DrawnJob) -> Row {
-  var cut = Pieces.new()
+  var cut = CutJob.new()
   cut.cut(job)
-  @book(calendar, start, job, cut)
+  @book(calendar, start, cut)
 }
 
 test "one quarter hour too many for the week is done after the weekend" {

@@ -33,6 +33,12 @@ pub inline fn to_bytes(row: Row) -> ByteRow {
   bytes
 }
 
+pub inline fn from_bytes(bytes: ByteRow) -> Row {
+  var row: Row = [0; lanes]
+  for lane in 0..lanes { row[lane] = bytes[lane] }
+  row
+}
+
 // The number of lanes that pass a test.
 pub inline fn count(passes: fn(Int) -> Bool) -> Size {
   var total = 0
