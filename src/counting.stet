@@ -74,7 +74,7 @@ pub fn Simulator.count(self, first: Size, end: Size, orders: [Order]) -> Tally {
   tallies = parallel.filled_by(part_count, part => {
     part_first = first + batch_count * part / part_count * lanes
     part_end = min(first + batch_count * (part + 1) / part_count * lanes, end)
-    var tally = Tally.new(@plan, orders), desk = Desk {}
+    var tally = Tally.new(@plan, orders), desk = Desk.new(@plan)
     for start in part_first..part_end by lineup.max_size {
       @count_lineup(start, min(start + lineup.max_size, part_end), orders, edit desk, edit tally)
     }
@@ -92,10 +92,19 @@ type Desk {
   idleness: Idleness = Idleness.new(),
   lineup: Lineup = Lineup.new(),
   drawn: DrawnJob = DrawnJob {},
-  commitments: List<CutJob> = [],
+  commitments: List<CutJob>,
   new_job: CutJob = CutJob.new(),
-  without: Diary = Diary.new(),
-  with_job: Diary = Diary.new(),
+  without: Diary,
+  with_job: Diary,
+}
+
+fn Desk.new(plan: Plan) -> Desk {
+  last_due = plan.commitments.last()?.due else 0
+  Desk {
+    commitments: plan.commitments.map(_ => CutJob.new()),
+    without: Diary.new(plan.calendar, last_due),
+    with_job: Diary.new(plan.calendar, last_due),
+  }
 }
 
 // Screens some futures, sorts them, and then books what's still in doubt.
@@ -107,7 +116,7 @@ simd fn Simulator.count_lineup(
   edit desk: Desk,
   edit tally: Tally,
 ) {
-  desk.lineup.restart(u32(first))
+  desk.lineup.restart(u32(first), end - first)
   for start in first..end by lanes {
     batch = Batch.from(u32(start), end - start)
     findings = @screen.run(@dice, @new_dice, batch, edit desk.idleness, edit tally.baseline.doubts)
@@ -130,7 +139,6 @@ simd fn Simulator.count_batch(
   edit tally: Tally,
 ) {
   // The batch is drawn once, and every comparison then reads the same one.
-  desk.commitments.grow_to(@dice.size, CutJob.new())
   for i, dice in @dice[..reach.commitments] {
     dice.draw(batch, edit desk.drawn)
     desk.commitments[i].cut(desk.drawn)

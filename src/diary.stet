@@ -23,7 +23,12 @@ pub type Diary {
   first_blank: Size = 0,  // From this one on, they're wholly free.
 }
 
-pub fn Diary.new() -> Diary { Diary {} }
+// It has room for bookings up to `last_day` or so, and grows if it has to.
+pub fn Diary.new(calendar: Calendar, last_day: Day) -> Diary {
+  var free = List<ByteRow>()
+  free.reserve(calendar.position_from(last_day) + 4 * days_opened_at_once)
+  Diary { free }
+}
 
 pub fn Diary.clear(edit self) {
   @first_open = 0

@@ -27,25 +27,25 @@ fn Diary.cut_and_book(edit self, calendar: Calendar, start: Day, job: DrawnJob) 
 
 test "one quarter hour too many for the week is done after the weekend" {
   (work, day) = each((u16(40), u16(4)), (41, 7))
-  var diary = Diary.new()
+  var diary = Diary {}
   expect diary.cut_and_book(short_days(), 0, fixed_job([(0, work)])) == [day; lanes]
 }
 
 test "a later deadline gets the days on which an earlier one waits for feedback" {
-  var diary = Diary.new()
+  var diary = Diary {}
   expect diary.cut_and_book(short_days(), 0, fixed_job([(0, 10), (3, 8)])) == [4; lanes]
   expect diary.cut_and_book(short_days(), 0, fixed_job([(0, 22)])) == [3; lanes]
   expect diary.cut_and_book(short_days(), 0, fixed_job([(0, 1)])) == [7; lanes]
 }
 
 test "work that doesn't fit in the calendar is never done, and nor are the rounds after it" {
-  var diary = Diary.new()
+  var diary = Diary {}
   job = fixed_job(each([(u16(0), u16(161)), (1, 1)], [(0, 1), (65_535, 1)], [(0, 65_535), (0, 1)]))
   expect diary.cut_and_book(short_days(), 0, job) == [never_done; lanes]
 }
 
 test "a copy of a diary takes work as the original would, whatever it held before" {
-  var original = Diary.new(), other = Diary.new()
+  var original = Diary {}, other = Diary {}
   _ = original.cut_and_book(short_days(), 0, fixed_job([(0, 20), (7, 8)]))
   _ = other.cut_and_book(short_days(), 0, fixed_job([(0, each(1, 160))]))
   other.copy_from(original)
@@ -71,7 +71,7 @@ test "a round is done on the right day, on both sides of each limit of a byte" {
   )
 
   calendar = Calendar.new(Availability { weekly: [3; 7] }, monday(), 600)
-  var diary = Diary.new()
+  var diary = Diary {}
   done = diary.cut_and_book(calendar, 5, fixed_job([(wait, work)]))
   expect done == [5 + wait + (work - 1) / 3; lanes]
 }
@@ -119,7 +119,7 @@ test "so do rounds that are cut in pieces, or are too large or too long for byte
 }
 
 fn expect_plain_lives(seed: u32, day_count: Int, most_work: Int, longest_wait: Int) {
-  var rng = random.new(seed), diary = Diary.new()
+  var rng = random.new(seed), diary = Diary {}
   availability = any_availability(edit rng)
   calendar = Calendar.new(availability, monday(), day_count)
   available =

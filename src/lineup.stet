@@ -24,9 +24,10 @@ pub type Lineup {
 
 pub fn Lineup.new() -> Lineup { Lineup {} }
 
-pub fn Lineup.restart(edit self, first: u32) {
+pub fn Lineup.restart(edit self, first: u32, size: Size) {
   @first = first
   @keys.clear()
+  @keys.reserve(size)
 }
 
 // Adds the next `size` futures.

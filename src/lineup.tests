@@ -15,7 +15,7 @@ test "each future comes out once, in a batch whose grade is at least its own" {
   size = each(1, lanes, lanes + 1, 1000, max_size)
   first = u32((1 << 32) - size)
   var rng = random.new(size), lineup = Lineup.new(), added = List<(u16, u16)>()
-  lineup.restart(first)
+  lineup.restart(first, size)
   for start in 0..size by lanes {
     var findings = Findings {}
     for lane in 0..lanes {
