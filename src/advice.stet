@@ -52,11 +52,7 @@ pub fn first_safe_day(plan: Plan, forecast: Forecast) -> Day? {
   }
 
   // No date before it would do, and there's no suggestion only if no date would.
-  tested claim every day in 0..(if result is some(found) {
-    Int(found)
-  } else {
-    plan.calendar.day_count
-  }) {
+  claim every day in 0..(if result is some(found) { Int(found) } else { plan.calendar.day_count }) {
     not (is_sure_enough(plan, forecast, day) and harms_nobody(plan, forecast, day))
   }
 

@@ -126,7 +126,6 @@ inline fn Diary.book_in_bytes(
     }
 
     var at = from + head_size
-    from = calendar.position_from(base + next_ready)
     while not rows.is_all_zero(left) {
       if at + step_size > @first_blank {
         hint.cold_path()
@@ -143,6 +142,8 @@ inline fn Diary.book_in_bytes(
     }
 
     if number + 1 == pieces.size or next_ready == out_of_range { break }
+
+    from = calendar.position_from(base + next_ready)
     for lane in 0..lanes { done[lane] = done[lane].saturating_add(next_wait[lane]) }
   }
 

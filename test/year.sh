@@ -1,5 +1,5 @@
 #!/bin/sh
-# Runs the built program, $PROGRAM, on a busy year. The answer was recorded before any tuning, when
+# Runs the built program on a busy year. The answer was recorded before any tuning, when
 # every count was made in full.
 set -eu
 examples=$(dirname "$0")/../examples
