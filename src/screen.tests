@@ -91,3 +91,38 @@ test "with more reaches than grades, a reach is rounded up" {
 
   expect_sound(exact_plan(jobs, job_of("New", 0, [(0, 1)])), 1, 1)
 }
+
+// Works through `(ready, work)` pairs as they come, and counts the idle time before `end`.
+fn plain_idle(work: [(Int, Int)], end: Int) -> Int {
+  var now = 0, idle = 0
+  for (ready, amount) in work.sorted() {
+    idle += max(min(ready, end) - now, 0)
+    now = max(now, ready) + amount
+  }
+
+  idle + max(end - now, 0)
+}
+
+test "the bound on idle time is never under the truth, or over it by more than a slice" (
+  seed: u32,
+) {
+  var rng = random.new(seed), idleness = Idleness.new()
+  var by_lane = List.filled(lanes, List<(Int, Int)>())
+  idleness.clear(2000 / slice_length + 1)
+  for _ in 0..12 {
+    is_shared = rng.chance(0.4)
+    var ready: Row = [u16(rng.below(2) * rng.below(2400)); lanes], work: Row = [0; lanes]
+    for lane in 0..lanes {
+      if not is_shared { ready[lane] += u16(rng.below(600)) }
+      work[lane] = u16(rng.below(300))
+      by_lane[lane].push((ready[lane], work[lane]))
+    }
+
+    if is_shared { idleness.add_at(ready[0], work) } else { idleness.add(ready, work) }
+
+    end = rng.between(0, 2000)
+    for lane, bound in idleness.before(Time(end)) {
+      expect 0 <= bound - plain_idle(by_lane[lane], end) <= slice_length
+    }
+  }
+}
