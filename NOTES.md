@@ -12,6 +12,7 @@
 4. A date that I'm told to offer meets my confidence, and no earlier date would have been safe. If there's a safe date, I'm told one.
 5. The figures with and without the job come from the same futures, so any difference is the job's doing.
 6. Rounding never makes a risk look smaller, or a date look surer, than the trials found.
+7. A report is the one that counting every future in full would give, however much work was skipped.
 
 ## Other rules
 - The `from` day counts in full. The clock is never read, so the same plan and seed always give the same answer.

@@ -49,17 +49,24 @@ A job has as many `work` lines as it needs, each with an optional `wait` before 
 
 In each future, a job overruns as one of your past jobs did, each wait is some number of days in its range, and each proposal is won or lost. You always work on the earliest deadline that isn't waiting. So the more past jobs you list, the better: no future is worse than the worst of them.
 
-32 futures run side by side in 16-bit vector lanes (src/diary.stet), on all cores. The futures are drawn once (src/futures.stet), and are lived through without the job, and with it in each place in the order of deadlines (src/forecast.stet), which answers for every date. On four cores the example takes 6 ms, or 0.6 s for ten million futures. The time grows with the square of the number of jobs: 200 take 0.15 s, and 1,000 take 6 s.
+128 futures run side by side in vector lanes, on all cores. A date only matters through the new job's *place* in the order of deadlines, and the program does just enough work in each place to get the same report as if it had counted everything:
+
+- src/inquiry.stet takes the futures in stages. It counts the places that are printed in full, and drops any other once src/evidence.stet shows that it's safe or unsafe whatever the rest would bring.
+- src/screen.stet puts a quick bound on when each job is done. A future is only lived through as far as the last deadline that the bound leaves in doubt.
+- src/lineup.stet sorts the futures so that similar ones run together, and src/diary.stet books their work day by day. Each is drawn from its number alone (src/futures.stet), so it's the same in any order.
+
+On four cores with AVX-512, the example takes 2 ms. [A busy year](examples/year.plan) of 40 deadlines takes 0.12 s and 4.5 MB for two million futures, or twice as long with only AVX2. The more deadlines are tight, the longer it takes, and at worst the time grows with the square of their number. That happens in a plan of over ten years or so, as the bound clears nothing after the first 16,000 free hours.
 
 ## What's proved, and what's tested
 
 Proved:
-- Given the counts from the trials, the date that's chosen meets your confidence and keeps every existing deadline within its allowed risk. No earlier date does both, and no date is chosen only if none in the next century does.
-- A date that's listed as off gets no hours. One step of a lane never spends more than the hours that it's told are free, and spends nothing before the day on which it's told that feedback comes.
+- Given the counts from the trials, the date that's chosen meets your confidence and keeps every existing deadline within its allowed risk. No earlier date does both, and no date is chosen only if none in the next century does. A count that was cut short is given as its worst case.
+- The function that gives a date's hours gives none to one that's listed as off. One step of a lane never spends more than the hours that it's told are free, and spends nothing before the day on which it's told that feedback comes.
 - The functions that round take an overrun and a risk up, and a chance of being on time down, by less than one unit.
 
 Only tested:
 - The counts themselves, and so that whole schedules fit each day's hours and follow the earliest deadline. The vector code is compared, lane by lane, with a plain version that works a quarter hour at a time.
+- That the shortcuts change nothing: that the bound never clears a late job, and that a worst case never stands in for a count that would have given another date or figure. Both reports are compared with those of a plain version that counts everything (src/plain.tests).
 - That the runs with and without the job use identical futures, and that the draws have the right odds.
 - Reading the plan, building the calendar from it, and printing the answer.
 
