@@ -3,7 +3,6 @@
 // Deadlines don't move, so working on the earliest one that isn't waiting comes to the same thing
 // as booking whole jobs in the order of their deadlines, each into the first hours that the others
 // left free. That way all the lanes are on the same round and the same day, and none needs a queue.
-import hint
 import ./calendar { Calendar, Workday, low_bytes_padding }
 import ./pieces { CutJob, Piece }
 import ./rows { ByteRow, Row, lanes }
@@ -46,7 +45,6 @@ pub fn Diary.copy_from(edit self, other: Diary) {
 // Books a job behind all those that are booked already, and returns the day on which it's done in
 // each future that has it.
 pub simd fn Diary.book(edit self, calendar: Calendar, start: Day, job: CutJob) -> Row {
-  hint.no_inline()
   first = max(@first_open, calendar.position_from(start))
   done = if @fits_in_bytes(calendar, first, job) {
     @book_in_bytes(calendar, first, start, job.is_won, job.pieces)
@@ -127,10 +125,7 @@ inline fn Diary.book_in_bytes(
 
     var at = from + head_size
     while not rows.is_all_zero(left) {
-      if at + step_size > @first_blank {
-        hint.cold_path()
-        @open_past(calendar.workdays, at)
-      }
+      if at + step_size > @first_blank { @open_past(calendar.workdays, at) }
 
       step_days = days[at - first..][..step_size]
       edit step = @free[at..][..step_size]
@@ -172,8 +167,6 @@ inline fn book_day(
 }
 
 simd fn Diary.book_in_full(edit self, calendar: Calendar, start: Day, job: CutJob) -> Row {
-  hint.no_inline()
-
   // The lanes that haven't won the job are never ready, so they don't hold the others back.
   var done: Row = [0; lanes]
   for lane in 0..lanes {
@@ -246,7 +239,7 @@ inline fn work_for_day(day: u8, ready: u8, left: u8, free: u8) -> (u8, u8) {
 // hours.
 inline fn Diary.open_past(edit self, workdays: [Workday], position: Size) {
   end = position + days_opened_at_once
-  if end > @free.size { @make_room(end) }
+  @free.grow_to(end, [0; lanes])
   for at in @first_blank..end {
     quarters = if at < workdays.size { u8(workdays[at].quarters) } else { 0 }
     var free: ByteRow = [0; lanes]
@@ -255,9 +248,4 @@ inline fn Diary.open_past(edit self, workdays: [Workday], position: Size) {
   }
 
   @first_blank = end
-}
-
-fn Diary.make_room(edit self, size: Size) {
-  hint.no_inline()
-  @free.grow_to(size, [0; lanes])
 }

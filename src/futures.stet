@@ -4,7 +4,6 @@
 // There's no stream of random numbers. Each draw is a hash of the seed, the job's name and the
 // future's number, so it can't depend on the other jobs, on their order or on the number of cores.
 import fnv
-import hint
 import random
 import ./rows { Row, Table, lanes }
 import ./plan { History, Job, PastJob, Wait }
@@ -96,7 +95,6 @@ inline fn high_half(a: u16, b: u16) -> u16 { u16((u32(a) * u32(b)) >> 16) }
 
 // The same for any number of sides. It returns what `value` makes of each roll.
 fn Die.roll_large(self, batch: Batch, sides: u32, value: fn(u32) -> u16) -> Row {
-  hint.no_inline()
   bits = @unfolded_bits(batch)
   rows.one_by_one(lane => value(u32((u64(fold(bits[lane])) * u64(sides)) >> 32)))
 }

@@ -1,5 +1,4 @@
 // Rows of numbers, which have a lane for each of the futures that are lived through side by side.
-import hint
 import masks
 
 // That's several vectors, so that the processor always has work that isn't waiting for a result.
@@ -80,9 +79,8 @@ pub inline fn greatest(row: Row) -> u16 {
   found
 }
 
-// Makes a row without vectors. It's kept out of line, so that its callers' rows stay in registers.
+// Makes a row without vectors.
 pub fn one_by_one(value: fn(Int) -> u16) -> Row {
-  hint.no_inline()
   var row: Row = [0; lanes]
   for lane in 0..lanes { row[lane] = value(lane) }
   row
