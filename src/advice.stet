@@ -29,7 +29,7 @@ fn keeps_promises(plan: Plan, forecast: Forecast, due: Day) -> Bool {
 
 pub fn is_safe(plan: Plan, forecast: Forecast, due: Day) -> Bool {
   require fits(forecast, plan)
-  claim result == (is_sure_enough(plan, forecast, due) and harms_nobody(plan, forecast, due))
+  claim result == would_do(plan, forecast, due)
 
   meets_confidence(plan, forecast, due) and keeps_promises(plan, forecast, due)
 }
@@ -52,9 +52,7 @@ pub fn first_safe_day(plan: Plan, forecast: Forecast) -> Day? {
   }
 
   // No date before it would do, and there's no suggestion only if no date would.
-  claim every day in 0..(if result is some(found) { Int(found) } else { plan.calendar.day_count }) {
-    not (is_sure_enough(plan, forecast, day) and harms_nobody(plan, forecast, day))
-  }
+  claim every day in 0..day_or_end(plan, result) { not would_do(plan, forecast, day) }
 
   for day in 0..days_to_try(plan, forecast) {
     if is_safe(plan, forecast, Day(day)) { return Day(day) }
@@ -65,6 +63,13 @@ pub fn first_safe_day(plan: Plan, forecast: Forecast) -> Day? {
 
 // The first date that the job could meet, whatever that did to the others.
 pub fn first_confident_day(plan: Plan, forecast: Forecast) -> Day? {
+  claim if result is some(day) {
+    day < plan.calendar.day_count and is_sure_enough(plan, forecast, day)
+  }
+
+  // No date before it would do, and there's none only if no date would.
+  claim every day in 0..day_or_end(plan, result) { not is_sure_enough(plan, forecast, day) }
+
   for day in 0..days_to_try(plan, forecast) {
     if meets_confidence(plan, forecast, Day(day)) { return Day(day) }
   }
@@ -75,6 +80,15 @@ pub fn first_confident_day(plan: Plan, forecast: Forecast) -> Day? {
 // The first date after `safe_day` that isn't safe, for someone who'd like to round the date up.
 pub fn next_unsafe_day(plan: Plan, forecast: Forecast, safe_day: Day) -> Day? {
   require fits(forecast, plan)
+
+  claim if result is some(day) {
+    safe_day < day < plan.calendar.day_count and not would_do(plan, forecast, day)
+  }
+
+  // Every date up to it is safe. If there's none, so is every later date.
+  claim if would_do(plan, forecast, safe_day) {
+    every day in safe_day..day_or_end(plan, result) { would_do(plan, forecast, day) }
+  }
 
   for day in Int(safe_day) + 1..days_to_try(plan, forecast) {
     if not is_safe(plan, forecast, Day(day)) { return Day(day) }
@@ -107,6 +121,14 @@ spec fn harms_nobody(plan: Plan, forecast: Forecast, due: Int) -> Bool {
   every i in 0..plan.commitments.size {
     late[i] * 10_000 <= plan.commitments[i].allowed_risk * forecast.won[i]
   }
+}
+
+spec fn would_do(plan: Plan, forecast: Forecast, due: Int) -> Bool {
+  is_sure_enough(plan, forecast, due) and harms_nobody(plan, forecast, due)
+}
+
+spec fn day_or_end(plan: Plan, day: Day?) -> Int {
+  if day is some(found) { found } else { plan.calendar.day_count }
 }
 
 // The harm, from a client's side: one who allows no risk is late in no future at all.
