@@ -33,14 +33,25 @@ pub fn Availability.quarters_on(self, date: Date) -> DailyQuarters {
     or result == @weekly[date.weekday() - 1]
     or @changes.any(change => change.span.has(date) and change.quarters == result)
 
+  // A date that no line names has its weekday's hours.
+  claim if @is_usual(date) { result == @weekly[date.weekday() - 1] }
+
   if @days_off.any(off => off.has(date)) { return 0 }
   usual = @weekly[date.weekday() - 1]
   latest = @changes.last_where(change => change.applies(date, usual)) else return usual
   latest.quarters
 }
 
+spec fn Availability.is_usual(self, date: Date) -> Bool {
+  (every off in @days_off { not (off.first <= date <= off.last) })
+    and every change in @changes { not (change.span.first <= date <= change.span.last) }
+}
+
 // How many days there are from `first` to the last one that's off, or has a change of hours.
 fn Availability.days_until_usual(self, first: Date) -> Int {
+  claim every off in @days_off { time.days_between(first, off.last) < result }
+  claim every change in @changes { time.days_between(first, change.span.last) < result }
+
   var days = 0
   for change in @changes {
     days = max(days, time.days_between(first, change.span.last) + 1)
@@ -74,20 +85,77 @@ pub type Calendar {
   positions: List<u16>,  // For each day, how many workdays come before it.
   totals: List<u32>,     // The quarter hours before each workday, and then all of them.
 }
+  claim @positions.size == @day_count and @totals.size == @workdays.size + 1
+  claim @low_bytes.size == @workdays.size + low_bytes_padding
+  claim every at, workday in @workdays {
+    workday.day < @day_count
+      and 0 < workday.quarters <= @longest_day
+      and @low_bytes[at] == workday.day % 256
+      and @totals[at + 1] == @totals[at] + workday.quarters
+  }
+  claim @totals[0] == 0 and is_in_order(@workdays)
+  claim every day, position in @positions { splits(@workdays, position, day) }
+
+spec fn is_in_order(workdays: [Workday]) -> Bool {
+  every later in 0..workdays.size {
+    every at in 0..later { workdays[at].day < workdays[later].day }
+  }
+}
+
+// Whether the workdays before `position` are just those before `day`.
+spec fn splits(workdays: [Workday], position: Int, day: Int) -> Bool {
+  0 <= position <= workdays.size
+    and every at in 0..workdays.size { (at < position) == (workdays[at].day < day) }
+}
+
+// The quarter hours of the date that's `day` days after `first`.
+pub spec fn Availability.quarters_after(self, first: Date, day: Int) -> Int {
+  opaque
+  @quarters_on(time.date_of_epoch_day(time.epoch_day(first) + day))
+}
 
 // Covers `day_count` days from `first`, or fewer if that would pass the year 9999.
 pub fn Calendar.new(availability: Availability, first: Date, day_count: DayCount) -> Calendar {
+  claim result.first == first
+  claim result.day_count == min(day_count, time.days_between(first, last_date()) + 1)
+
+  // Each workday has its date's hours, and no date that has any is left out.
+  claim every workday in result.workdays {
+    workday.quarters == availability.quarters_after(first, workday.day)
+  }
+
+  claim every day in 0..result.day_count {
+    availability.quarters_after(first, day) == 0
+      or any workday in result.workdays { workday.day == day }
+  }
+
   days = min(day_count, time.days_between(first, last_date()) + 1)
   unusual_days = min(availability.days_until_usual(first), days)
   first_weekday = first.weekday() - 1
   var workdays = List<Workday>(), positions = List.filled(days, u16(0))
   workdays.reserve(days)
   for day in 0..days {
+    invariant positions.size == days and workdays.size <= day and is_in_order(workdays)
+    invariant every workday in workdays {
+      workday.day < day and 0 < workday.quarters == availability.quarters_after(first, workday.day)
+    }
+
+    invariant every earlier in 0..day { splits(workdays, positions[earlier], earlier) }
+    invariant every earlier in 0..day {
+      availability.quarters_after(first, earlier) == 0
+        or positions[earlier] < workdays.size and workdays[positions[earlier]].day == earlier
+    }
+
     positions[day] = u16(workdays.size)
     quarters = if day < unusual_days {
       availability.quarters_on(first.plus_days(day) else panic("it's before the last date"))
     } else {
       availability.weekly[(first_weekday + day) % 7]
+    }
+
+    prove quarters == availability.quarters_after(first, day) by {
+      unfold availability.quarters_after(first, day)
+      if day >= unusual_days { is_usual_later(availability, first, day) }
     }
 
     if quarters > 0 { workdays.push(Workday { day: Day(day), quarters }) }
@@ -96,6 +164,13 @@ pub fn Calendar.new(availability: Availability, first: Date, day_count: DayCount
   var totals = List.filled(workdays.size + 1, u32(0)), longest_day: DailyQuarters = 0
   var low_bytes = List.filled(workdays.size + low_bytes_padding, u8(0))
   for i, workday in workdays {
+    invariant totals[0] == 0
+    invariant every at in 0..i {
+      workdays[at].quarters <= longest_day
+        and low_bytes[at] == workdays[at].day % 256
+        and totals[at + 1] == totals[at] + workdays[at].quarters
+    }
+
     totals[i + 1] = totals[i] + workday.quarters
     low_bytes[i] = u8.wrap(workday.day)
     longest_day = max(longest_day, workday.quarters)
@@ -104,14 +179,42 @@ pub fn Calendar.new(availability: Availability, first: Date, day_count: DayCount
   Calendar { first, day_count: positions.size, workdays, longest_day, low_bytes, positions, totals }
 }
 
+// After the last day that a line names, each week is like the next.
+proof fn is_usual_later(availability: Availability, first: Date, day: Int) {
+  require 0 <= day <= time.days_between(first, last_date())
+  require every off in availability.days_off { time.days_between(first, off.last) < day }
+  require every change in availability.changes { time.days_between(first, change.span.last) < day }
+  claim availability.quarters_after(first, day)
+    == availability.weekly[(first.weekday() - 1 + day) % 7]
+
+  date = time.date_of_epoch_day(time.epoch_day(first) + day)
+  time.epoch_day_round_trip(first)
+  time.date_round_trip_from_day(time.epoch_day(first) + day)
+  prove time.epoch_day(date) == time.epoch_day(first) + day
+  prove every off in availability.days_off { off.last < date } by {
+    time.epoch_day_is_monotonic(off.last, date)
+  }
+
+  prove every change in availability.changes { change.span.last < date } by {
+    time.epoch_day_is_monotonic(change.span.last, date)
+  }
+
+  prove availability.is_usual(date)
+  prove date.weekday() - 1 == (first.weekday() - 1 + day) % 7
+  unfold availability.quarters_after(first, day)
+}
+
 pub fn Calendar.date_of(self, day: Day) -> Date {
   require day < @day_count
+  claim time.days_between(@first, result) == day
 
   @first.plus_days(day) else panic("a calendar only covers days that have dates")
 }
 
 // Returns none for a date that the calendar doesn't cover.
 pub fn Calendar.day_of(self, date: Date) -> Day? {
+  claim if result is some(day) { day < @day_count and day == time.days_between(@first, date) }
+
   day = time.days_between(@first, date)
   if 0 <= day < @day_count { Day(day) } else { none }
 }

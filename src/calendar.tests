@@ -1,3 +1,5 @@
+import random
+
 // The 4th of January 2027 is a Monday.
 fn january(day: Int) -> Date { Date.of(2027, 1, day) else panic("January has that day") }
 
@@ -54,4 +56,41 @@ test "the weeks go on as usual after the last change" {
     after = calendar.quarters_before(calendar.position_from(Day(day + 1)))
     expect after - before == availability.quarters_on(calendar.date_of(Day(day)))
   }
+}
+
+test "every day has the hours of its date, whatever is changed or off" (seed: u32) {
+  var rng = random.new(seed), availability = Availability {}
+  for edit quarters in availability.weekly { quarters = u16(rng.below(3)) }
+  for _ in 0..rng.below(5) {
+    first = rng.between(1, 31)
+    days = span(first, min(first + rng.below(2) * rng.below(9), 31))
+    if rng.chance(0.4) {
+      availability.days_off.push(days)
+    } else {
+      availability.changes.push(Change { span: days, quarters: u16(rng.below(97)) })
+    }
+  }
+
+  // The rules in NOTES.md, applied a line at a time.
+  var expected = List.filled_by(31, i => Int(availability.weekly[(i + 4) % 7]))
+  for change in availability.changes {
+    (first, last) = (Int(change.span.first.day), Int(change.span.last.day))
+    for day in first..=last {
+      if first == last or availability.weekly[(day + 3) % 7] > 0 {
+        expected[day - 1] = change.quarters
+      }
+    }
+  }
+
+  for off in availability.days_off {
+    for day in off.first.day..=off.last.day { expected[day - 1] = 0 }
+  }
+
+  from = rng.between(1, 31)
+  var found = List.filled(32 - from, 0)
+  for workday in Calendar.new(availability, january(from), found.size).workdays {
+    found[workday.day] = workday.quarters
+  }
+
+  expect found == expected[from - 1..]
 }
