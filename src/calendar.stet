@@ -1,6 +1,6 @@
 // Which days the consultant can work, and for how long.
 import time { Date }
-import ./units { DailyQuarters, Day }
+import ./units { DailyQuarters, Day, Quarters, total }
 
 pub const weekday_names: [Str; 7] = ["Mon", "Tue", "Wed", "Thu", "Fri", "Sat", "Sun"]
 
@@ -221,8 +221,43 @@ pub fn Calendar.day_of(self, date: Date) -> Day? {
 
 // The position in `workdays` of the first one that's on or after `day`.
 pub fn Calendar.position_from(self, day: Day) -> Size {
+  claim result == @position(day)
+
   if day < @positions.size { @positions[day] } else { @workdays.size }
 }
 
+// The same for proofs, which may ask about any day.
+pub spec fn Calendar.position(self, day: Int) -> Int {
+  opaque
+
+  claim splits(@workdays, result, day)
+
+  if day < 0 { 0 } else if day < @positions.size { @positions[day] } else { @workdays.size }
+}
+
 // The quarter hours of all the workdays before this position.
-pub fn Calendar.quarters_before(self, position: Size) -> Int { @totals[position] }
+pub fn Calendar.quarters_before(self, position: Size) -> Int {
+  claim result == total(@hours(), position)
+
+  proof totals_add_up(self, position)
+  @totals[position]
+}
+
+// The quarter hours of each workday.
+pub spec fn Calendar.hours(self) -> [Quarters] {
+  opaque
+
+  claim result.size == @workdays.size
+  claim every at in 0..result.size { result[at] == @workdays[at].quarters }
+
+  @workdays.map(workday => Quarters(workday.quarters))
+}
+
+proof fn totals_add_up(calendar: Calendar, position: Int) {
+  require position >= 0
+  claim if position < calendar.totals.size {
+    calendar.totals[position] == total(calendar.hours(), position)
+  }
+
+  if position > 0 { totals_add_up(calendar, position - 1) }
+}

@@ -3,6 +3,13 @@
 // An amount of work, in quarter hours. It has to fit in a 16-bit lane.
 pub type Quarters = u16
 
+// The sum of the first `count` amounts, or of all of them if there are fewer.
+pub spec fn total(amounts: [Quarters], count: Int) -> Int {
+  claim result >= 0
+
+  if count <= 0 { 0 } else { total(amounts, count - 1) + (amounts.get(count - 1) else 0) }
+}
+
 // The quarter hours that are free on one day.
 pub type DailyQuarters = u16 where it <= 24 * 4
 
