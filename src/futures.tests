@@ -1,5 +1,4 @@
-import ./plain { Step }
-import ./plan { Round }
+import ./plain
 
 // One job in one future.
 data Future { is_won: Bool, waits: List<Int>, work: List<Int> }
@@ -91,7 +90,7 @@ test "any futures are drawn as the plain version draws them, from any number of 
   numbers = List.filled_by(lanes, _ => u32(rng.below(1 << 32)))
   Dice.new(job, past_jobs, 5).draw(Batch.of(lanes, lane => numbers[lane]), edit drawn)
   for lane, number in numbers {
-    steps = drawn.rounds.map(round => Step { wait: round.wait[lane], work: round.work[lane] })
+    steps = drawn.rounds.map(round => plain.Step { wait: round.wait[lane], work: round.work[lane] })
     expect plain.steps_of(job, past_jobs, 5, number)
       == if drawn.is_won[lane] == 1 { steps } else { [] }
   }
