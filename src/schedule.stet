@@ -73,6 +73,12 @@ pub spec fn work_of(steps: [Step]) -> Int {
   steps.sum(step => step.work)
 }
 
+pub spec fn waiting_of(steps: [Step]) -> Int {
+  claim result >= 0
+
+  steps.sum(step => step.wait)
+}
+
 // The day on which a job's round `number` can begin.
 pub spec fn ready_day(
   calendar: Calendar,

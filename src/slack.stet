@@ -1,7 +1,7 @@
 // Why a job that has enough free hours is done in time. The diary relies on this to count days in
 // bytes, and the screen to clear a job without booking it. None of it runs.
 import ./calendar { Calendar }
-import ./schedule { Step, book_job, free_before, never_done, work_of }
+import ./schedule { Step, book_job, free_before, never_done, waiting_of, work_of }
 import ./units { Day, Quarters, total }
 
 // The calendar's quarter hours before a day.
@@ -95,7 +95,7 @@ proof fn days_hold_at_most(calendar: Calendar, first: Int, days: Int) {
 
 // No day of waiting spans more than the longest day.
 pub proof fn spans_are_at_most(calendar: Calendar, end: Int, steps: [Step]) {
-  claim spans(calendar, end, steps) <= steps.sum(step => step.wait) * calendar.longest_day
+  claim spans(calendar, end, steps) <= waiting_of(steps) * calendar.longest_day
 
   if steps.last() is some(last) {
     spans_are_at_most(calendar, end, steps[..steps.size - 1])
@@ -112,7 +112,7 @@ pub proof fn spans_are_at_most(calendar: Calendar, end: Int, steps: [Step]) {
     }
 
     span_is_at_most(calendar, end, last.wait, last.wait * calendar.longest_day)
-    prove steps.sum(step => step.wait) == steps[..steps.size - 1].sum(step => step.wait) + last.wait
+    prove waiting_of(steps) == waiting_of(steps[..steps.size - 1]) + last.wait
   }
 }
 

@@ -130,3 +130,71 @@ pub proof fn round_before(calendar: Calendar, free: [Quarters], ready: Int, work
   free_grows(calendar, free, day, ready)
   free_grows(calendar, free, ready, day)
 }
+
+// The same rounds, with each that has no wait joined to the one before it.
+pub spec fn joined(steps: [Step]) -> [Step] {
+  claim (result.size == 0) == (steps.size == 0)
+
+  last = steps.last() else return []
+  before = joined(steps[..steps.size - 1])
+  if last.wait > 0 or before.size == 0 { return before + [last] }
+
+  previous = before[before.size - 1]
+  before[..before.size - 1] + [Step { wait: previous.wait, work: previous.work + last.work }]
+}
+
+// Two rounds with no wait between them are booked as one would be.
+proof fn rounds_join(calendar: Calendar, free: [Quarters], ready: Int, first: Int, second: Int) {
+  require free.size == calendar.workdays.size, ready <= never_done, first >= 0, second >= 0
+
+  spec begun = book_round(calendar, free, ready, first)
+  spec in_two = book_round(calendar, begun.free, begun.done, second)
+  spec in_one = book_round(calendar, free, ready, first + second)
+  claim in_two.free == in_one.free and in_two.done == in_one.done
+
+  prove every day: Int {
+    day > never_done
+      or free_before(calendar, in_two.free, day) == free_before(calendar, in_one.free, day)
+        and (in_two.done < day) == (in_one.done < day)
+  } by {
+    round_before(calendar, free, ready, first, begun.done)
+    round_before(calendar, free, ready, first, day)
+    round_before(calendar, free, ready, first + second, day)
+    round_before(calendar, begun.free, begun.done, second, day)
+    free_grows(calendar, free, day, begun.done)
+  }
+
+  prove every at, workday in calendar.workdays { in_two.free[at] == in_one.free[at] } by {
+    position_of_workday(calendar, at)
+    prove free_before(calendar, in_two.free, workday.day)
+      == free_before(calendar, in_one.free, workday.day)
+    prove free_before(calendar, in_two.free, workday.day + 1)
+      == free_before(calendar, in_one.free, workday.day + 1)
+  }
+
+  later = max(in_two.done, in_one.done)
+  prove free_before(calendar, in_two.free, later) == free_before(calendar, in_one.free, later)
+}
+
+pub proof fn joining_changes_nothing(
+  calendar: Calendar,
+  free: [Quarters],
+  start: Day,
+  steps: [Step],
+) {
+  require free.size == calendar.workdays.size
+  claim book_job(calendar, free, start, joined(steps)) == book_job(calendar, free, start, steps)
+
+  if steps.last() is some(last) {
+    before = joined(steps[..steps.size - 1])
+    joining_changes_nothing(calendar, free, start, steps[..steps.size - 1])
+    if last.wait == 0 and before.last() is some(previous) {
+      earlier = book_job(calendar, free, start, before[..before.size - 1])
+      ready = min(earlier.done + previous.wait, never_done)
+      prove joined(steps)[..before.size - 1] == before[..before.size - 1]
+      rounds_join(calendar, earlier.free, ready, previous.work, last.work)
+    } else {
+      prove joined(steps)[..before.size] == before
+    }
+  }
+}

@@ -1,0 +1,67 @@
+// Why a job's pieces come to its rounds.
+part of pieces
+
+spec fn adds_round(rounds: [DrawnRound], number: Int, lane: Int) -> Bool {
+  require 0 <= number < rounds.size, 0 <= lane < lanes
+
+  (before, after) = (steps_in(rounds[..number], lane), steps_in(rounds[..number + 1], lane))
+  work_of(after) == work_of(before) + rounds[number].work[lane]
+    and waiting_of(after) == waiting_of(before) + rounds[number].wait[lane]
+}
+
+proof fn one_more_round(rounds: [DrawnRound], number: Int, lane: Int) {
+  require 0 <= number < rounds.size, 0 <= lane < lanes
+  claim adds_round(rounds, number, lane)
+
+  step = Step { wait: rounds[number].wait[lane], work: rounds[number].work[lane] }
+  prove steps_in(rounds[..number + 1], lane) == steps_in(rounds[..number], lane) + [step]
+}
+
+spec fn adds_parts_of(round: DrawnRound, before: [Piece], after: [Piece]) -> Bool {
+  before.size <= after.size
+    and (every i in 0..before.size { after[i] == before[i] })
+    and every i in before.size..after.size {
+      every lane in 0..lanes { after[i].work[lane] <= round.work[lane] }
+    }
+}
+
+// Whether the pieces so far, and what's left of the last round, come to the rounds.
+spec fn is_being_cut(pieces: [Step], left: Step, rounds: [Step]) -> Bool {
+  opaque
+  rounds.size > 0
+    and joined(pieces + [left]) == joined(rounds)
+    and if pieces.size == 0 {
+      left.work == rounds[0].work
+    } else {
+      pieces[0].work == min(rounds[0].work, 255)
+    }
+}
+
+proof fn begins_cutting(pieces: [Step], round: Step, earlier: [Step]) {
+  require is_cut(pieces, earlier)
+  claim is_being_cut(pieces, round, earlier + [round])
+
+  unfold is_cut(pieces, earlier)
+  prove (pieces + [round])[..pieces.size] == pieces
+    and (earlier + [round])[..earlier.size] == earlier
+  unfold is_being_cut(pieces, round, earlier + [round])
+}
+
+proof fn cuts_piece(pieces: [Step], left: Step, rounds: [Step]) {
+  require is_being_cut(pieces, left, rounds)
+
+  spec piece = Step { wait: left.wait, work: min(left.work, 255) }
+  spec rest = Step { wait: 0, work: max(left.work - 255, 0) }
+  claim is_being_cut(pieces + [piece], rest, rounds)
+  claim left.work > 255 or is_cut(pieces + [left], rounds)
+
+  unfold is_being_cut(pieces, left, rounds)
+  prove (pieces + [piece])[..pieces.size] == pieces and (pieces + [left])[..pieces.size] == pieces
+  prove (pieces + [piece] + [rest])[..pieces.size + 1] == pieces + [piece]
+  prove joined(pieces + [piece] + [rest]) == joined(pieces + [left]) by {
+    cases left.wait > 0 or pieces.size == 0
+  }
+
+  unfold is_being_cut(pieces + [piece], rest, rounds)
+  unfold is_cut(pieces + [left], rounds)
+}
