@@ -3,13 +3,14 @@
 // Deadlines don't move, so working on the earliest one that isn't waiting comes to the same thing
 // as booking whole jobs in the order of their deadlines, each into the first hours that the others
 // left free. That way all the lanes are on the same round and the same day, and none needs a queue.
-import ./calendar { Calendar, Workday, low_bytes_padding }
-import ./pieces { CutJob, Piece }
-import ./rows { ByteRow, Row, lanes }
-import ./units { Day, Quarters }
+part proofs/diary
 
-// The day on which work ends if the calendar ends first. It's after every real day.
-pub const never_done: Day = 65_535
+import ./calendar { Calendar, low_bytes_padding }
+import ./futures { steps_in }
+import ./pieces { CutJob, Piece, pieces_in }
+import ./rows { ByteRow, Row, lanes }
+import ./schedule { Booked, Step, book_job, never_done }
+import ./units { Day, Quarters, total }
 
 // Workdays are added to a diary this many at a time, as the bookings reach them.
 const days_opened_at_once = 16
@@ -21,6 +22,25 @@ pub type Diary {
   first_open: Size = 0,   // The workdays before this one are full in every lane.
   first_blank: Size = 0,  // From this one on, they're wholly free.
 }
+  claim @first_open <= @first_blank <= @free.size
+
+// The quarter hours that are left on each workday, in one future.
+pub spec fn Diary.in_lane(self, calendar: Calendar, lane: Int) -> [Quarters] {
+  opaque
+
+  require 0 <= lane < lanes
+  claim result.size == calendar.workdays.size
+  claim every at in 0..result.size { result[at] == @left_on(calendar, at, lane) }
+
+  range_list(0, calendar.workdays.size).map(at => @left_on(calendar, at, lane))
+}
+
+spec fn Diary.left_on(self, calendar: Calendar, at: Int, lane: Int) -> Quarters {
+  require 0 <= at < calendar.workdays.size, 0 <= lane < lanes
+
+  if at < @first_open { return 0 }
+  if at < @first_blank { @free[at][lane] } else { calendar.workdays[at].quarters }
+}
 
 // It has room for bookings up to `last_day` or so, and grows if it has to.
 pub fn Diary.new(calendar: Calendar, last_day: Day) -> Diary {
@@ -30,16 +50,44 @@ pub fn Diary.new(calendar: Calendar, last_day: Day) -> Diary {
 }
 
 pub fn Diary.clear(edit self) {
+  claim every calendar: Calendar {
+    every lane in 0..lanes { @in_lane(calendar, lane) == calendar.hours() }
+  }
+
   @first_open = 0
   @first_blank = 0
 }
 
 // Becomes a copy of `other`, in the memory that it already has.
 pub fn Diary.copy_from(edit self, other: Diary) {
+  claim every calendar: Calendar {
+    every lane in 0..lanes { @in_lane(calendar, lane) == other.in_lane(calendar, lane) }
+  }
+
   (first, end) = (other.first_open, other.first_blank)
   @free.grow_to(end, [0; lanes])
   @free[first..end].copy_from(other.free[first..end])
   (@first_open, @first_blank) = (first, end)
+}
+
+// Whether, in one lane, this is the diary that `was` with the job booked as the rule says.
+pub spec fn Diary.has_booked(
+  self,
+  was: Diary,
+  calendar: Calendar,
+  start: Day,
+  job: CutJob,
+  done: Row,
+  lane: Int,
+) -> Bool {
+  require 0 <= lane < lanes
+
+  if job.is_won[lane] == 0 {
+    return @in_lane(calendar, lane) == was.in_lane(calendar, lane)
+  }
+
+  booked = book_job(calendar, was.in_lane(calendar, lane), start, steps_in(job.drawn.rounds, lane))
+  @in_lane(calendar, lane) == booked.free and done[lane] == booked.done
 }
 
 // Books a job behind all those that are booked already, and returns the day on which it's done in
@@ -107,7 +155,7 @@ inline fn Diary.book_in_bytes(
   for number, piece in pieces {
     ready = done
     var left = copy piece.work
-    if from + head_size > @first_blank { @open_past(calendar.workdays, from + head_size) }
+    if from + head_size > @first_blank { @open_past(calendar, from + head_size) }
 
     head_days = days[from - first..][..head_size]
     edit head = @free[from..][..head_size]
@@ -125,7 +173,7 @@ inline fn Diary.book_in_bytes(
 
     var at = from + head_size
     while not rows.is_all_zero(left) {
-      if at + step_size > @first_blank { @open_past(calendar.workdays, at) }
+      if at + step_size > @first_blank { @open_past(calendar, at) }
 
       step_days = days[at - first..][..step_size]
       edit step = @free[at..][..step_size]
@@ -167,30 +215,122 @@ inline fn book_day(
 }
 
 simd fn Diary.book_in_full(edit self, calendar: Calendar, start: Day, job: CutJob) -> Row {
+  claim every lane in 0..lanes { @has_booked(old self, calendar, start, job, result, lane) }
+
   // The lanes that haven't won the job are never ready, so they don't hold the others back.
   var done: Row = [0; lanes]
   for lane in 0..lanes {
     done[lane] = if job.is_won[lane] != 0 { start } else { never_done }
   }
 
+  spec starts = done
+
   // A wait that runs past `never_done` ends there.
-  for round in job.rounds {
+  for number, round in job.rounds {
+    invariant every lane in 0..lanes {
+      @booked(calendar, done[lane], lane) == book_job(
+        calendar,
+        (old self).in_lane(calendar, lane),
+        starts[lane],
+        steps_in(job.rounds, lane)[..number],
+      )
+    }
+
     done = @book_round(calendar, rows.plus(done, round.wait), round.work)
+    prove every lane in 0..lanes {
+      @booked(calendar, done[lane], lane) == book_job(
+        calendar,
+        (old self).in_lane(calendar, lane),
+        starts[lane],
+        steps_in(job.rounds, lane)[..number + 1],
+      )
+    } by {
+      one_more_step(
+        calendar,
+        (old self).in_lane(calendar, lane),
+        starts[lane],
+        steps_in(job.rounds, lane),
+        number,
+      )
+    }
   }
 
-  for piece in job.pieces {
+  for number, piece in job.pieces {
+    invariant every lane in 0..lanes {
+      @booked(calendar, done[lane], lane) == book_job(
+        calendar,
+        (old self).in_lane(calendar, lane),
+        starts[lane],
+        if job.pieces.is_empty() {
+          steps_in(job.rounds, lane)
+        } else {
+          pieces_in(job.pieces, lane)[..number]
+        },
+      )
+    } by {
+      prove steps_in(job.rounds, lane)[..job.rounds.size] == steps_in(job.rounds, lane)
+    }
+
     ready = rows.plus(done, rows.from_bytes(piece.wait))
     done = @book_round(calendar, ready, rows.from_bytes(piece.work))
+    prove every lane in 0..lanes {
+      @booked(calendar, done[lane], lane) == book_job(
+        calendar,
+        (old self).in_lane(calendar, lane),
+        starts[lane],
+        pieces_in(job.pieces, lane)[..number + 1],
+      )
+    } by {
+      one_more_step(
+        calendar,
+        (old self).in_lane(calendar, lane),
+        starts[lane],
+        pieces_in(job.pieces, lane),
+        number,
+      )
+    }
+  }
+
+  prove every lane in 0..lanes { @has_booked(old self, calendar, start, job, done, lane) } by {
+    was = (old self).in_lane(calendar, lane)
+    pieces.are_booked_as_rounds(job, calendar, was, starts[lane], lane)
+    prove pieces_in(job.pieces, lane)[..job.pieces.size] == pieces_in(job.pieces, lane)
+    schedule.a_job_takes_its_work(calendar, was, starts[lane], steps_in(job.drawn.rounds, lane))
   }
 
   done
 }
 
 inline fn Diary.book_round(edit self, calendar: Calendar, ready: Row, work: Row) -> Row {
-  var left = work, done = ready
-  for at in max(@first_open, calendar.position_from(rows.least(ready)))..calendar.workdays.size {
-    if at >= @first_blank { @open_past(calendar.workdays, at) }
+  claim every lane in 0..lanes {
+    @booked(calendar, result[lane], lane)
+      == schedule.book_round(calendar, (old self).in_lane(calendar, lane), ready[lane], work[lane])
+  }
 
+  var left = work, done = ready
+  earliest = rows.least(ready)
+  first = max(@first_open, calendar.position_from(earliest))
+  prove every lane in 0..lanes {
+    @carried_on(calendar, ready[lane], left[lane], done[lane], first, lane)
+      == schedule.book_round(calendar, @in_lane(calendar, lane), ready[lane], work[lane])
+  } by {
+    schedule.position_grows(calendar, earliest, ready[lane])
+    carries_out_round(calendar, @in_lane(calendar, lane), ready[lane], work[lane], first)
+  }
+
+  for at in first..calendar.workdays.size {
+    invariant @first_open <= at and every lane in 0..lanes {
+      @carried_on(calendar, ready[lane], left[lane], done[lane], at, lane) == schedule.book_round(
+        calendar,
+        (old self).in_lane(calendar, lane),
+        ready[lane],
+        work[lane],
+      )
+    }
+
+    if at >= @first_blank { @open_past(calendar, at) }
+
+    spec (before, had, was_done) = (self, left, done)
     day = calendar.workdays[at].day
     was_free = @free[at]
     var spent: Row = [0; lanes], free: ByteRow = [0; lanes]
@@ -201,7 +341,35 @@ inline fn Diary.book_round(edit self, calendar: Calendar, ready: Row, work: Row)
     }
 
     for lane in 0..lanes { free[lane] = was_free[lane] -% u8.wrap(spent[lane]) }
+    prove every lane in 0..lanes {
+      spent[lane] == quarters_spent(day, ready[lane], had[lane], was_free[lane])
+    }
+
+    prove every lane in 0..lanes { left[lane] == had[lane] - spent[lane] }
+    prove every lane in 0..lanes {
+      done[lane] == if had[lane] > 0 { day } else { was_done[lane] }
+    }
+
+    prove every lane in 0..lanes { free[lane] == was_free[lane] - spent[lane] }
     @free[at] = free
+    prove every lane in 0..lanes {
+      @carried_on(calendar, ready[lane], left[lane], done[lane], at + 1, lane)
+        == before.carried_on(calendar, ready[lane], had[lane], was_done[lane], at, lane)
+    } by {
+      prove before.in_lane(calendar, lane)[at] == before.free[at][lane]
+      prove spent[lane]
+        == spent_on(calendar, before.in_lane(calendar, lane), ready[lane], had[lane], at)
+      one_more_day(
+        calendar,
+        before.in_lane(calendar, lane),
+        @in_lane(calendar, lane),
+        ready[lane],
+        had[lane],
+        was_done[lane],
+        at,
+      )
+    }
+
     if rows.is_all_at_most(left, 0) { return done }
   }
 
@@ -237,10 +405,22 @@ inline fn work_for_day(day: u8, ready: u8, left: u8, free: u8) -> (u8, u8) {
 
 // Fills in the blank workdays up to `position`, and a few more. Any past the calendar have no
 // hours.
-inline fn Diary.open_past(edit self, workdays: [Workday], position: Size) {
+inline fn Diary.open_past(edit self, calendar: Calendar, position: Size) {
+  proved require @first_blank <= position + days_opened_at_once
+  claim @first_open == old @first_open and @first_blank == position + days_opened_at_once
+  claim every lane in 0..lanes {
+    @in_lane(calendar, lane) == (old self).in_lane(calendar, lane)
+  }
+
+  workdays = calendar.workdays
   end = position + days_opened_at_once
   @free.grow_to(end, [0; lanes])
   for at in @first_blank..end {
+    invariant @free.size >= end and every row in 0..@first_blank { @free[row] == (old @free)[row] }
+    invariant every row in @first_blank..min(at, workdays.size) {
+      every lane in 0..lanes { @free[row][lane] == workdays[row].quarters }
+    }
+
     quarters = if at < workdays.size { u8(workdays[at].quarters) } else { 0 }
     var free: ByteRow = [0; lanes]
     for lane in 0..lanes { free[lane] = quarters }

@@ -3,9 +3,11 @@
 // be.
 part proofs/pieces
 
+import ./calendar { Calendar }
 import ./futures { DrawnJob, DrawnRound, steps_in }
 import ./rows { ByteRow, Row, lanes }
-import ./schedule { Step, joined, waiting_of, work_of }
+import ./schedule { Step, book_job, joined, waiting_of, work_of }
+import ./units { Day, Quarters }
 
 pub data Piece { wait: ByteRow, work: ByteRow }
 

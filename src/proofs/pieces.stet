@@ -65,3 +65,23 @@ proof fn cuts_piece(pieces: [Step], left: Step, rounds: [Step]) {
   unfold is_being_cut(pieces + [piece], rest, rounds)
   unfold is_cut(pieces + [left], rounds)
 }
+
+pub proof fn are_booked_as_rounds(
+  job: CutJob,
+  calendar: Calendar,
+  free: [Quarters],
+  start: Day,
+  lane: Int,
+) {
+  require free.size == calendar.workdays.size, 0 <= lane < lanes
+
+  spec pieces = pieces_in(job.pieces, lane)
+  spec rounds = steps_in(job.drawn.rounds, lane)
+  claim pieces.size == 0
+    or book_job(calendar, free, start, pieces) == book_job(calendar, free, start, rounds)
+  claim pieces.size == 0 or job.is_won[lane] == 0 or pieces[0].work > 0
+
+  unfold is_cut(pieces, rounds)
+  schedule.joining_changes_nothing(calendar, free, start, pieces)
+  schedule.joining_changes_nothing(calendar, free, start, rounds)
+}
