@@ -3,13 +3,14 @@
 // Deadlines don't move, so working on the earliest one that isn't waiting comes to the same thing
 // as booking whole jobs in the order of their deadlines, each into the first hours that the others
 // left free. That way all the lanes are on the same round and the same day, and none needs a queue.
-part proofs/diary
+part proofs/diary, proofs/diary_in_bytes
 
 import ./calendar { Calendar, low_bytes_padding }
 import ./futures { steps_in }
-import ./pieces { CutJob, Piece, pieces_in }
+import ./pieces { CutJob, pieces_in }
 import ./rows { ByteRow, Row, lanes }
 import ./schedule { Booked, Step, book_job, never_done }
+import ./slack
 import ./units { Day, Quarters, total }
 
 // Workdays are added to a diary this many at a time, as the bookings reach them.
@@ -93,15 +94,36 @@ pub spec fn Diary.has_booked(
 // Books a job behind all those that are booked already, and returns the day on which it's done in
 // each future that has it.
 pub simd fn Diary.book(edit self, calendar: Calendar, start: Day, job: CutJob) -> Row {
+  claim every lane in 0..lanes { @has_booked(old self, calendar, start, job, result, lane) }
+
   first = max(@first_open, calendar.position_from(start))
   done = if @fits_in_bytes(calendar, first, job) {
-    @book_in_bytes(calendar, first, start, job.is_won, job.pieces)
+    prove every lane in 0..lanes { @ends_in_range(calendar, first, start, job, lane) } by {
+      fitting_job_ends_in_range(self, calendar, first, start, job, lane)
+    }
+
+    @book_in_bytes(calendar, first, start, job)
   } else {
     @book_in_full(calendar, start, job)
   }
 
-  while @first_open < @first_blank and rows.is_all_zero(@free[@first_open]) { @first_open += 1 }
+  @close_full_days(proof_only(calendar))
   done
+}
+
+inline fn Diary.close_full_days(edit self, calendar: ProofOnly<Calendar>) {
+  claim every lane in 0..lanes {
+    @in_lane(calendar, lane) == (old self).in_lane(calendar, lane)
+  }
+
+  while @first_open < @first_blank and rows.is_all_zero(@free[@first_open]) {
+    invariant old @first_open <= @first_open <= @first_blank
+    invariant every at in old @first_open..@first_open {
+      every lane in 0..lanes { @free[at][lane] == 0 }
+    }
+
+    @first_open += 1
+  }
 }
 
 // A job that's booked in bytes counts its days from the first workday that it could use. This
@@ -130,13 +152,20 @@ inline fn Diary.book_in_bytes(
   calendar: Calendar,
   first: Size,
   start: Day,
-  is_won: Row,
-  pieces: [Piece],
+  job: CutJob,
 ) -> Row {
+  proved require job.pieces.size > 0 and first < calendar.workdays.size
+  proved require first == max(@first_open, calendar.position(start))
+  proved require every lane in 0..lanes { @ends_in_range(calendar, first, start, job, lane) }
+  claim every lane in 0..lanes { @has_booked(old self, calendar, start, job, result, lane) }
+
+  (is_won, pieces) = (job.is_won, job.pieces[..])
   base = calendar.workdays[first].day
   low_bytes = calendar.low_bytes[first..][..low_bytes_padding]
   var days = [u8(0); low_bytes_padding]
   for i in 0..low_bytes_padding { days[i] = low_bytes[i] -% u8.wrap(base) }
+
+  prove are_days(calendar, base, first, days) by { days_count_from_base(calendar, first, days) }
 
   // The first wait counts from the job's start, which may be before `base`. The lanes that haven't
   // won the job are never ready, so they don't hold the others back.
@@ -151,43 +180,85 @@ inline fn Diary.book_in_bytes(
     }
   }
 
+  prove every lane in 0..lanes {
+    @is_at_piece(self, calendar, base, start, job, 0, done, lane)
+  } by {
+    first_piece_is_ready(self, calendar, first, start, job, done, lane)
+  }
+
+  proof schedule.position_of_workday(calendar, first)
   var from = first
   for number, piece in pieces {
-    ready = done
-    var left = copy piece.work
-    if from + head_size > @first_blank { @open_past(calendar, from + head_size) }
-
-    head_days = days[from - first..][..head_size]
-    edit head = @free[from..][..head_size]
-    for i in 0..head_size {
-      book_day(head_days[i], ready, edit left, edit done, edit head[i])
+    invariant number < pieces.size and @first_open <= first <= from
+    invariant every lane in 0..lanes { from <= calendar.position(base + done[lane]) } by {
+      schedule.position_grows(calendar, base, base + done[lane])
     }
 
-    // No lane will be done before the day that it has now. Finding the least of a row is slow, so
-    // it's begun here, and goes on while the rest of this piece is booked.
+    invariant every lane in 0..lanes {
+      @is_at_piece(old self, calendar, base, start, job, number, done, lane)
+    }
+
+    prove every lane in 0..lanes {
+      piece.work[lane] == 0
+        or @after_piece(calendar, base, done, piece.work, lane).done < base + out_of_range
+    } by {
+      piece_ends_in_range(self, old self, calendar, first, start, job, number, done, lane)
+    }
+
+    spec (before, ready) = (self, done)
     next_wait = pieces[min(number + 1, pieces.size - 1)].wait
-    var next_ready = out_of_range
-    for lane in 0..lanes {
-      next_ready = min(next_ready, done[lane].saturating_add(next_wait[lane]))
-    }
+    next_ready =
+      @book_piece(calendar, proof_only(base), first, days, from, piece.work, next_wait, edit done)
 
-    var at = from + head_size
-    while not rows.is_all_zero(left) {
-      if at + step_size > @first_blank { @open_past(calendar, at) }
-
-      step_days = days[at - first..][..step_size]
-      edit step = @free[at..][..step_size]
-      for i in 0..step_size {
-        book_day(step_days[i], ready, edit left, edit done, edit step[i])
+    // It only stops early if no lane has won the job.
+    prove every lane in 0..lanes {
+      if number + 1 == pieces.size or next_ready == out_of_range {
+        @has_booked_in_bytes(old self, calendar, base, start, job, done, lane)
       }
-
-      at += step_size
+    } by {
+      books_piece(
+        self,
+        before,
+        old self,
+        calendar,
+        first,
+        start,
+        job,
+        number,
+        ready,
+        done,
+        done,
+        lane,
+      )
     }
 
     if number + 1 == pieces.size or next_ready == out_of_range { break }
 
+    spec ended = done
     from = calendar.position_from(base + next_ready)
+    proof schedule.position_grows(calendar, base, base + next_ready)
     for lane in 0..lanes { done[lane] = done[lane].saturating_add(next_wait[lane]) }
+
+    prove every lane in 0..lanes {
+      from <= calendar.position(base + done[lane])
+        and @is_at_piece(old self, calendar, base, start, job, number + 1, done, lane)
+    } by {
+      schedule.position_grows(calendar, base + next_ready, base + done[lane])
+      books_piece(
+        self,
+        before,
+        old self,
+        calendar,
+        first,
+        start,
+        job,
+        number,
+        ready,
+        ended,
+        done,
+        lane,
+      )
+    }
   }
 
   var dates: Row = [0; lanes]
@@ -198,6 +269,193 @@ inline fn Diary.book_in_bytes(
   dates
 }
 
+// Books `work` from workday `from` on, and moves `done` from the day on which it's ready to the day
+// on which it's done. It returns a day before which no lane is through the next wait.
+inline fn Diary.book_piece(
+  edit self,
+  calendar: Calendar,
+  base: ProofOnly<Day>,
+  first: Size,
+  days: [u8; low_bytes_padding],
+  from: Size,
+  work: ByteRow,
+  next_wait: ByteRow,
+  edit done: ByteRow,
+) -> u8 {
+  proved require are_days(calendar, base, first, days) and @first_open <= first <= from
+  proved require every lane in 0..lanes {
+    from <= calendar.position(base + done[lane])
+      and (work[lane] == 0
+        or @after_piece(calendar, base, done, work, lane).done < base + out_of_range)
+  }
+
+  claim @first_open == old @first_open
+  claim every lane in 0..lanes {
+    @booked(calendar, base + done[lane], lane)
+        == (old self).after_piece(calendar, base, old done, work, lane)
+      and result <= done[lane] + next_wait[lane]
+  }
+
+  ready = done
+  var left = copy work
+  if from + head_size > @first_blank { @open_past(calendar, from + head_size) }
+
+  prove every lane in 0..lanes {
+    @is_booking(
+      calendar,
+      base,
+      ready,
+      left,
+      done,
+      from,
+      lane,
+      (old self).after_piece(calendar, base, ready, work, lane),
+    )
+  } by {
+    carries_out_round(calendar, @in_lane(calendar, lane), base + ready[lane], work[lane], from)
+  }
+
+  @book_days(
+    proof_only(calendar),
+    base,
+    from,
+    days[from - first..][..head_size],
+    ready,
+    edit left,
+    edit done,
+  )
+
+  // No lane will be done before the day that it has now. Finding the least of a row is slow, so
+  // it's begun here, and goes on while the rest of this piece is booked.
+  var next_ready = out_of_range
+  for lane in 0..lanes {
+    invariant every earlier in 0..lane { next_ready <= done[earlier] + next_wait[earlier] }
+
+    next_ready = min(next_ready, done[lane].saturating_add(next_wait[lane]))
+  }
+
+  var at = from + head_size
+  while not rows.is_all_zero(left) {
+    invariant @first_open == old @first_open and from <= at <= @first_blank
+    invariant every lane in 0..lanes {
+      @is_booking(
+        calendar,
+        base,
+        ready,
+        left,
+        done,
+        at,
+        lane,
+        (old self).after_piece(calendar, base, ready, work, lane),
+      )
+    }
+
+    if at + step_size > @first_blank { @open_past(calendar, at) }
+
+    @book_days(
+      proof_only(calendar),
+      base,
+      at,
+      days[at - first..][..step_size],
+      ready,
+      edit left,
+      edit done,
+    )
+    at += step_size
+  }
+
+  next_ready
+}
+
+// Books as many workdays as there are `days`, from `at` on.
+inline fn Diary.book_days(
+  edit self,
+  calendar: ProofOnly<Calendar>,
+  base: ProofOnly<Day>,
+  at: Size,
+  days: [u8],
+  ready: ByteRow,
+  edit left: ByteRow,
+  edit done: ByteRow,
+) {
+  proved require @first_open <= at <= @first_blank - days.size
+  proved require are_days(calendar, base, at, days)
+  proved require every lane in 0..lanes {
+    @is_booking(
+      calendar,
+      base,
+      ready,
+      left,
+      done,
+      at,
+      lane,
+      @ending(calendar, base, ready, left, done, at, lane),
+    )
+  }
+
+  claim @first_open == old @first_open and @first_blank == old @first_blank
+  claim every lane in 0..lanes {
+    @is_booking(
+      calendar,
+      base,
+      ready,
+      left,
+      done,
+      at + days.size,
+      lane,
+      (old self).ending(calendar, base, ready, old left, old done, at, lane),
+    )
+  }
+
+  edit window = @free[at..][..days.size]
+  for i in 0..days.size {
+    invariant @free.size == old @free.size
+    invariant every lane in 0..lanes {
+      @is_booking(
+        calendar,
+        base,
+        ready,
+        left,
+        done,
+        at + i,
+        lane,
+        (old self).ending(calendar, base, ready, old left, old done, at, lane),
+      )
+    }
+
+    spec (before, had, was_done) = (self, left, done)
+    book_day(days[i], ready, edit left, edit done, edit window[i])
+    prove every lane in 0..lanes {
+      @is_booking(
+        calendar,
+        base,
+        ready,
+        left,
+        done,
+        at + i + 1,
+        lane,
+        before.ending(calendar, base, ready, had, was_done, at + i, lane),
+      )
+    } by {
+      if had[lane] > 0 {
+        prove at + i < calendar.workdays.size and calendar.workdays[at + i].day == base + days[i]
+        prove before.in_lane(calendar, lane)[at + i] == before.free[at + i][lane]
+        one_more_day(
+          calendar,
+          before.in_lane(calendar, lane),
+          @in_lane(calendar, lane),
+          base + ready[lane],
+          had[lane],
+          base + was_done[lane],
+          at + i,
+        )
+      } else {
+        prove @in_lane(calendar, lane) == before.in_lane(calendar, lane)
+      }
+    }
+  }
+}
+
 inline fn book_day(
   day: u8,
   ready: ByteRow,
@@ -205,6 +463,13 @@ inline fn book_day(
   edit done: ByteRow,
   edit row: ByteRow,
 ) {
+  claim every lane in 0..lanes {
+    spent = quarters_spent(day, ready[lane], (old left)[lane], (old row)[lane])
+    left[lane] == (old left)[lane] - spent
+      and row[lane] == (old row)[lane] - spent
+      and done[lane] == if (old left)[lane] > 0 { day } else { (old done)[lane] }
+  }
+
   var free = row
   for lane in 0..lanes {
     done[lane] = if left[lane] > 0 { day } else { done[lane] }
