@@ -116,8 +116,12 @@ simd fn Simulator.count_lineup(
   edit desk: Desk,
   edit tally: Tally,
 ) {
+  require first <= end <= 1 << 32
+
   desk.lineup.restart(u32(first), end - first)
   for start in first..end by lanes {
+    invariant desk.lineup.first == first and desk.lineup.grades().size == min(start, end) - first
+
     batch = Batch.from(u32(start), end - start)
     findings = @screen.run(@dice, @new_dice, batch, edit desk.idleness, edit tally.baseline.doubts)
     desk.lineup.add(findings, batch.size)
