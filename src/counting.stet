@@ -1,13 +1,14 @@
 // Lives through some of the futures, with the new job and without it, and counts what happens.
 import parallel
 import ./diary { Diary }
-import ./futures { Batch, Dice, DrawnJob }
+import ./futures { Batch, DrawnJob }
 import ./lineup { Lineup }
 import ./pieces { CutJob }
 import ./plan { Days, Plan }
 import ./rows { Row, lanes }
 import ./screen { Doubts, Idleness, Reach, Screen }
 import ./units { Day }
+import ./world { World }
 
 // Asks for the new job to be booked in a place, and then the commitments behind it up to `end`.
 pub data Order { place: Size, end: Size }
@@ -56,13 +57,9 @@ pub fn add_counts(edit totals: List<Size>, counts: [Size]) {
 }
 
 // All that's needed to live through any of a plan's futures.
-pub type Simulator { plan: read Plan, dice: List<Dice>, new_dice: Dice, screen: Screen }
+pub type Simulator { pub readonly world: read World, screen: Screen }
 
-pub fn Simulator.new(plan: Plan, seed: Int) -> Simulator {
-  dice = plan.commitments.map(commitment => Dice.new(commitment.job, plan.history, seed))
-  new_dice = Dice.new(plan.new_job, plan.history, seed)
-  Simulator { plan, screen: Screen.new(plan, dice, new_dice), dice, new_dice }
-}
+pub fn Simulator.new(world: World) -> Simulator { Simulator { world, screen: Screen.new(world) } }
 
 // The futures are shared out in this many parts, so that a slow core doesn't hold up the others.
 const max_parts = 16
@@ -74,7 +71,7 @@ pub fn Simulator.count(self, first: Size, end: Size, orders: [Order]) -> Tally {
   tallies = parallel.filled_by(part_count, part => {
     part_first = first + batch_count * part / part_count * lanes
     part_end = min(first + batch_count * (part + 1) / part_count * lanes, end)
-    var tally = Tally.new(@plan, orders), desk = Desk.new(@plan)
+    var tally = Tally.new(@world.plan, orders), desk = Desk.new(@world.plan)
     for start in part_first..part_end by lineup.max_size {
       @count_lineup(start, min(start + lineup.max_size, part_end), orders, edit desk, edit tally)
     }
@@ -82,7 +79,7 @@ pub fn Simulator.count(self, first: Size, end: Size, orders: [Order]) -> Tally {
     tally
   })
 
-  var total = Tally.new(@plan, orders)
+  var total = Tally.new(@world.plan, orders)
   for tally in tallies { total.add(tally) }
   total
 }
@@ -123,7 +120,7 @@ simd fn Simulator.count_lineup(
     invariant desk.lineup.first == first and desk.lineup.grades().size == min(start, end) - first
 
     batch = Batch.from(u32(start), end - start)
-    findings = @screen.run(@dice, @new_dice, batch, edit desk.idleness, edit tally.baseline.doubts)
+    findings = @screen.run(@world, batch, edit desk.idleness, edit tally.baseline.doubts)
     desk.lineup.add(findings, batch.size)
   }
 
@@ -143,12 +140,12 @@ simd fn Simulator.count_batch(
   edit tally: Tally,
 ) {
   // The batch is drawn once, and every comparison then reads the same one.
-  for i, dice in @dice[..reach.commitments] {
+  for i, dice in @world.dice[..reach.commitments] {
     dice.draw(batch, edit desk.drawn)
     desk.commitments[i].cut(desk.drawn)
   }
 
-  @new_dice.draw(batch, edit desk.drawn)
+  @world.new_dice.draw(batch, edit desk.drawn)
   desk.new_job.cut(desk.drawn)
 
   desk.without.clear()
@@ -158,10 +155,15 @@ simd fn Simulator.count_batch(
     if orders.get(next) is some(order) and order.place == place {
       edit outcome = tally.outcomes[next]
       desk.with_job.copy_from(desk.without)
-      done = desk.with_job.book(@plan.calendar, @plan.new_job.start, desk.new_job)
-      count_days(edit outcome.done_on, done, @plan.days_of(place))
+      done = desk.with_job.book(@world.plan.calendar, @world.plan.new_job.start, desk.new_job)
+      count_days(edit outcome.done_on, done, @world.plan.days_of(place))
       for i in place..min(order.end, reach.commitments) {
-        outcome.late[i - place] += count_late(edit desk.with_job, @plan, i, desk.commitments[i])
+        outcome.late[i - place] += count_late(
+          edit desk.with_job,
+          @world.plan,
+          i,
+          desk.commitments[i],
+        )
       }
 
       next += 1
@@ -169,7 +171,7 @@ simd fn Simulator.count_batch(
 
     if place < reach.commitments {
       job = desk.commitments[place]
-      tally.baseline.late[place] += count_late(edit desk.without, @plan, place, job)
+      tally.baseline.late[place] += count_late(edit desk.without, @world.plan, place, job)
     }
   }
 

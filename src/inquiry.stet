@@ -10,6 +10,7 @@ import ./evidence { Evidence, Verdict }
 import ./forecast { Forecast, Trials }
 import ./plan { Plan }
 import ./units { Day }
+import ./world { World }
 
 // Which report the forecast is for.
 pub type Question = suggest | judge(Day)
@@ -17,7 +18,8 @@ pub type Question = suggest | judge(Day)
 // Every count that the report prints is exact. Any other may be worse than the true one, but never
 // by enough to change the report.
 pub fn run(plan: Plan, trials: Trials, seed: Int, question: Question) -> Forecast {
-  simulator = Simulator.new(plan, seed)
+  world = World.new(plan, seed)
+  simulator = Simulator.new(world)
   var evidence = Evidence.new(plan, trials)
   var wanted = open_places(plan).map(place => in_full(plan, place))
   loop {

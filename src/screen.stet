@@ -12,6 +12,7 @@
 import ./futures { Batch, Dice, RoundDice, wait_bands }
 import ./plan { Job, Plan }
 import ./rows { Row, Table, lanes }
+import ./world { World }
 
 // A moment, or a length of time, in free quarter hours.
 type Time = u16
@@ -243,7 +244,8 @@ pub type Screen {
   reaches_per_grade: Int where it > 0,
 }
 
-pub fn Screen.new(plan: Plan, dice: [Dice], new_dice: Dice) -> Screen {
+pub fn Screen.new(world: World) -> Screen {
+  (plan, dice, new_dice) = (world.plan, world.dice[..], world.new_dice)
   var timeline = Timeline.new(plan), profiles = List<Profile>()
   for i, commitment in plan.commitments {
     profiles.push(Profile.new(commitment.job, dice[i], plan.history.size, edit timeline))
@@ -279,14 +281,13 @@ pub data Findings { grades: Row = [0; lanes], loads: Row = [0; lanes] }
 // Screens a batch, and adds it to `doubts`.
 pub simd fn Screen.run(
   self,
-  dice: [Dice],
-  new_dice: Dice,
+  world: World,
   batch: Batch,
   edit idleness: Idleness,
   edit doubts: Doubts,
 ) -> Findings {
   idleness.clear(@slice_count)
-  new_job = @new_profile.draw(new_dice, batch)
+  new_job = @new_profile.draw(world.new_dice, batch)
   var work = rows.plus(new_job.first, new_job.rest), findings = Findings {}
   for place in 0..=@profiles.size {
     before_new = idleness.before(@new_profile.first_ready)
@@ -299,7 +300,7 @@ pub simd fn Screen.run(
     }
 
     profile = @profiles.get(place) else break
-    job = profile.draw(dice[place], batch)
+    job = profile.draw(world.dice[place], batch)
     var idle = job.waits
     if profile.start > 0 {
       idle = rows.plus(idle, idle_with(new_job, idleness.before(profile.start), before_new))

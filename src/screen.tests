@@ -8,11 +8,10 @@ import ./units { Day, certain }
 
 // Returns the doubts about some futures, and the reach of each.
 fn screen_futures(plan: Plan, seed: Int, first: u32, size: Size) -> (Doubts, List<Reach>) {
-  dice = plan.commitments.map(commitment => Dice.new(commitment.job, plan.history, seed))
-  new_dice = Dice.new(plan.new_job, plan.history, seed)
-  screen = Screen.new(plan, dice, new_dice)
+  world = World.new(plan, seed)
+  screen = Screen.new(world)
   var doubts = Doubts.new(plan), idleness = Idleness.new()
-  findings = screen.run(dice, new_dice, Batch.from(first, size), edit idleness, edit doubts)
+  findings = screen.run(world, Batch.from(first, size), edit idleness, edit doubts)
   (doubts, findings.grades[..size].map(grade => screen.reach_of(grade)))
 }
 

@@ -1,0 +1,90 @@
+// How counts over some futures add up and compare.
+part of world
+
+pub proof fn begins_free(world: World, future: Int, place: Int) {
+  claim world.free_after(future, place, 0) == world.plan.calendar.hours()
+
+  unfold world.free_after(future, place, 0)
+}
+
+pub proof fn books_next(world: World, future: Int, place: Int, i: Int) {
+  require 0 <= i < world.dice.size
+  claim world.free_after(future, place, i + 1)
+    == world.book_commitment(future, world.free_for(future, place, i), i).free
+
+  unfold world.free_after(future, place, i + 1)
+}
+
+// How often something happens in the futures from `first` up to `end`.
+pub spec fn World.times(self, event: Event, first: Int, end: Int) -> Int {
+  @how_often(event, range_list(first, end))
+}
+
+pub proof fn counts_add_up(world: World, event: Event, earlier: [Int], later: [Int]) {
+  claim world.how_often(event, earlier + later)
+    == world.how_often(event, earlier) + world.how_often(event, later)
+
+  unfold world.how_often(event, earlier + later)
+  unfold world.how_often(event, earlier)
+  unfold world.how_often(event, later)
+}
+
+pub proof fn ranges_add_up(world: World, first: Int, middle: Int, end: Int) {
+  require first <= middle <= end
+  claim every event: Event {
+    world.times(event, first, end)
+      == world.times(event, first, middle) + world.times(event, middle, end)
+  } by {
+    range_list_join(first, middle, end)
+    counts_add_up(world, event, range_list(first, middle), range_list(middle, end))
+  }
+}
+
+pub proof fn order_is_ignored(world: World, event: Event, futures: [Int], shuffled: [Int]) {
+  require is_permutation(shuffled, futures)
+  claim world.how_often(event, shuffled) == world.how_often(event, futures)
+
+  unfold world.how_often(event, shuffled)
+  unfold world.how_often(event, futures)
+}
+
+pub proof fn never_or_always(world: World, event: Event, futures: [Int]) {
+  claim if every future in futures { not world.happens(event, future) } {
+    world.how_often(event, futures) == 0
+  }
+
+  claim if every future in futures { world.happens(event, future) } {
+    world.how_often(event, futures) == futures.size
+  }
+
+  unfold world.how_often(event, futures)
+}
+
+pub proof fn is_no_rarer(world: World, event: Event, other: Event, futures: [Int]) {
+  require every future in futures {
+    not world.happens(other, future) or world.happens(event, future)
+  }
+
+  claim world.how_often(event, futures) >= world.how_often(other, futures)
+
+  unfold world.how_often(event, futures)
+  unfold world.how_often(other, futures)
+}
+
+pub proof fn as_late_as_without(world: World, place: Int, i: Int, futures: [Int]) {
+  require i < place
+
+  spec (with_job, without) = (Event.late(place, i), Event.late(world.dice.size, i))
+  claim world.how_often(with_job, futures) == world.how_often(without, futures)
+
+  prove every future in futures {
+    world.happens(with_job, future) == world.happens(without, future)
+  } by {
+    if i < world.dice.size {
+      those_ahead_are_unaffected(world, future, place, world.dice.size, i)
+    }
+  }
+
+  is_no_rarer(world, with_job, without, futures)
+  is_no_rarer(world, without, with_job, futures)
+}

@@ -1,0 +1,147 @@
+// A plan with its dice, and what happens in each of its futures. This is the truth that the counts
+// are proved against, and it takes no shortcuts.
+//
+// A future is known by its number. It has one set of draws, which every place of the new job reads.
+part proofs/world
+
+import ./futures { Dice }
+import ./plan { Plan }
+import ./schedule { Booked, book_job }
+import ./slack { is_within }
+import ./units { Quarters }
+
+pub type World {
+  pub readonly plan: read Plan,
+  pub readonly dice: List<Dice>,  // This has an item for each commitment.
+  pub readonly new_dice: Dice,
+}
+  claim @dice.size == @plan.commitments.size
+  claim every i, dice in @dice { dice.is_for(@plan.commitments[i].job, @plan.history) }
+  claim @new_dice.is_for(@plan.new_job, @plan.history)
+
+pub fn World.new(plan: Plan, seed: Int) -> World {
+  claim if succeeds { identical(result.plan, plan) }
+
+  dice = plan.commitments.map(commitment => Dice.new(commitment.job, plan.history, seed))
+  World { plan, dice, new_dice: Dice.new(plan.new_job, plan.history, seed) }
+}
+
+pub spec fn World.book_new_job(self, future: Int, free: [Quarters]) -> Booked {
+  book_job(@plan.calendar, free, @plan.new_job.start, @new_dice.steps(future))
+}
+
+pub spec fn World.book_commitment(self, future: Int, free: [Quarters], i: Int) -> Booked {
+  require 0 <= i < @dice.size
+
+  book_job(@plan.calendar, free, @plan.commitments[i].job.start, @dice[i].steps(future))
+}
+
+// What the first `count` commitments leave free, with the new job just ahead of commitment `place`.
+pub spec fn World.free_after(self, future: Int, place: Int, count: Int) -> [Quarters] {
+  opaque
+
+  require count <= @dice.size
+  claim result.size == @plan.calendar.workdays.size
+
+  if count <= 0 { return @plan.calendar.hours() }
+  before = @free_after(future, place, count - 1)
+  free = if place == count - 1 { @book_new_job(future, before).free } else { before }
+  @book_commitment(future, free, count - 1).free
+}
+
+// What's free for commitment `i`.
+pub spec fn World.free_for(self, future: Int, place: Int, i: Int) -> [Quarters] {
+  require i <= @dice.size
+
+  before = @free_after(future, place, i)
+  if place == i { @book_new_job(future, before).free } else { before }
+}
+
+// What may happen in a future. With the new job in the last place, it's ahead of nobody, so the
+// commitments go as they would without it.
+pub spec type Event =
+  | won(i: Int)
+  | late(place: Int, i: Int)
+  | done_by(place: Int, day: Int)  // The new job is done on this day or before it.
+
+pub spec fn World.happens(self, event: Event, future: Int) -> Bool {
+  match event {
+    :won(i) => 0 <= i < @dice.size and @dice[i].is_won(future)
+    :late(place, i) => 0 <= i < @dice.size
+      and @dice[i].is_won(future)
+      and @book_commitment(future, @free_for(future, place, i), i).done > @plan.commitments[i].due
+    :done_by(place, day) => 0 <= place <= @dice.size
+      and @book_new_job(future, @free_after(future, place, place)).done <= day
+  }
+}
+
+// In how many of these futures something happens.
+pub spec fn World.how_often(self, event: Event, futures: [Int]) -> Int {
+  opaque
+
+  claim 0 <= result <= futures.size
+
+  futures.count(future => @happens(event, future))
+}
+
+// In a future, a job is lost, or has each wait in its range and the overrun of one past job.
+pub proof fn draws_follow_the_plan(world: World, future: Int, i: Size) {
+  require i <= world.dice.size
+
+  spec job = world.plan.commitments.get(i)?.job else world.plan.new_job
+  spec dice = world.dice.get(i) else world.new_dice
+  spec steps = dice.steps(future)
+  claim if job.chance == 10_000 { dice.is_won(future) }
+  claim if job.chance == 0 { not dice.is_won(future) }
+  claim steps.size == if dice.is_won(future) { job.rounds.size } else { 0 }
+  claim every number, step in steps {
+    (round, past) = (job.rounds[number], world.plan.history[dice.past_job(future)])
+    round.wait.shortest <= step.wait <= round.wait.longest
+      and (step.work - 1) * past.estimate
+        < round.estimate * past.actual
+        <= step.work * past.estimate
+  }
+}
+
+// However many jobs are booked, they only ever take from each workday's own hours.
+pub proof fn a_schedule_fits_each_day(world: World, future: Int, place: Int, count: Int) {
+  require count <= world.dice.size
+  claim is_within(world.free_after(future, place, count), world.plan.calendar.hours(), 0)
+  claim is_within(world.free_for(future, place, count), world.free_after(future, place, count), 0)
+
+  (plan, free) = (world.plan, world.free_after(future, place, count))
+  slack.job_frees_nothing(plan.calendar, free, plan.new_job.start, world.new_dice.steps(future))
+  if count > 0 {
+    i = count - 1
+    a_schedule_fits_each_day(world, future, place, i)
+    books_next(world, future, place, i)
+    start = plan.commitments[i].job.start
+    slack.job_frees_nothing(
+      plan.calendar,
+      world.free_for(future, place, i),
+      start,
+      world.dice[i].steps(future),
+    )
+  } else {
+    unfold world.free_after(future, place, count)
+  }
+}
+
+// The new job makes no difference to the commitments that are ahead of it.
+pub proof fn those_ahead_are_unaffected(
+  world: World,
+  future: Int,
+  place: Int,
+  other: Int,
+  count: Int,
+) {
+  require count <= world.dice.size, count <= place, count <= other
+  claim world.free_after(future, place, count) == world.free_after(future, other, count)
+
+  if count > 0 {
+    those_ahead_are_unaffected(world, future, place, other, count - 1)
+  }
+
+  unfold world.free_after(future, place, count)
+  unfold world.free_after(future, other, count)
+}
