@@ -21,7 +21,7 @@ pub type Batch {
 pub spec fn Batch.futures(self) -> [Int] {
   opaque
 
-  claim result.size == @size
+  claim result.size == @size and every future in result { 0 <= future < 1 << 32 }
   claim every lane in 0..result.size { result[lane] == fold(@folded[lane]) }
 
   range_list(0, @size).map(lane => Int(fold(@folded[lane])))
@@ -397,6 +397,7 @@ pub inline fn RoundDice.draw_bands(self, batch: Batch) -> Row {
 
 // The longest wait that a future in this band can have.
 pub fn RoundDice.longest_in(self, band: Int) -> Int {
+  claim band < 0 or result >= 0
   claim every future in 0..1 << 32 { @band_in(future) != band or @wait_in(future) <= result } by {
     band_limits_face(@wait_die, future, @wait.longest - @wait.shortest + 1)
   }

@@ -28,7 +28,10 @@ pub data Plan {
   history: History,
   commitments: List<Commitment>,  // They're worked on in this order.
   new_job: Job,
-} where every i in 1..commitments.size { commitments[i - 1].due <= commitments[i].due }
+}
+  where (every i in 1..commitments.size { commitments[i - 1].due <= commitments[i].due }),
+    (every commitment in commitments { commitment.due < calendar.day_count }),
+    new_job.chance == certain
 
 // The days from `first` up to `end`.
 pub data Days { first: Day, end: Day }

@@ -121,9 +121,16 @@ pub inline fn is_all_at_most(row: Row, limit: u16) -> Bool {
 
 pub inline fn least(row: Row) -> u16 {
   claim every lane in 0..lanes { result <= row[lane] }
+  claim any lane in 0..lanes { result == row[lane] }
 
   var found = u16.max_value()
-  for lane in 0..lanes { found = min(found, row[lane]) }
+  for lane in 0..lanes {
+    invariant every earlier in 0..lane { found <= row[earlier] }
+    invariant lane == 0 and found == 65_535 or any earlier in 0..lane { found == row[earlier] }
+
+    found = min(found, row[lane])
+  }
+
   found
 }
 

@@ -9,9 +9,16 @@
 // That holds in whatever order the others are worked on, so one bound covers every place that the
 // new job could have. A job whose bound passes its deadline is *in doubt*, and has to be booked to
 // find out. Sums stop at the largest u16, which is taken to be past every deadline.
+part proofs/idleness, proofs/profile
+
+import ./calendar { Calendar }
+
 import ./futures { Batch, Dice, RoundDice, wait_bands }
 import ./plan { Job, Plan }
 import ./rows { Row, Table, lanes }
+import ./schedule
+import ./slack { hours_before }
+import ./units { Day, Quarters, total }
 import ./world { World }
 
 // A moment, or a length of time, in free quarter hours.
@@ -20,36 +27,81 @@ type Time = u16
 fn time_of(quarters: Int) -> Time { Time(min(quarters, Time.max_value())) }
 
 // The free quarter hours before each day, as far as the last one that's named in the plan.
-type Timeline { before: List<Int>, spans: Map<Int, Time> = Map() }
+type Timeline { calendar: ProofOnly<Calendar>, before: List<Int>, spans: Map<Int, Time> = Map() }
+  claim 0 < @before.size <= 65_537
+  claim every day in 0..@before.size { @before[day] == hours_before(@calendar, day) }
+  claim every days, span in @spans { holds_any_run(@before, days, span) }
+
+// The day after the last one that's named.
+spec fn Timeline.end(self) -> Int { @before.size - 1 }
 
 fn Timeline.new(plan: Plan) -> Timeline {
+  claim identical(result.calendar, plan.calendar) and plan.new_job.start < result.end()
+  claim every each in plan.commitments { each.due < result.end() and each.job.start < result.end() }
+
   var last = plan.new_job.start
   for commitment in plan.commitments { last = max(last, max(commitment.due, commitment.job.start)) }
 
   var before = List.filled(Int(last) + 2, 0)
-  for workday in plan.calendar.workdays {
+  for at, workday in plan.calendar.workdays {
+    invariant before.size == last + 2 and before[0] == 0
+    invariant every day in 0..=last {
+      before[day + 1]
+        == if plan.calendar.position(day) < at { hours_on(plan.calendar, day) } else { 0 }
+    }
+
+    proof schedule.position_of_workday(plan.calendar, at)
     if workday.day > last { break }
     before[Int(workday.day) + 1] = workday.quarters
   }
 
-  for day in 1..before.size { before[day] += before[day - 1] }
-  Timeline { before }
+  prove every day in 0..=last { before[day + 1] == hours_on(plan.calendar, day) }
+  for day in 1..before.size {
+    invariant before.size == last + 2
+    invariant every earlier in 0..day { before[earlier] == hours_before(plan.calendar, earlier) }
+    invariant every later in day..before.size {
+      before[later] == hours_on(plan.calendar, later - 1)
+    }
+
+    proof one_day_more(plan.calendar, day - 1)
+    before[day] += before[day - 1]
+  }
+
+  Timeline { calendar: proof_only(plan.calendar), before }
 }
 
-fn Timeline.start_of(self, day: Int) -> Int { @before[min(day, @before.size - 1)] }
+fn Timeline.start_of(self, day: Int) -> Int {
+  claim result == hours_before(@calendar, min(day, @end()))
+
+  @before[min(day, @before.size - 1)]
+}
 
 // The first time at which a job would be late.
 fn Timeline.late_from(self, job: Job, due: Int) -> Time {
+  claim due >= @end() or result == late_time(@calendar, job.start, due)
+
   if due < job.start { 0 } else { time_of(@start_of(due + 1) + 1) }
 }
 
 // The most free hours that there are in this many days running.
 fn Timeline.span_of(edit self, days: Int) -> Time {
+  claim identical(@calendar, old @calendar) and @before == old @before
+  claim days < 0 or result >= min(slack.span(@calendar, @end(), days), 65_535) by {
+    prove holds_any_run(@before, min(days, @end()), result)
+    if days >= 0 { runs_hold_span(self, days, result) }
+  }
+
   length = min(days, @before.size - 1)
   if @spans.get(length) is some(span) { return span }
 
   var most = 0
-  for end in length..@before.size { most = max(most, @before[end] - @before[end - length]) }
+  for end in length..@before.size {
+    invariant length < 0
+      or every earlier in length..end { @before[earlier] - @before[earlier - length] <= most }
+
+    most = max(most, @before[end] - @before[end - length])
+  }
+
   @spans[length] = time_of(most)
   time_of(most)
 }
@@ -68,26 +120,51 @@ type Profile {
   varying_waits: List<VaryingWait>,
 }
 
-fn Profile.new(job: Job, dice: Dice, past_job_count: Size, edit timeline: Timeline) -> Profile {
-  var fixed_waits = 0, varying_waits = List<VaryingWait>()
+fn Profile.new(job: Job, dice: Dice, edit timeline: Timeline) -> Profile {
+  proved require job.start < timeline.end()
+  claim identical(timeline.calendar, old timeline.calendar)
+    and timeline.before == old timeline.before
+  claim result.is_for(timeline.calendar, timeline.end(), job.start, dice) by {
+    unfold result.is_for(timeline.calendar, timeline.end(), job.start, dice)
+  }
+
+  spec (calendar, end) = (timeline.calendar, timeline.end())
+
+  // A start that's too late for a lane can't be told from any other, so the job is left in doubt.
+  start = time_of(timeline.start_of(job.start))
+  var fixed_waits = if start == Time.max_value() { Int(start) } else { 0 }
+  var varying_waits = List<VaryingWait>()
   for i, round in dice.rounds {
+    invariant identical(timeline.calendar, calendar) and timeline.before == old timeline.before
+    invariant fixed_waits >= if start == 65_535 { 65_535 } else { 0 }
+    invariant every future in 0..1 << 32 {
+      fixed_waits + banded(varying_waits, dice, future)
+        >= min(spanned(calendar, end, dice, future, i), 65_535)
+    }
+
+    spec (fixed, varying) = (fixed_waits, varying_waits)
     if round.wait.shortest == round.wait.longest {
       fixed_waits += timeline.span_of(round.wait.longest)
     } else {
-      var span_by_band = [Time(0); wait_bands]
-      for band in 0..wait_bands {
-        span_by_band[band] = timeline.span_of(round.longest_in(band))
-      }
-
+      span_by_band = spans_by_band(round, edit timeline)
       varying_waits.push(VaryingWait { round: i, span_by_band })
+      prove varying_waits[..varying.size] == varying
+    }
+
+    prove every future in 0..1 << 32 {
+      fixed_waits + banded(varying_waits, dice, future)
+        >= fixed
+          + banded(varying, dice, future)
+          + min(slack.span(calendar, end, round.wait_in(future)), 65_535)
     }
   }
 
   first = dice.rounds.first_items(1)
   first_wait = first.sum(round => Int(round.wait.longest))
+  past_job_count = Size(dice.past_job_count)
   last_work = work_of(dice.rounds.last_items(1), past_job_count)
   Profile {
-    start: time_of(timeline.start_of(job.start)),
+    start,
     first_ready: time_of(timeline.start_of(job.start + first_wait)),
     first_by_past_job: Table.of(work_of(first, past_job_count)),
     rest_by_past_job: Table.of(work_of(dice.rounds[first.size..], past_job_count)),
@@ -97,19 +174,77 @@ fn Profile.new(job: Job, dice: Dice, past_job_count: Size, edit timeline: Timeli
   }
 }
 
+fn spans_by_band(round: RoundDice, edit timeline: Timeline) -> [Time; wait_bands] {
+  claim identical(timeline.calendar, old timeline.calendar)
+    and timeline.before == old timeline.before
+  claim every future in 0..1 << 32 {
+    result[round.band_in(future)]
+      >= min(slack.span(timeline.calendar, timeline.end(), round.wait_in(future)), 65_535)
+  }
+
+  spec (calendar, end) = (timeline.calendar, timeline.end())
+  var spans = [Time(0); wait_bands]
+  for band in 0..wait_bands {
+    invariant identical(timeline.calendar, calendar) and timeline.before == old timeline.before
+    invariant every future in 0..1 << 32 {
+      round.band_in(future) >= band
+        or spans[round.band_in(future)]
+          >= min(slack.span(calendar, end, round.wait_in(future)), 65_535)
+    }
+
+    longest = round.longest_in(band)
+    spans[band] = timeline.span_of(longest)
+    prove every future in 0..1 << 32 {
+      if round.band_in(future) == band {
+        slack.span(calendar, end, round.wait_in(future)) <= slack.span(calendar, end, longest)
+      }
+    } by {
+      slack.span_grows(calendar, end, round.wait_in(future), longest)
+    }
+  }
+
+  spans
+}
+
 // The work of some rounds together, if they go as each past job did.
 fn work_of(rounds: [RoundDice], past_job_count: Size) -> List<Time> {
-  List.filled_by(past_job_count, past => {
-    time_of(rounds.sum(round => Int(round.work_by_past_job.at(past))))
-  })
+  claim result.size == past_job_count
+  claim every past in 0..past_job_count { result[past] == min(work_like(rounds, past), 65_535) }
+
+  var times = List<Time>()
+  times.reserve(past_job_count)
+  for past in 0..past_job_count {
+    invariant times.size == past
+    invariant every earlier in 0..past { times[earlier] == min(work_like(rounds, earlier), 65_535) }
+
+    var work = 0
+    for i, round in rounds {
+      invariant work == work_like(rounds[..i], past)
+
+      prove rounds[..i + 1][..i] == rounds[..i]
+      work += round.work_by_past_job.at(past)
+    }
+
+    prove rounds[..rounds.size] == rounds
+    times.push(time_of(work))
+  }
+
+  times
 }
 
 // A job in one batch of futures. Where it isn't won, it has no work.
 type Outline { is_won: Row, first: Row, rest: Row, waits: Row }
 
 inline fn Profile.draw(self, dice: Dice, batch: Batch) -> Outline {
+  claim @has_drawn(dice, batch, result)
+
   var waits: Row = [@fixed_waits; lanes]
-  for wait in @varying_waits {
+  for number, wait in @varying_waits {
+    invariant every lane, future in batch.futures() {
+      waits[lane] == min(@fixed_waits + banded(@varying_waits[..number], dice, future), 65_535)
+    }
+
+    prove @varying_waits[..number + 1][..number] == @varying_waits[..number]
     bands = dice.rounds[wait.round].draw_bands(batch)
     var spans: Row = [0; lanes]
     for lane in 0..lanes {
@@ -119,6 +254,7 @@ inline fn Profile.draw(self, dice: Dice, batch: Batch) -> Outline {
     waits = rows.plus(waits, spans)
   }
 
+  prove @varying_waits[..@varying_waits.size] == @varying_waits
   is_won = dice.draw_wins(batch)
   past_jobs = dice.draw_past_jobs(batch)
   Outline {
@@ -147,10 +283,22 @@ pub type Idleness {
   slices: List<TimeSlice> = [],
   first_stale: Size = 1,  // From this slice on, `ready` and `most_idle` are out of date.
 }
+  claim @first_stale >= 1 and is_cached(@slices, @first_stale)
+
+// The work that's newly ready in each slice, in one future.
+spec fn Idleness.in_lane(self, lane: Int) -> [Quarters] {
+  require 0 <= lane < lanes
+
+  column(@slices, lane)
+}
 
 pub fn Idleness.new() -> Idleness { Idleness {} }
 
 inline fn Idleness.clear(edit self, slice_count: Size) {
+  claim every lane in 0..lanes {
+    every work in @in_lane(lane) { work == 0 }
+  }
+
   @slices.grow_to(slice_count, TimeSlice {})
   for edit slice in @slices { slice.newly_ready = [0; lanes] }
   @first_stale = 1
@@ -158,19 +306,57 @@ inline fn Idleness.clear(edit self, slice_count: Size) {
 
 // Adds work that's ready by the same time in every future.
 inline fn Idleness.add_at(edit self, ready: Time, work: Row) {
+  claim every lane in 0..lanes {
+    adds((old self).in_lane(lane), @in_lane(lane), ready, work[lane])
+  } by {
+    adds_to_slice(
+      (old self).in_lane(lane),
+      @in_lane(lane),
+      (ready + slice_length - 1) / slice_length,
+      ready,
+      work[lane],
+    )
+  }
+
   number = Int(ready).ceil_div(slice_length)
   if number >= @slices.size { return }
 
   @slices[number].newly_ready = rows.plus(@slices[number].newly_ready, work)
   if number > 0 { @first_stale = min(@first_stale, number) }
+  proof stays_cached(old @slices, @slices, @first_stale)
 }
 
 inline fn Idleness.add(edit self, ready: Row, work: Row) {
+  claim every lane in 0..lanes {
+    adds((old self).in_lane(lane), @in_lane(lane), ready[lane], work[lane])
+  } by {
+    adds_to_slice(
+      (old self).in_lane(lane),
+      @in_lane(lane),
+      ready[lane] / slice_length + 1,
+      ready[lane],
+      work[lane],
+    )
+  }
+
   var numbers: Row = [0; lanes]
   for lane in 0..lanes { numbers[lane] = ready[lane] / slice_length + 1 }
 
   first = Int(rows.least(numbers))
   for number in first..min(Int(rows.greatest(numbers)) + 1, @slices.size) {
+    invariant @slices.size == old @slices.size
+    invariant every other in 0..@slices.size {
+      first <= other < number or @slices[other] == (old @slices)[other]
+    }
+
+    invariant every other in 0..@slices.size {
+      every lane in 0..lanes {
+        @slices[other].newly_ready[lane]
+          <= (old @slices)[other].newly_ready[lane]
+            + if numbers[lane] == other { work[lane] } else { 0 }
+      }
+    }
+
     var sums = @slices[number].newly_ready
     for lane in 0..lanes {
       sums[lane] = if numbers[lane] == u16(number) {
@@ -184,22 +370,47 @@ inline fn Idleness.add(edit self, ready: Row, work: Row) {
   }
 
   @first_stale = min(@first_stale, first)
+  proof stays_cached(old @slices, @slices, @first_stale)
 }
 
 inline fn Idleness.before(edit self, end: Time) -> Row {
+  claim every lane in 0..lanes {
+    @in_lane(lane) == (old self).in_lane(lane) and result[lane] >= idle_until(@in_lane(lane), end)
+  }
+
   if end == 0 { return [0; lanes] }
 
   last = Int(end - 1) / slice_length
   known = min(@first_stale - 1, last)
   var ready = @slices[known].ready, most_idle = @slices[known].most_idle
-  for number in known + 1..=last {
+  for number in known + 1..last + 1 {
+    invariant @slices.size == old @slices.size and number <= @slices.size
+    invariant every other in 0..@slices.size {
+      @slices[other].newly_ready == (old @slices)[other].newly_ready
+    }
+
+    invariant ready == @slices[number - 1].ready and most_idle == @slices[number - 1].most_idle
+    invariant every other in 0..min(max(number, @first_stale), @slices.size) {
+      is_up_to_date(@slices[other], old @slices, other)
+    }
+
     most_idle = rows.larger(most_idle, rows.minus([Time(number * slice_length); lanes], ready))
     ready = rows.plus(ready, @slices[number].newly_ready)
     @slices[number].ready = ready
     @slices[number].most_idle = most_idle
+    prove is_up_to_date(@slices[number], old @slices, number)
   }
 
   @first_stale = max(@first_stale, last + 1)
+  prove every lane in 0..lanes { column(@slices, lane) == column(old @slices, lane) }
+  prove is_up_to_date(@slices[last], @slices, last)
+  prove every lane in 0..lanes {
+    idle_until(column(@slices, lane), end)
+      <= max(max(most_idle[lane], end - ready[lane]) - @slices[0].newly_ready[lane], 0)
+  } by {
+    slices_bound_idleness(column(@slices, lane), end)
+  }
+
   most_idle = rows.larger(most_idle, rows.minus([end; lanes], ready))
   rows.minus(most_idle, @slices[0].newly_ready)
 }
@@ -247,11 +458,14 @@ pub type Screen {
 pub fn Screen.new(world: World) -> Screen {
   (plan, dice, new_dice) = (world.plan, world.dice[..], world.new_dice)
   var timeline = Timeline.new(plan), profiles = List<Profile>()
+  spec end = timeline.end()
   for i, commitment in plan.commitments {
-    profiles.push(Profile.new(commitment.job, dice[i], plan.history.size, edit timeline))
+    invariant timeline.end() == end
+
+    profiles.push(Profile.new(commitment.job, dice[i], edit timeline))
   }
 
-  new_profile = Profile.new(plan.new_job, new_dice, plan.history.size, edit timeline)
+  new_profile = Profile.new(plan.new_job, new_dice, edit timeline)
   last_start = max(new_profile.first_ready, profiles.map(profile => profile.start).max() else 0)
   Screen {
     profiles,
