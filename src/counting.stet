@@ -58,6 +58,7 @@ pub fn add_counts(edit totals: List<Size>, counts: [Size]) {
 
 // All that's needed to live through any of a plan's futures.
 pub type Simulator { pub readonly world: read World, screen: Screen }
+  claim @screen.is_for(@world)
 
 pub fn Simulator.new(world: World) -> Simulator { Simulator { world, screen: Screen.new(world) } }
 
@@ -114,10 +115,14 @@ simd fn Simulator.count_lineup(
   edit tally: Tally,
 ) {
   require first <= end <= 1 << 32
+  require tally.baseline.doubts.won.size == @world.dice.size
+  require tally.baseline.doubts.commitments.size == @world.dice.size
+  require tally.baseline.doubts.new_job.size == @world.dice.size + 1
 
   desk.lineup.restart(u32(first), end - first)
   for start in first..end by lanes {
     invariant desk.lineup.first == first and desk.lineup.grades().size == min(start, end) - first
+    invariant tally.baseline.doubts.fits(@world.dice.size)
 
     batch = Batch.from(u32(start), end - start)
     findings = @screen.run(@world, batch, edit desk.idleness, edit tally.baseline.doubts)

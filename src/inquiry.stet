@@ -34,11 +34,10 @@ pub fn run(plan: Plan, trials: Trials, seed: Int, question: Question) -> Forecas
   }
 }
 
-// No date puts the new job between two commitments that are due on the same day.
 fn open_places(plan: Plan) -> List<Size> {
   List<Size>
     .filled_by(plan.commitments.size + 1, place => place)
-    .filter(place => plan.days_of(place).first < plan.days_of(place).end)
+    .filter(place => plan.is_open(place))
 }
 
 fn in_full(plan: Plan, place: Size) -> Order { Order { place, end: plan.commitments.size } }

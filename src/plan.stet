@@ -30,8 +30,8 @@ pub data Plan {
   new_job: Job,
 }
   where (every i in 1..commitments.size { commitments[i - 1].due <= commitments[i].due }),
-    (every commitment in commitments { commitment.due < calendar.day_count }),
-    new_job.chance == certain
+    (every each in commitments { max(each.due, each.job.start) < calendar.day_count }),
+    new_job.start < calendar.day_count and new_job.chance == certain
 
 // The days from `first` up to `end`.
 pub data Days { first: Day, end: Day }
@@ -43,3 +43,6 @@ pub fn Plan.days_of(self, place: Size) -> Days {
     end: @commitments.get(place)?.due else Day(@calendar.day_count),
   }
 }
+
+// No date puts the new job between two commitments that are due on the same day.
+pub fn Plan.is_open(self, place: Size) -> Bool { @days_of(place).first < @days_of(place).end }

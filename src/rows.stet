@@ -56,6 +56,16 @@ pub inline fn count(passes: fn(Int) -> Bool) -> Size {
   total
 }
 
+// The number of lanes that aren't 0.
+pub inline fn count_set(row: Row) -> Size {
+  claim result == count_before(set_in(row), lanes)
+
+  prove set_in(row) == range_list(0, lanes).map(lane => row[lane] != 0)
+  count(lane => row[lane] != 0)
+}
+
+pub spec fn set_in(row: Row) -> [Bool] { row.map(value => value != 0) }
+
 // How many of the first `end` flags are set.
 pub spec fn count_before(flags: [Bool], end: Int) -> Int {
   if end <= 0 {

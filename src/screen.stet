@@ -9,17 +9,17 @@
 // That holds in whatever order the others are worked on, so one bound covers every place that the
 // new job could have. A job whose bound passes its deadline is *in doubt*, and has to be booked to
 // find out. Sums stop at the largest u16, which is taken to be past every deadline.
-part proofs/idleness, proofs/profile
+part proofs/bound, proofs/idleness, proofs/profile, proofs/screen, proofs/sketch
 
 import ./calendar { Calendar }
 
 import ./futures { Batch, Dice, RoundDice, wait_bands }
 import ./plan { Job, Plan }
 import ./rows { Row, Table, lanes }
-import ./schedule
+import ./schedule { Step, book_job, free_before }
 import ./slack { hours_before }
 import ./units { Day, Quarters, total }
-import ./world { World }
+import ./world { World, begins_free, books_next, row_counts_futures }
 
 // A moment, or a length of time, in free quarter hours.
 type Time = u16
@@ -37,6 +37,7 @@ spec fn Timeline.end(self) -> Int { @before.size - 1 }
 
 fn Timeline.new(plan: Plan) -> Timeline {
   claim identical(result.calendar, plan.calendar) and plan.new_job.start < result.end()
+  claim result.end() <= plan.calendar.day_count
   claim every each in plan.commitments { each.due < result.end() and each.job.start < result.end() }
 
   var last = plan.new_job.start
@@ -433,6 +434,29 @@ pub data Doubts {
   new_job: List<Size>,
 }
 
+// Whether these are the counts that `were`, with those of some more futures. The wins are exact,
+// and a job is in doubt at least as often as it's late, in any place.
+pub spec fn Doubts.adds(self, were: Doubts, world: World, futures: [Int]) -> Bool {
+  count = world.dice.size
+  @fits(count)
+    and were.fits(count)
+    and (every i in 0..count { @won[i] - were.won[i] == world.how_often(:won(i), futures) })
+    and (every i in 0..count {
+      every place in 0..=count {
+        @commitments[i] - were.commitments[i] >= world.how_often(:late(place, i), futures)
+      }
+    })
+    and every place in 0..=count {
+      not world.plan.is_open(place)
+        or @new_job[place] - were.new_job[place]
+          >= futures.size - world.how_often(world.done_first(place), futures)
+    }
+}
+
+pub spec fn Doubts.fits(self, count: Int) -> Bool {
+  @won.size == count and @commitments.size == count and @new_job.size == count + 1
+}
+
 pub fn Doubts.new(plan: Plan) -> Doubts {
   zeros = List<Size>.filled(plan.commitments.size, 0)
   Doubts { won: zeros, commitments: zeros, new_job: List.filled(zeros.size + 1, 0) }
@@ -441,6 +465,16 @@ pub fn Doubts.new(plan: Plan) -> Doubts {
 // How far a future has to be lived through: the new job in the first `places` places, and the first
 // `commitments` commitments. Everything after those is on time.
 pub data Reach { places: Size, commitments: Size }
+
+pub spec fn Reach.is_enough(self, world: World, future: Int) -> Bool {
+  count = world.dice.size
+  (every i in @commitments..count {
+    every place in 0..=count { not world.happens(:late(place, i), future) }
+  })
+    and every place in @places..=count {
+      not world.plan.is_open(place) or world.happens(world.done_first(place), future)
+    }
+}
 
 // A reach is kept in a lane as a grade, which is rounded up if there are too many reaches for each
 // to have its own.
@@ -453,14 +487,26 @@ pub type Screen {
   new_late_from: List<Time?>,  // This is for each place that has any days.
   slice_count: Size,
   reaches_per_grade: Int where it > 0,
+  end: ProofOnly<Int>,  // The day after the last one that the plan names.
 }
 
 pub fn Screen.new(world: World) -> Screen {
+  claim result.is_for(world)
+
   (plan, dice, new_dice) = (world.plan, world.dice[..], world.new_dice)
   var timeline = Timeline.new(plan), profiles = List<Profile>()
   spec end = timeline.end()
   for i, commitment in plan.commitments {
-    invariant timeline.end() == end
+    invariant timeline.end() == end and identical(timeline.calendar, plan.calendar)
+    invariant profiles.size == i
+    invariant every earlier in 0..i {
+      profiles[earlier].is_for(
+        plan.calendar,
+        end,
+        plan.commitments[earlier].job.start,
+        dice[earlier],
+      )
+    }
 
     profiles.push(Profile.new(commitment.job, dice[i], edit timeline))
   }
@@ -477,16 +523,28 @@ pub fn Screen.new(world: World) -> Screen {
     }),
     slice_count: Int(last_start) / slice_length + 1,
     reaches_per_grade: (2 * dice.size + 1).ceil_div(grade_count - 1),
+    end: proof_only(end),
   }
 }
 
 inline fn Screen.grade_of(self, reach: Reach) -> u16 {
+  claim result * @reaches_per_grade >= reach.places + reach.commitments
+  claim (result - 1) * @reaches_per_grade < reach.places + reach.commitments
+
   u16((reach.places + reach.commitments).ceil_div(@reaches_per_grade))
 }
 
 pub fn Screen.reach_of(self, grade: u16) -> Reach {
+  claim result.commitments <= result.places <= result.commitments + 1
+  claim result.places + result.commitments == @steps_in(grade)
+
   both = min(grade * @reaches_per_grade, 2 * @profiles.size + 1)
   Reach { places: both.ceil_div(2), commitments: both / 2 }
+}
+
+// Whether everything past a grade's reach is on time in a future.
+pub spec fn Screen.clears(self, world: World, future: Int, grade: Int) -> Bool {
+  every step in @steps_in(grade) + 1..=2 * world.dice.size + 1 { is_on_time(world, future, step) }
 }
 
 // The grade of each future's reach, and all the work that's within that reach.
@@ -500,19 +558,52 @@ pub simd fn Screen.run(
   edit idleness: Idleness,
   edit doubts: Doubts,
 ) -> Findings {
+  proved require @is_for(world) and doubts.fits(world.dice.size)
+
+  // Nothing that's late gets past the screen.
+  claim every lane, future in batch.futures() { @clears(world, future, result.grades[lane]) }
+  claim doubts.adds(old doubts, world, batch.futures())
+  claim every grade in result.grades { grade < grade_count }
+
   idleness.clear(@slice_count)
   new_job = @new_profile.draw(world.new_dice, batch)
   var work = rows.plus(new_job.first, new_job.rest), findings = Findings {}
+  prove every lane in 0..batch.size {
+    @is_tracking(world, batch, new_job, work, idleness, 0, lane)
+  } by {
+    begins_tracking(self, world, batch, new_job, work, idleness, lane)
+  }
+
   for place in 0..=@profiles.size {
+    invariant every lane in 0..batch.size {
+      @is_tracking(world, batch, new_job, work, idleness, place, lane)
+    }
+
+    invariant @has_noted(world, batch, findings, 2 * place)
+    invariant doubts.has_counted(old doubts, world, batch.futures(), place, place)
+
+    spec screened = idleness
     before_new = idleness.before(@new_profile.first_ready)
     if @new_late_from[place] is some(late_from) {
       done = rows.plus(work, rows.plus(before_new, new_job.waits))
       grade = @grade_of(Reach { places: place + 1, commitments: place })
-      doubts.new_job[place] += findings.note(grade, work, lane => {
-        (done[lane] >= late_from) & (new_job.is_won[lane] != 0)
-      })
+      spec flags = in_doubt(done, late_from, new_job.is_won)
+      prove every lane, future in batch.futures() {
+        flags[lane] or is_on_time(world, future, 2 * place + 1)
+      } by {
+        new_job_is_screened(self, world, batch, new_job, work, screened, place, lane)
+      }
+
+      proof counts_new_job(world, batch.futures(), flags, place)
+      spec were = findings
+      doubts.new_job[place] += findings.note(grade, work, done, late_from, new_job.is_won)
+      proof notes_step(self, world, batch, were, findings, flags, grade, 2 * place + 1)
+    } else {
+      proof skips_place(self, world, batch, findings, place)
     }
 
+    prove @has_noted(world, batch, findings, 2 * place + 1)
+    prove doubts.has_counted(old doubts, world, batch.futures(), place + 1, place)
     profile = @profiles.get(place) else break
     job = profile.draw(world.dice[place], batch)
     var idle = job.waits
@@ -520,29 +611,96 @@ pub simd fn Screen.run(
       idle = rows.plus(idle, idle_with(new_job, idleness.before(profile.start), before_new))
     }
 
+    prove every lane in 0..batch.size {
+      idle[lane] >= @least_idle(world, batch, new_job, work, screened, job, place, lane)
+    }
+
+    spec worked = work
     work = rows.plus(work, rows.plus(job.first, job.rest))
     grade = @grade_of(Reach { places: place + 1, commitments: place + 1 })
     (done, late_from) = (rows.plus(work, idle), @late_from[place])
-    doubts.commitments[place] += findings.note(grade, work, lane => {
-      (done[lane] >= late_from) & (job.is_won[lane] != 0)
-    })
+    spec flags = in_doubt(done, late_from, job.is_won)
+    prove every lane, future in batch.futures() {
+      flags[lane] or is_on_time(world, future, 2 * place + 2)
+    } by {
+      commitment_is_screened(
+        self,
+        world,
+        batch,
+        new_job,
+        worked,
+        screened,
+        job,
+        idle[lane],
+        place,
+        lane,
+      )
+    }
 
-    doubts.won[place] += rows.count(lane => job.is_won[lane] != 0)
+    proof counts_commitment(world, batch.futures(), flags, place)
+    spec were = findings
+    doubts.commitments[place] += findings.note(grade, work, done, late_from, job.is_won)
+    proof notes_step(self, world, batch, were, findings, flags, grade, 2 * place + 2)
+
+    proof counts_wins(world, batch.futures(), job.is_won, place)
+    doubts.won[place] += rows.count_set(job.is_won)
 
     // The later rounds are all taken to be ready when the last one is.
     idleness.add_at(profile.first_ready, job.first)
+    spec midway = idleness
     idleness.add(rows.plus(rows.minus(work, [profile.least_last; lanes]), idle), job.rest)
+    prove every lane in 0..batch.size {
+      @is_tracking(world, batch, new_job, work, idleness, place + 1, lane)
+    } by {
+      keeps_tracking(
+        self,
+        world,
+        batch,
+        new_job,
+        worked,
+        screened,
+        job,
+        idle[lane],
+        midway,
+        work,
+        idleness,
+        place,
+        lane,
+      )
+    }
   }
 
   findings
 }
 
 // Notes the futures in which a job is in doubt, and returns how many there are.
-inline fn Findings.note(edit self, grade: u16, load: Row, is_in_doubt: fn(Int) -> Bool) -> Size {
-  for lane in 0..lanes {
-    @grades[lane] = if is_in_doubt(lane) { grade } else { @grades[lane] }
-    @loads[lane] = if is_in_doubt(lane) { load[lane] } else { @loads[lane] }
+inline fn Findings.note(
+  edit self,
+  grade: u16,
+  load: Row,
+  done: Row,
+  late_from: Time,
+  is_won: Row,
+) -> Size {
+  spec flags = in_doubt(done, late_from, is_won)
+  claim result == rows.count_before(flags, lanes)
+  claim every lane in 0..lanes {
+    @grades[lane] == if flags[lane] { grade } else { (old @grades)[lane] }
   }
 
-  rows.count(is_in_doubt)
+  for lane in 0..lanes {
+    @grades[lane] = if is_in_doubt(done, late_from, is_won, lane) { grade } else { @grades[lane] }
+    @loads[lane] = if is_in_doubt(done, late_from, is_won, lane) {
+      load[lane]
+    } else {
+      @loads[lane]
+    }
+  }
+
+  prove flags == range_list(0, lanes).map(lane => is_in_doubt(done, late_from, is_won, lane))
+  rows.count(lane => is_in_doubt(done, late_from, is_won, lane))
+}
+
+inline fn is_in_doubt(done: Row, late_from: Time, is_won: Row, lane: Int) -> Bool {
+  (done[lane] >= late_from) & (is_won[lane] != 0)
 }

@@ -6,6 +6,7 @@ part proofs/world
 
 import ./futures { Dice }
 import ./plan { Plan }
+import ./rows
 import ./schedule { Booked, book_job }
 import ./slack { is_within }
 import ./units { Quarters }
@@ -73,6 +74,13 @@ pub spec fn World.happens(self, event: Event, future: Int) -> Bool {
     :done_by(place, day) => 0 <= place <= @dice.size
       and @book_new_job(future, @free_after(future, place, place)).done <= day
   }
+}
+
+// The new job is done by the first day that would give it this place.
+pub spec fn World.done_first(self, place: Int) -> Event {
+  require 0 <= place <= @dice.size
+
+  :done_by(place, @plan.days_of(place).first)
 }
 
 // In how many of these futures something happens.

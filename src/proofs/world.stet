@@ -88,3 +88,58 @@ pub proof fn as_late_as_without(world: World, place: Int, i: Int, futures: [Int]
   is_no_rarer(world, with_job, without, futures)
   is_no_rarer(world, without, with_job, futures)
 }
+
+proof fn lanes_count_futures(world: World, event: Event, futures: [Int], flags: [Bool], end: Int) {
+  require 0 <= end <= flags.size
+
+  spec seen = futures.first_items(end)
+  spec (often, flagged) = (world.how_often(event, seen), rows.count_before(flags, end))
+  claim if every lane in 0..seen.size { flags[lane] or not world.happens(event, futures[lane]) } {
+    flagged >= often
+  }
+
+  claim if every lane in 0..seen.size { flags[lane] or world.happens(event, futures[lane]) } {
+    flagged >= seen.size - often
+  }
+
+  claim if every lane in 0..end {
+    not flags[lane] or lane < seen.size and world.happens(event, futures[lane])
+  } {
+    flagged <= often
+  }
+
+  if end > 0 {
+    lanes_count_futures(world, event, futures, flags, end - 1)
+    if end <= futures.size {
+      prove seen == futures.first_items(end - 1) + [futures[end - 1]]
+      counts_add_up(world, event, futures.first_items(end - 1), [futures[end - 1]])
+      never_or_always(world, event, [futures[end - 1]])
+    } else {
+      prove seen == futures.first_items(end - 1)
+    }
+  }
+}
+
+// Flags count a row's futures, if they're set whenever something happens, whenever it doesn't, or
+// only when it does.
+pub proof fn row_counts_futures(world: World, event: Event, futures: [Int], flags: [Bool]) {
+  require futures.size <= flags.size
+
+  spec (often, flagged) = (world.how_often(event, futures), rows.count_before(flags, flags.size))
+  claim if every lane, future in futures { flags[lane] or not world.happens(event, future) } {
+    flagged >= often
+  }
+
+  claim if every lane, future in futures { flags[lane] or world.happens(event, future) } {
+    flagged >= futures.size - often
+  }
+
+  claim if every lane in 0..flags.size {
+    not flags[lane] or lane < futures.size and world.happens(event, futures[lane])
+  } {
+    flagged <= often
+  }
+
+  prove futures.first_items(flags.size) == futures
+  lanes_count_futures(world, event, futures, flags, flags.size)
+}
