@@ -84,7 +84,7 @@ pub spec fn Diary.has_booked(
   require 0 <= lane < lanes
 
   if job.is_won[lane] == 0 {
-    return @in_lane(calendar, lane) == was.in_lane(calendar, lane)
+    return @in_lane(calendar, lane) == was.in_lane(calendar, lane) and done[lane] == never_done
   }
 
   booked = book_job(calendar, was.in_lane(calendar, lane), start, steps_in(job.drawn.rounds, lane))

@@ -75,6 +75,14 @@ pub spec fn count_before(flags: [Bool], end: Int) -> Int {
   }
 }
 
+pub proof fn more_flags_count_more(flags: [Bool], more: [Bool], end: Int) {
+  require flags.size == more.size, every i, flag in flags { more[i] or not flag }
+  claim 0 <= count_before(flags, end) <= count_before(more, end)
+  claim if every flag in flags { not flag } { count_before(flags, end) == 0 }
+
+  if end > 0 { more_flags_count_more(flags, more, end - 1) }
+}
+
 spec fn has_one(mask: u32, k: Int) -> Bool { 0 <= k < 32 and (u64(mask) >> k) & 1 == 1 }
 
 spec fn ones_below(mask: u32, end: Int) -> Int {

@@ -453,6 +453,20 @@ pub spec fn Doubts.adds(self, were: Doubts, world: World, futures: [Int]) -> Boo
     }
 }
 
+// The same for just these futures.
+pub spec fn Doubts.covers(self, world: World, futures: [Int]) -> Bool {
+  count = world.dice.size
+  @fits(count)
+    and (every i in 0..count { @won[i] == world.how_often(:won(i), futures) })
+    and (every i in 0..count {
+      every place in 0..=count { @commitments[i] >= world.how_often(:late(place, i), futures) }
+    })
+    and every place in 0..=count {
+      not world.plan.is_open(place)
+        or @new_job[place] >= futures.size - world.how_often(world.done_first(place), futures)
+    }
+}
+
 pub spec fn Doubts.fits(self, count: Int) -> Bool {
   @won.size == count and @commitments.size == count and @new_job.size == count + 1
 }

@@ -15,28 +15,14 @@ pub proof fn books_next(world: World, future: Int, place: Int, i: Int) {
   unfold world.free_after(future, place, i + 1)
 }
 
-// How often something happens in the futures from `first` up to `end`.
-pub spec fn World.times(self, event: Event, first: Int, end: Int) -> Int {
-  @how_often(event, range_list(first, end))
-}
-
-pub proof fn counts_add_up(world: World, event: Event, earlier: [Int], later: [Int]) {
-  claim world.how_often(event, earlier + later)
-    == world.how_often(event, earlier) + world.how_often(event, later)
-
-  unfold world.how_often(event, earlier + later)
-  unfold world.how_often(event, earlier)
-  unfold world.how_often(event, later)
-}
-
-pub proof fn ranges_add_up(world: World, first: Int, middle: Int, end: Int) {
-  require first <= middle <= end
+pub proof fn counts_add_up(world: World, earlier: [Int], later: [Int]) {
   claim every event: Event {
-    world.times(event, first, end)
-      == world.times(event, first, middle) + world.times(event, middle, end)
+    world.how_often(event, earlier + later)
+      == world.how_often(event, earlier) + world.how_often(event, later)
   } by {
-    range_list_join(first, middle, end)
-    counts_add_up(world, event, range_list(first, middle), range_list(middle, end))
+    unfold world.how_often(event, earlier + later)
+    unfold world.how_often(event, earlier)
+    unfold world.how_often(event, later)
   }
 }
 
@@ -112,7 +98,7 @@ proof fn lanes_count_futures(world: World, event: Event, futures: [Int], flags: 
     lanes_count_futures(world, event, futures, flags, end - 1)
     if end <= futures.size {
       prove seen == futures.first_items(end - 1) + [futures[end - 1]]
-      counts_add_up(world, event, futures.first_items(end - 1), [futures[end - 1]])
+      counts_add_up(world, futures.first_items(end - 1), [futures[end - 1]])
       never_or_always(world, event, [futures[end - 1]])
     } else {
       prove seen == futures.first_items(end - 1)
