@@ -106,10 +106,6 @@ pub fn fits(forecast: Forecast, plan: Plan) -> Bool {
 }
 
 // These say the rules in the spec's terms, and share no code with the functions above.
-spec fn ahead_of(plan: Plan, due: Int) -> Int {
-  plan.commitments.count(commitment => commitment.due <= due)
-}
-
 spec fn is_sure_enough(plan: Plan, forecast: Forecast, due: Int) -> Bool {
   counts = forecast.on_time_by_day
   on_time = if counts.size == 0 { 0 } else { counts[min(due, counts.size - 1)] }
@@ -117,7 +113,7 @@ spec fn is_sure_enough(plan: Plan, forecast: Forecast, due: Int) -> Bool {
 }
 
 spec fn harms_nobody(plan: Plan, forecast: Forecast, due: Int) -> Bool {
-  late = forecast.late_with[ahead_of(plan, due)]
+  late = forecast.late_with[plan.ahead_of(due)]
   every i in 0..plan.commitments.size {
     late[i] * 10_000 <= plan.commitments[i].allowed_risk * forecast.won[i]
   }
@@ -135,6 +131,6 @@ spec fn day_or_end(plan: Plan, day: Day?) -> Int {
 pub proof fn no_risk_means_never_late(plan: Plan, forecast: Forecast, i: Size) {
   require fits(forecast, plan), i < plan.commitments.size, plan.commitments[i].allowed_risk == 0
   claim if first_safe_day(plan, forecast) is some(day) {
-    forecast.late_with[ahead_of(plan, day)][i] == 0
+    forecast.late_with[plan.ahead_of(day)][i] == 0
   }
 }

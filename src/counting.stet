@@ -158,7 +158,11 @@ pub fn add_counts(edit totals: List<Size>, counts: [Size]) {
 pub type Simulator { pub readonly world: read World, screen: Screen }
   claim @screen.is_for(@world)
 
-pub fn Simulator.new(world: World) -> Simulator { Simulator { world, screen: Screen.new(world) } }
+pub fn Simulator.new(world: World) -> Simulator {
+  claim identical(result.world, world)
+
+  Simulator { world, screen: Screen.new(world) }
+}
 
 // The futures are shared out in this many parts, so that a slow core doesn't hold up the others.
 const max_parts = 16

@@ -20,12 +20,14 @@ pub type Question = suggest | judge(Day)
 pub fn run(plan: Plan, trials: Trials, seed: Int, question: Question) -> Forecast {
   world = World.new(plan, seed)
   simulator = Simulator.new(world)
-  var evidence = Evidence.new(plan, trials)
+  var evidence = Evidence.new(world, trials)
   var wanted = open_places(plan).map(place => in_full(plan, place))
   loop {
+    invariant identical(evidence.world, world)
+
     // Counts that have fallen behind catch up first.
     stage = wanted.map(order => evidence.next_stage_for(order)).min() else evidence.next_stage()
-    if evidence.is_last(stage) { return evidence.worst_case() }
+    if evidence.is_last(stage) { return evidence.forecast(:worst) }
 
     orders = wanted.filter(order => evidence.next_stage_for(order) == stage)
     (first, end) = evidence.futures_of(stage)

@@ -46,3 +46,31 @@ pub fn Plan.days_of(self, place: Size) -> Days {
 
 // No date puts the new job between two commitments that are due on the same day.
 pub fn Plan.is_open(self, place: Size) -> Bool { @days_of(place).first < @days_of(place).end }
+
+// How many commitments come before the new job if it's due on `due`, as the spec's rule has it.
+pub spec fn Plan.ahead_of(self, due: Int) -> Int {
+  claim 0 <= result <= @commitments.size
+
+  @commitments.count(commitment => commitment.due <= due)
+}
+
+// On each of a place's days, the commitments ahead of the new job are just those due by then.
+pub proof fn days_have_their_place(plan: Plan, place: Size) {
+  require place <= plan.commitments.size
+
+  spec days = plan.days_of(place)
+  claim days.first <= days.end <= plan.calendar.day_count
+  claim every day in days.first..days.end {
+    plan.ahead_of(day) == place
+      and every i, commitment in plan.commitments { (i < place) == (commitment.due <= day) }
+  } by {
+    prove every later in 0..plan.commitments.size {
+      every i in 0..later { plan.commitments[i].due <= plan.commitments[later].due }
+    }
+
+    (ahead, behind) = (plan.commitments[..place], plan.commitments[place..])
+    prove ahead.count(commitment => commitment.due <= day) == place
+    prove behind.count(commitment => commitment.due <= day) == 0
+    prove plan.commitments == ahead + behind
+  }
+}

@@ -92,6 +92,11 @@ pub spec fn World.how_often(self, event: Event, futures: [Int]) -> Int {
   futures.count(future => @happens(event, future))
 }
 
+// In how many of the trials the new job is on time, if it's due on `day`.
+pub spec fn World.on_time(self, day: Int, trials: Int) -> Int {
+  @how_often(:done_by(@plan.ahead_of(day), day), range_list(0, trials))
+}
+
 // In a future, a job is lost, or has each wait in its range and the overrun of one past job.
 pub proof fn draws_follow_the_plan(world: World, future: Int, i: Size) {
   require i <= world.dice.size
