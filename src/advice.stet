@@ -106,20 +106,24 @@ pub fn fits(forecast: Forecast, plan: Plan) -> Bool {
 }
 
 // These say the rules in the spec's terms, and share no code with the functions above.
-spec fn is_sure_enough(plan: Plan, forecast: Forecast, due: Int) -> Bool {
+pub spec fn is_sure_enough(plan: Plan, forecast: Forecast, due: Int) -> Bool {
   counts = forecast.on_time_by_day
-  on_time = if counts.size == 0 { 0 } else { counts[min(due, counts.size - 1)] }
+  on_time = counts.get(min(due, counts.size - 1)) else 0
   on_time * 10_000 >= plan.confidence * forecast.trials
 }
 
 spec fn harms_nobody(plan: Plan, forecast: Forecast, due: Int) -> Bool {
+  require fits(forecast, plan)
+
   late = forecast.late_with[plan.ahead_of(due)]
   every i in 0..plan.commitments.size {
     late[i] * 10_000 <= plan.commitments[i].allowed_risk * forecast.won[i]
   }
 }
 
-spec fn would_do(plan: Plan, forecast: Forecast, due: Int) -> Bool {
+pub spec fn would_do(plan: Plan, forecast: Forecast, due: Int) -> Bool {
+  require fits(forecast, plan)
+
   is_sure_enough(plan, forecast, due) and harms_nobody(plan, forecast, due)
 }
 

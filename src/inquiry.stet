@@ -5,15 +5,13 @@
 // far suggest that it will go, and orders just the counts that would settle each step. A wrong
 // guess costs time and nothing else, as it only stops when every step is settled.
 import ./advice
+import ./answer { Question }
 import ./counting { Order, Simulator }
 import ./evidence { Evidence, Verdict }
 import ./forecast { Forecast, Trials }
 import ./plan { Plan }
 import ./units { Day }
 import ./world { World }
-
-// Which report the forecast is for.
-pub type Question = suggest | judge(Day)
 
 // Every count that the report prints is exact. Any other may be worse than the true one, but never
 // by enough to change the report.

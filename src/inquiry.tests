@@ -53,13 +53,17 @@ test "a job that takes no time changes nobody's count, in any place" (seed: u32)
   }
 }
 
+fn report_of(plan: Plan, forecast: Forecast, question: Question) -> report.Report {
+  report.write(plan, answer.Answer.of(plan, forecast, question))
+}
+
 // Both reports are the plain version's, and no count is better than the true one.
 fn expect_plain_reports(plan: Plan, trials: Trials, seed: Int, due: Day) {
   truth = plain.run(plan, trials, seed)
   suggested = run(plan, trials, seed, :suggest)
   judged = run(plan, trials, seed, :judge(due))
-  expect report.suggest(plan, suggested) == report.suggest(plan, truth)
-  expect report.judge(plan, judged, due) == report.judge(plan, truth, due)
+  expect report_of(plan, suggested, :suggest) == report_of(plan, truth, :suggest)
+  expect report_of(plan, judged, :judge(due)) == report_of(plan, truth, :judge(due))
 
   for forecast in [suggested, judged] {
     expect forecast.won == truth.won and forecast.late_without == truth.late_without

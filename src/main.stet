@@ -3,6 +3,7 @@ import cli
 import io
 import system
 import time { Date }
+import ./answer { Answer, Question }
 import ./forecast
 import ./futures
 import ./inquiry
@@ -33,12 +34,14 @@ data DateOutOfRange { first: Date }
 fn advise(options: Options) -> report.Report {
   bytes = io.reader_or_stdin(options.plan.path()).read_all()
   plan = plan_file.parse(bytes.utf8() else fail NotText {})
-  if options.date is some(date) {
-    due = plan.calendar.day_of(date) else fail DateOutOfRange { first: plan.calendar.first }
-    report.judge(plan, inquiry.run(plan, options.trials, options.seed, :judge(due)), due)
+  question: Question = if options.date is some(date) {
+    :judge(plan.calendar.day_of(date) else fail DateOutOfRange { first: plan.calendar.first })
   } else {
-    report.suggest(plan, inquiry.run(plan, options.trials, options.seed, :suggest))
+    :suggest
   }
+
+  forecast = inquiry.run(plan, options.trials, options.seed, question)
+  report.write(plan, Answer.of(plan, forecast, question))
 }
 
 // Prints the message on standard error, with any control characters escaped.

@@ -2,38 +2,48 @@
 import printf
 import unicode
 import ./advice
+import ./answer { Answer, Figures, Judgment, Suggestion }
 import ./calendar
-import ./forecast { Forecast }
 import ./plan { Plan }
 import ./units { Day, certain, chance_text }
 
 pub data Report { text: Text, is_safe: Bool }
 
-// Gives the earliest safe date, and shows who would pay for an earlier one.
-pub fn suggest(plan: Plan, forecast: Forecast) -> Report {
-  // allow(slow-guard): the forecast's shape is checked once in a run.
-  require advice.fits(forecast, plan)
+pub fn write(plan: Plan, answer: Answer) -> Report {
+  claim result.is_safe == match answer.finding {
+    :suggestion(found) => found.safe is not none
+    :judgment(found) => found.is_safe
+  }
 
-  safe = advice.first_safe_day(plan, forecast)
-  confident = advice.first_confident_day(plan, forecast)
+  (text, is_safe) = match answer.finding {
+    :suggestion(found) => (suggest(plan, answer, found), found.safe is not none)
+    :judgment(found) => (judge(plan, answer, found), found.is_safe)
+  }
+
+  Report { text: text + footer(plan, answer), is_safe }
+}
+
+// Gives the earliest safe date, and shows who would pay for an earlier one.
+fn suggest(plan: Plan, answer: Answer, found: Suggestion) -> Text {
   var text = ""
-  if safe is some(day) {
-    text.add("Offer {job_name(plan)} delivery on {date_text(plan, day)}.\n")
-    text.add(outlook(plan, forecast, day))
-    if advice.next_unsafe_day(plan, forecast, day) is some(later) {
+  if found.safe is some(safe) {
+    text.add("Offer {job_name(plan)} delivery on {date_text(plan, safe.day)}.\n")
+    text.add(outlook(plan, answer, safe))
+    if found.next_unsafe is some(later) {
       text.add(
         "\nA later date isn't always safe. The first that isn't is {date_text(plan, later)}.\n"
       )
     }
   } else {
     text.add("No date is safe to offer {job_name(plan)}.\n")
-    text.add(already_over(plan, forecast))
+    text.add(already_over(plan, answer))
   }
 
-  if confident is some(day) {
-    if safe != day {
-      text.add("\nYou could deliver on {date_text(plan, day)}, but not keep your other promises.\n")
-      text.add(outlook(plan, forecast, day))
+  if found.confident is some(confident) {
+    if found.safe?.day != confident.day {
+      date = date_text(plan, confident.day)
+      text.add("\nYou could deliver on {date}, but not keep your other promises.\n")
+      text.add(outlook(plan, answer, confident))
     }
   } else {
     last = date_text(plan, Day(plan.calendar.day_count - 1))
@@ -41,52 +51,47 @@ pub fn suggest(plan: Plan, forecast: Forecast) -> Report {
     text.add("sure of it.\n")
   }
 
-  Report { text: text + footer(plan, forecast), is_safe: safe is not none }
+  text
 }
 
 // Says whether a date that the client has asked for is safe, and who would pay for it.
-pub fn judge(plan: Plan, forecast: Forecast, due: Day) -> Report {
-  // allow(slow-guard): the forecast's shape is checked once in a run.
-  require advice.fits(forecast, plan)
-
-  is_safe = advice.is_safe(plan, forecast, due)
-  verdict = if is_safe { "is" } else { "isn't" }
-  var text = "{date_text(plan, due)} {verdict} safe to offer {job_name(plan)}.\n"
-  text.add(outlook(plan, forecast, due))
-  if advice.first_safe_day(plan, forecast) is some(day) {
+fn judge(plan: Plan, answer: Answer, found: Judgment) -> Text {
+  verdict = if found.is_safe { "is" } else { "isn't" }
+  var text = "{date_text(plan, found.asked.day)} {verdict} safe to offer {job_name(plan)}.\n"
+  text.add(outlook(plan, answer, found.asked))
+  if found.first_safe is some(day) {
     text.add("\nThe earliest safe date is {date_text(plan, day)}.\n")
   } else {
     text.add("\nNo date is safe.\n")
   }
 
-  Report { text: text + footer(plan, forecast), is_safe }
+  text
 }
 
-fn footer(plan: Plan, forecast: Forecast) -> Text {
-  futures = if forecast.trials == 1 { "future" } else { "futures" }
-  "\nBased on {forecast.trials.with_commas()} {futures} from {date_text(plan, 0)}.\n"
+fn footer(plan: Plan, answer: Answer) -> Text {
+  futures = if answer.trials == 1 { "future" } else { "futures" }
+  "\nBased on {answer.trials.with_commas()} {futures} from {date_text(plan, 0)}.\n"
 }
 
-// What happens to the new job and to each commitment, if the job is due on `due`.
-fn outlook(plan: Plan, forecast: Forecast, due: Day) -> Text {
-  late_with = forecast.late_with[advice.place_for(plan, due)]
-  on_time = percent_text(share_rounded_down(forecast.on_time(due), forecast.trials))
+// What happens to the new job and to each commitment, if the job is due on one day.
+fn outlook(plan: Plan, answer: Answer, figures: Figures) -> Text {
+  on_time = percent_text(share_rounded_down(figures.on_time, answer.trials))
   summary =
     "It's on time in {on_time} of futures, and you asked for {chance_text(plan.confidence)}.\n"
   if plan.commitments.is_empty() { return summary }
 
   var rows: List<List<Text>> = [["Client", "Due", "Allowed", "Late without", "Late with"]]
   for i, commitment in plan.commitments {
-    (job, won, allowed) = (commitment.job, forecast.won[i], commitment.allowed_risk)
+    (job, won, allowed) = (commitment.job, answer.won[i], commitment.allowed_risk)
     rows.push([
       if job.chance == certain { job.name } else { "{job.name} (if won)" },
       date_text(plan, commitment.due),
       chance_text(allowed),
-      risk_text(forecast.late_without[i], won),
-      risk_text(late_with[i], won),
+      risk_text(answer.late_without[i], won),
+      risk_text(figures.late[i], won),
       remark(
-        is_over_without: advice.is_over_risk(forecast.late_without[i], won, allowed),
-        is_over_with: advice.is_over_risk(late_with[i], won, allowed),
+        is_over_without: advice.is_over_risk(answer.late_without[i], won, allowed),
+        is_over_with: advice.is_over_risk(figures.late[i], won, allowed),
       ),
     ])
   }
@@ -100,10 +105,10 @@ table remark(is_over_without: Bool, is_over_with: Bool) -> Str {
   _     | false => ""
 }
 
-fn already_over(plan: Plan, forecast: Forecast) -> Text {
+fn already_over(plan: Plan, answer: Answer) -> Text {
   var text = ""
   for i, commitment in plan.commitments {
-    (late, won) = (forecast.late_without[i], forecast.won[i])
+    (late, won) = (answer.late_without[i], answer.won[i])
     if advice.is_over_risk(late, won, commitment.allowed_risk) {
       text.add("Even without it, the risk to {printf.replace_control_chars(commitment.job.name)} ")
       text.add("is {risk_text(late, won)}, and you allow {chance_text(commitment.allowed_risk)}.\n")

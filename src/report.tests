@@ -11,14 +11,14 @@ test "a date that's called safe has no client marked, and is the same date in bo
 
   var first_safe: Text? = none
   for day in reverse 0..samples.day_count {
-    verdict = judge(plan, counts, Day(day))
+    verdict = write(plan, Answer.of(plan, counts, :judge(Day(day))))
     if verdict.is_safe {
       expect not verdict.text.lower_ascii().contains("at risk")
       first_safe = date_text(plan, Day(day))
     }
   }
 
-  suggestion = suggest(plan, counts)
+  suggestion = write(plan, Answer.of(plan, counts, :suggest))
   expect suggestion.is_safe == (first_safe is not none)
   opening = if first_safe is some(date) {
     "Offer New delivery on {date}."
