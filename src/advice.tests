@@ -1,10 +1,13 @@
 import random
 import time { Date }
 import ./calendar { Availability, Calendar }
+import ./counting { Simulator }
+import ./forecast { Trials }
 import ./inquiry
 import ./model
 import ./plan { Commitment, Job, PastJob, Round }
 import ./samples
+import ./world { World }
 
 fn job_of(name: Str, hours: u16) -> Job { Job { name, rounds: [Round { estimate: 4 * hours }] } }
 
@@ -24,7 +27,9 @@ fn exact_plan(commitments: List<Commitment>, new_hours: u16) -> Plan {
   }
 }
 
-fn suggestion(plan: Plan) -> Day? { first_safe_day(plan, inquiry.run(plan, 10, 1, :suggest)) }
+fn suggestion(plan: Plan, trials: Trials = 10, seed: Int = 1) -> Day? {
+  inquiry.run(World.new(plan, seed), trials, :suggest).first_safe()
+}
 
 test "the job goes first if the others can spare the time, and otherwise waits" {
   expect suggestion(exact_plan([], 3)) == 2
@@ -40,7 +45,9 @@ test "an existing client wins a tie" {
 
 test "a later date can be unsafe, as it puts the job behind a large one" {
   plan = exact_plan([client(12, due: 9, allowed_risk: certain)], 3)
-  counts = inquiry.run(plan, 10, 1, :suggest)
+  world = World.new(plan, 1)
+  simulator = Simulator.new(world)
+  counts = inquiry.gather(simulator, 10, :suggest).forecast(:worst)
   expect first_safe_day(plan, counts) == 2
   expect next_unsafe_day(plan, counts, 2) == 9
   expect next_unsafe_day(plan, counts, 14) is none
@@ -75,5 +82,5 @@ test "the suggestion is the first date that the plain version finds safe" (seed:
     if is_good { expected = Day(day) }
   }
 
-  expect first_safe_day(plan, inquiry.run(plan, trials, seed, :suggest)) == expected
+  expect suggestion(plan, trials, seed) == expected
 }

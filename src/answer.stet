@@ -1,8 +1,11 @@
 // Every date and figure that a report prints. The report sees nothing else of the trials.
+part proofs/answer
+
 import ./advice { fits, is_sure_enough, would_do }
 import ./forecast { Forecast, Trials }
 import ./plan { Plan }
 import ./units { Day }
+import ./world { World }
 
 // Which report is wanted.
 pub type Question = suggest | judge(Day)
@@ -80,6 +83,28 @@ fn figures(plan: Plan, forecast: Forecast, day: Day) -> Figures {
 
 spec fn Figures.are_from(self, plan: Plan, forecast: Forecast) -> Bool {
   @on_time == forecast.on_time(@day) and forecast.late_with.get(plan.ahead_of(@day)) == @late
+}
+
+// Whether this is what counting every future in full would give.
+pub spec fn Answer.is_true(self, world: World, question: Question) -> Bool {
+  (count, futures) = (world.dice.size, range_list(0, @trials))
+  days = range_list(0, world.plan.calendar.day_count)
+  is_safe = days.map(day => world.is_safe(day, @trials))
+  is_sure = days.map(day => world.meets_confidence(day, @trials))
+  @won.size == count
+    and @late_without.size == count
+    and (every i in 0..count {
+      @won[i] == world.how_often(:won(i), futures)
+        and @late_without[i] == world.how_often(:late(count, i), futures)
+    })
+    and @has_dates(question, is_safe, is_sure)
+    and every each in @figures() { each.are_true(world, @trials) }
+}
+
+pub spec fn Figures.are_true(self, world: World, trials: Int) -> Bool {
+  @on_time == world.on_time(@day, trials)
+    and @late.size == world.dice.size
+    and every i, late in @late { late == world.late_with(i, @day, trials) }
 }
 
 // Whether this is what a forecast's counts say.

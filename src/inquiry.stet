@@ -2,36 +2,99 @@
 //
 // A report prints the figures for a place or two. Of the others it only needs to know whether
 // they're safe, and often not even that. So this follows the search for a date as the futures so
-// far suggest that it will go, and orders just the counts that would settle each step. A wrong
-// guess costs time and nothing else, as it only stops when every step is settled.
+// far suggest that it will go, and orders just the counts that would settle each step.
+//
+// Nothing is proved about those guesses, and a wrong one costs time and nothing else. An answer is
+// only taken from them if it's the same however the futures that were left out would have gone.
 import ./advice
-import ./answer { Question }
+import ./answer { Answer, Question, is_true_between }
 import ./counting { Order, Simulator }
 import ./evidence { Evidence, Verdict }
-import ./forecast { Forecast, Trials }
+import ./forecast { Trials }
 import ./plan { Plan }
 import ./units { Day }
 import ./world { World }
 
-// Every count that the report prints is exact. Any other may be worse than the true one, but never
-// by enough to change the report.
-pub fn run(plan: Plan, trials: Trials, seed: Int, question: Question) -> Forecast {
-  world = World.new(plan, seed)
+// Answers a question from the first `trials` futures.
+pub fn run(world: World, trials: Trials, question: Question) -> Answer {
+  // Every date and figure is the one that counting each future in full would give.
+  claim result.trials == trials and result.is_true(world, question)
+
+  // The date to offer keeps every existing deadline within its risk, and meets the confidence.
+  claim if result.first_safe() is some(day) {
+    world.keeps_promises(day, trials) and world.meets_confidence(day, trials)
+  }
+
+  // No earlier date is safe, and there's no offer only if no date in the calendar is.
+  claim every day in 0..(if result.first_safe() is some(found) {
+    Int(found)
+  } else {
+    world.plan.calendar.day_count
+  }) {
+    not world.is_safe(day, trials)
+  }
+
   simulator = Simulator.new(world)
-  var evidence = Evidence.new(world, trials)
+  var evidence = gather(simulator, trials, question)
+  conclude(simulator, edit evidence, question)
+}
+
+// Makes the counts that seem to be needed. Every stage is screened, and counted without the job.
+pub fn gather(simulator: Simulator, trials: Trials, question: Question) -> Evidence {
+  claim identical(result.world, simulator.world) and result.trials == trials
+
+  plan = simulator.world.plan
+  var evidence = Evidence.new(simulator.world, trials)
   var wanted = open_places(plan).map(place => in_full(plan, place))
   loop {
-    invariant identical(evidence.world, world)
+    invariant identical(evidence.world, simulator.world) and evidence.trials == trials
 
     // Counts that have fallen behind catch up first.
     stage = wanted.map(order => evidence.next_stage_for(order)).min() else evidence.next_stage()
-    if evidence.is_last(stage) { return evidence.forecast(:worst) }
+    if evidence.is_last(stage) { return evidence }
 
     orders = wanted.filter(order => evidence.next_stage_for(order) == stage)
     (first, end) = evidence.futures_of(stage)
     evidence.add(stage, orders, simulator.count(first, end, orders))
     wanted = orders_for(plan, evidence, question)
   }
+}
+
+// If the evidence doesn't settle the question, this counts everything.
+fn conclude(simulator: Simulator, edit evidence: Evidence, question: Question) -> Answer {
+  proved require identical(evidence.world, simulator.world)
+  claim result.trials == old evidence.trials and result.is_true(simulator.world, question)
+
+  if settled(evidence, question) is some(found) { return found }
+
+  plan = simulator.world.plan
+  orders = List.filled_by(plan.commitments.size + 1, place => in_full(plan, place))
+  for stage in 0..evidence.ends.size - 1 {
+    invariant identical(evidence.world, simulator.world) and evidence.trials == old evidence.trials
+    invariant evidence.ends == old evidence.ends and evidence.has_all(stage)
+
+    (first, end) = evidence.futures_of(stage)
+    evidence.add(stage, orders, simulator.count(first, end, orders))
+  }
+
+  truth = evidence.forecast(:worst)
+  found = Answer.of(plan, truth, question)
+  proof is_true_between(found, simulator.world, truth, truth, question)
+  found
+}
+
+// Returns the answer if the worst case and the best case agree on it.
+fn settled(evidence: Evidence, question: Question) -> Answer? {
+  claim if result is some(found) {
+    found.trials == evidence.trials and found.is_true(evidence.world, question)
+  }
+
+  (worst, best) = (evidence.forecast(:worst), evidence.forecast(:best))
+  found = Answer.of(evidence.world.plan, worst, question)
+  if found != Answer.of(evidence.world.plan, best, question) { return none }
+
+  proof is_true_between(found, evidence.world, worst, best, question)
+  found
 }
 
 fn open_places(plan: Plan) -> List<Size> {

@@ -1,4 +1,5 @@
 import random
+import ./forecast { Forecast }
 import ./model
 import ./plain
 import ./plan_file
@@ -8,8 +9,17 @@ import ./samples
 
 const year_plan: [u8] = embed "../examples/year.plan"
 
+// The counts that the guesses lead to. They must settle the question, or a run would be slow.
+fn counts_for(plan: Plan, trials: Trials, seed: Int, question: Question) -> Forecast {
+  world = World.new(plan, seed)
+  simulator = Simulator.new(world)
+  evidence = gather(simulator, trials, question)
+  expect settled(evidence, question) is not none
+  evidence.forecast(:worst)
+}
+
 fn expect_plain_counts(plan: Plan, trials: Trials, seed: Int, due: Day) {
-  forecast = run(plan, trials, seed, :judge(due))
+  forecast = counts_for(plan, trials, seed, :judge(due))
   without = model.count_futures(plan, trials, seed, none)
   expect forecast.won == without.won and forecast.late_without == without.late
 
@@ -39,8 +49,9 @@ test "each future is counted once, however the batches are shared out" {
 test "the futures without the job don't depend on the job" (seed: u32) {
   var rng = random.new(seed)
   plan = samples.any_plan(edit rng)
-  first = run(plan, 100, seed, :suggest)
-  second = run(Plan { ..plan, new_job: samples.any_plan(edit rng).new_job }, 100, seed, :suggest)
+  first = counts_for(plan, 100, seed, :suggest)
+  second =
+    counts_for(Plan { ..plan, new_job: samples.any_plan(edit rng).new_job }, 100, seed, :suggest)
   expect first.won == second.won and first.late_without == second.late_without
 }
 
@@ -48,20 +59,20 @@ test "a job that takes no time changes nobody's count, in any place" (seed: u32)
   var rng = random.new(seed), sample = samples.any_plan(edit rng)
   sample.new_job.rounds.clear()
   for place in open_places(sample) {
-    forecast = run(sample, 100, seed, :judge(sample.days_of(place).first))
+    forecast = counts_for(sample, 100, seed, :judge(sample.days_of(place).first))
     expect forecast.late_with[place] == forecast.late_without
   }
 }
 
 fn report_of(plan: Plan, forecast: Forecast, question: Question) -> report.Report {
-  report.write(plan, answer.Answer.of(plan, forecast, question))
+  report.write(plan, Answer.of(plan, forecast, question))
 }
 
 // Both reports are the plain version's, and no count is better than the true one.
 fn expect_plain_reports(plan: Plan, trials: Trials, seed: Int, due: Day) {
   truth = plain.run(plan, trials, seed)
-  suggested = run(plan, trials, seed, :suggest)
-  judged = run(plan, trials, seed, :judge(due))
+  suggested = counts_for(plan, trials, seed, :suggest)
+  judged = counts_for(plan, trials, seed, :judge(due))
   expect report_of(plan, suggested, :suggest) == report_of(plan, truth, :suggest)
   expect report_of(plan, judged, :judge(due)) == report_of(plan, truth, :judge(due))
 
@@ -95,8 +106,30 @@ test "a season has the plain version's reports" (seed: u32) {
 
 test "a count is dropped once it has shown that a place is unsafe" {
   plan = plan_file.parse(year_plan.utf8_lossy())
-  forecast = run(plan, 2500, 1, :suggest)
+  forecast = counts_for(plan, 2500, 1, :suggest)
   last = plan.commitments.size - 1
   expect forecast.late_with[10][last]
-    > run(plan, 2500, 1, :judge(plan.days_of(10).first)).late_with[10][last]
+    > counts_for(plan, 2500, 1, :judge(plan.days_of(10).first)).late_with[10][last]
+}
+
+test "if the guesses are for another question, or there are none, the answer is still right" (
+  seed: u32,
+) {
+  var rng = random.new(seed)
+  plan = samples.any_season(edit rng)
+  (trials, due) = (rng.between(1, 700), Day(rng.below(plan.calendar.day_count)))
+  truth = plain.run(plan, trials, seed)
+  world = World.new(plan, seed)
+  simulator = Simulator.new(world)
+
+  var misled = gather(simulator, trials, :judge(due))
+  expect conclude(simulator, edit misled, :suggest) == Answer.of(plan, truth, :suggest)
+
+  var bare = Evidence.new(world, trials)
+  for stage in 0..bare.ends.size - 1 {
+    (first, end) = bare.futures_of(stage)
+    bare.add(stage, [], simulator.count(first, end, []))
+  }
+
+  expect conclude(simulator, edit bare, :judge(due)) == Answer.of(plan, truth, :judge(due))
 }

@@ -3,12 +3,13 @@ import cli
 import io
 import system
 import time { Date }
-import ./answer { Answer, Question }
+import ./answer { Question }
 import ./forecast
 import ./futures
 import ./inquiry
 import ./plan_file
 import ./report
+import ./world { World }
 
 // Finds the earliest delivery date that's safe to offer for a new job. Exits with 0 if there is
 // one, and with 1 if there isn't.
@@ -40,8 +41,7 @@ fn advise(options: Options) -> report.Report {
     :suggest
   }
 
-  forecast = inquiry.run(plan, options.trials, options.seed, question)
-  report.write(plan, Answer.of(plan, forecast, question))
+  report.write(plan, inquiry.run(World.new(plan, options.seed), options.trials, question))
 }
 
 // Prints the message on standard error, with any control characters escaped.

@@ -9,7 +9,7 @@ import ./plan { Plan }
 import ./rows
 import ./schedule { Booked, book_job }
 import ./slack { is_within }
-import ./units { Quarters }
+import ./units { Day, Quarters }
 
 pub type World {
   pub readonly plan: read Plan,
@@ -97,6 +97,27 @@ pub spec fn World.on_time(self, day: Int, trials: Int) -> Int {
   @how_often(:done_by(@plan.ahead_of(day), day), range_list(0, trials))
 }
 
+pub spec fn World.meets_confidence(self, day: Int, trials: Int) -> Bool {
+  @on_time(day, trials) * 10_000 >= @plan.confidence * trials
+}
+
+// How often commitment `i` is late in the trials, if the new job is due on `day`.
+pub spec fn World.late_with(self, i: Int, day: Int, trials: Int) -> Int {
+  @how_often(:late(@plan.ahead_of(day), i), range_list(0, trials))
+}
+
+// A proposal's risk is counted among the futures in which it's won.
+pub spec fn World.keeps_promises(self, day: Int, trials: Int) -> Bool {
+  every i, commitment in @plan.commitments {
+    @late_with(i, day, trials) * 10_000
+      <= commitment.allowed_risk * @how_often(:won(i), range_list(0, trials))
+  }
+}
+
+pub spec fn World.is_safe(self, day: Int, trials: Int) -> Bool {
+  @meets_confidence(day, trials) and @keeps_promises(day, trials)
+}
+
 // In a future, a job is lost, or has each wait in its range and the overrun of one past job.
 pub proof fn draws_follow_the_plan(world: World, future: Int, i: Size) {
   require i <= world.dice.size
@@ -157,4 +178,43 @@ pub proof fn those_ahead_are_unaffected(
 
   unfold world.free_after(future, place, count)
   unfold world.free_after(future, other, count)
+}
+
+// The harm, from a client's side: if a date is safe, one who allows no risk is late in no trial.
+pub proof fn no_risk_means_always_on_time(
+  world: World,
+  day: Int,
+  trials: Int,
+  i: Size,
+  future: Size,
+) {
+  require world.is_safe(day, trials), future < trials
+  require i < world.dice.size, world.plan.commitments[i].allowed_risk == 0
+
+  spec free = world.free_for(future, world.plan.ahead_of(day), i)
+  claim if world.dice[i].is_won(future) {
+    world.book_commitment(future, free, i).done <= world.plan.commitments[i].due
+  }
+
+  prove world.late_with(i, day, trials) == 0 and range_list(0, trials)[future] == future
+  unfold world.how_often(:late(world.plan.ahead_of(day), i), range_list(0, trials))
+}
+
+// And from the consultant's: the new job is never called on time with fewer hours than it takes.
+pub proof fn a_job_that_is_on_time_had_its_hours(world: World, future: Int, place: Size, day: Day) {
+  require world.happens(:done_by(place, day), future), day < world.plan.calendar.day_count
+  claim schedule.work_of(world.new_dice.steps(future))
+    <= slack.hours_before(world.plan.calendar, day + 1)
+
+  (calendar, free) = (world.plan.calendar, world.free_after(future, place, place))
+  a_schedule_fits_each_day(world, future, place, place)
+  slack.worked_before(
+    calendar,
+    free,
+    world.plan.new_job.start,
+    world.new_dice.steps(future),
+    day + 1,
+  )
+  slack.less_between(calendar, free, calendar.hours(), 0, day + 1)
+  prove calendar.position(0) == 0
 }
