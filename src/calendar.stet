@@ -33,13 +33,33 @@ pub fn Availability.quarters_on(self, date: Date) -> DailyQuarters {
     or result == @weekly[date.weekday() - 1]
     or @changes.any(change => change.span.has(date) and change.quarters == result)
 
-  // A date that no line names has its weekday's hours.
-  claim if @is_usual(date) { result == @weekly[date.weekday() - 1] }
+  // A date that isn't off, and that no line gives other hours, has its weekday's.
+  claim if (every change in @changes { not change.names(date, @weekly) })
+      and not @days_off.any(off => off.first <= date <= off.last) {
+    result == @weekly[date.weekday() - 1]
+  }
+
+  // Otherwise the last line for a date wins, though a range skips a weekday that has no hours.
+  claim every i, change in @changes {
+    if change.names(date, @weekly)
+        and (every later in @changes[i + 1..] { not later.names(date, @weekly) })
+        and not @days_off.any(off => off.first <= date <= off.last) {
+      result == change.quarters
+    }
+  }
 
   if @days_off.any(off => off.has(date)) { return 0 }
   usual = @weekly[date.weekday() - 1]
   latest = @changes.last_where(change => change.applies(date, usual)) else return usual
   latest.quarters
+}
+
+spec fn Change.names(self, date: Date, weekly: [DailyQuarters; 7]) -> Bool {
+  if @span.first == @span.last {
+    date == @span.first
+  } else {
+    @span.first <= date <= @span.last and weekly[date.weekday() - 1] > 0
+  }
 }
 
 spec fn Availability.is_usual(self, date: Date) -> Bool {
@@ -127,6 +147,14 @@ pub fn Calendar.new(availability: Availability, first: Date, day_count: DayCount
   claim every day in 0..result.day_count {
     availability.quarters_after(first, day) == 0
       or any workday in result.workdays { workday.day == day }
+  }
+
+  // So no workday is a day off.
+  claim every workday in result.workdays {
+    date = time.date_of_epoch_day(time.epoch_day(first) + workday.day)
+    not availability.days_off.any(off => off.first <= date <= off.last)
+  } by {
+    unfold availability.quarters_after(first, workday.day)
   }
 
   days = min(day_count, time.days_between(first, last_date()) + 1)
