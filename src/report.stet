@@ -25,6 +25,13 @@ pub fn write(plan: Plan, answer: Answer) -> Report {
 
 // Gives the earliest safe date, and shows who would pay for an earlier one.
 fn suggest(plan: Plan, answer: Answer, found: Suggestion) -> Text {
+  // The date that he's told to offer is the safe one.
+  claim if found.safe is some(safe) {
+    result.starts_with("Offer {job_name(plan)} delivery on {date_text(plan, safe.day)}.\n")
+  } else {
+    result.starts_with("No date is safe")
+  }
+
   var text = ""
   if found.safe is some(safe) {
     text.add("Offer {job_name(plan)} delivery on {date_text(plan, safe.day)}.\n")

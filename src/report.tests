@@ -1,5 +1,6 @@
 import random
 import ./plain
+import ./plan { Commitment, Job }
 import ./samples
 
 test "a date that's called safe has no client marked, and is the same date in both reports" (
@@ -27,4 +28,21 @@ test "a date that's called safe has no client marked, and is the same date in bo
   }
 
   expect suggestion.text.starts_with(opening)
+}
+
+test "each figure is in its own column, and is rounded the cautious way" {
+  var rng = random.new(1)
+  commitments = [("Acme", 9999), ("Birch", certain)].map(((name, chance)) => {
+    Commitment { job: Job { name, chance, rounds: [] }, due: 3, allowed_risk: 3333 }
+  })
+
+  plan = Plan { ..samples.any_plan(edit rng), confidence: 6000, commitments }
+  asked = Figures { day: 0, on_time: 6, late: [1, 7] }
+  finding = answer.Finding.judgment(Judgment { asked, is_safe: false, first_safe: none })
+  text = write(plan, Answer { trials: 9, won: [3, 9], late_without: [0, 4], finding }).text
+  lines = text.lines().map(line => line.words().list().join(" "))
+  due = date_text(plan, 3)
+  expect lines[1] == "It's on time in 66.66% of futures, and you asked for 60%."
+  expect lines[4] == "Acme (if won) {due} 33.33% 0.00% 33.34% PUT AT RISK"
+  expect lines[5] == "Birch {due} 33.33% 44.45% 77.78% already at risk"
 }
