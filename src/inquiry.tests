@@ -104,6 +104,15 @@ test "a season has the plain version's reports" (seed: u32) {
   expect_plain_reports(plan, rng.between(1, 700), seed, Day(rng.below(plan.calendar.day_count)))
 }
 
+// The proofs are about runs that finish, so this is mainly a search for a panic.
+test "a plan at the limits has the plain version's reports" (seed: u32) {
+  set_time_limit(120s)
+  var rng = random.new(seed)
+  week = samples.extreme_week(edit rng)
+  plan = samples.any_extreme(edit rng, week, [1, 300, 3000, 3000, 36_525][rng.below(5)])
+  expect_plain_reports(plan, rng.between(1, 6), seed, Day(rng.below(plan.calendar.day_count)))
+}
+
 test "a count is dropped once it has shown that a place is unsafe" {
   plan = plan_file.parse(year_plan.utf8_lossy())
   forecast = counts_for(plan, 2500, 1, :suggest)

@@ -1,3 +1,6 @@
+import random
+import ./samples
+
 // These are lines 1 to 4.
 const settings = "from 2027-01-04\nconfidence 80%\nhours mon..fri 6\npast 10 12.5\n"
 
@@ -57,6 +60,59 @@ test "deadlines that tie stay in the order of the file" {
   clients = ["B", "C", "A"].map(name => "client {name}\ndue 2027-02-01\nwork 1\n").join("")
   plan = parse("{settings}{clients}job New\nwork 1")
   expect plan.commitments.map(commitment => commitment.job.name) == ["B", "C", "A"]
+}
+
+fn hours_text(quarters: Int) -> Text { "{quarters / 4}.{quarters % 4 * 25}" }
+
+fn job_lines(job: Job, days: Calendar) -> Text {
+  var text = "start {days.date_of(job.start)}\n"
+  for round in job.rounds {
+    if round.wait.longest > 0 {
+      text.add("wait {round.wait.shortest}..{round.wait.longest}\n")
+    }
+
+    text.add("work {hours_text(round.estimate)}\n")
+  }
+
+  text
+}
+
+// The latest deadline is written first, and those that tie are written in their order.
+fn plan_text(plan: Plan, week: Availability) -> Text {
+  days = plan.calendar
+  var text = "from {days.first}\nconfidence {units.chance_text(plan.confidence)}\n"
+  for i, name in calendar.weekday_names { text.add("hours {name} {hours_text(week.weekly[i])}\n") }
+  for past in plan.history {
+    text.add("past {hours_text(past.estimate)} {hours_text(past.actual)}\n")
+  }
+
+  for commitment in plan.commitments.sorted_by(each => -Int(each.due)) {
+    job = commitment.job
+    text.add(
+      if job.chance == certain {
+        "client {job.name}\n"
+      } else {
+        "proposal {job.name}\nchance {units.chance_text(job.chance)}\n"
+      }
+    )
+    text.add(
+      "due {days.date_of(commitment.due)}\nrisk {units.chance_text(commitment.allowed_risk)}\n"
+    )
+    text.add(job_lines(job, days))
+  }
+
+  "{text}job {plan.new_job.name}\n{job_lines(plan.new_job, days)}"
+}
+
+test "a plan reads back as it's written, up to the limits" (seed: u32) {
+  var rng = random.new(seed)
+  week = samples.extreme_week(edit rng)
+  plan = samples.any_extreme(edit rng, week, calendar.max_days)
+  parsed = parse(plan_text(plan, week))
+  expect parsed.confidence == plan.confidence and parsed.history == plan.history
+  expect parsed.commitments == plan.commitments and parsed.new_job == plan.new_job
+  expect parsed.calendar.first == plan.calendar.first
+    and parsed.calendar.workdays == plan.calendar.workdays
 }
 
 fn mistake_in(text: Str) -> Text {

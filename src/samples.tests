@@ -1,7 +1,7 @@
 // Generates small plans in which jobs compete, deadlines tie and some work never fits.
 import random
 import time { Date }
-import ./calendar { Availability, Calendar, Change, Span }
+import ./calendar { Availability, Calendar, Change, DayCount, Span }
 import ./plan { Commitment, Job, PastJob, Plan, Round, Wait }
 import ./units { Chance, Day, certain }
 
@@ -108,4 +108,60 @@ fn any_rounds(edit rng: random.Rng, size: Int) -> List<Round> {
     wait = if has_wait { Wait { shortest, longest: shortest + u16(rng.below(5)) } } else { Wait {} }
     Round { wait, estimate: u16(rng.between(1, max(2 * size / count, 1))) }
   })
+}
+
+// A plan that the parser would take, whose numbers are often at the limits of a byte or a lane.
+pub fn any_extreme(edit rng: random.Rng, availability: Availability, days: DayCount) -> Plan {
+  first = Date.of(2027, 1, rng.between(1, 7)) else panic("that's a date")
+  var commitments = List.filled_by(rng.below(5), i => {
+    job = extreme_job(edit rng, "Client {i}", days)
+    Commitment {
+      job: Job { ..job, chance: if rng.chance(0.6) { certain } else { any_chance(edit rng) } },
+      due: Day(min(job.start + near_a_limit(edit rng), days - 1)),
+      allowed_risk: [0, 1, 5000, certain, certain][rng.below(5)],
+    }
+  })
+
+  commitments.sort_by(commitment => commitment.due)
+  Plan {
+    calendar: Calendar.new(availability, first, days),
+    confidence: [1, 5000, 9999, certain][rng.below(4)],
+    history: List.filled_by(rng.between(1, 3), _ => {
+      estimate = u16(max(near_a_limit(edit rng), 1))
+      PastJob {
+        estimate,
+        actual: if rng.chance(0.5) { estimate } else { u16(rng.between(1, estimate)) },
+      }
+    }),
+    commitments,
+    new_job: extreme_job(edit rng, "New", days),
+  }
+}
+
+// Some weekday always has hours.
+pub fn extreme_week(edit rng: random.Rng) -> Availability {
+  var availability = Availability {}
+  for edit quarters in availability.weekly { quarters = [u16(0), 0, 1, 95, 96][rng.below(5)] }
+  availability.weekly[rng.below(7)] = [u16(1), 96][rng.below(2)]
+  availability
+}
+
+fn near_a_limit(edit rng: random.Rng) -> Int {
+  limit = [0, 0, 0, 8, 8, 128, 255, 255, 765, 2000, 32_768, 65_535][rng.below(12)]
+  (limit + rng.between(-2, 2)).clamp(0, 65_535)
+}
+
+fn extreme_job(edit rng: random.Rng, name: Str, days: DayCount) -> Job {
+  rounds = List.filled_by(rng.between(1, 3), _ => {
+    (one, other) = (u16(near_a_limit(edit rng)), u16(near_a_limit(edit rng)))
+    wait = if rng.chance(0.5) {
+      Wait {}
+    } else {
+      Wait { shortest: min(one, other), longest: max(one, other) }
+    }
+
+    Round { wait, estimate: u16(max(near_a_limit(edit rng), 1)) }
+  })
+
+  Job { name, start: Day(min(rng.below(2) * near_a_limit(edit rng), days - 1)), rounds }
 }
