@@ -127,7 +127,7 @@ pub spec fn would_do(plan: Plan, forecast: Forecast, due: Int) -> Bool {
   is_sure_enough(plan, forecast, due) and harms_nobody(plan, forecast, due)
 }
 
-spec fn day_or_end(plan: Plan, day: Day?) -> Int {
+pub spec fn day_or_end(plan: Plan, day: Day?) -> Int {
   if day is some(found) { found } else { plan.calendar.day_count }
 }
 

@@ -62,11 +62,6 @@ spec fn Change.names(self, date: Date, weekly: [DailyQuarters; 7]) -> Bool {
   }
 }
 
-spec fn Availability.is_usual(self, date: Date) -> Bool {
-  (every off in @days_off { not (off.first <= date <= off.last) })
-    and every change in @changes { not (change.span.first <= date <= change.span.last) }
-}
-
 // How many days there are from `first` to the last one that's off, or has a change of hours.
 fn Availability.days_until_usual(self, first: Date) -> Int {
   claim every off in @days_off { time.days_between(first, off.last) < result }
@@ -153,8 +148,6 @@ pub fn Calendar.new(availability: Availability, first: Date, day_count: DayCount
   claim every workday in result.workdays {
     date = time.date_of_epoch_day(time.epoch_day(first) + workday.day)
     not availability.days_off.any(off => off.first <= date <= off.last)
-  } by {
-    unfold availability.quarters_after(first, workday.day)
   }
 
   days = min(day_count, time.days_between(first, last_date()) + 1)
@@ -163,7 +156,6 @@ pub fn Calendar.new(availability: Availability, first: Date, day_count: DayCount
   var workdays = List<Workday>(), positions = List.filled(days, u16(0))
   workdays.reserve(days)
   for day in 0..days {
-    invariant positions.size == days and workdays.size <= day and is_in_order(workdays)
     invariant every workday in workdays {
       workday.day < day and 0 < workday.quarters == availability.quarters_after(first, workday.day)
     }
@@ -182,7 +174,6 @@ pub fn Calendar.new(availability: Availability, first: Date, day_count: DayCount
     }
 
     prove quarters == availability.quarters_after(first, day) by {
-      unfold availability.quarters_after(first, day)
       if day >= unusual_days { is_usual_later(availability, first, day) }
     }
 
@@ -192,7 +183,6 @@ pub fn Calendar.new(availability: Availability, first: Date, day_count: DayCount
   var totals = List.filled(workdays.size + 1, u32(0)), longest_day: DailyQuarters = 0
   var low_bytes = List.filled(workdays.size + low_bytes_padding, u8(0))
   for i, workday in workdays {
-    invariant totals[0] == 0
     invariant every at in 0..i {
       workdays[at].quarters <= longest_day
         and low_bytes[at] == workdays[at].day % 256
@@ -216,20 +206,8 @@ proof fn is_usual_later(availability: Availability, first: Date, day: Int) {
     == availability.weekly[(first.weekday() - 1 + day) % 7]
 
   date = time.date_of_epoch_day(time.epoch_day(first) + day)
-  time.epoch_day_round_trip(first)
-  time.date_round_trip_from_day(time.epoch_day(first) + day)
   prove time.epoch_day(date) == time.epoch_day(first) + day
-  prove every off in availability.days_off { off.last < date } by {
-    time.epoch_day_is_monotonic(off.last, date)
-  }
-
-  prove every change in availability.changes { change.span.last < date } by {
-    time.epoch_day_is_monotonic(change.span.last, date)
-  }
-
-  prove availability.is_usual(date)
-  prove date.weekday() - 1 == (first.weekday() - 1 + day) % 7
-  unfold availability.quarters_after(first, day)
+  prove every off in availability.days_off { off.last < date }
 }
 
 pub fn Calendar.date_of(self, day: Day) -> Date {
@@ -267,7 +245,6 @@ pub spec fn Calendar.position(self, day: Int) -> Int {
 pub fn Calendar.quarters_before(self, position: Size) -> Int {
   claim result == total(@hours(), position)
 
-  proof totals_add_up(self, position)
   @totals[position]
 }
 
@@ -279,13 +256,4 @@ pub spec fn Calendar.hours(self) -> [Quarters] {
   claim every at in 0..result.size { result[at] == @workdays[at].quarters }
 
   @workdays.map(workday => Quarters(workday.quarters))
-}
-
-proof fn totals_add_up(calendar: Calendar, position: Int) {
-  require position >= 0
-  claim if position < calendar.totals.size {
-    calendar.totals[position] == total(calendar.hours(), position)
-  }
-
-  if position > 0 { totals_add_up(calendar, position - 1) }
 }

@@ -12,8 +12,7 @@ import ./schedule
 import ./screen { Doubts, Idleness, Reach, Screen }
 import ./units { Day }
 import ./world {
-  Event, World, begins_free, books_next, counts_add_up, never_or_always, order_is_ignored,
-  row_counts_futures, those_ahead_are_unaffected,
+  Event, World, counts_add_up, never_or_always, row_counts_futures, those_ahead_are_unaffected,
 }
 
 // Asks for the new job to be booked in a place, and then the commitments behind it up to `end`.
@@ -107,11 +106,7 @@ pub spec fn Tally.counts(self, world: World, orders: [Order], futures: [Int]) ->
 
 fn Tally.new(world: World, orders: [Order]) -> Tally {
   proved require are_in_order(orders, world.dice.size)
-  claim result.counts(world, orders, []) by {
-    prove every i, order in orders { result.outcomes[i].counts(world, order, []) } by {
-      new_outcome_counts_nothing(result.outcomes[i], world, order)
-    }
-  }
+  claim result.counts(world, orders, [])
 
   outcomes = orders.map(order => Outcome { late: List.filled(order.end - order.place, 0) })
   Tally { baseline: Baseline.new(world.plan), outcomes }
@@ -126,15 +121,6 @@ fn Tally.add(edit self, other: Tally) {
 
   @baseline.add(other.baseline)
   for i, outcome in other.outcomes {
-    invariant @outcomes.size == old @outcomes.size
-    invariant every each in 0..@outcomes.size {
-      if each < i {
-        @outcomes[each].is_sum((old @outcomes)[each], other.outcomes[each])
-      } else {
-        @outcomes[each] == (old @outcomes)[each]
-      }
-    }
-
     add_counts(edit @outcomes[i].late, outcome.late)
     add_counts(edit @outcomes[i].done_on, outcome.done_on)
   }
@@ -144,14 +130,7 @@ pub fn add_counts(edit totals: List<Size>, counts: [Size]) {
   claim is_sum(totals, old totals, counts)
 
   totals.grow_to(counts.size, 0)
-  for i, count in counts {
-    invariant totals.size == max(old totals.size, counts.size)
-    invariant every each in 0..totals.size {
-      totals[each] == ((old totals).get(each) else 0) + if each < i { counts[each] } else { 0 }
-    }
-
-    totals[i] += count
-  }
+  for i, count in counts { totals[i] += count }
 }
 
 // All that's needed to live through any of a plan's futures.
@@ -214,19 +193,9 @@ fn part_bounds(first: Size, end: Size, part_count: Size) -> List<Size> {
   batch_count = (end - first).ceil_div(lanes)
   var bounds = List<Size>.filled(part_count + 1, first)
   for part in 1..part_count + 1 {
-    invariant bounds.size == part_count + 1 and bounds[0] == first
-    invariant every earlier in 0..part - 1 {
-      first <= bounds[earlier] <= bounds[earlier + 1] <= end
-    }
-
-    invariant part == 1
-      or bounds[part - 1] == min(first + batch_count * (part - 1) / part_count * lanes, end)
-
-    prove batch_count * (part - 1) / part_count <= batch_count * part / part_count
     bounds[part] = min(first + batch_count * part / part_count * lanes, end)
   }
 
-  prove part_count == 0 or batch_count * part_count / part_count == batch_count
   bounds
 }
 
@@ -241,7 +210,6 @@ fn Simulator.count_part(self, first: Size, end: Size, orders: [Order]) -> Tally 
 
     stop = min(start + lineup.max_size, end)
     @count_lineup(start, stop, orders, edit desk, edit tally, proof_only(range_list(first, start)))
-    proof range_list_join(first, start, stop)
     start = stop
   }
 
@@ -286,18 +254,13 @@ simd fn Simulator.count_lineup(
   desk.lineup.restart(u32(first), end - first)
   var start = first
   while start < end {
-    invariant first <= start <= end
     invariant desk.lineup.first == first and desk.lineup.grades().size == start - first
     invariant every i, grade in desk.lineup.grades() { @screen.clears(@world, first + i, grade) }
-    invariant tally.baseline.doubts.covers(@world, seen + range_list(first, start))
-    invariant tally.outcomes == old tally.outcomes
-      and tally.baseline.late == old tally.baseline.late
 
     spec were = tally.baseline.doubts
     batch = Batch.from(u32(start), end - start)
     findings = @screen.run(@world, batch, edit desk.idleness, edit tally.baseline.doubts)
     desk.lineup.add(findings, batch.size)
-    proof range_list_join(first, start, start + batch.size)
     proof doubts_add_up(
       tally.baseline.doubts,
       were,
@@ -305,16 +268,12 @@ simd fn Simulator.count_lineup(
       seen + range_list(first, start),
       batch.futures(),
     )
-    prove seen + range_list(first, start) + batch.futures()
-      == seen + range_list(first, start + batch.size)
     start += batch.size
   }
 
   desk.lineup.sort()
-  spec (lineup, doubts) = (desk.lineup, tally.baseline.doubts)
-  prove seen + lineup.futures()[..0] == seen
+  spec lineup = desk.lineup
   for number in 0..desk.lineup.batch_count() {
-    invariant identical(desk.lineup, lineup) and tally.baseline.doubts == doubts
     invariant tally.has_booked(
       @world,
       orders,
@@ -329,11 +288,8 @@ simd fn Simulator.count_lineup(
     }
 
     @count_batch(batch, reach, orders, edit desk, edit tally, proof_only(booked))
-    prove booked + batch.futures()
-      == seen + lineup.futures()[..min((number + 1) * lanes, end - first)]
   }
 
-  prove lineup.futures()[..end - first] == lineup.futures()
   proof any_order_will_do(tally, @world, orders, seen, range_list(first, end), lineup.futures())
 }
 
@@ -355,15 +311,12 @@ simd fn Simulator.count_batch(
   // The batch is drawn once, and every comparison then reads the same one.
   world = @world
   for i, dice in world.dice[..reach.commitments] {
-    invariant are_drawn(desk.commitments, world, batch, i)
-
     dice.draw(batch, edit desk.drawn)
     desk.commitments[i].cut(desk.drawn)
   }
 
   world.new_dice.draw(batch, edit desk.drawn)
   desk.new_job.cut(desk.drawn)
-  prove is_drawn(desk.new_job, world.new_dice, batch)
 
   desk.without.clear()
   proof begins_empty(desk.without, world, batch)
@@ -373,7 +326,6 @@ simd fn Simulator.count_batch(
     spec ahead = min(place, reach.commitments)
 
     invariant holds_first(desk.without, world, batch, world.dice.size, ahead)
-    invariant tally.baseline.late.size == world.dice.size
     invariant every i, late in tally.baseline.late {
       late
         == (old tally).baseline.late[i]
@@ -402,7 +354,6 @@ simd fn Simulator.count_batch(
     }
 
     if place < reach.commitments {
-      proof is_ready_for(desk.without, world, batch, world.dice.size, place)
       job = desk.commitments[place]
       tally.baseline.late[place] += count_late(
         edit desk.without,
@@ -457,24 +408,14 @@ inline fn count_order(
   claim outcome.counts(world, order, seen + batch.futures())
 
   (plan, place) = (world.plan, order.place)
-  prove outcome.late.size == order.end - place by { unfold outcome.counts(world, order, seen) }
   done = booked.book(plan.calendar, plan.new_job.start, new_job)
   proof books_new_job(booked, old booked, world, batch, new_job, done, place)
   count_days(edit outcome.done_on, done, plan.days_of(place))
 
   end = min(order.end, reach.commitments)
   for i in place..end {
+    // The diary holds all that's ahead of commitment `i`, and nothing else.
     invariant i >= end or is_free_for(booked, world, batch, place, i)
-    invariant outcome.late.size == order.end - place
-    invariant every each, late in outcome.late {
-      late
-        == (old outcome).late[each]
-          + if place + each < i {
-            world.how_often(:late(place, place + each), batch.futures())
-          } else {
-            0
-          }
-    }
 
     outcome.late[i - place] += count_late(
       edit booked,
@@ -484,7 +425,6 @@ inline fn count_order(
       batch,
       proof_only(place),
     )
-    proof is_ready_for(booked, world, batch, place, i + 1)
   }
 
   proof counts_within_reach(outcome, old outcome, world, order, batch, reach, done, seen)
@@ -508,8 +448,6 @@ inline fn count_late(
   commitment = world.plan.commitments[i]
   done = booked.book(world.plan.calendar, commitment.job.start, job)
   proof books_commitment(booked, old booked, world, batch, job, done, place, i)
-  prove late_in(done, commitment.due, job.is_won)
-    == range_list(0, lanes).map(lane => (done[lane] > commitment.due) & (job.is_won[lane] != 0))
   rows.count(lane => (done[lane] > commitment.due) & (job.is_won[lane] != 0))
 }
 
@@ -536,15 +474,8 @@ inline fn count_days(edit counts: List<Size>, done: Row, days: Days) {
     done_by = count_done_by(done, Day(day))
     proof more_are_done_later(done, day - 1, day)
     if done_by > before {
-      spec had = counts
       counts.grow_to(day - days.first + 1, 0)
       counts[day - days.first] += done_by - before
-      prove every each in days.first..days.end {
-        running_total(counts, each - days.first + 1) - running_total(had, each - days.first + 1)
-          == if each < day { 0 } else { done_by - before }
-      } by {
-        adds_to_one(counts, had, day - days.first, done_by - before, each - days.first + 1)
-      }
     }
 
     before = done_by
@@ -555,7 +486,6 @@ inline fn count_days(edit counts: List<Size>, done: Row, days: Days) {
       running_total(counts, day - days.first + 1) - running_total(old counts, day - days.first + 1)
         == lanes_done_by(done, day)
     } by {
-      more_are_done_later(done, day, end - 1)
       more_are_done_later(done, end - 1, day)
     }
   }
@@ -564,6 +494,5 @@ inline fn count_days(edit counts: List<Size>, done: Row, days: Days) {
 inline fn count_done_by(done: Row, day: Day) -> Size {
   claim result == lanes_done_by(done, day)
 
-  prove done_in(done, day) == range_list(0, lanes).map(lane => done[lane] <= day)
   rows.count(lane => done[lane] <= day)
 }

@@ -116,14 +116,7 @@ inline fn Diary.close_full_days(edit self, calendar: ProofOnly<Calendar>) {
     @in_lane(calendar, lane) == (old self).in_lane(calendar, lane)
   }
 
-  while @first_open < @first_blank and rows.is_all_zero(@free[@first_open]) {
-    invariant old @first_open <= @first_open <= @first_blank
-    invariant every at in old @first_open..@first_open {
-      every lane in 0..lanes { @free[at][lane] == 0 }
-    }
-
-    @first_open += 1
-  }
+  while @first_open < @first_blank and rows.is_all_zero(@free[@first_open]) { @first_open += 1 }
 }
 
 // A job that's booked in bytes counts its days from the first workday that it could use. This
@@ -165,8 +158,6 @@ inline fn Diary.book_in_bytes(
   var days = [u8(0); low_bytes_padding]
   for i in 0..low_bytes_padding { days[i] = low_bytes[i] -% u8.wrap(base) }
 
-  prove are_days(calendar, base, first, days) by { days_count_from_base(calendar, first, days) }
-
   // The first wait counts from the job's start, which may be before `base`. The lanes that haven't
   // won the job are never ready, so they don't hold the others back.
   elapsed = u8(min(base - start, out_of_range))
@@ -186,13 +177,10 @@ inline fn Diary.book_in_bytes(
     first_piece_is_ready(self, calendar, first, start, job, done, lane)
   }
 
-  proof schedule.position_of_workday(calendar, first)
   var from = first
   for number, piece in pieces {
     invariant number < pieces.size and @first_open <= first <= from
-    invariant every lane in 0..lanes { from <= calendar.position(base + done[lane]) } by {
-      schedule.position_grows(calendar, base, base + done[lane])
-    }
+    invariant every lane in 0..lanes { from <= calendar.position(base + done[lane]) }
 
     invariant every lane in 0..lanes {
       @is_at_piece(old self, calendar, base, start, job, number, done, lane)
@@ -201,8 +189,6 @@ inline fn Diary.book_in_bytes(
     prove every lane in 0..lanes {
       piece.work[lane] == 0
         or @after_piece(calendar, base, done, piece.work, lane).done < base + out_of_range
-    } by {
-      piece_ends_in_range(self, old self, calendar, first, start, job, number, done, lane)
     }
 
     spec (before, ready) = (self, done)
@@ -236,7 +222,6 @@ inline fn Diary.book_in_bytes(
 
     spec ended = done
     from = calendar.position_from(base + next_ready)
-    proof schedule.position_grows(calendar, base, base + next_ready)
     for lane in 0..lanes { done[lane] = done[lane].saturating_add(next_wait[lane]) }
 
     prove every lane in 0..lanes {
@@ -336,7 +321,6 @@ inline fn Diary.book_piece(
 
   var at = from + head_size
   while not rows.is_all_zero(left) {
-    invariant @first_open == old @first_open and from <= at <= @first_blank
     invariant every lane in 0..lanes {
       @is_booking(
         calendar,
@@ -409,7 +393,6 @@ inline fn Diary.book_days(
 
   edit window = @free[at..][..days.size]
   for i in 0..days.size {
-    invariant @free.size == old @free.size
     invariant every lane in 0..lanes {
       @is_booking(
         calendar,
@@ -438,8 +421,6 @@ inline fn Diary.book_days(
       )
     } by {
       if had[lane] > 0 {
-        prove at + i < calendar.workdays.size and calendar.workdays[at + i].day == base + days[i]
-        prove before.in_lane(calendar, lane)[at + i] == before.free[at + i][lane]
         one_more_day(
           calendar,
           before.in_lane(calendar, lane),
@@ -449,8 +430,6 @@ inline fn Diary.book_days(
           base + was_done[lane],
           at + i,
         )
-      } else {
-        prove @in_lane(calendar, lane) == before.in_lane(calendar, lane)
       }
     }
   }
@@ -502,22 +481,6 @@ simd fn Diary.book_in_full(edit self, calendar: Calendar, start: Day, job: CutJo
     }
 
     done = @book_round(calendar, rows.plus(done, round.wait), round.work)
-    prove every lane in 0..lanes {
-      @booked(calendar, done[lane], lane) == book_job(
-        calendar,
-        (old self).in_lane(calendar, lane),
-        starts[lane],
-        steps_in(job.rounds, lane)[..number + 1],
-      )
-    } by {
-      one_more_step(
-        calendar,
-        (old self).in_lane(calendar, lane),
-        starts[lane],
-        steps_in(job.rounds, lane),
-        number,
-      )
-    }
   }
 
   for number, piece in job.pieces {
@@ -532,28 +495,10 @@ simd fn Diary.book_in_full(edit self, calendar: Calendar, start: Day, job: CutJo
           pieces_in(job.pieces, lane)[..number]
         },
       )
-    } by {
-      prove steps_in(job.rounds, lane)[..job.rounds.size] == steps_in(job.rounds, lane)
     }
 
     ready = rows.plus(done, rows.from_bytes(piece.wait))
     done = @book_round(calendar, ready, rows.from_bytes(piece.work))
-    prove every lane in 0..lanes {
-      @booked(calendar, done[lane], lane) == book_job(
-        calendar,
-        (old self).in_lane(calendar, lane),
-        starts[lane],
-        pieces_in(job.pieces, lane)[..number + 1],
-      )
-    } by {
-      one_more_step(
-        calendar,
-        (old self).in_lane(calendar, lane),
-        starts[lane],
-        pieces_in(job.pieces, lane),
-        number,
-      )
-    }
   }
 
   prove every lane in 0..lanes { @has_booked(old self, calendar, start, job, done, lane) } by {
@@ -579,7 +524,6 @@ inline fn Diary.book_round(edit self, calendar: Calendar, ready: Row, work: Row)
     @carried_on(calendar, ready[lane], left[lane], done[lane], first, lane)
       == schedule.book_round(calendar, @in_lane(calendar, lane), ready[lane], work[lane])
   } by {
-    schedule.position_grows(calendar, earliest, ready[lane])
     carries_out_round(calendar, @in_lane(calendar, lane), ready[lane], work[lane], first)
   }
 
@@ -606,22 +550,16 @@ inline fn Diary.book_round(edit self, calendar: Calendar, ready: Row, work: Row)
     }
 
     for lane in 0..lanes { free[lane] = was_free[lane] -% u8.wrap(spent[lane]) }
-    prove every lane in 0..lanes {
-      spent[lane] == quarters_spent(day, ready[lane], had[lane], was_free[lane])
-    }
 
-    prove every lane in 0..lanes { left[lane] == had[lane] - spent[lane] }
     prove every lane in 0..lanes {
       done[lane] == if had[lane] > 0 { day } else { was_done[lane] }
     }
 
-    prove every lane in 0..lanes { free[lane] == was_free[lane] - spent[lane] }
     @free[at] = free
     prove every lane in 0..lanes {
       @carried_on(calendar, ready[lane], left[lane], done[lane], at + 1, lane)
         == before.carried_on(calendar, ready[lane], had[lane], was_done[lane], at, lane)
     } by {
-      prove before.in_lane(calendar, lane)[at] == before.free[at][lane]
       prove spent[lane]
         == spent_on(calendar, before.in_lane(calendar, lane), ready[lane], had[lane], at)
       one_more_day(
@@ -681,11 +619,6 @@ inline fn Diary.open_past(edit self, calendar: Calendar, position: Size) {
   end = position + days_opened_at_once
   @free.grow_to(end, [0; lanes])
   for at in @first_blank..end {
-    invariant @free.size >= end and every row in 0..@first_blank { @free[row] == (old @free)[row] }
-    invariant every row in @first_blank..min(at, workdays.size) {
-      every lane in 0..lanes { @free[row][lane] == workdays[row].quarters }
-    }
-
     quarters = if at < workdays.size { u8(workdays[at].quarters) } else { 0 }
     var free: ByteRow = [0; lanes]
     for lane in 0..lanes { free[lane] = quarters }

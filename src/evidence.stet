@@ -44,9 +44,6 @@ pub fn Evidence.new(world: World, trials: Trials) -> Evidence {
   })
 
   (ends, baselines) = (stage_ends(trials), List.filled(1, Baseline.new(world.plan)))
-  prove every place, counts in places { counts.are_true(world, ends, place) } by {
-    nothing_is_counted(counts, world, ends, place)
-  }
 
   Evidence { world, trials, ends, baselines, places }
 }
@@ -59,11 +56,6 @@ fn stage_ends(trials: Trials) -> List<Size> {
   largest = max(trials / 8, 65_536).round_up(lanes)
   var ends: List<Size> = [0], end = max(trials / 2048, 1).round_up(lanes)
   while end < trials {
-    invariant end > 0 and ends.size > 0 and ends[0] == 0
-    invariant every later in 0..ends.size {
-      ends[later] <= min(end, trials) and every stage in 0..later { ends[stage] <= ends[later] }
-    }
-
     ends.push(end)
     end += min(3 * end, largest)
   }
@@ -109,8 +101,6 @@ pub fn Evidence.add(edit self, stage: Size, orders: [Order], tally: Tally) {
   for number, outcome in tally.outcomes {
     spec is_full = (old self).has_all(stage) and asks_for_all(orders, @world.dice.size)
 
-    invariant @places.size == @world.dice.size + 1
-    invariant every place, counts in @places { counts.are_true(@world, @ends, place) }
     invariant if is_full {
       every place, counts in @places {
         counts.has_all(if place < number { stage + 1 } else { stage })
@@ -144,11 +134,7 @@ fn PlaceCounts.add(
   claim if (old self).has_all(stage) and order.end == world.dice.size { @has_all(stage + 1) }
 
   spec (earlier, later) = (range_list(0, ends[stage]), range_list(ends[stage], ends[stage + 1]))
-  proof {
-    unfold outcome.counts(world, order, later)
-    range_list_join(0, ends[stage], ends[stage + 1])
-    counts_add_up(world, earlier, later)
-  }
+  proof counts_add_up(world, earlier, later)
 
   if @stages == stage {
     counting.add_counts(edit @done_on, outcome.done_on)
@@ -165,13 +151,6 @@ fn PlaceCounts.add(
   }
 
   for i, late in outcome.late {
-    invariant @behind.size == old @behind.size
-    invariant every each, count in @behind {
-      count.is_true(world, ends, order.place, order.place + each)
-        and count.stages
-          == (old @behind)[each].stages + Int(each < i and (old @behind)[each].stages == stage)
-    }
-
     edit count = @behind[i]
     if count.stages == stage {
       count = LateCount { stages: stage + 1, late: count.late + late }
@@ -299,7 +278,6 @@ pub fn Evidence.forecast(self, outlook: Outlook) -> Forecast {
   var late_with = List<List<Size>>(), on_time_by_day = List<Size>()
   for place in 0..@places.size {
     invariant late_with.size == place
-    invariant every earlier, late in late_with { @has_late_counts(late, earlier, outlook) }
     invariant if place < @places.size {
       on_time_by_day.size == @world.plan.days_of(place).first
     } else {
@@ -315,7 +293,6 @@ pub fn Evidence.forecast(self, outlook: Outlook) -> Forecast {
     }
 
     late_with.push(@late_in(place, outlook))
-    proof days_have_their_place(@world.plan, place)
     on_time_by_day.append(@on_time_in(place, outlook))
   }
 
@@ -371,7 +348,6 @@ fn Evidence.on_time_in(self, place: Size, outlook: Outlook) -> List<Size> {
   is_last = place == @world.dice.size
   size = if is_last { max(counts.done_on.size, 1) } else { own_days.end - own_days.first }
   uncounted = if outlook is :worst { @sure_of_job(place) } else { @trials - @ends[counts.stages] }
-  prove @is_uncounted_share(uncounted, place, outlook)
   var on_time = uncounted, by_day = List<Size>()
   for i in 0..size {
     invariant by_day.size == i and on_time == uncounted + running_total(counts.done_on, i)

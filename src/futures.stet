@@ -119,10 +119,7 @@ inline fn scramble(edit words: Words) {
 
 // A future's number is hashed twice, once with each key. This is all of that but the last fold.
 inline fn Die.unfolded_bits(self, batch: Batch) -> Words {
-  claim every lane in 0..batch.size { result[lane] == @unfolded(batch.futures()[lane]) } by {
-    prove fold(u32(batch.futures()[lane])) == batch.folded[lane]
-    unfold @unfolded(batch.futures()[lane])
-  }
+  claim every lane in 0..batch.size { result[lane] == @unfolded(batch.futures()[lane]) }
 
   var words = batch.folded
   apply(edit words, bits => bits ^ @inner_key)
@@ -150,7 +147,6 @@ inline fn Die.roll(self, batch: Batch, sides: u16) -> Row {
     word = bits[lane]
     prove fold(word)
       == Int(u16(word >> 16)) * 65_536 + Int(u16.wrap(word) ^ u16(word >> 16)) by bits
-    unfold @face(batch.futures()[lane], sides)
   }
 
   rolls
@@ -414,7 +410,4 @@ proof fn band_limits_face(die: Die, future: Int, sides: Int) {
   claim die.face(future, sides) <= ((bits / band_width + 1) * band_width - 1) * sides / (1 << 32)
 
   prove (bits ^ (bits >> 16)) >> 27 == bits >> 27 by bits
-  prove fold(bits) <= (bits / band_width + 1) * band_width - 1
-  prove fold(bits) * sides <= ((bits / band_width + 1) * band_width - 1) * sides
-  unfold die.face(future, sides)
 }

@@ -26,11 +26,7 @@ pub fn run(world: World, trials: Trials, question: Question) -> Answer {
   }
 
   // No earlier date is safe, and there's no offer only if no date in the calendar is.
-  claim every day in 0..(if result.first_safe() is some(found) {
-    Int(found)
-  } else {
-    world.plan.calendar.day_count
-  }) {
+  claim every day in 0..advice.day_or_end(world.plan, result.first_safe()) {
     not world.is_safe(day, trials)
   }
 
@@ -47,8 +43,6 @@ pub fn gather(simulator: Simulator, trials: Trials, question: Question) -> Evide
   var evidence = Evidence.new(simulator.world, trials)
   var wanted = open_places(plan).map(place => in_full(plan, place))
   loop {
-    invariant identical(evidence.world, simulator.world) and evidence.trials == trials
-
     // Counts that have fallen behind catch up first.
     stage = wanted.map(order => evidence.next_stage_for(order)).min() else evidence.next_stage()
     if evidence.is_last(stage) { return evidence }
@@ -70,9 +64,6 @@ fn conclude(simulator: Simulator, edit evidence: Evidence, question: Question) -
   plan = simulator.world.plan
   orders = List.filled_by(plan.commitments.size + 1, place => in_full(plan, place))
   for stage in 0..evidence.ends.size - 1 {
-    invariant identical(evidence.world, simulator.world) and evidence.trials == old evidence.trials
-    invariant evidence.ends == old evidence.ends and evidence.has_all(stage)
-
     (first, end) = evidence.futures_of(stage)
     evidence.add(stage, orders, simulator.count(first, end, orders))
   }

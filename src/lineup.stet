@@ -75,13 +75,8 @@ pub fn Lineup.sort(edit self) {
   claim is_permutation(@futures(), range_list(@first, @first + @grades().size))
 
   var next = [u16(0); key_count], total: u16 = 0
-  for position, key in @keys {
-    invariant every each in 0..key_count { next[each] == times(@keys, each, position) }
+  for key in @keys { next[key] += 1 }
 
-    next[key] += 1
-  }
-
-  proof none_below_zero(@keys, @keys.size)
   for key in 0..key_count {
     invariant total == below(@keys, key, @keys.size)
     invariant every each in 0..key_count {
@@ -89,14 +84,12 @@ pub fn Lineup.sort(edit self) {
         == if each < key { below(@keys, each, @keys.size) } else { times(@keys, each, @keys.size) }
     }
 
-    proof one_key_more(@keys, key, @keys.size)
     (next[key], total) = (total, total + next[key])
   }
 
   // The last batch's spare lanes read past the futures.
   @order.grow_to(@keys.size.round_up(lanes), 0)
   for position, key in @keys {
-    invariant @order.size >= @keys.size
     invariant every each in 0..key_count {
       next[each] == below(@keys, each, @keys.size) + times(@keys, each, position)
     }

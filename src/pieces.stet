@@ -127,17 +127,6 @@ inline fn add_pieces(
 
   spec rounds = earlier + [round]
   var wait = rows.to_bytes(round.wait), left = round.work
-  prove every lane in 0..lanes {
-    is_being_cut(
-      pieces_in(pieces, lane),
-      Step { wait: wait[lane], work: left[lane] },
-      steps_in(rounds, lane),
-    )
-  } by {
-    step = Step { wait: wait[lane], work: left[lane] }
-    prove steps_in(rounds, lane) == steps_in(earlier, lane) + [step]
-    begins_cutting(pieces_in(pieces, lane), step, steps_in(earlier, lane))
-  }
 
   while not rows.is_all_at_most(left, 255) {
     invariant adds_parts_of(round, old pieces, pieces)
@@ -175,6 +164,5 @@ inline fn add_pieces(
   prove every lane in 0..lanes { is_cut(pieces_in(pieces, lane), steps_in(rounds, lane)) } by {
     step = Step { wait: wait[lane], work: left[lane] }
     prove pieces_in(pieces, lane) == pieces_in(before, lane) + [step]
-    cuts_piece(pieces_in(before, lane), step, steps_in(rounds, lane))
   }
 }

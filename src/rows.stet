@@ -60,7 +60,6 @@ pub inline fn count(passes: fn(Int) -> Bool) -> Size {
 pub inline fn count_set(row: Row) -> Size {
   claim result == count_before(set_in(row), lanes)
 
-  prove set_in(row) == range_list(0, lanes).map(lane => row[lane] != 0)
   count(lane => row[lane] != 0)
 }
 
@@ -75,14 +74,6 @@ pub spec fn count_before(flags: [Bool], end: Int) -> Int {
   }
 }
 
-pub proof fn more_flags_count_more(flags: [Bool], more: [Bool], end: Int) {
-  require flags.size == more.size, every i, flag in flags { more[i] or not flag }
-  claim 0 <= count_before(flags, end) <= count_before(more, end)
-  claim if every flag in flags { not flag } { count_before(flags, end) == 0 }
-
-  if end > 0 { more_flags_count_more(flags, more, end - 1) }
-}
-
 spec fn has_one(mask: u32, k: Int) -> Bool { 0 <= k < 32 and (u64(mask) >> k) & 1 == 1 }
 
 spec fn ones_below(mask: u32, end: Int) -> Int {
@@ -95,12 +86,7 @@ proof fn ones_are_counted(mask: u32, end: Int) {
   require 0 <= end <= 32
   claim ones_below(mask, end) == (u64(mask) & ((u64(1) << end) - 1)).count_ones()
 
-  if end > 0 {
-    ones_are_counted(mask, end - 1)
-    prove (u64(mask) & ((u64(1) << end) - 1)).count_ones()
-      == (u64(mask) & ((u64(1) << (end - 1)) - 1)).count_ones()
-        + Int((u64(mask) >> (end - 1)) & 1) by bits
-  }
+  if end > 0 { ones_are_counted(mask, end - 1) }
 }
 
 proof fn ones_are_flags(mask: u32, flags: [Bool], first: Int, end: Int) {
@@ -120,7 +106,6 @@ pub inline fn is_all_zero(row: ByteRow) -> Bool {
     for k in 0..64 { joined[k] |= row[first + k] }
   }
 
-  prove every k in 0..64 { (joined[k] == 0) == (row[k] == 0 and row[k + 64] == 0) }
   prove every lane in 0..lanes { joined[lane % 64] != 0 or row[lane] == 0 }
   masks.bitmask_x64(k => joined[k] != 0) == 0
 }
@@ -133,7 +118,6 @@ pub inline fn is_all_at_most(row: Row, limit: u16) -> Bool {
     for k in 0..32 { joined[k] = max(joined[k], row[first + k]) }
   }
 
-  prove every lane in 0..lanes { row[lane] <= joined[lane % 32] }
   masks.bitmask_x32(k => joined[k] > limit) == 0
 }
 
@@ -143,7 +127,6 @@ pub inline fn least(row: Row) -> u16 {
 
   var found = u16.max_value()
   for lane in 0..lanes {
-    invariant every earlier in 0..lane { found <= row[earlier] }
     invariant lane == 0 and found == 65_535 or any earlier in 0..lane { found == row[earlier] }
 
     found = min(found, row[lane])
@@ -207,10 +190,6 @@ pub inline fn Table.look_up(self, indexes: Row) -> Row {
 
   var found = look_up_in(@pages[0], indexes)
   for number in 1..@pages.size {
-    invariant every lane in 0..lanes {
-      indexes[lane] >= number * page_size or @value(indexes[lane]) == found[lane]
-    }
-
     first = u16(number * page_size)
     in_page = look_up_in(@pages[number], indexes)
     for lane in 0..lanes {

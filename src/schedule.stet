@@ -115,7 +115,6 @@ pub proof fn a_round_takes_its_work(calendar: Calendar, free: [Quarters], ready:
   }
 
   round_before(calendar, free, ready, work, never_done)
-  prove calendar.position(never_done) == free.size by { position_at_end(calendar, never_done) }
 }
 
 // So does a whole job, from its start to the day on which it's done.
@@ -166,9 +165,6 @@ pub proof fn no_time_is_left_for_later_deadlines(
   before = book_job(calendar, free, start, rest)
   round_on_day(calendar, before.free, ready, steps[steps.size - 1].work, at)
   if number < rest.size {
-    prove rest[..number] == steps[..number] and rest[..number + 1] == steps[..number + 1]
     no_time_is_left_for_later_deadlines(calendar, free, start, rest, number, at)
-  } else {
-    prove steps[..number + 1] == steps
   }
 }

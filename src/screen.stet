@@ -19,7 +19,7 @@ import ./rows { Row, Table, lanes }
 import ./schedule { Step, book_job, free_before }
 import ./slack { hours_before }
 import ./units { Day, Quarters, total }
-import ./world { World, begins_free, books_next, row_counts_futures }
+import ./world { World, row_counts_futures }
 
 // A moment, or a length of time, in free quarter hours.
 type Time = u16
@@ -51,20 +51,16 @@ fn Timeline.new(plan: Plan) -> Timeline {
         == if plan.calendar.position(day) < at { hours_on(plan.calendar, day) } else { 0 }
     }
 
-    proof schedule.position_of_workday(plan.calendar, at)
     if workday.day > last { break }
     before[Int(workday.day) + 1] = workday.quarters
   }
 
-  prove every day in 0..=last { before[day + 1] == hours_on(plan.calendar, day) }
   for day in 1..before.size {
-    invariant before.size == last + 2
     invariant every earlier in 0..day { before[earlier] == hours_before(plan.calendar, earlier) }
     invariant every later in day..before.size {
       before[later] == hours_on(plan.calendar, later - 1)
     }
 
-    proof one_day_more(plan.calendar, day - 1)
     before[day] += before[day - 1]
   }
 
@@ -96,12 +92,7 @@ fn Timeline.span_of(edit self, days: Int) -> Time {
   if @spans.get(length) is some(span) { return span }
 
   var most = 0
-  for end in length..@before.size {
-    invariant length < 0
-      or every earlier in length..end { @before[earlier] - @before[earlier - length] <= most }
-
-    most = max(most, @before[end] - @before[end - length])
-  }
+  for end in length..@before.size { most = max(most, @before[end] - @before[end - length]) }
 
   @spans[length] = time_of(most)
   time_of(most)
@@ -186,13 +177,6 @@ fn spans_by_band(round: RoundDice, edit timeline: Timeline) -> [Time; wait_bands
   spec (calendar, end) = (timeline.calendar, timeline.end())
   var spans = [Time(0); wait_bands]
   for band in 0..wait_bands {
-    invariant identical(timeline.calendar, calendar) and timeline.before == old timeline.before
-    invariant every future in 0..1 << 32 {
-      round.band_in(future) >= band
-        or spans[round.band_in(future)]
-          >= min(slack.span(calendar, end, round.wait_in(future)), 65_535)
-    }
-
     longest = round.longest_in(band)
     spans[band] = timeline.span_of(longest)
     prove every future in 0..1 << 32 {
@@ -215,18 +199,9 @@ fn work_of(rounds: [RoundDice], past_job_count: Size) -> List<Time> {
   var times = List<Time>()
   times.reserve(past_job_count)
   for past in 0..past_job_count {
-    invariant times.size == past
-    invariant every earlier in 0..past { times[earlier] == min(work_like(rounds, earlier), 65_535) }
-
     var work = 0
-    for i, round in rounds {
-      invariant work == work_like(rounds[..i], past)
+    for round in rounds { work += round.work_by_past_job.at(past) }
 
-      prove rounds[..i + 1][..i] == rounds[..i]
-      work += round.work_by_past_job.at(past)
-    }
-
-    prove rounds[..rounds.size] == rounds
     times.push(time_of(work))
   }
 
@@ -245,7 +220,6 @@ inline fn Profile.draw(self, dice: Dice, batch: Batch) -> Outline {
       waits[lane] == min(@fixed_waits + banded(@varying_waits[..number], dice, future), 65_535)
     }
 
-    prove @varying_waits[..number + 1][..number] == @varying_waits[..number]
     bands = dice.rounds[wait.round].draw_bands(batch)
     var spans: Row = [0; lanes]
     for lane in 0..lanes {
@@ -255,7 +229,6 @@ inline fn Profile.draw(self, dice: Dice, batch: Batch) -> Outline {
     waits = rows.plus(waits, spans)
   }
 
-  prove @varying_waits[..@varying_waits.size] == @varying_waits
   is_won = dice.draw_wins(batch)
   past_jobs = dice.draw_past_jobs(batch)
   Outline {
@@ -345,11 +318,6 @@ inline fn Idleness.add(edit self, ready: Row, work: Row) {
 
   first = Int(rows.least(numbers))
   for number in first..min(Int(rows.greatest(numbers)) + 1, @slices.size) {
-    invariant @slices.size == old @slices.size
-    invariant every other in 0..@slices.size {
-      first <= other < number or @slices[other] == (old @slices)[other]
-    }
-
     invariant every other in 0..@slices.size {
       every lane in 0..lanes {
         @slices[other].newly_ready[lane]
@@ -385,11 +353,6 @@ inline fn Idleness.before(edit self, end: Time) -> Row {
   known = min(@first_stale - 1, last)
   var ready = @slices[known].ready, most_idle = @slices[known].most_idle
   for number in known + 1..last + 1 {
-    invariant @slices.size == old @slices.size and number <= @slices.size
-    invariant every other in 0..@slices.size {
-      @slices[other].newly_ready == (old @slices)[other].newly_ready
-    }
-
     invariant ready == @slices[number - 1].ready and most_idle == @slices[number - 1].most_idle
     invariant every other in 0..min(max(number, @first_stale), @slices.size) {
       is_up_to_date(@slices[other], old @slices, other)
@@ -399,12 +362,10 @@ inline fn Idleness.before(edit self, end: Time) -> Row {
     ready = rows.plus(ready, @slices[number].newly_ready)
     @slices[number].ready = ready
     @slices[number].most_idle = most_idle
-    prove is_up_to_date(@slices[number], old @slices, number)
   }
 
   @first_stale = max(@first_stale, last + 1)
   prove every lane in 0..lanes { column(@slices, lane) == column(old @slices, lane) }
-  prove is_up_to_date(@slices[last], @slices, last)
   prove every lane in 0..lanes {
     idle_until(column(@slices, lane), end)
       <= max(max(most_idle[lane], end - ready[lane]) - @slices[0].newly_ready[lane], 0)
@@ -511,16 +472,7 @@ pub fn Screen.new(world: World) -> Screen {
   var timeline = Timeline.new(plan), profiles = List<Profile>()
   spec end = timeline.end()
   for i, commitment in plan.commitments {
-    invariant timeline.end() == end and identical(timeline.calendar, plan.calendar)
     invariant profiles.size == i
-    invariant every earlier in 0..i {
-      profiles[earlier].is_for(
-        plan.calendar,
-        end,
-        plan.commitments[earlier].job.start,
-        dice[earlier],
-      )
-    }
 
     profiles.push(Profile.new(commitment.job, dice[i], edit timeline))
   }
@@ -612,8 +564,6 @@ pub simd fn Screen.run(
       spec were = findings
       doubts.new_job[place] += findings.note(grade, work, done, late_from, new_job.is_won)
       proof notes_step(self, world, batch, were, findings, flags, grade, 2 * place + 1)
-    } else {
-      proof skips_place(self, world, batch, findings, place)
     }
 
     prove @has_noted(world, batch, findings, 2 * place + 1)
@@ -711,7 +661,6 @@ inline fn Findings.note(
     }
   }
 
-  prove flags == range_list(0, lanes).map(lane => is_in_doubt(done, late_from, is_won, lane))
   rows.count(lane => is_in_doubt(done, late_from, is_won, lane))
 }
 

@@ -51,16 +51,6 @@ pub spec fn spans(calendar: Calendar, end: Int, steps: [Step]) -> Int {
 pub proof fn span_is_at_most(calendar: Calendar, end: Int, days: Int, limit: Int) {
   require limit >= 0, every first in 0..end { window(calendar, end, first, days) <= limit }
   claim span(calendar, end, days) <= limit
-
-  widest_is_at_most(calendar, end, days, end, limit)
-  unfold span(calendar, end, days)
-}
-
-proof fn widest_is_at_most(calendar: Calendar, end: Int, days: Int, count: Int, limit: Int) {
-  require limit >= 0, every first in 0..count { window(calendar, end, first, days) <= limit }
-  claim widest(calendar, end, days, count) <= limit
-
-  if count > 0 { widest_is_at_most(calendar, end, days, count - 1, limit) }
 }
 
 pub proof fn span_grows(calendar: Calendar, end: Int, days: Int, more: Int) {
@@ -69,11 +59,7 @@ pub proof fn span_grows(calendar: Calendar, end: Int, days: Int, more: Int) {
 
   prove every first in 0..end {
     window(calendar, end, first, days) <= window(calendar, end, first, more)
-  } by {
-    schedule.free_grows(calendar, calendar.hours(), min(first + days, end), min(first + more, end))
   }
-
-  span_is_at_most(calendar, end, days, span(calendar, end, more))
 }
 
 proof fn days_hold_at_most(calendar: Calendar, first: Int, days: Int) {
@@ -81,16 +67,7 @@ proof fn days_hold_at_most(calendar: Calendar, first: Int, days: Int) {
   claim hours_before(calendar, first + days) - hours_before(calendar, first)
     <= days * calendar.longest_day
 
-  if days > 0 {
-    days_hold_at_most(calendar, first, days - 1)
-    at = calendar.position(first + days - 1)
-    schedule.position_grows(calendar, first + days - 1, first + days)
-    prove if at + 1 < calendar.workdays.size {
-      first + days - 1 <= calendar.workdays[at].day < calendar.workdays[at + 1].day
-    }
-
-    prove calendar.position(first + days) <= at + 1
-  }
+  if days > 0 { days_hold_at_most(calendar, first, days - 1) }
 }
 
 // No day of waiting spans more than the longest day.
@@ -103,25 +80,10 @@ pub proof fn spans_are_at_most(calendar: Calendar, end: Int, steps: [Step]) {
       window(calendar, end, first, last.wait) <= last.wait * calendar.longest_day
     } by {
       days_hold_at_most(calendar, first, last.wait)
-      schedule.free_grows(
-        calendar,
-        calendar.hours(),
-        min(first + last.wait, end),
-        first + last.wait,
-      )
     }
 
     span_is_at_most(calendar, end, last.wait, last.wait * calendar.longest_day)
-    prove waiting_of(steps) == waiting_of(steps[..steps.size - 1]) + last.wait
   }
-}
-
-proof fn totals_are_within(free: [Quarters], other: [Quarters], first: Int, end: Int) {
-  require is_within(free, other, first), first <= end
-  claim total(free, end) - total(free, first) <= total(other, end) - total(other, first)
-  decreases end - first
-
-  if first < end { totals_are_within(free, other, first, end - 1) }
 }
 
 // With less on each day, there's less between any two days.
@@ -136,17 +98,11 @@ pub proof fn less_between(
   claim 0
     <= free_before(calendar, free, end) - free_before(calendar, free, first)
     <= free_before(calendar, other, end) - free_before(calendar, other, first)
-
-  schedule.position_grows(calendar, first, end)
-  schedule.free_grows(calendar, free, first, end)
-  totals_are_within(free, other, calendar.position(first), calendar.position(end))
 }
 
 pub proof fn job_frees_nothing(calendar: Calendar, free: [Quarters], start: Day, steps: [Step]) {
   require free.size == calendar.workdays.size
   claim is_within(book_job(calendar, free, start, steps).free, free, 0)
-
-  schedule.a_job_takes_its_work(calendar, free, start, steps)
 }
 
 // How much of a job is done before day `end`.
@@ -192,12 +148,8 @@ pub proof fn worked_before(
     before = book_job(calendar, free, start, rest)
     ready = min(before.done + last.wait, never_done)
     worked_before(calendar, free, start, rest, end)
-    prove work_of(steps) == work_of(rest) + last.work
     schedule.round_before(calendar, before.free, ready, last.work, end)
     schedule.round_before(calendar, before.free, ready, last.work, end - 1)
-    schedule.free_grows(calendar, before.free, end - 1, end)
-    prove if ends_idle(calendar, booked.free, end) { ends_idle(calendar, before.free, end) }
-    prove if rest.size > 0 { rest[0] == steps[0] }
   }
 }
 
@@ -229,16 +181,10 @@ pub proof fn idle_only_in_waits(
     wait_ends = min(max(ready, from), day)
     idle_only_in_waits(calendar, free, start, rest, from, wait_begins, end)
     job_frees_nothing(calendar, free, start, rest)
-    schedule.position_grows(calendar, from, wait_begins)
     less_between(calendar, before.free, calendar.hours(), wait_begins, wait_ends)
     schedule.free_grows(calendar, calendar.hours(), wait_ends, min(wait_begins + last.wait, end))
-    prove wait_begins == wait_ends
-      or window(calendar, end, wait_begins, last.wait) <= span(calendar, end, last.wait)
-    prove free_before(calendar, before.free, wait_ends) - free_before(calendar, before.free, from)
-      <= spans(calendar, end, steps)
     schedule.round_before(calendar, before.free, ready, last.work, from)
     schedule.round_before(calendar, before.free, ready, last.work, day)
-    schedule.free_grows(calendar, before.free, from, day)
   }
 }
 

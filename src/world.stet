@@ -148,16 +148,6 @@ pub proof fn a_schedule_fits_each_day(world: World, future: Int, place: Int, cou
   if count > 0 {
     i = count - 1
     a_schedule_fits_each_day(world, future, place, i)
-    books_next(world, future, place, i)
-    start = plan.commitments[i].job.start
-    slack.job_frees_nothing(
-      plan.calendar,
-      world.free_for(future, place, i),
-      start,
-      world.dice[i].steps(future),
-    )
-  } else {
-    unfold world.free_after(future, place, count)
   }
 }
 
@@ -175,9 +165,6 @@ pub proof fn those_ahead_are_unaffected(
   if count > 0 {
     those_ahead_are_unaffected(world, future, place, other, count - 1)
   }
-
-  unfold world.free_after(future, place, count)
-  unfold world.free_after(future, other, count)
 }
 
 // The harm, from a client's side: if a date is safe, one who allows no risk is late in no trial.
@@ -197,7 +184,6 @@ pub proof fn no_risk_means_always_on_time(
   }
 
   prove world.late_with(i, day, trials) == 0 and range_list(0, trials)[future] == future
-  unfold world.how_often(:late(world.plan.ahead_of(day), i), range_list(0, trials))
 }
 
 // And from the consultant's: the new job is never called on time with fewer hours than it takes.
@@ -216,5 +202,4 @@ pub proof fn a_job_that_is_on_time_had_its_hours(world: World, future: Int, plac
     day + 1,
   )
   slack.less_between(calendar, free, calendar.hours(), 0, day + 1)
-  prove calendar.position(0) == 0
 }

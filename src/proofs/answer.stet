@@ -14,7 +14,6 @@ proof fn truth_is_between(world: World, worst: Forecast, best: Forecast, day: Da
   claim if world.is_safe(day, trials) { would_do(plan, best, day) }
 
   place = plan.ahead_of(day)
-  prove worst.on_time(day) <= world.on_time(day, trials) <= best.on_time(day)
   prove every i in 0..world.dice.size {
     best.late_with[place][i] <= world.late_with(i, day, trials) <= worst.late_with[place][i]
       and worst.won[i] == world.how_often(:won(i), range_list(0, trials))
@@ -72,19 +71,7 @@ pub proof fn is_true_between(
   }
 
   first_is_between(answer.first_safe(), safe_at_worst, safe, safe_at_best, true, 0)
-  if answer.finding is :suggestion(found) {
-    first_is_between(found.confident?.day, sure_at_worst, sure, sure_at_best, true, 0)
-    first_is_between(
-      found.next_unsafe,
-      safe_at_worst,
-      safe,
-      safe_at_best,
-      false,
-      found.safe?.day else 0,
-    )
-  }
 
-  prove answer.has_dates(question, safe, sure)
   prove every each in answer.figures() { each.are_true(world, trials) } by {
     prove each.day < plan.calendar.day_count
       and each.are_from(plan, worst)

@@ -59,12 +59,6 @@ proof fn begins_empty(booked: Diary, world: World, batch: Batch) {
   require every lane in 0..lanes { booked.in_lane(calendar, lane) == calendar.hours() }
 
   claim holds_first(booked, world, batch, world.dice.size, 0)
-
-  prove every future in batch.futures() {
-    world.free_after(future, world.dice.size, 0) == calendar.hours()
-  } by {
-    begins_free(world, future, world.dice.size)
-  }
 }
 
 proof fn copy_holds_first(booked: Diary, without: Diary, world: World, batch: Batch, place: Int) {
@@ -82,11 +76,6 @@ proof fn copy_holds_first(booked: Diary, without: Diary, world: World, batch: Ba
   } by {
     those_ahead_are_unaffected(world, future, place, world.dice.size, place)
   }
-}
-
-proof fn is_ready_for(booked: Diary, world: World, batch: Batch, place: Int, i: Int) {
-  require holds_first(booked, world, batch, place, i), place != i
-  claim is_free_for(booked, world, batch, place, i)
 }
 
 spec fn late_in(done: Row, due: Day, is_won: Row) -> [Bool] {
@@ -125,9 +114,6 @@ proof fn books_commitment(
   prove every lane, future in batch.futures() {
     booked.in_lane(calendar, lane) == world.free_after(future, place, i + 1)
       and flags[lane] == world.happens(:late(place, i), future)
-  } by {
-    prove booked.has_booked(was, calendar, commitment.job.start, job, done, lane)
-    books_next(world, future, place, i)
   }
 
   row_counts_futures(world, :late(place, i), batch.futures(), flags)
@@ -149,10 +135,6 @@ proof fn more_are_done_later(done: Row, day: Int, other: Int) {
   }
 
   claim if every each in done { each > day } { lanes_done_by(done, day) == 0 }
-
-  if every each in done { each > day or each <= other } {
-    rows.more_flags_count_more(done_in(done, day), done_in(done, other), lanes)
-  }
 }
 
 spec fn adds_days(counts: [Size], had: [Size], done: Row, days: Days) -> Bool {
@@ -185,17 +167,6 @@ proof fn books_new_job(
   require every lane in 0..lanes { booked.has_booked(was, calendar, start, job, done, lane) }
 
   claim is_free_for(booked, world, batch, place, place) and ends_new_job(done, world, batch, place)
-
-  prove every lane, future in batch.futures() {
-    ending = world.book_new_job(future, world.free_after(future, place, place))
-    booked.in_lane(calendar, lane) == ending.free and done[lane] == ending.done
-  } by {
-    prove world.new_dice.is_won(future) and booked.has_booked(was, calendar, start, job, done, lane)
-  }
-
-  prove every lane in batch.size..lanes { done[lane] == schedule.never_done } by {
-    prove booked.has_booked(was, calendar, start, job, done, lane)
-  }
 
   prove every day in 0..schedule.never_done {
     lanes_done_by(done, day) == world.how_often(:done_by(place, day), batch.futures())
@@ -263,11 +234,11 @@ proof fn counts_within_reach(
 
   claim outcome.counts(world, order, seen + batch.futures())
 
+  // The earlier counts are true, and those that are out of reach have nothing to add.
   unfold had.counts(world, order, seen)
   counts_add_up(world, seen, batch.futures())
   none_is_late_out_of_reach(world, batch, reach, order.place)
   prove counts_days(outcome.done_on, world, order.place, seen + batch.futures())
-  unfold outcome.counts(world, order, seen + batch.futures())
 }
 
 proof fn counts_out_of_reach(
@@ -283,6 +254,7 @@ proof fn counts_out_of_reach(
   require outcome.late == had.late, is_sum(outcome.done_on, had.done_on, [Size(batch.size)])
   claim outcome.counts(world, order, seen + batch.futures())
 
+  // The earlier counts are true, and in this batch the new job is done by the place's first day.
   unfold had.counts(world, order, seen)
   counts_add_up(world, seen, batch.futures())
   none_is_late_out_of_reach(world, batch, reach, order.place)
@@ -291,10 +263,7 @@ proof fn counts_out_of_reach(
     running_total(outcome.done_on, day - days.first + 1)
       == world.how_often(:done_by(order.place, day), seen + batch.futures())
   } by {
-    prove every future in batch.futures() { world.happens(world.done_first(order.place), future) }
     never_or_always(world, :done_by(order.place, day), batch.futures())
     adds_to_one(outcome.done_on, had.done_on, 0, batch.size, day - days.first + 1)
   }
-
-  unfold outcome.counts(world, order, seen + batch.futures())
 }

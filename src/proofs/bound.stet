@@ -60,11 +60,6 @@ proof fn ledger_on(ledger: Ledger, calendar: Calendar, end: Int, free: [Quarters
     <= free_before(calendar, free, day)
     <= hours_before(calendar, day)
   claim day > 0 or hours_before(calendar, day) == 0
-
-  unfold ledger.holds(calendar, end, free)
-  prove calendar.position(0) == 0
-  slack.less_between(calendar, free, calendar.hours(), 0, day)
-  schedule.free_grows(calendar, free, day - 1, day)
 }
 
 proof fn ledger_begins(ledger: Ledger, calendar: Calendar, end: Int) {
@@ -72,17 +67,6 @@ proof fn ledger_begins(ledger: Ledger, calendar: Calendar, end: Int) {
   require ledger.work == min(ledger.new_job.first + ledger.new_job.rest, 65_535)
   require every work in ledger.ready { work == 0 }
   claim ledger.holds(calendar, end, calendar.hours())
-
-  prove every day in 0..=end { ready_before(ledger.ready, hours_before(calendar, day)) == 0 } by {
-    zeros_add_up(ledger.ready, (hours_before(calendar, day) - 1) / slice_length + 1)
-  }
-
-  unfold ledger.holds(calendar, end, calendar.hours())
-}
-
-proof fn zeros_add_up(amounts: [Quarters], count: Int) {
-  require every amount in amounts { amount == 0 }
-  claim total(amounts, count) == 0
 }
 
 // The idle time before a day is that before the last idle one, when all that was ready was done.
@@ -98,9 +82,7 @@ proof fn idle_is_bounded(
   require 0 <= day <= end, hours_before(calendar, day) <= time
   claim free_before(calendar, free, day) <= idle_until(ledger.ready, time)
 
-  ledger_on(ledger, calendar, end, free, day)
   if day > 0 and not slack.ends_idle(calendar, free, day) {
-    schedule.free_grows(calendar, calendar.hours(), day - 1, day)
     idle_is_bounded(ledger, calendar, end, free, day - 1, time)
   }
 }
@@ -124,19 +106,13 @@ proof fn idle_is_bounded_with_new(
   require 0 <= day <= end, hours_before(calendar, day) <= time
   claim free_before(calendar, free, day) <= ledger.idle_with(time)
 
-  ledger_on(ledger, calendar, end, free, day)
   new_job = ledger.new_job
   if slack.ends_idle(calendar, free, day) {
-    now = hours_before(calendar, day)
-    prove now - ready_before(ledger.ready, now) <= idle_until(ledger.ready, time)
-    if now <= new_job.first_ready {
-      idle_is_bounded(ledger, calendar, end, free, day, new_job.first_ready)
-    } else if new_job.start < day {
-      schedule.free_grows(calendar, calendar.hours(), new_job.start, day)
+    // If the new job is in a wait, the idle time is what came before its start, and its waits.
+    if hours_before(calendar, day) > new_job.first_ready and new_job.start < day {
       idle_is_bounded(ledger, calendar, end, free, new_job.start, new_job.first_ready)
     }
   } else if day > 0 {
-    schedule.free_grows(calendar, calendar.hours(), day - 1, day)
     idle_is_bounded_with_new(ledger, calendar, end, free, day - 1, time)
   }
 }
@@ -212,8 +188,6 @@ proof fn commitment_is_allowed(
   require ledger.idle_of(job) <= idle < 65_535, ledger.work_with(job) < 65_535
   claim allows(calendar, end, free, job, day, ledger.work_with(job) + idle)
 
-  ledger_on(ledger, calendar, end, free, day)
-  ledger_on(ledger, calendar, end, free, job.start)
   idle_is_bounded(ledger, calendar, end, free, job.start, job.start_time)
   if ledger.has_new {
     idle_is_bounded_with_new(ledger, calendar, end, free, job.start, job.start_time)
@@ -236,7 +210,6 @@ proof fn late_commitment_is_doubted(
   claim book_job(calendar, free, job.start, job.steps).done <= due
     or ledger.work_with(job) + idle >= late_time(calendar, job.start, due)
 
-  ledger_on(ledger, calendar, end, free, 0)
   if idle < 65_535 and ledger.work_with(job) < 65_535 {
     commitment_is_allowed(ledger, calendar, end, free, job, idle, due + 1)
     bound_is_past(calendar, end, free, job, due + 1, ledger.work_with(job) + idle)
@@ -257,9 +230,7 @@ proof fn late_new_job_is_doubted(
   claim book_job(calendar, free, job.start, job.steps).done <= due
     or bound >= late_time(calendar, job.start, due)
 
-  ledger_on(ledger, calendar, end, free, due + 1)
   if bound < 65_535 {
-    ledger_on(ledger, calendar, end, free, 0)
     idle_is_bounded(ledger, calendar, end, free, job.start, job.first_ready)
     bound_is_past(calendar, end, free, job, due + 1, bound)
   }
@@ -272,13 +243,10 @@ proof fn books_new_job(ledger: Ledger, calendar: Calendar, end: Int, free: [Quar
   spec after = book_job(calendar, free, job.start, job.steps).free
   claim next.holds(calendar, end, after)
 
-  unfold ledger.holds(calendar, end, free)
   slack.job_frees_nothing(calendar, free, job.start, job.steps)
   if ledger.work < 65_535 {
     ledger_on(ledger, calendar, end, free, 0)
-    prove job.first + job.rest == schedule.work_of(job.steps)
     prove every day in 0..=end { next.holds_on(calendar, end, after, day) } by {
-      ledger_on(ledger, calendar, end, free, day)
       slack.worked_before(calendar, free, job.start, job.steps, day)
       slack.less_between(calendar, after, free, day - 1, day)
       wait = job.steps.first()?.wait else 0
@@ -288,8 +256,6 @@ proof fn books_new_job(ledger: Ledger, calendar: Calendar, end: Int, free: [Quar
       }
     }
   }
-
-  unfold next.holds(calendar, end, after)
 }
 
 // Whether `next` is the ledger once the screen has added a commitment to it.
@@ -329,9 +295,7 @@ proof fn ready_work_is_done(
 
   last_ready = min(max(next.work - job.least_last, 0) + idle, 65_535)
   worked = slack.worked(calendar, free, job.start, job.steps, day)
-  ledger_on(ledger, calendar, end, free, day)
   slack.worked_before(calendar, free, job.start, job.steps, day)
-  prove job.first + job.rest == schedule.work_of(job.steps)
   prove job.first_ready >= time or worked >= job.first by {
     wait = job.steps.first()?.wait else 0
     schedule.free_grows(calendar, calendar.hours(), day, min(job.start + wait, end))
@@ -340,11 +304,7 @@ proof fn ready_work_is_done(
   if last_ready < time {
     commitment_is_allowed(ledger, calendar, end, free, job, idle, day)
     bound_is_past(calendar, end, free, job, day, next.work + idle)
-    prove worked == job.first + job.rest
   }
-
-  unfold adds(ledger.ready, midway, job.first_ready, job.first)
-  unfold adds(midway, next.ready, last_ready, job.rest)
 }
 
 proof fn books_commitment(
@@ -364,12 +324,9 @@ proof fn books_commitment(
   spec after = book_job(calendar, free, job.start, job.steps).free
   claim next.holds(calendar, end, after)
 
-  unfold ledger.holds(calendar, end, free)
   slack.job_frees_nothing(calendar, free, job.start, job.steps)
   if next.work < 65_535 {
-    prove job.first + job.rest == schedule.work_of(job.steps)
     prove every day in 0..=end { next.holds_on(calendar, end, after, day) } by {
-      ledger_on(ledger, calendar, end, free, day)
       slack.worked_before(calendar, free, job.start, job.steps, day)
       slack.less_between(calendar, after, free, day - 1, day)
       if slack.ends_idle(calendar, after, day) and hours_before(calendar, day) <= 65_535 {
@@ -380,6 +337,4 @@ proof fn books_commitment(
       }
     }
   }
-
-  unfold next.holds(calendar, end, after)
 }

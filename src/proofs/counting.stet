@@ -24,13 +24,6 @@ pub spec fn Tally.has_booked(self, world: World, orders: [Order], futures: [Int]
     and every i, order in orders { @outcomes[i].counts(world, order, futures) }
 }
 
-proof fn totals_add_up(totals: [Size], first: [Size], second: [Size], size: Int) {
-  require is_sum(totals, first, second)
-  claim running_total(totals, size) == running_total(first, size) + running_total(second, size)
-
-  if size > 0 { totals_add_up(totals, first, second, size - 1) }
-}
-
 proof fn adds_to_one(counts: [Size], had: [Size], at: Int, amount: Int, size: Int) {
   require 0 <= at < counts.size, had.size <= counts.size
   require every i, count in counts {
@@ -40,27 +33,6 @@ proof fn adds_to_one(counts: [Size], had: [Size], at: Int, amount: Int, size: In
   claim running_total(counts, size) == running_total(had, size) + if at < size { amount } else { 0 }
 
   if size > 0 { adds_to_one(counts, had, at, amount, size - 1) }
-}
-
-pub proof fn nothing_adds_up(size: Int) {
-  claim running_total([], size) == 0
-
-  if size > 0 { nothing_adds_up(size - 1) }
-}
-
-proof fn new_outcome_counts_nothing(outcome: Outcome, world: World, order: Order) {
-  require order.place <= order.end <= world.dice.size, outcome.done_on.size == 0
-  require outcome.late.size == order.end - order.place, every late in outcome.late { late == 0 }
-  claim outcome.counts(world, order, [])
-
-  days = world.plan.days_of(order.place)
-  prove every day in days.first..days.end {
-    running_total(outcome.done_on, day - days.first + 1) == 0
-  } by {
-    nothing_adds_up(day - days.first + 1)
-  }
-
-  unfold outcome.counts(world, order, [])
 }
 
 pub proof fn days_add_up(
@@ -76,14 +48,7 @@ pub proof fn days_add_up(
   require counts_days(first, world, place, earlier), counts_days(second, world, place, later)
   claim counts_days(totals, world, place, earlier + later)
 
-  days = world.plan.days_of(place)
   counts_add_up(world, earlier, later)
-  prove every day in days.first..days.end {
-    running_total(totals, day - days.first + 1)
-      == world.how_often(:done_by(place, day), earlier + later)
-  } by {
-    totals_add_up(totals, first, second, day - days.first + 1)
-  }
 }
 
 proof fn doubts_add_up(doubts: Doubts, were: Doubts, world: World, earlier: [Int], later: [Int]) {
@@ -103,9 +68,6 @@ pub proof fn baselines_add_up(
 ) {
   require total.is_sum(first, second), first.counts(world, earlier), second.counts(world, later)
   claim total.doubts.adds(first.doubts, world, later) and total.counts(world, earlier + later)
-
-  counts_add_up(world, earlier, later)
-  doubts_add_up(total.doubts, first.doubts, world, earlier, later)
 }
 
 proof fn tallies_add_up(
@@ -125,14 +87,11 @@ proof fn tallies_add_up(
 
   claim total.counts(world, orders, earlier + later)
 
-  baselines_add_up(total.baseline, first.baseline, second.baseline, world, earlier, later)
   prove every i, order in orders { total.outcomes[i].counts(world, order, earlier + later) } by {
     (sum, one, other) = (total.outcomes[i], first.outcomes[i], second.outcomes[i])
     unfold one.counts(world, order, earlier)
     unfold other.counts(world, order, later)
-    counts_add_up(world, earlier, later)
     days_add_up(sum.done_on, one.done_on, other.done_on, world, order.place, earlier, later)
-    unfold sum.counts(world, order, earlier + later)
   }
 }
 
@@ -149,14 +108,5 @@ proof fn any_order_will_do(
 
   prove every event: Event {
     world.how_often(event, seen + shuffled) == world.how_often(event, seen + futures)
-  } by {
-    order_is_ignored(world, event, futures, shuffled)
-    counts_add_up(world, seen, futures)
-    counts_add_up(world, seen, shuffled)
-  }
-
-  prove every i, order in orders { tally.outcomes[i].counts(world, order, seen + futures) } by {
-    unfold tally.outcomes[i].counts(world, order, seen + shuffled)
-    unfold tally.outcomes[i].counts(world, order, seen + futures)
   }
 }

@@ -80,9 +80,6 @@ proof fn one_more_day(
     if left > 0 { calendar.workdays[at].day } else { done },
     at + 1,
   )
-
-  prove after == before.with_item_at(at, Quarters(before[at] - spent))
-  prove left > 0 or after == before
 }
 
 // A round may skip the workdays that it can't use.
@@ -98,25 +95,7 @@ proof fn carries_out_round(
   claim carry_on(calendar, free, ready, work, ready, first)
     == schedule.book_round(calendar, free, ready, work)
 
-  booked = schedule.book_round(calendar, free, ready, work)
-  prove every at in 0..min(first, free.size) { booked.free[at] == free[at] } by {
-    schedule.round_on_day(calendar, free, ready, work, at)
-  }
-
-  nothing_between(free, calendar.position(ready), first)
-  schedule.done_before(calendar, free, ready, work, 0)
   carries_out_rest(calendar, free, ready, work, free, ready, first)
-}
-
-proof fn nothing_between(free: [Quarters], first: Int, end: Int) {
-  require first >= 0, every at in first..min(end, free.size) { free[at] == 0 }
-  claim total(free, end) <= total(free, first)
-
-  if end <= first {
-    schedule.total_grows(free, end, first)
-  } else {
-    nothing_between(free, first, end - 1)
-  }
 }
 
 proof fn carries_out_rest(
@@ -147,7 +126,6 @@ proof fn carries_out_rest(
     spent = spent_on(calendar, free, ready, left, at)
     rest = free.with_item_at(at, Quarters(free[at] - spent))
     schedule.round_on_day(calendar, was, ready, work, at)
-    one_more_day(calendar, free, rest, ready, left, done, at)
     carries_out_rest(
       calendar,
       was,
@@ -157,30 +135,5 @@ proof fn carries_out_rest(
       if left > 0 { calendar.workdays[at].day } else { done },
       at + 1,
     )
-  } else {
-    prove free == booked.free
-    schedule.total_grows(was, was.size, at)
-    schedule.position_at_end(calendar, never_done)
-    schedule.round_before(calendar, was, ready, work, never_done)
   }
-}
-
-proof fn one_more_step(
-  calendar: Calendar,
-  free: [Quarters],
-  start: Day,
-  steps: [Step],
-  number: Int,
-) {
-  require 0 <= number < steps.size
-
-  spec before = book_job(calendar, free, start, steps[..number])
-  claim book_job(calendar, free, start, steps[..number + 1]) == schedule.book_round(
-    calendar,
-    before.free,
-    min(before.done + steps[number].wait, never_done),
-    steps[number].work,
-  )
-
-  prove steps[..number + 1][..number] == steps[..number]
 }

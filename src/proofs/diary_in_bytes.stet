@@ -11,16 +11,6 @@ spec fn are_days(calendar: Calendar, base: Int, first: Int, days: [u8]) -> Bool 
     }
 }
 
-proof fn days_count_from_base(calendar: Calendar, first: Int, days: [u8]) {
-  require 0 <= first < calendar.workdays.size, days.size <= low_bytes_padding
-
-  spec base = calendar.workdays[first].day
-
-  require every i in 0..days.size { days[i] == calendar.low_bytes[first + i] -% u8.wrap(base) }
-
-  claim are_days(calendar, base, first, days)
-}
-
 // Whether the job is done before its days are out of range, in a lane that wins it.
 spec fn Diary.ends_in_range(
   self,
@@ -53,16 +43,10 @@ proof fn fitting_job_ends_in_range(
     end = calendar.workdays[first].day + out_of_range
     blank = max(first, diary.first_blank)
     pieces.are_booked_as_rounds(job, calendar, free, start, lane)
-    prove every round in rounds { round.work > 0 }
     prove job.most_work > 0
-    prove job.most_waiting * calendar.longest_day
-      >= schedule.waiting_of(rounds) * calendar.longest_day
-      >= 0
-    prove blank < calendar.position(end)
 
     // From the first blank workday on, the diary has all of the calendar's hours.
     from = calendar.workdays[blank].day
-    schedule.position_of_workday(calendar, blank)
     slack.less_between(calendar, calendar.hours(), free, from, end)
     slack.spans_are_at_most(calendar, end, rounds)
     slack.done_with_enough_time(calendar, free, start, rounds, from, end, end)
@@ -179,18 +163,12 @@ proof fn first_piece_is_ready(
 
   (free, work) = (diary.in_lane(calendar, lane), job.pieces[0].work[lane])
   if job.is_won[lane] != 0 {
-    pieces.are_booked_as_rounds(job, calendar, free, start, lane)
-    one_more_step(calendar, free, start, pieces_in(job.pieces, lane), 0)
     if day < base {
-      schedule.position_of_workday(calendar, first)
-      schedule.position_grows(calendar, start, day)
       carries_out_round(calendar, free, day, work, first)
       carries_out_round(calendar, free, base, work, first)
       any_earlier_day_will_do(calendar, free, day, base, work, day, base, first)
     }
   }
-
-  unfold diary.is_at_piece(diary, calendar, base, start, job, 0, ready, lane)
 }
 
 proof fn any_earlier_day_will_do(
@@ -228,43 +206,8 @@ proof fn later_steps_end_later(
   decreases steps.size - count
 
   if count < steps.size {
-    one_more_step(calendar, free, start, steps, count)
     later_steps_end_later(calendar, free, start, steps, count + 1)
-  } else {
-    prove steps[..count] == steps
   }
-}
-
-proof fn piece_ends_in_range(
-  diary: Diary,
-  was: Diary,
-  calendar: Calendar,
-  first: Int,
-  start: Day,
-  job: CutJob,
-  number: Int,
-  ready: ByteRow,
-  lane: Int,
-) {
-  require 0 <= lane < lanes, 0 <= number < job.pieces.size, 0 <= first < calendar.workdays.size
-
-  spec base = calendar.workdays[first].day
-  spec work = job.pieces[number].work
-
-  require was.ends_in_range(calendar, first, start, job, lane)
-  require diary.is_at_piece(was, calendar, base, start, job, number, ready, lane)
-
-  claim work[lane] == 0
-    or diary.after_piece(calendar, base, ready, work, lane).done < base + out_of_range
-
-  unfold diary.is_at_piece(was, calendar, base, start, job, number, ready, lane)
-  later_steps_end_later(
-    calendar,
-    was.in_lane(calendar, lane),
-    start,
-    pieces_in(job.pieces, lane),
-    number + 1,
-  )
 }
 
 proof fn books_piece(
@@ -301,21 +244,11 @@ proof fn books_piece(
   }
 
   (free, steps) = (was.in_lane(calendar, lane), pieces_in(job.pieces, lane))
-  unfold before.is_at_piece(was, calendar, base, start, job, number, ready, lane)
   if job.is_won[lane] == 0 {
-    prove job.pieces[number].work[lane] == 0
     carries_out_round(calendar, free, base + ready[lane], 0, 0)
-    prove diary.in_lane(calendar, lane) == free
   } else if is_last {
-    prove steps[..number + 1] == steps
     pieces.are_booked_as_rounds(job, calendar, free, start, lane)
   } else {
-    one_more_step(calendar, free, start, steps, number + 1)
     later_steps_end_later(calendar, free, start, steps, number + 2)
-    prove day < out_of_range
-  }
-
-  if not is_last {
-    unfold diary.is_at_piece(was, calendar, base, start, job, number + 1, next, lane)
   }
 }

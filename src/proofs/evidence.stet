@@ -40,22 +40,6 @@ spec fn PlaceCounts.has_all(self, stages: Int) -> Bool {
   @stages >= stages and every count in @behind { count.stages >= stages }
 }
 
-proof fn nothing_is_counted(counts: PlaceCounts, world: World, ends: [Size], place: Size) {
-  require place <= world.dice.size, ends.size > 0, ends[0] == 0
-  require counts.stages == 0,
-    counts.done_on.size == 0,
-    counts.behind.size == world.dice.size - place
-  require every count in counts.behind { count.stages == 0 and count.late == 0 }
-  claim counts.are_true(world, ends, place)
-
-  days = world.plan.days_of(place)
-  prove every day in days.first..days.end {
-    running_total(counts.done_on, day - days.first + 1) == 0
-  } by {
-    counting.nothing_adds_up(day - days.first + 1)
-  }
-}
-
 proof fn one_more_baseline(
   baselines: [Baseline],
   had: [Baseline],
@@ -75,17 +59,12 @@ proof fn one_more_baseline(
   claim are_baselines(baselines, world, ends)
 
   total = baselines[last + 1]
-  range_list_join(0, ends[last], ends[last + 1])
   counting.baselines_add_up(total, had[last], added, world, range_list(0, ends[last]), later)
   prove every stage in 0..=last {
     total.doubts.adds(had[stage].doubts, world, range_list(ends[stage], ends[last + 1]))
   } by {
-    range_list_join(ends[stage], ends[last], ends[last + 1])
     counts_add_up(world, range_list(ends[stage], ends[last]), later)
-    prove had[last].doubts.adds(had[stage].doubts, world, range_list(ends[stage], ends[last]))
   }
-
-  prove total.doubts.adds(total.doubts, world, range_list(ends[last + 1], ends[last + 1]))
 }
 
 // Whether a count of futures that go badly errs the outlook's way, and only if some were left out.
@@ -120,9 +99,6 @@ proof fn rest_is_in_doubt(evidence: Evidence, stages: Size) {
     world,
     rest,
   )
-
-  range_list_join(0, end, trials)
-  counts_add_up(world, range_list(0, end), rest)
 }
 
 // How many of the futures that a place hasn't counted are taken to be on time.
@@ -163,9 +139,6 @@ proof fn adds_uncounted_share(
   days_have_their_place(world.plan, place)
   rest_is_in_doubt(evidence, counts.stages)
   is_no_rarer(world, :done_by(place, day), world.done_first(place), rest)
-  prove world.on_time(day, evidence.trials)
-    == running_total(counts.done_on, day - days.first + 1)
-      + world.how_often(:done_by(place, day), rest)
 }
 
 proof fn total_stops_growing(counts: [Size], size: Int, more: Int) {

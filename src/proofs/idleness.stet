@@ -61,8 +61,6 @@ proof fn adds_to_slice(before: [Quarters], after: [Quarters], number: Int, time:
   } by {
     adds_to_total(before, after, number, work, (end - 1) / slice_length + 1)
   }
-
-  unfold adds(before, after, time, work)
 }
 
 // These are what a slice's `ready` and `most_idle` stand for. Neither counts slice 0.
@@ -106,7 +104,6 @@ proof fn stays_cached(before: [TimeSlice], after: [TimeSlice], end: Int) {
   claim is_cached(after, end)
 
   prove every number in 0..min(end, after.size) { is_up_to_date(after[number], after, number) } by {
-    prove is_up_to_date(before[number], before, number)
     prove every lane in 0..lanes {
       ready_in(column(before, lane), number) == ready_in(column(after, lane), number)
         and idle_in(column(before, lane), number) == idle_in(column(after, lane), number)
@@ -120,7 +117,7 @@ proof fn ready_in_total(ready: [Quarters], number: Int) {
   require ready.size > 0, number >= 0
   claim total(ready, number + 1) == ready[0] + ready_in(ready, number)
 
-  if number > 0 { ready_in_total(ready, number - 1) } else { prove total(ready, 0) == 0 }
+  if number > 0 { ready_in_total(ready, number - 1) }
 }
 
 proof fn slices_bound_idleness(ready: [Quarters], end: Int) {
@@ -131,9 +128,5 @@ proof fn slices_bound_idleness(ready: [Quarters], end: Int) {
     <= max(max(idle_in(ready, last), end - ready_in(ready, last)) - ready[0], 0)
 
   ready_in_total(ready, last)
-  if end > 1 {
-    slices_bound_idleness(ready, end - 1)
-    prove (end - 2) / slice_length == last
-      or (end - 2) / slice_length == last - 1 and end - 1 == last * slice_length
-  }
+  if end > 1 { slices_bound_idleness(ready, end - 1) }
 }

@@ -22,34 +22,9 @@ spec fn slot_of(keys: [u16], position: Int) -> Int {
   below(keys, keys[position], keys.size) + times(keys, keys[position], position)
 }
 
-proof fn none_below_zero(keys: [u16], end: Int) {
-  require end <= keys.size
-  claim below(keys, 0, end) == 0
-}
-
-proof fn one_key_more(keys: [u16], key: Int, end: Int) {
-  require end <= keys.size
-  claim below(keys, key + 1, end) == below(keys, key, end) + times(keys, key, end)
-}
-
-proof fn below_grows(keys: [u16], key: Int, larger: Int, end: Int) {
-  require end <= keys.size
-  claim key > larger or below(keys, key, end) <= below(keys, larger, end)
-}
-
-proof fn times_grows(keys: [u16], position: Int, end: Int) {
-  require 0 <= position < end <= keys.size
-  claim times(keys, keys[position], position) < times(keys, keys[position], end)
-
-  if position + 1 < end { times_grows(keys, position, end - 1) }
-}
-
 proof fn slot_is_in_its_run(keys: [u16], position: Int) {
   require 0 <= position < keys.size
   claim 0 <= slot_of(keys, position) < below(keys, keys[position] + 1, keys.size) <= keys.size
-
-  times_grows(keys, position, keys.size)
-  one_key_more(keys, keys[position], keys.size)
 }
 
 proof fn slots_follow_keys(keys: [u16], earlier: Int, later: Int) {
@@ -61,10 +36,6 @@ proof fn slots_follow_keys(keys: [u16], earlier: Int, later: Int) {
   }
 
   slot_is_in_its_run(keys, earlier)
-  slot_is_in_its_run(keys, later)
-  times_grows(keys, earlier, later)
-  below_grows(keys, keys[earlier] + 1, keys[later], keys.size)
-  below_grows(keys, keys[later] + 1, keys[earlier], keys.size)
 }
 
 spec fn is_in_slots(keys: [u16], order: [u16]) -> Bool {
@@ -80,18 +51,8 @@ proof fn every_slot_is_taken(keys: [u16], order: [u16]) {
 
   slots = range_list(0, keys.size)
     .map(position => if 0 <= position < keys.size { slot_of(keys, position) } else { 0 })
-  prove every position in 0..keys.size {
-    0 <= slots[position] < keys.size and order[slots[position]] == position
-  } by {
-    slot_is_in_its_run(keys, position)
-  }
 
   pigeonhole_in_range(slots, slot => slot, 0, keys.size)
-  prove every slot in 0..keys.size {
-    order[slot] < keys.size and slot_of(keys, order[slot]) == slot
-  } by {
-    prove any each in slots { each == slot }
-  }
 }
 
 proof fn counts_in_range(first: Int, end: Int, number: Int) {
@@ -111,8 +72,6 @@ proof fn counts_in_slots(lineup: Lineup, end: Int, future: Int) {
   if end > 0 {
     every_slot_is_taken(lineup.keys, lineup.order)
     counts_in_slots(lineup, end - 1, future)
-    prove lineup.futures()[..end]
-      == lineup.futures()[..end - 1] + [lineup.first + lineup.order[end - 1]]
   }
 }
 

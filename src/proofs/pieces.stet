@@ -12,9 +12,6 @@ spec fn adds_round(rounds: [DrawnRound], number: Int, lane: Int) -> Bool {
 proof fn one_more_round(rounds: [DrawnRound], number: Int, lane: Int) {
   require 0 <= number < rounds.size, 0 <= lane < lanes
   claim adds_round(rounds, number, lane)
-
-  step = Step { wait: rounds[number].wait[lane], work: rounds[number].work[lane] }
-  prove steps_in(rounds[..number + 1], lane) == steps_in(rounds[..number], lane) + [step]
 }
 
 spec fn adds_parts_of(round: DrawnRound, before: [Piece], after: [Piece]) -> Bool {
@@ -37,16 +34,6 @@ spec fn is_being_cut(pieces: [Step], left: Step, rounds: [Step]) -> Bool {
     }
 }
 
-proof fn begins_cutting(pieces: [Step], round: Step, earlier: [Step]) {
-  require is_cut(pieces, earlier)
-  claim is_being_cut(pieces, round, earlier + [round])
-
-  unfold is_cut(pieces, earlier)
-  prove (pieces + [round])[..pieces.size] == pieces
-    and (earlier + [round])[..earlier.size] == earlier
-  unfold is_being_cut(pieces, round, earlier + [round])
-}
-
 proof fn cuts_piece(pieces: [Step], left: Step, rounds: [Step]) {
   require is_being_cut(pieces, left, rounds)
 
@@ -54,16 +41,6 @@ proof fn cuts_piece(pieces: [Step], left: Step, rounds: [Step]) {
   spec rest = Step { wait: 0, work: max(left.work - 255, 0) }
   claim is_being_cut(pieces + [piece], rest, rounds)
   claim left.work > 255 or is_cut(pieces + [left], rounds)
-
-  unfold is_being_cut(pieces, left, rounds)
-  prove (pieces + [piece])[..pieces.size] == pieces and (pieces + [left])[..pieces.size] == pieces
-  prove (pieces + [piece] + [rest])[..pieces.size + 1] == pieces + [piece]
-  prove joined(pieces + [piece] + [rest]) == joined(pieces + [left]) by {
-    cases left.wait > 0 or pieces.size == 0
-  }
-
-  unfold is_being_cut(pieces + [piece], rest, rounds)
-  unfold is_cut(pieces + [left], rounds)
 }
 
 pub proof fn are_booked_as_rounds(
@@ -81,7 +58,5 @@ pub proof fn are_booked_as_rounds(
     or book_job(calendar, free, start, pieces) == book_job(calendar, free, start, rounds)
   claim pieces.size == 0 or job.is_won[lane] == 0 or pieces[0].work > 0
 
-  unfold is_cut(pieces, rounds)
   schedule.joining_changes_nothing(calendar, free, start, pieces)
-  schedule.joining_changes_nothing(calendar, free, start, rounds)
 }

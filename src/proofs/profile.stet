@@ -8,18 +8,6 @@ spec fn hours_on(calendar: Calendar, day: Int) -> Int {
   if workday.day == day { workday.quarters } else { 0 }
 }
 
-proof fn one_day_more(calendar: Calendar, day: Int) {
-  claim hours_before(calendar, day + 1) == hours_before(calendar, day) + hours_on(calendar, day)
-
-  at = calendar.position(day)
-  schedule.position_grows(calendar, day, day + 1)
-  if at < calendar.workdays.size and calendar.workdays[at].day == day {
-    schedule.position_of_workday(calendar, at)
-  } else {
-    prove calendar.position(day + 1) == at
-  }
-}
-
 spec fn late_time(calendar: Calendar, start: Day, due: Int) -> Int {
   if due < start { 0 } else { min(hours_before(calendar, due + 1) + 1, 65_535) }
 }
@@ -39,13 +27,7 @@ proof fn runs_hold_span(timeline: Timeline, days: Int, span: Int) {
   claim span == 65_535 or slack.span(calendar, end, days) <= span
 
   if span != 65_535 {
-    prove every first in 0..end { slack.window(calendar, end, first, days) <= span } by {
-      (length, last) = (min(days, end), min(first + days, end))
-      prove timeline.before[last] - timeline.before[last - length] <= span
-      schedule.free_grows(calendar, calendar.hours(), last - length, first)
-    }
-
-    slack.span_is_at_most(calendar, end, days, span)
+    prove every first in 0..end { slack.window(calendar, end, first, days) <= span }
   }
 }
 

@@ -12,17 +12,6 @@ pub proof fn total_grows(amounts: [Quarters], first: Int, end: Int) {
 pub proof fn position_grows(calendar: Calendar, earlier: Int, later: Int) {
   require earlier <= later
   claim calendar.position(earlier) <= calendar.position(later)
-
-  at = calendar.position(later)
-  prove if at < calendar.workdays.size { calendar.workdays[at].day >= later }
-}
-
-pub proof fn position_at_end(calendar: Calendar, day: Int) {
-  require day >= calendar.day_count
-  claim calendar.position(day) == calendar.workdays.size
-
-  at = calendar.position(day)
-  prove if at < calendar.workdays.size { calendar.workdays[at].day < day }
 }
 
 pub proof fn position_of_workday(calendar: Calendar, at: Int) {
@@ -30,9 +19,6 @@ pub proof fn position_of_workday(calendar: Calendar, at: Int) {
 
   spec day = calendar.workdays[at].day
   claim calendar.position(day) == at and calendar.position(day + 1) == at + 1
-
-  prove if at > 0 { calendar.workdays[at - 1].day < day }
-  prove if at + 1 < calendar.workdays.size { calendar.workdays[at + 1].day > day }
 }
 
 pub proof fn free_grows(calendar: Calendar, free: [Quarters], earlier: Int, later: Int) {
@@ -40,10 +26,7 @@ pub proof fn free_grows(calendar: Calendar, free: [Quarters], earlier: Int, late
     free_before(calendar, free, earlier) <= free_before(calendar, free, later)
   }
 
-  if earlier <= later {
-    position_grows(calendar, earlier, later)
-    total_grows(free, calendar.position(earlier), calendar.position(later))
-  }
+  if earlier <= later { position_grows(calendar, earlier, later) }
 }
 
 // A round is done before a day just if there's time for it before that day.
@@ -57,7 +40,6 @@ pub proof fn done_before(calendar: Calendar, free: [Quarters], ready: Int, work:
     (done < day) == (free_before(calendar, free, day) - free_before(calendar, free, ready) >= work)
   }
 
-  unfold book_round(calendar, free, ready, work)
   free_grows(calendar, free, day, ready)
   if work > 0 and ready < day { found_before(calendar, free, ready, work, ready, day) }
 }
@@ -97,10 +79,8 @@ pub proof fn round_on_day(calendar: Calendar, free: [Quarters], ready: Int, work
 
   first = calendar.position(ready)
   if at < first { total_grows(free, at + 1, first) } else { total_grows(free, first, at) }
-  prove booked.free[at] == free[at] - spent by { unfold book_round(calendar, free, ready, work) }
   position_of_workday(calendar, at)
   done_before(calendar, free, ready, work, day)
-  done_before(calendar, free, ready, work, day + 1)
 }
 
 proof fn round_total(calendar: Calendar, free: [Quarters], ready: Int, work: Int, count: Int) {
@@ -108,10 +88,7 @@ proof fn round_total(calendar: Calendar, free: [Quarters], ready: Int, work: Int
   claim total(book_round(calendar, free, ready, work).free, count)
     == total(free, count) - work + left_at(calendar, free, ready, work, count)
 
-  if count > 0 {
-    round_total(calendar, free, ready, work, count - 1)
-    round_on_day(calendar, free, ready, work, count - 1)
-  }
+  if count > 0 { round_total(calendar, free, ready, work, count - 1) }
 }
 
 // What a round does before a day.
@@ -161,19 +138,13 @@ proof fn rounds_join(calendar: Calendar, free: [Quarters], ready: Int, first: In
     round_before(calendar, free, ready, first, day)
     round_before(calendar, free, ready, first + second, day)
     round_before(calendar, begun.free, begun.done, second, day)
-    free_grows(calendar, free, day, begun.done)
   }
 
   prove every at, workday in calendar.workdays { in_two.free[at] == in_one.free[at] } by {
     position_of_workday(calendar, at)
     prove free_before(calendar, in_two.free, workday.day)
       == free_before(calendar, in_one.free, workday.day)
-    prove free_before(calendar, in_two.free, workday.day + 1)
-      == free_before(calendar, in_one.free, workday.day + 1)
   }
-
-  later = max(in_two.done, in_one.done)
-  prove free_before(calendar, in_two.free, later) == free_before(calendar, in_one.free, later)
 }
 
 pub proof fn joining_changes_nothing(
@@ -191,10 +162,7 @@ pub proof fn joining_changes_nothing(
     if last.wait == 0 and before.last() is some(previous) {
       earlier = book_job(calendar, free, start, before[..before.size - 1])
       ready = min(earlier.done + previous.wait, never_done)
-      prove joined(steps)[..before.size - 1] == before[..before.size - 1]
       rounds_join(calendar, earlier.free, ready, previous.work, last.work)
-    } else {
-      prove joined(steps)[..before.size] == before
     }
   }
 }

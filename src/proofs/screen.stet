@@ -57,19 +57,16 @@ pub proof fn reach_is_enough(
   claim reach.is_enough(world, future)
 
   count = world.dice.size
-  prove screen.steps_in(own) <= screen.steps_in(grade)
   prove every i in reach.commitments..count {
     every place in 0..=count { not world.happens(:late(place, i), future) }
   } by {
     prove is_on_time(world, future, 2 * i + 2)
-    unfold is_on_time(world, future, 2 * i + 2)
   }
 
   prove every place in reach.places..=count {
     not world.plan.is_open(place) or world.happens(world.done_first(place), future)
   } by {
     prove is_on_time(world, future, 2 * place + 1)
-    unfold is_on_time(world, future, 2 * place + 1)
   }
 }
 
@@ -111,18 +108,6 @@ proof fn notes_step(
 
   require every lane, future in batch.futures() { flags[lane] or is_on_time(world, future, step) }
   claim screen.has_noted(world, batch, findings, step)
-
-  prove grade < grade_count and screen.steps_in(grade) >= step
-}
-
-proof fn skips_place(screen: Screen, world: World, batch: Batch, findings: Findings, place: Int) {
-  require 0 <= place <= world.dice.size, not world.plan.is_open(place)
-  require screen.has_noted(world, batch, findings, 2 * place)
-  claim screen.has_noted(world, batch, findings, 2 * place + 1)
-
-  prove every future in batch.futures() { is_on_time(world, future, 2 * place + 1) } by {
-    unfold is_on_time(world, future, 2 * place + 1)
-  }
 }
 
 // Whether the first `places` places and `commitments` commitments have been counted, and no others.
@@ -164,12 +149,6 @@ proof fn counts_new_job(world: World, futures: [Int], flags: [Bool], place: Int)
       >= futures.size - world.how_often(world.done_first(place), futures)
 
   if world.plan.is_open(place) {
-    prove every lane, future in futures {
-      flags[lane] or world.happens(world.done_first(place), future)
-    } by {
-      unfold is_on_time(world, future, 2 * place + 1)
-    }
-
     row_counts_futures(world, world.done_first(place), futures, flags)
   }
 }
@@ -180,12 +159,6 @@ proof fn counts_commitment(world: World, futures: [Int], flags: [Bool], i: Int) 
   claim every place in 0..=world.dice.size {
     rows.count_before(flags, lanes) >= world.how_often(:late(place, i), futures)
   } by {
-    prove every lane, future in futures {
-      flags[lane] or not world.happens(:late(place, i), future)
-    } by {
-      unfold is_on_time(world, future, 2 * i + 2)
-    }
-
     row_counts_futures(world, :late(place, i), futures, flags)
   }
 }
@@ -298,13 +271,6 @@ proof fn begins_tracking(
     calendar,
     screen.end,
   )
-  prove every place in 0..=world.dice.size {
-    world.free_after(future, place, 0) == calendar.hours()
-  } by {
-    begins_free(world, future, place)
-  }
-
-  unfold screen.is_tracking(world, batch, new_job, work, idleness, 0, lane)
 }
 
 proof fn new_job_is_screened(
@@ -328,7 +294,6 @@ proof fn new_job_is_screened(
         + new_job.waits[lane]
       >= late_time(world.plan.calendar, world.plan.new_job.start, due)
 
-  unfold screen.is_tracking(world, batch, new_job, work, idleness, place, lane)
   ledger = screen.ledger(world, batch, new_job, work, idleness, false, lane)
   late_new_job_is_doubted(
     ledger,
@@ -337,7 +302,6 @@ proof fn new_job_is_screened(
     world.free_after(future, place, place),
     due,
   )
-  unfold is_on_time(world, future, 2 * place + 1)
 }
 
 // The ledger also holds of what's free for commitment `i`, where the new job may have just been
@@ -360,9 +324,7 @@ proof fn holds_for_commitment(
   claim screen.ledger(world, batch, new_job, work, idleness, place <= i, lane)
     .holds(calendar, screen.end, world.free_for(future, place, i))
 
-  unfold screen.is_tracking(world, batch, new_job, work, idleness, i, lane)
   ledger = screen.ledger(world, batch, new_job, work, idleness, place < i, lane)
-  prove ledger.holds(calendar, screen.end, world.free_after(future, place, i))
   if place == i {
     books_new_job(ledger, calendar, screen.end, world.free_after(future, place, i))
   }
@@ -417,8 +379,6 @@ proof fn commitment_is_screened(
       commitment.due,
     )
   }
-
-  unfold is_on_time(world, future, 2 * i + 2)
 }
 
 proof fn keeps_tracking(
@@ -479,8 +439,5 @@ proof fn keeps_tracking(
       idle,
       midway.in_lane(lane),
     )
-    books_next(world, future, place, i)
   }
-
-  unfold screen.is_tracking(world, batch, new_job, next_work, next, i + 1, lane)
 }

@@ -49,16 +49,7 @@ proof fn steps_add_up(calendar: Calendar, end: Int, dice: Dice, future: Int, cou
   claim schedule.work_of(steps[..count]) == steps[0].work + work_like(dice.rounds[1..count], past)
   claim slack.spans(calendar, end, steps[..count]) == spanned(calendar, end, dice, future, count)
 
-  prove steps[..count][..count - 1] == steps[..count - 1]
-  prove schedule.work_of(steps[..count])
-    == schedule.work_of(steps[..count - 1]) + steps[count - 1].work
-  if count > 1 {
-    steps_add_up(calendar, end, dice, future, count - 1)
-    prove dice.rounds[1..count][..count - 2] == dice.rounds[1..count - 1]
-  } else {
-    prove slack.spans(calendar, end, steps[..0]) == 0
-      and spanned(calendar, end, dice, future, 0) == 0
-  }
+  if count > 1 { steps_add_up(calendar, end, dice, future, count - 1) }
 }
 
 proof fn sketch_is_true(
@@ -78,21 +69,14 @@ proof fn sketch_is_true(
   spec future = batch.futures()[lane]
   claim profile.sketch(start, dice.steps(future), outline, lane).is_true(calendar, end)
 
-  unfold profile.is_for(calendar, end, start, dice)
   (steps, past, rounds) = (dice.steps(future), dice.past_job(future), dice.rounds)
   longest = if rounds.size == 0 { 0 } else { Int(rounds[0].wait.longest) }
   schedule.free_grows(calendar, calendar.hours(), start, min(start + longest, end))
-  prove 0 <= past < dice.past_job_count
   if steps.size > 0 {
     steps_add_up(calendar, end, dice, future, steps.size)
-    prove steps[..steps.size] == steps
-    prove work_like(rounds.first_items(1), past) == steps[0].work by {
-      unfold work_like(rounds.first_items(1), past) 2
-    }
+    prove work_like(rounds.first_items(1), past) == steps[0].work
 
-    prove work_like(rounds.last_items(1), past) == steps[steps.size - 1].work by {
-      unfold work_like(rounds.last_items(1), past) 2
-    }
+    prove work_like(rounds.last_items(1), past) == steps[steps.size - 1].work
 
     schedule.free_grows(
       calendar,

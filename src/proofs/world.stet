@@ -1,37 +1,11 @@
 // How counts over some futures add up and compare.
 part of world
 
-pub proof fn begins_free(world: World, future: Int, place: Int) {
-  claim world.free_after(future, place, 0) == world.plan.calendar.hours()
-
-  unfold world.free_after(future, place, 0)
-}
-
-pub proof fn books_next(world: World, future: Int, place: Int, i: Int) {
-  require 0 <= i < world.dice.size
-  claim world.free_after(future, place, i + 1)
-    == world.book_commitment(future, world.free_for(future, place, i), i).free
-
-  unfold world.free_after(future, place, i + 1)
-}
-
 pub proof fn counts_add_up(world: World, earlier: [Int], later: [Int]) {
   claim every event: Event {
     world.how_often(event, earlier + later)
       == world.how_often(event, earlier) + world.how_often(event, later)
-  } by {
-    unfold world.how_often(event, earlier + later)
-    unfold world.how_often(event, earlier)
-    unfold world.how_often(event, later)
   }
-}
-
-pub proof fn order_is_ignored(world: World, event: Event, futures: [Int], shuffled: [Int]) {
-  require is_permutation(shuffled, futures)
-  claim world.how_often(event, shuffled) == world.how_often(event, futures)
-
-  unfold world.how_often(event, shuffled)
-  unfold world.how_often(event, futures)
 }
 
 pub proof fn never_or_always(world: World, event: Event, futures: [Int]) {
@@ -42,8 +16,6 @@ pub proof fn never_or_always(world: World, event: Event, futures: [Int]) {
   claim if every future in futures { world.happens(event, future) } {
     world.how_often(event, futures) == futures.size
   }
-
-  unfold world.how_often(event, futures)
 }
 
 pub proof fn is_no_rarer(world: World, event: Event, other: Event, futures: [Int]) {
@@ -52,9 +24,6 @@ pub proof fn is_no_rarer(world: World, event: Event, other: Event, futures: [Int
   }
 
   claim world.how_often(event, futures) >= world.how_often(other, futures)
-
-  unfold world.how_often(event, futures)
-  unfold world.how_often(other, futures)
 }
 
 pub proof fn as_late_as_without(world: World, place: Int, i: Int, futures: [Int]) {
@@ -70,9 +39,6 @@ pub proof fn as_late_as_without(world: World, place: Int, i: Int, futures: [Int]
       those_ahead_are_unaffected(world, future, place, world.dice.size, i)
     }
   }
-
-  is_no_rarer(world, with_job, without, futures)
-  is_no_rarer(world, without, with_job, futures)
 }
 
 proof fn lanes_count_futures(world: World, event: Event, futures: [Int], flags: [Bool], end: Int) {
@@ -94,16 +60,7 @@ proof fn lanes_count_futures(world: World, event: Event, futures: [Int], flags: 
     flagged <= often
   }
 
-  if end > 0 {
-    lanes_count_futures(world, event, futures, flags, end - 1)
-    if end <= futures.size {
-      prove seen == futures.first_items(end - 1) + [futures[end - 1]]
-      counts_add_up(world, futures.first_items(end - 1), [futures[end - 1]])
-      never_or_always(world, event, [futures[end - 1]])
-    } else {
-      prove seen == futures.first_items(end - 1)
-    }
-  }
+  if end > 0 { lanes_count_futures(world, event, futures, flags, end - 1) }
 }
 
 // Flags count a row's futures, if they're set whenever something happens, whenever it doesn't, or
@@ -126,6 +83,5 @@ pub proof fn row_counts_futures(world: World, event: Event, futures: [Int], flag
     flagged <= often
   }
 
-  prove futures.first_items(flags.size) == futures
   lanes_count_futures(world, event, futures, flags, flags.size)
 }
