@@ -51,7 +51,7 @@ In each future, a job overruns as one of your past jobs did, each wait is some n
 
 128 futures run side by side in vector lanes, on all cores. A date only matters through the new job's *place* in the order of deadlines, and the program does just enough work in each place to get the same report as if it had counted everything:
 
-- src/inquiry.stet takes the futures in stages. It counts the places that are printed in full, and drops any other once src/evidence.stet shows that it's safe or unsafe whatever the rest would bring.
+- src/inquiry.stet takes the futures in stages. It counts the places that are printed in full, and drops any other once src/evidence.stet shows that it's safe or unsafe whatever the rest would bring. It takes an answer only if the worst and the best that the rest could bring agree on it, and otherwise counts everything.
 - src/screen.stet puts a quick bound on when each job is done. A future is only lived through as far as the last deadline that the bound leaves in doubt.
 - src/lineup.stet sorts the futures so that similar ones run together, and src/diary.stet books their work day by day. Each is drawn from its number alone (src/futures.stet), so it's the same in any order.
 
@@ -59,15 +59,33 @@ On four cores with AVX-512, the example takes 2 ms. [A busy year](examples/year.
 
 ## What's proved, and what's tested
 
-Proved:
-- Given the counts from the trials, the date that's chosen meets your confidence and keeps every existing deadline within its allowed risk. No earlier date does both, and no date is chosen only if none in the next century does. A count that was cut short is given as its worst case.
-- The function that gives a date's hours gives none to one that's listed as off. One step of a lane never spends more than the hours that it's told are free, and spends nothing before the day on which it's told that feedback comes.
-- The functions that round take an overrun and a risk up, and a chance of being on time down, by less than one unit.
+The proofs start from a plan that has been read, and end at the dates and counts that are handed to the report (src/answer.stet). They hold for any plan, seed and number of trials, in any run that finishes. They compare the program with a short rule that takes no shortcuts: src/schedule.stet says how one job is booked, and src/world.stet what happens in one future. Read those two, and the claims on `run` in src/inquiry.stet. src/slack.stet and src/proofs/ only give the reasons.
+
+Proved of the answer:
+- The date to offer meets your confidence and keeps every existing deadline within its allowed risk in the trials. No earlier date does both, and there's no offer only if no date in the calendar does. So a client who allows no risk is late in none of the trials.
+- The other dates are right too: the first that the job could meet whatever it did to the others, the first unsafe one after the offer, and the verdict on a `--date`.
+- Every count behind a printed figure is the one that living through each future in full would give. The quick bound never clears a late job, and a count that was cut short is never better than the true one.
+- The counts with the job and without it are over the same futures, each taken once, however they're staged, screened, sorted or shared among cores. A future's draws don't depend on its batch, its lane or the new job's place.
+
+Proved of each schedule, and of both ways in which the vector code books one:
+- Work comes in whole quarter hours, and all the jobs together never take more than a workday has. A job that's done has had exactly its work, and no round had any before its start or its feedback.
+- Jobs are booked in the order of their deadlines, and an existing one wins a tie with the new job. While a job is ready and unfinished, it leaves no time for a later deadline.
+- The calendar's workdays are just the dates that have hours, with those hours, so none is a day off. `off` beats `hours`, the last line for a date wins, and any other date has its weekday's hours.
+- In a future, a job is lost, or has each wait within its range and the overrun of one past job, rounded up to a quarter hour.
+
+Proved of the report:
+- A suggestion opens with the offered date, or says that none is safe, and the report is marked safe just if the answer is.
+- The functions that round take a risk up, and a chance of being on time down, by less than 0.01 of a point.
+
+Checked on every run, which would stop with a panic:
+- That the plan's deadlines are in order and in the calendar, and that the counts which the program asks itself for are well formed.
 
 Only tested:
-- The counts themselves, and so that whole schedules fit each day's hours and follow the earliest deadline. The vector code is compared, lane by lane, with a plain version that works a quarter hour at a time.
-- That the shortcuts change nothing: that the bound never clears a late job, and that a worst case never stands in for a count that would have given another date or figure. Both reports are compared with those of a plain version that counts everything (src/plain.tests).
-- That the runs with and without the job use identical futures, and that the draws have the right odds.
-- Reading the plan, building the calendar from it, and printing the answer.
+- Reading the plan and the options, and so that the proofs are about the plan that you wrote. That includes the file's order among deadlines that tie.
+- The rest of the printing: that each figure is in its column and goes through the right rounding, the marks beside the clients, how dates are spelled, and the exit codes.
+- That the draws have the right odds and are independent, and that changing one job leaves another's draws alone.
+- That a run finishes without a panic. Generated plans go to the limits of a byte, a lane and the century.
+- That the shortcuts settle the question, so that the program needn't fall back on counting everything. Only the speed depends on that.
+- That the rule is what the spec means. The program is also compared with a version that chooses its work afresh each quarter hour (src/model.tests), and with one that counts everything (src/plain.tests).
 
 All of this is about the trials. A figure near 90% from 10,000 futures can be off by about 0.6 of a point, and real life may hold things that your past jobs didn't.
