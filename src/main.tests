@@ -36,6 +36,14 @@ test "with no other work, the date is the day that the hours add up" with scenar
   })
 }
 
+test "a Saturday's hours are gone once a later line takes the whole fortnight's" with scenarios {
+  with_tool(() => {
+    hours = "hours 2027-01-09 8\nhours 2027-01-04..2027-01-17 0\n"
+    expect run_exact("{hours}job Logo\nwork 6").stdout.lines()[0]
+      == "Offer Logo delivery on Mon 2027-01-18."
+  })
+}
+
 test "it names the client who would pay for an earlier date" with scenarios {
   with_tool(() => {
     expect run_exact("client Acme\ndue 2027-01-08\nwork 27\njob Logo\nwork 6") == CommandResult {
