@@ -33,6 +33,14 @@ pub fn Availability.quarters_on(self, date: Date) -> DailyQuarters {
     or result == @weekly[date.weekday() - 1]
     or @changes.any(change => change.span.has(date) and change.quarters == result)
 
+  // He's never counted on for more hours than the last line that covers the date gives.
+  claim every i, change in @changes {
+    if change.span.first <= date <= change.span.last
+        and every later in @changes[i + 1..] { not (later.span.first <= date <= later.span.last) } {
+      result <= change.quarters
+    }
+  }
+
   // A date that isn't off, and that no line gives other hours, has its weekday's.
   claim if (every change in @changes { not change.names(date, @weekly) })
       and not @days_off.any(off => off.first <= date <= off.last) {
