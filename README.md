@@ -70,7 +70,7 @@ Proved of the answer:
 Proved of each schedule, and of both ways in which the vector code books one:
 - Work comes in whole quarter hours, and all the jobs together never take more than a workday has. A job that's done has had exactly its work, and no round had any before its start or its feedback.
 - Jobs are booked in the order of their deadlines, and an existing one wins a tie with the new job. While a job is ready and unfinished, it leaves no time for a later deadline.
-- The calendar's workdays are just the dates that have hours, with those hours, so none is a day off. `off` beats `hours`, the last line for a date wins, and any other date has its weekday's hours.
+- The calendar's workdays are just the dates that have hours, with those hours, so none is a day off. `off` beats `hours`. No date has more hours than the last line that covers it, and a date that no line covers has its weekday's.
 - In a future, a job is lost, or has each wait within its range and the overrun of one past job, rounded up to a quarter hour.
 
 Proved of the report:

@@ -18,11 +18,9 @@ pub data Availability {
   days_off: List<Span> = [],
 }
 
-// A change for several days leaves out the weekdays that have no hours, so that a fortnight of
-// short days doesn't take the weekend between them. A change for one day always applies.
-fn Change.applies(self, date: Date, usual: DailyQuarters) -> Bool {
-  @span.has(date) and (usual > 0 or @span.first == @span.last)
-}
+// A change for several days adds nothing to a weekday that has no hours, so that a fortnight of
+// short days doesn't take the weekend between them. A change for one day can open it.
+fn Change.can_add_to(self, usual: DailyQuarters) -> Bool { usual > 0 or @span.first == @span.last }
 
 pub fn Availability.quarters_on(self, date: Date) -> DailyQuarters {
   // A day off has no hours, whatever else is said about it.
@@ -47,19 +45,32 @@ pub fn Availability.quarters_on(self, date: Date) -> DailyQuarters {
     result == @weekly[date.weekday() - 1]
   }
 
-  // Otherwise the last line for a date wins, though a range skips a weekday that has no hours.
+  // Otherwise the last line that can give a date hours wins, unless a range after it gives fewer.
   claim every i, change in @changes {
     if change.names(date, @weekly)
         and (every later in @changes[i + 1..] { not later.names(date, @weekly) })
         and not @days_off.any(off => off.first <= date <= off.last) {
-      result == change.quarters
+      result <= change.quarters
+        and (every later in @changes[i + 1..] {
+          if later.span.has(date) { result <= later.quarters }
+        })
+        and any each in @changes[i..] { each.span.has(date) and result == each.quarters }
     }
   }
 
   if @days_off.any(off => off.has(date)) { return 0 }
   usual = @weekly[date.weekday() - 1]
-  latest = @changes.last_where(change => change.applies(date, usual)) else return usual
-  latest.quarters
+  var quarters = usual
+  for change in @changes {
+    if not change.span.has(date) { continue }
+    quarters = if change.can_add_to(usual) {
+      change.quarters
+    } else {
+      min(quarters, change.quarters)
+    }
+  }
+
+  quarters
 }
 
 spec fn Change.names(self, date: Date, weekly: [DailyQuarters; 7]) -> Bool {

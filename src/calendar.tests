@@ -24,14 +24,15 @@ test "a day off includes both its ends, and beats a change of hours" {
     == [(4, 24), (12, 24)]
 }
 
-test "a change for several days leaves the weekend alone, and one for a single day doesn't" {
+test "a change for several days can shorten a weekend, but only one for a single day opens it" {
+  (sunday, left) = each((u16(8), 4), (2, 2))
   changes: List<Change> = [
-    Change { span: span(10, 10), quarters: 8 },
+    Change { span: span(10, 10), quarters: sunday },
     Change { span: span(1, 11), quarters: 4 },
     Change { span: span(5, 7), quarters: 0 },
   ]
   expect workdays_of(Availability { weekly: weekdays, changes })
-    == [(4, 4), (8, 4), (10, 8), (11, 4), (12, 24)]
+    == [(4, 4), (8, 4), (10, left), (11, 4), (12, 24)]
 }
 
 test "days are counted from the first, and end with the calendar" {
@@ -76,7 +77,8 @@ test "every day has the hours of its date, whatever is changed or off" (seed: u3
   for change in availability.changes {
     (first, last) = (Int(change.span.first.day), Int(change.span.last.day))
     for day in first..=last {
-      if first == last or availability.weekly[(day + 3) % 7] > 0 {
+      is_usual = availability.weekly[(day + 3) % 7] > 0
+      if first == last or is_usual or change.quarters < expected[day - 1] {
         expected[day - 1] = change.quarters
       }
     }
