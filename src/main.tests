@@ -44,6 +44,13 @@ test "a Saturday's hours are gone once a later line takes the whole fortnight's"
   })
 }
 
+test "hours for a range that's just a weekend are worked" with scenarios {
+  with_tool(() => {
+    expect run_exact("hours 2027-01-09..2027-01-10 8\njob Logo\nwork 46").stdout.lines()[0]
+      == "Offer Logo delivery on Sun 2027-01-10."
+  })
+}
+
 test "it names the client who would pay for an earlier date" with scenarios {
   with_tool(() => {
     expect run_exact("client Acme\ndue 2027-01-08\nwork 27\njob Logo\nwork 6") == CommandResult {
