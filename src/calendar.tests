@@ -96,3 +96,16 @@ test "every day has the hours of its date, whatever is changed or off" (seed: u3
 
   expect found == expected[from - 1..]
 }
+
+test "a line of hours is never ignored: the last one sets at least one of its dates" (seed: u32) {
+  var rng = random.new(seed), availability = Availability {}
+  for edit quarters in availability.weekly { quarters = u16(rng.below(2) * rng.below(97)) }
+  availability.changes = List.filled_by(rng.between(1, 3), _ => {
+    first = rng.between(1, 14)
+    Change { span: span(first, first + rng.below(9)), quarters: u16(rng.below(97)) }
+  })
+
+  line = availability.changes[availability.changes.size - 1]
+  dates = line.span.first.through(line.span.last)
+  expect dates.any(date => availability.quarters_on(date) == line.quarters)
+}
