@@ -20,7 +20,8 @@
 - When deadlines tie, existing ones go before the new job, and among themselves in the order of the file.
 - The suggested date can be a day off. That happens when it has to be as late as a client's deadline which is on one.
 - `wait 3` after work that ends on a Monday lets the next round begin on Thursday. A first `wait` counts from the job's start.
-- `off` beats any `hours` line, and hours for a date beat those for a weekday. Otherwise the later line wins. Hours for a range of dates add nothing to a weekday that has no hours, though they can cut what an earlier line gave it. Hours for a single date can open one.
+- `off` beats any `hours` line, and hours for a date beat those for a weekday. Otherwise the later line wins.
+- A date or a range that falls wholly on weekdays with no hours opens all its days. Any other range adds nothing to such a weekday, though it can cut what an earlier line gave it.
 - A `start` before `from` counts as `from`. A `due` before `from` is refused, as that client needs a new date.
 - Names must differ. A job's futures come from its name, so adding or removing a job leaves the others' draws alone, and renaming one draws it afresh.
 - A proposal that's won in no future is shown as "never won", and holds up no date.

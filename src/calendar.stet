@@ -18,9 +18,17 @@ pub data Availability {
   days_off: List<Span> = [],
 }
 
-// A change for several days adds nothing to a weekday that has no hours, so that a fortnight of
-// short days doesn't take the weekend between them. A change for one day can open it.
-fn Change.can_add_to(self, usual: DailyQuarters) -> Bool { usual > 0 or @span.first == @span.last }
+// Whether any of these days falls on a weekday that has hours.
+fn Availability.usually_works_in(self, span: Span) -> Bool {
+  claim result != span.has_no_usual_hours(@weekly)
+  claim if span.first == span.last { result == (@weekly[span.first.weekday() - 1] > 0) }
+
+  for step in 0..=min(time.days_between(span.first, span.last), 6) {
+    if @weekly[(span.first.weekday() - 1 + step) % 7] > 0 { return true }
+  }
+
+  false
+}
 
 pub fn Availability.quarters_on(self, date: Date) -> DailyQuarters {
   // A day off has no hours, whatever else is said about it.
@@ -63,11 +71,11 @@ pub fn Availability.quarters_on(self, date: Date) -> DailyQuarters {
   var quarters = usual
   for change in @changes {
     if not change.span.has(date) { continue }
-    quarters = if change.can_add_to(usual) {
-      change.quarters
-    } else {
-      min(quarters, change.quarters)
-    }
+
+    // A fortnight of short days doesn't take the weekend between them, but a change for the
+    // weekend alone does.
+    is_skipped = usual == 0 and @usually_works_in(change.span)
+    quarters = if is_skipped { min(quarters, change.quarters) } else { change.quarters }
   }
 
   quarters
@@ -77,7 +85,16 @@ spec fn Change.names(self, date: Date, weekly: [DailyQuarters; 7]) -> Bool {
   if @span.first == @span.last {
     date == @span.first
   } else {
-    @span.first <= date <= @span.last and weekly[date.weekday() - 1] > 0
+    @span.first <= date <= @span.last
+      and (weekly[date.weekday() - 1] > 0 or @span.has_no_usual_hours(weekly))
+  }
+}
+
+spec fn Span.has_no_usual_hours(self, weekly: [DailyQuarters; 7]) -> Bool {
+  opaque
+
+  every step in 0..=time.days_between(@first, @last) {
+    weekly[(@first.weekday() - 1 + step) % 7] == 0
   }
 }
 

@@ -24,7 +24,7 @@ test "a day off includes both its ends, and beats a change of hours" {
     == [(4, 24), (12, 24)]
 }
 
-test "a change for several days can shorten a weekend, but only one for a single day opens it" {
+test "a change that includes workdays can shorten a weekend, but doesn't open it" {
   (sunday, left) = each((u16(8), 4), (2, 2))
   changes: List<Change> = [
     Change { span: span(10, 10), quarters: sunday },
@@ -76,9 +76,11 @@ test "every day has the hours of its date, whatever is changed or off" (seed: u3
   var expected = List.filled_by(31, i => Int(availability.weekly[(i + 4) % 7]))
   for change in availability.changes {
     (first, last) = (Int(change.span.first.day), Int(change.span.last.day))
+    usual_days = List
+      .filled_by(last - first + 1, i => first + i)
+      .filter(day => availability.weekly[(day + 3) % 7] > 0)
     for day in first..=last {
-      is_usual = availability.weekly[(day + 3) % 7] > 0
-      if first == last or is_usual or change.quarters < expected[day - 1] {
+      if usual_days.is_empty() or usual_days.has(day) or change.quarters < expected[day - 1] {
         expected[day - 1] = change.quarters
       }
     }
