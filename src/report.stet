@@ -2,7 +2,7 @@
 import printf
 import unicode
 import ./advice
-import ./answer { Answer, Figures, Judgment, Suggestion }
+import ./answer { Answer, Figures, Finding, Judgment, Suggestion }
 import ./calendar
 import ./plan { Plan }
 import ./units { Day, certain, chance_text }
@@ -15,6 +15,9 @@ pub fn write(plan: Plan, answer: Answer) -> Report {
     :judgment(found) => found.is_safe
   }
 
+  // What he reads first is the answer.
+  claim result.text.starts_with(opening(plan, answer.finding))
+
   (text, is_safe) = match answer.finding {
     :suggestion(found) => (suggest(plan, answer, found), found.safe is not none)
     :judgment(found) => (judge(plan, answer, found), found.is_safe)
@@ -23,14 +26,26 @@ pub fn write(plan: Plan, answer: Answer) -> Report {
   Report { text: text + footer(plan, answer), is_safe }
 }
 
+// How a report has to begin: the date that he's told to offer is the safe one, and a date that he
+// asks about is called safe only if it is.
+spec fn opening(plan: Plan, finding: Finding) -> Text {
+  match finding {
+    :suggestion(found) => if found.safe is some(safe) {
+      "Offer {job_name(plan)} delivery on {date_text(plan, safe.day)}.\n"
+    } else {
+      "No date is safe"
+    }
+    :judgment(found) => if found.is_safe {
+      "{date_text(plan, found.asked.day)} is safe"
+    } else {
+      "{date_text(plan, found.asked.day)} isn't safe"
+    }
+  }
+}
+
 // Gives the earliest safe date, and shows who would pay for an earlier one.
 fn suggest(plan: Plan, answer: Answer, found: Suggestion) -> Text {
-  // The date that he's told to offer is the safe one.
-  claim if found.safe is some(safe) {
-    result.starts_with("Offer {job_name(plan)} delivery on {date_text(plan, safe.day)}.\n")
-  } else {
-    result.starts_with("No date is safe")
-  }
+  claim result.starts_with(opening(plan, :suggestion(found)))
 
   var text = ""
   if found.safe is some(safe) {
@@ -63,6 +78,8 @@ fn suggest(plan: Plan, answer: Answer, found: Suggestion) -> Text {
 
 // Says whether a date that the client has asked for is safe, and who would pay for it.
 fn judge(plan: Plan, answer: Answer, found: Judgment) -> Text {
+  claim result.starts_with(opening(plan, :judgment(found)))
+
   verdict = if found.is_safe { "is" } else { "isn't" }
   var text = "{date_text(plan, found.asked.day)} {verdict} safe to offer {job_name(plan)}.\n"
   text.add(outlook(plan, answer, found.asked))
