@@ -13,7 +13,7 @@ A date is *safe* if the new job meets it with your chosen confidence, and every 
     Offer Harbor Museum delivery on Fri 2027-03-12.
     It's on time in 93.65% of futures, and you asked for 90%.
 
-`--trials N` sets the number of futures, `--seed N` draws other ones, and `-` reads the plan from standard input. It exits with 0 if the date is safe, 1 if it isn't or there's none, 2 for bad input and 3 if the output couldn't be written.
+`--trials N` sets the number of futures, `--seed N` draws other ones, and `-` reads the plan from standard input. It exits with 0 if the date is safe, 1 if it isn't or there's none, 2 for bad input and 3 if the output couldn't be written (141 for a closed pipe).
 
 ## The plan
 
@@ -43,6 +43,8 @@ A date is *safe* if the new job meets it with your chosen confidence, and every 
     job Harbor Museum             # the one that you're asking about
       work 36
 
+A range of dates doesn't open the weekends inside it. To work one, give it a line of its own, as in `hours 2027-01-30..2027-01-31 4`.
+
 A job has as many `work` lines as it needs, each with an optional `wait` before it. Begin with a `wait` if the client has a draft now.
 
 ## How it works
@@ -55,7 +57,7 @@ In each future, a job overruns as one of your past jobs did, each wait is some n
 - src/screen.stet puts a quick bound on when each job is done. A future is only lived through as far as the last deadline that the bound leaves in doubt.
 - src/lineup.stet sorts the futures so that similar ones run together, and src/diary.stet books their work day by day. Each is drawn from its number alone (src/futures.stet), so it's the same in any order.
 
-On four cores with AVX-512, the example takes 2 ms. [A busy year](examples/year.plan) of 40 deadlines takes 0.12 s and 4.5 MB for two million futures, or twice as long with only AVX2. The more deadlines are tight, the longer it takes, and at worst the time grows with the square of their number. That happens in a plan of over ten years or so, as the bound clears nothing after the first 16,000 free hours.
+On four cores with AVX-512, the example takes 2 ms. [A busy year](examples/year.plan) of 40 deadlines takes 0.12 s and 4.5 MB for two million futures, or twice as long with only AVX2. The more deadlines are tight, the longer it takes. A plan of over ten years or so is far slower, as the bound clears nothing after the first 16,000 free hours of work, and the time can then grow with the cube of the number of deadlines: 600 weekly ones take 0.1 s, 700 take 9 s and 1,000 take 30 s.
 
 ## What's proved, and what's tested
 
@@ -74,7 +76,7 @@ Proved of each schedule, and of both ways in which the vector code books one:
 - In a future, a job is lost, or has each wait within its range and the overrun of one past job, rounded up to a quarter hour.
 
 Proved of the report:
-- A suggestion opens with the offered date, or says that none is safe, and the report is marked safe just if the answer is.
+- It opens with the offered date, or says that none is safe. With `--date`, it opens by saying rightly whether that date is safe.
 - The functions that round take a risk up, and a chance of being on time down, by less than 0.01 of a point.
 
 Checked on every run, which would stop with a panic:
@@ -88,4 +90,4 @@ Only tested:
 - That the shortcuts settle the question, so that the program needn't fall back on counting everything. Only the speed depends on that.
 - That the rule is what the spec means. The program is also compared with a version that chooses its work afresh each quarter hour (src/model.tests), and with one that counts everything (src/plain.tests).
 
-All of this is about the trials. A figure near 90% from 10,000 futures can be off by about 0.6 of a point, and real life may hold things that your past jobs didn't.
+All of this is about the trials. A figure near 90% from 10,000 futures can be off by about 0.6 of a point. A proposal's risk comes only from the futures in which it's won, so at a chance of 1% it can be off by 6 points, unless you raise `--trials`. And real life may hold things that your past jobs didn't.
