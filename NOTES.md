@@ -1,10 +1,7 @@
 # Notes
 
 ## Open questions
-- **Is a proposal's deadline an "existing deadline"?** Taken as yes. Its risk is counted among the futures in which it's won, so that an unlikely proposal can't hide a deadline that it would surely miss. The cost is that a long shot is judged on few futures, about 100 at a chance of 1%, so the seed can decide whether any date is offered.
-- **What if a client is over its allowed risk even without the new job?** The spec says that a suggested date keeps every existing deadline within its risk, so no date is suggested, and the report names that client. He can move its deadline or raise its `risk`. The rare exception is a date at which the new job happens to rescue that client, by pushing other work out of its way. Such a date meets the spec, so it's offered, and only the "Late without" column shows the trouble.
-- **Do overruns come together?** Taken as no between jobs, and yes within one: each job repeats the overrun of one past job in all its rounds. A month in which everything goes badly is only as likely as chance makes it.
-- **Should a range of dates open the weekend days in it?** Taken as no, unless it has no usual workday at all. So for someone who works Monday to Friday, a range from Saturday to Sunday opens both days, but one from Friday to Sunday only sets the Friday, with no warning. He's then counted on for fewer hours than he may have meant.
+None.
 
 ## Rules that must always hold
 1. I'm never counted on for more hours than I have free on a day, or for any on a day off, and work comes in whole quarter hours.
@@ -14,11 +11,14 @@
 5. The figures with and without the job come from the same futures, so any difference is the job's doing.
 6. Rounding never makes a risk look smaller, or a date look surer, than the trials found.
 7. A report is the one that counting every future in full would give, however much work was skipped.
+8. If I write any change that `--ways` lists into my plan, and ask about the same date with the same trials and seed, I'm told that it's safe.
+9. Within the limits of `--ways`, no way is missed, and no smaller change of its kind would have done, even where a bigger one fails.
+10. `--ways` only adds its paragraph, and only for a date that isn't safe. A run without it does none of its work.
 
 ## Other rules
 - The `from` day counts in full. The clock is never read, so the same plan and seed always give the same answer.
 - Work that's finished on its due date is on time. A late job keeps its place until it's done.
-- When deadlines tie, existing ones go before the new job, and among themselves in the order of the file.
+- When deadlines tie, existing ones go before the new job, and among themselves in the order of the file. That goes for a deadline that `--ways` moves, too.
 - The suggested date can be a day off. That happens when it has to be as late as a client's deadline which is on one.
 - `wait 3` after work that ends on a Monday lets the next round begin on Thursday. A first `wait` counts from the job's start.
 - `off` beats any `hours` line, and hours for a date beat those for a weekday. Otherwise the later line wins.
@@ -29,3 +29,6 @@
 - A proposal that's won in no future is shown as "never won", and holds up no date.
 - A comment is a line that begins with `#`, or the rest of a line after a `#` that stands alone.
 - Two limits come from the 16-bit lanes, and a plan that passes one is refused: deadlines and starts are within a century of `from`, and no `work` line can overrun to more than 16,383.75 hours.
+- `--ways` finds the amount of extra time first, and the day to stop second. So it gives the least for each day, which may not be the least in all.
+- Extra time goes only on dates that already have hours. A deadline only moves to such a date, and its job's `start` stays.
+- A way has to make the date safe for everyone. So a client who's over its risk without the job has to be rescued by the same change.

@@ -43,9 +43,15 @@ A date is *safe* if the new job meets it with your chosen confidence, and every 
     job Harbor Museum             # the one that you're asking about
       work 36
 
-A range of dates doesn't open the weekends inside it. To work one, give it a line of its own, as in `hours 2027-01-30..2027-01-31 4`.
+A range of dates opens weekend days only if it has no usual workday. So if you work Monday to Friday, a range from Friday to Sunday sets only the Friday, with no warning. To work a weekend, give it a line of its own, as in `hours 2027-01-30..2027-01-31 4`.
 
 A job has as many `work` lines as it needs, each with an optional `wait` before it. Begin with a `wait` if the client has a draft now.
+
+## Limits of the answer
+
+- A proposal's risk is counted among the futures in which it's won, however few. At a chance of 1% that's about 100, so the figure can be off by 6 points and the seed can decide whether a date is safe, unless you raise `--trials`.
+- A client who's over its risk without the new job blocks every date, except one at which the new job happens to rescue it, by pushing other work out of its way. Such a date is offered, and only the "Late without" column shows the trouble.
+- Overruns are independent between jobs, though all the rounds of one job overrun alike. A month in which everything goes badly is only as likely as chance makes it.
 
 ## How it works
 
@@ -90,4 +96,4 @@ Only tested:
 - That the shortcuts settle the question, so that the program needn't fall back on counting everything. Only the speed depends on that.
 - That the rule is what the spec means. The program is also compared with a version that chooses its work afresh each quarter hour (src/model.tests), and with one that counts everything (src/plain.tests).
 
-All of this is about the trials. A figure near 90% from 10,000 futures can be off by about 0.6 of a point. A proposal's risk comes only from the futures in which it's won, so at a chance of 1% it can be off by 6 points, unless you raise `--trials`. And real life may hold things that your past jobs didn't.
+All of this is about the trials. A figure near 90% from 10,000 futures can be off by about 0.6 of a point. And real life may hold things that your past jobs didn't.
