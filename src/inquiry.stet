@@ -12,7 +12,7 @@ import ./counting { Order, Simulator }
 import ./evidence { Evidence, Verdict }
 import ./forecast { Trials }
 import ./plan { Plan }
-import ./units { Day }
+import ./units { Day, certain }
 import ./world { World }
 
 // Answers a question from the first `trials` futures.
@@ -33,6 +33,23 @@ pub fn run(world: World, trials: Trials, question: Question) -> Answer {
   simulator = Simulator.new(world)
   var evidence = gather(simulator, trials, question)
   conclude(simulator, edit evidence, question)
+}
+
+// The verdict on one date, with no figures and no other dates. It only counts that date's place.
+pub fn is_safe(world: World, trials: Trials, due: Day) -> Bool {
+  require due < world.plan.calendar.day_count
+
+  plan = world.plan
+  place = advice.place_for(plan, due)
+  tally = Simulator.new(world).count(0, trials, [in_full(plan, place)])
+  (baseline, outcome) = (tally.baseline, tally.outcomes[0])
+  for i, commitment in plan.commitments {
+    late = if i < place { baseline.late[i] } else { outcome.late[i - place] }
+    if advice.is_over_risk(late, baseline.doubts.won[i], commitment.allowed_risk) { return false }
+  }
+
+  on_time = outcome.done_on.first_items(due - plan.days_of(place).first + 1).sum()
+  on_time * certain >= trials * plan.confidence
 }
 
 // Makes the counts that seem to be needed. Every stage is screened, and counted without the job.

@@ -113,6 +113,19 @@ test "a plan at the limits has the plain version's reports" (seed: u32) {
   expect_plain_reports(plan, rng.between(1, 6), seed, Day(rng.below(plan.calendar.day_count)))
 }
 
+test "the verdict on one date is the plain version's" (seed: u32) {
+  var rng = random.new(seed)
+  plan = if rng.chance(0.5) { samples.any_plan(edit rng) } else { samples.any_season(edit rng) }
+  trials = rng.between(1, 300)
+  (truth, world) = (plain.run(plan, trials, seed), World.new(plan, seed))
+
+  // The verdict is likeliest to be wrong where it changes.
+  turn = advice.first_safe_day(plan, truth) else 0
+  for due in [turn, Day(max(turn, 1) - 1), Day(rng.below(plan.calendar.day_count))] {
+    expect is_safe(world, trials, due) == advice.is_safe(plan, truth, due)
+  }
+}
+
 test "a count is dropped once it has shown that a place is unsafe" {
   plan = plan_file.parse(year_plan.utf8_lossy())
   forecast = counts_for(plan, 2500, 1, :suggest)
