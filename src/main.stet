@@ -9,6 +9,7 @@ import ./futures
 import ./inquiry
 import ./plan_file
 import ./report
+import ./ways { Search }
 import ./world { World }
 
 // Finds the earliest delivery date that's safe to offer for a new job. Exits with 0 if there is
@@ -16,9 +17,10 @@ import ./world { World }
 data Options {
   plan: cli.FileOrDash,
   date: Date?,                       // judge this delivery date instead
+  ways: Bool,                        // if that date isn't safe, list changes that would make it so
   trials: forecast.Trials = 10_000,  // how many futures to live through
   seed: Int = 1,                     // another seed gives other futures
-}
+} where not ways or date is not none, "--ways needs a --date to make safe"
 
 Options is cli.Cli { plan as "PLAN", date as "--date YYYY-MM-DD" }
 
@@ -41,7 +43,13 @@ fn advise(options: Options) -> report.Report {
     :suggest
   }
 
-  report.write(plan, inquiry.run(World.new(plan, options.seed), options.trials, question))
+  found = inquiry.run(World.new(plan, options.seed), options.trials, question)
+  if options.ways and found.finding is :judgment(judged) and not judged.is_safe {
+    search = Search { plan, due: judged.asked.day, trials: options.trials, seed: options.seed }
+    return report.write(plan, found, search.ways())
+  }
+
+  report.write(plan, found)
 }
 
 // Prints the message on standard error, with any control characters escaped.

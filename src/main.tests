@@ -154,6 +154,66 @@ test "a name can't send control characters to the terminal" with scenarios {
   })
 }
 
+// The lines that --ways lists for a plan that begins with `exact`.
+fn ways_for(rest: Str, date: Str) -> List<Text> {
+  run = run_exact(rest, "--date {date} --ways")
+  expect run.exit_code == 1
+  run.stdout.lines().filter_map(line => line.strip_prefix("- ").map(way => "{way}"))
+}
+
+test "--ways changes nothing if the date is safe, and is refused without one" with scenarios {
+  with_tool(() => {
+    safe = run_exact("job Logo\nwork 30", "--date 2027-01-08")
+    expect safe.exit_code == 0
+    expect run_exact("job Logo\nwork 30", "--date 2027-01-08 --ways") == safe
+
+    refused = run_exact("job Logo\nwork 30", "--ways")
+    expect refused.exit_code == 2 and refused.stdout == "" and refused.stderr.contains("--date")
+  })
+}
+
+test "--ways says so if nothing works" with scenarios {
+  with_tool(() => {
+    expect run_exact("job Logo\nwork 2\nwait 10\nwork 2", "--date 2027-01-08 --ways")
+      == CommandResult {
+        exit_code: 1,
+        stdout: """
+          Fri 2027-01-08 isn't safe to offer Logo.
+          It's on time in 0.00% of futures, and you asked for 90%.
+
+          The earliest safe date is Thu 2027-01-14.
+
+          None of the changes tried makes Fri 2027-01-08 safe.
+
+          Based on 50 futures from Mon 2027-01-04.
+
+          """,
+      }
+  })
+}
+
+test "a job is cut to no less than 25%, and each round is rounded up" with scenarios {
+  with_tool(() => {
+    expect ways_for("job Logo\nwork 23\nwork 0.25", "2027-01-04")
+      == ["Cut the job to 25%, which is 5.75 + 0.25 h."]
+    expect ways_for("job Logo\nwork 23.25\nwork 0.25", "2027-01-04") == []
+    expect ways_for("job Logo\nwork 30.25", "2027-01-08").has("Cut the job to 99%, which is 30 h.")
+  })
+}
+
+test "a proposal can be withdrawn, unless it's certain" with scenarios {
+  with_tool(() => {
+    rest = "due 2027-01-04\nwork 999\njob Logo\nwork 1"
+    expect ways_for("proposal Big Bid\nchance 99.99%\n{rest}", "2027-01-08")
+      == ["Withdraw Big Bid."]
+    expect ways_for("proposal Big Bid\nchance 100%\n{rest}", "2027-01-08") == []
+
+    [escaped] = ways_for("proposal A\u{1b}[2J\nchance 50%\n{rest}", "2027-01-08")
+      else panic("there's one way")
+    expect not escaped.contains("\u{1b}")
+  })
+}
+
 fn refusal(message: Str) -> CommandResult {
   CommandResult { exit_code: 2, stderr: "canitake: {message}\n" }
 }

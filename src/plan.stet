@@ -1,6 +1,6 @@
 // All that the consultant tells us.
 import ./calendar { Calendar }
-import ./units { Chance, Day, Quarters, certain }
+import ./units { Chance, Day, Percent, Quarters, certain }
 
 // How many calendar days a client may take to give feedback.
 pub data Wait { shortest: u16 = 0, longest: u16 = 0 } where shortest <= longest
@@ -13,6 +13,15 @@ pub data Job {
   start: Day = 0,
   chance: Chance = certain,  // It's below certain for a proposal that may be turned down.
   rounds: List<Round>,
+}
+
+// Each round becomes that share of its estimate, rounded up to a quarter hour.
+pub fn Job.cut_to(self, percent: Percent) -> Job {
+  rounds = @rounds.map(round => {
+    Round { ..round, estimate: Quarters((Int(round.estimate) * percent).ceil_div(100)) }
+  })
+
+  Job { ..self, rounds }
 }
 
 // A job that already has a deadline: a client's, or that of a proposal which has been sent.
@@ -32,6 +41,12 @@ pub data Plan {
   where (every i in 1..commitments.size { commitments[i - 1].due <= commitments[i].due }),
     (every each in commitments { max(each.due, each.job.start) < calendar.day_count }),
     new_job.start < calendar.day_count and new_job.chance == certain
+
+pub fn Plan.without(self, i: Size) -> Plan {
+  var commitments = @commitments
+  _ = commitments.remove(i)
+  Plan { ..self, commitments }
+}
 
 // The days from `first` up to `end`.
 pub data Days { first: Day, end: Day }

@@ -5,11 +5,13 @@ import ./advice
 import ./answer { Answer, Figures, Finding, Judgment, Suggestion }
 import ./calendar
 import ./plan { Plan }
-import ./units { Day, certain, chance_text }
+import ./units { Day, certain, chance_text, hours_text }
+import ./ways { Way }
 
 pub data Report { text: Text, is_safe: Bool }
 
-pub fn write(plan: Plan, answer: Answer) -> Report {
+// `ways` is none unless they were looked for.
+pub fn write(plan: Plan, answer: Answer, ways: List<Way>? = none) -> Report {
   claim result.is_safe == match answer.finding {
     :suggestion(found) => found.safe is not none
     :judgment(found) => found.is_safe
@@ -20,7 +22,7 @@ pub fn write(plan: Plan, answer: Answer) -> Report {
 
   (text, is_safe) = match answer.finding {
     :suggestion(found) => (suggest(plan, answer, found), found.safe is not none)
-    :judgment(found) => (judge(plan, answer, found), found.is_safe)
+    :judgment(found) => (judge(plan, answer, found, ways), found.is_safe)
   }
 
   Report { text: text + footer(plan, answer), is_safe }
@@ -77,7 +79,7 @@ fn suggest(plan: Plan, answer: Answer, found: Suggestion) -> Text {
 }
 
 // Says whether a date that the client has asked for is safe, and who would pay for it.
-fn judge(plan: Plan, answer: Answer, found: Judgment) -> Text {
+fn judge(plan: Plan, answer: Answer, found: Judgment, ways: List<Way>?) -> Text {
   claim result.starts_with(opening(plan, :judgment(found)))
 
   verdict = if found.is_safe { "is" } else { "isn't" }
@@ -89,7 +91,27 @@ fn judge(plan: Plan, answer: Answer, found: Judgment) -> Text {
     text.add("\nNo date is safe.\n")
   }
 
+  if ways is some(listed) { text.add(list_ways(plan, found.asked.day, listed)) }
   text
+}
+
+fn list_ways(plan: Plan, due: Day, ways: [Way]) -> Text {
+  date = date_text(plan, due)
+  if ways.is_empty() { return "\nNone of the changes tried makes {date} safe.\n" }
+
+  var text = "\nAny one of these makes {date} safe:\n"
+  for way in ways { text.add("- {way_text(plan, way)}.\n") }
+  text
+}
+
+fn way_text(plan: Plan, way: Way) -> Text {
+  match way {
+    :cut_job(percent) => {
+      hours = plan.new_job.cut_to(percent).rounds.map(round => hours_text(round.estimate))
+      "Cut the job to {percent}%, which is {hours.join(" + ")} h"
+    }
+    :withdraw(i) => "Withdraw {commitment_name(plan, i)}"
+  }
 }
 
 fn footer(plan: Plan, answer: Answer) -> Text {
@@ -134,7 +156,7 @@ fn already_over(plan: Plan, answer: Answer) -> Text {
   for i, commitment in plan.commitments {
     (late, won) = (answer.late_without[i], answer.won[i])
     if advice.is_over_risk(late, won, commitment.allowed_risk) {
-      text.add("Even without it, the risk to {printf.replace_control_chars(commitment.job.name)} ")
+      text.add("Even without it, the risk to {commitment_name(plan, i)} ")
       text.add("is {risk_text(late, won)}, and you allow {chance_text(commitment.allowed_risk)}.\n")
     }
   }
@@ -170,6 +192,10 @@ fn date_text(plan: Plan, day: Day) -> Text {
 }
 
 fn job_name(plan: Plan) -> Text { printf.replace_control_chars(plan.new_job.name) }
+
+fn commitment_name(plan: Plan, i: Size) -> Text {
+  printf.replace_control_chars(plan.commitments[i].job.name)
+}
 
 test risk_text {
   1, 3         => "33.34%"

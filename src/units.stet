@@ -21,6 +21,9 @@ pub type Chance = Int where 0 <= it <= certain
 
 pub const certain = 10_000
 
+// A share of a job, which leaves some of it.
+pub type Percent = Int where 1 <= it <= 100
+
 type Hundredths = Decimal(2)
 
 // Reads hours such as "6" or "1.25". Anything between two quarter hours is refused, since rounding
@@ -29,6 +32,10 @@ pub fn parse_hours(text: Str) -> Quarters? {
   hundredths = (try Hundredths.read(text)).units
   if hundredths % 25 != 0 { return none }
   Quarters.of(hundredths / 25)
+}
+
+pub fn hours_text(quarters: Size) -> Text {
+  "{Hundredths.units(quarters * 25).text().without_trailing_zeros()}"
 }
 
 // Reads a percentage such as "90%" or "99.5%". The sign is required, so that 0.9 can't be misread.
@@ -51,6 +58,13 @@ test parse_hours {
   "1.251"    => none
   "-1"       => none
   "six"      => none
+}
+
+test hours_text {
+  1      => "0.25"
+  2      => "0.5"
+  40     => "10"
+  65_535 => "16383.75"
 }
 
 test parse_chance {

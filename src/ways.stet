@@ -1,0 +1,50 @@
+// Looks for single changes to a plan that would make an unsafe date safe.
+//
+// A bigger change doesn't always help, as a draft that's finished early can come back at a worse
+// time. So nothing is bisected: each search tries every change in turn, from the smallest up.
+import ./forecast { Trials }
+import ./inquiry
+import ./plan { Plan }
+import ./units { Day, Percent, certain }
+import ./world { World }
+
+const least_percent = 25
+
+// A commitment is known by its position in the plan as it was written.
+pub type Way = cut_job(percent: Percent) | withdraw(i: Size)
+
+// The plan as it would be with this change alone.
+fn Way.applied_to(self, plan: Plan) -> Plan {
+  match self {
+    :cut_job(percent) => Plan { ..plan, new_job: plan.new_job.cut_to(percent) }
+    :withdraw(i) => plan.without(i)
+  }
+}
+
+// A date that isn't safe, and the futures in which it was judged.
+pub data Search { plan: read Plan, due: Day, trials: Trials, seed: Int }
+
+// The smallest change of each kind that works, in the order in which the report lists them.
+pub fn Search.ways(self) -> List<Way> {
+  var ways = List<Way>()
+  if @largest_share() is some(percent) { ways.push(:cut_job(percent)) }
+  for i, commitment in @plan.commitments {
+    if commitment.job.chance < certain and @works(:withdraw(i)) { ways.push(:withdraw(i)) }
+  }
+
+  ways
+}
+
+fn Search.works(self, way: Way) -> Bool {
+  changed = way.applied_to(@plan)
+  world = World.new(changed, @seed) catch _ { panic("no way makes a round any larger") }
+  inquiry.is_safe(world, @trials, @due)
+}
+
+fn Search.largest_share(self) -> Percent? {
+  for percent in reverse least_percent..100 {
+    if @works(:cut_job(percent)) { return percent }
+  }
+
+  none
+}
