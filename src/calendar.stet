@@ -1,6 +1,6 @@
 // Which days the consultant can work, and for how long.
 import time { Date }
-import ./units { DailyQuarters, Day, Quarters, total }
+import ./units { DailyQuarters, Day, Quarters, total, whole_day }
 
 pub const weekday_names: [Str; 7] = ["Mon", "Tue", "Wed", "Thu", "Fri", "Sat", "Sun"]
 
@@ -216,6 +216,11 @@ pub fn Calendar.new(availability: Availability, first: Date, day_count: DayCount
     if quarters > 0 { workdays.push(Workday { day: Day(day), quarters }) }
   }
 
+  Calendar.of(first, workdays, positions)
+}
+
+// Works out the rest of a calendar from its workdays.
+fn Calendar.of(first: Date, take workdays: List<Workday>, take positions: List<u16>) -> Calendar {
   var totals = List.filled(workdays.size + 1, u32(0)), longest_day: DailyQuarters = 0
   var low_bytes = List.filled(workdays.size + low_bytes_padding, u8(0))
   for i, workday in workdays {
@@ -231,6 +236,16 @@ pub fn Calendar.new(availability: Availability, first: Date, day_count: DayCount
   }
 
   Calendar { first, day_count: positions.size, workdays, longest_day, low_bytes, positions, totals }
+}
+
+// Adds quarter hours to each workday up to and including `through`, but takes none past 24 hours.
+pub fn Calendar.with_extra(self, extra: Size, through: Day) -> Calendar {
+  var workdays = @workdays
+  for edit workday in workdays[..@position_from(through + 1)] {
+    workday.quarters = DailyQuarters(min(workday.quarters + extra, whole_day))
+  }
+
+  Calendar.of(@first, workdays, @positions)
 }
 
 // After the last day that a line names, each week is like the next.
@@ -283,6 +298,9 @@ pub fn Calendar.quarters_before(self, position: Size) -> Int {
 
   @totals[position]
 }
+
+// The quarter hours of the whole calendar.
+pub fn Calendar.all_quarters(self) -> Int { @quarters_before(@workdays.size) }
 
 // The quarter hours of each workday.
 pub spec fn Calendar.hours(self) -> [Quarters] {

@@ -41,6 +41,15 @@ test "days are counted from the first, and end with the calendar" {
   expect [Day(0), 4, 5, 7, 9].map(day => calendar.position_from(day)) == [0, 4, 5, 5, 7]
 }
 
+test "extra time goes on workdays alone, stops after its last day and stays within 24 hours" {
+  changes: List<Change> = [Change { span: span(5, 5), quarters: 94 }]
+  availability = Availability { weekly: weekdays, changes, days_off: [span(6, 7)] }
+  longer = Calendar.new(availability, january(4), 9).with_extra(4, 7)
+  expect longer.workdays.map(workday => (Int(workday.day), Int(workday.quarters)))
+    == [(0, 28), (1, 96), (4, 20), (7, 28), (8, 24)]
+  expect longer.longest_day == 96 and longer.all_quarters() == 196
+}
+
 test "a calendar stops at the last date there is" {
   first = Date.of(9999, 12, 30) else panic("that's a date")
   expect Calendar.new(Availability { weekly: weekdays }, first, max_days).day_count == 2

@@ -192,6 +192,25 @@ test "--ways says so if nothing works" with scenarios {
   })
 }
 
+test "extra time is at most 4 hours a day, and stops as soon as it can" with scenarios {
+  with_tool(() => {
+    expect ways_for("job Logo\nwork 30.75", "2027-01-10")[0]
+      == "Work 0.25 h more each workday through Wed 2027-01-06, 0.75 h in all."
+    expect ways_for("job Logo\nwork 50", "2027-01-10")[0]
+      == "Work 4 h more each workday through Fri 2027-01-08, 20 h in all."
+    expect ways_for("job Logo\nwork 50.25", "2027-01-10")
+      == ["Cut the job to 59%, which is 29.75 h."]
+    expect ways_for("off 2027-01-04\njob Logo\nwork 1", "2027-01-04") == []
+  })
+}
+
+test "the total of extra time leaves out what would take a day past 24 hours" with scenarios {
+  with_tool(() => {
+    expect ways_for("hours mon 23.5\nhours tue 24\njob Logo\nwork 56", "2027-01-06")[0]
+      == "Work 2 h more each workday through Wed 2027-01-06, 2.5 h in all."
+  })
+}
+
 test "a job is cut to no less than 25%, and each round is rounded up" with scenarios {
   with_tool(() => {
     expect ways_for("job Logo\nwork 23\nwork 0.25", "2027-01-04")

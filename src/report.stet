@@ -106,6 +106,11 @@ fn list_ways(plan: Plan, due: Day, ways: [Way]) -> Text {
 
 fn way_text(plan: Plan, way: Way) -> Text {
   match way {
+    :work_more(extra, through) => {
+      added = plan.calendar.with_extra(extra, through).all_quarters() - plan.calendar.all_quarters()
+      "Work {hours_text(extra)} h more each workday through {date_text(plan, through)}, "
+        + "{hours_text(added)} h in all"
+    }
     :cut_job(percent) => {
       hours = plan.new_job.cut_to(percent).rounds.map(round => hours_text(round.estimate))
       "Cut the job to {percent}%, which is {hours.join(" + ")} h"

@@ -11,7 +11,9 @@ pub spec fn total(amounts: [Quarters], count: Int) -> Int {
 }
 
 // The quarter hours that are free on one day.
-pub type DailyQuarters = u16 where it <= 24 * 4
+pub type DailyQuarters = u16 where it <= whole_day
+
+pub const whole_day = 24 * 4
 
 // A day, counted from the first day of the plan.
 pub type Day = u16

@@ -8,14 +8,19 @@ import ./plan { Plan }
 import ./units { Day, Percent, certain }
 import ./world { World }
 
+const most_extra = 4 * 4  // This is in quarter hours a day.
 const least_percent = 25
 
 // A commitment is known by its position in the plan as it was written.
-pub type Way = cut_job(percent: Percent) | withdraw(i: Size)
+pub type Way = work_more(extra: Size, through: Day) | cut_job(percent: Percent) | withdraw(i: Size)
 
 // The plan as it would be with this change alone.
 fn Way.applied_to(self, plan: Plan) -> Plan {
   match self {
+    :work_more(extra, through) => Plan {
+      ..plan,
+      calendar: plan.calendar.with_extra(extra, through),
+    }
     :cut_job(percent) => Plan { ..plan, new_job: plan.new_job.cut_to(percent) }
     :withdraw(i) => plan.without(i)
   }
@@ -27,6 +32,7 @@ pub data Search { plan: read Plan, due: Day, trials: Trials, seed: Int }
 // The smallest change of each kind that works, in the order in which the report lists them.
 pub fn Search.ways(self) -> List<Way> {
   var ways = List<Way>()
+  if @least_work() is some(way) { ways.push(way) }
   if @largest_share() is some(percent) { ways.push(:cut_job(percent)) }
   for i, commitment in @plan.commitments {
     if commitment.job.chance < certain and @works(:withdraw(i)) { ways.push(:withdraw(i)) }
@@ -39,6 +45,22 @@ fn Search.works(self, way: Way) -> Bool {
   changed = way.applied_to(@plan)
   world = World.new(changed, @seed) catch _ { panic("no way makes a round any larger") }
   inquiry.is_safe(world, @trials, @due)
+}
+
+// Finds the least extra time that works if it goes on to the client's date, and then how soon that
+// much can stop.
+fn Search.least_work(self) -> Way? {
+  calendar = @plan.calendar
+  workdays = calendar.workdays[..calendar.position_from(@due + 1)]
+  last = try workdays.last()
+  for extra in 1..=most_extra {
+    if not @works(:work_more(extra, last.day)) { continue }
+    stop = workdays.first_where(workday => @works(:work_more(extra, workday.day)))
+      else panic("the last one works")
+    return :work_more(extra, stop.day)
+  }
+
+  none
 }
 
 fn Search.largest_share(self) -> Percent? {
