@@ -12,7 +12,7 @@ import ./world { World }
 fn job_of(name: Str, hours: u16) -> Job { Job { name, rounds: [Round { estimate: 4 * hours }] } }
 
 fn client(hours: u16, due: Day, allowed_risk: Chance = 0) -> Commitment {
-  Commitment { job: job_of("Due on {due}", hours), due, allowed_risk }
+  Commitment { job: job_of("Due on {due}", hours), due, allowed_risk, file_order: 0 }
 }
 
 // There's one hour on each of 30 days, and every estimate is exact.

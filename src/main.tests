@@ -220,6 +220,30 @@ test "a job is cut to no less than 25%, and each round is rounded up" with scena
   })
 }
 
+test "a deadline moves to a workday, at most 30 days on and within the century" with scenarios {
+  with_tool(() => {
+    acme = "job Logo\nwork 1\nclient Acme\ndue 2027-01-04\nwork 1\nwait"
+    expect ways_for("{acme} 5\nwork 1", "2027-01-04") == ["Move Acme to Mon 2027-01-11."]
+    expect ways_for("{acme} 30\nwork 1", "2027-01-04") == ["Move Acme to Wed 2027-02-03."]
+    expect ways_for("{acme} 31\nwork 1", "2027-01-04") == []
+
+    last = "hours sat..sun 6\njob Logo\nwork 1\nclient Acme\nstart 2127-01-02\ndue 2127-01-02\nwait"
+    expect ways_for("{last} 2\nwork 1", "2027-01-04") == ["Move Acme to Sat 2127-01-04."]
+    expect ways_for("{last} 3\nwork 1", "2027-01-04") == []
+  })
+}
+
+test "a deadline that's moved to another's date ties with it in the file's order" with scenarios {
+  with_tool(() => {
+    // Acme is on time if it's ahead of Birch, or else if it's due after both are done.
+    acme = "client Acme\ndue 2027-01-04\nwork 1\nwait 1\nwork 1\n"
+    birch = "client Birch\ndue 2027-01-05\nrisk 100%\nwork 24\n"
+    logo = "job Logo\nwork 1"
+    expect ways_for("{acme}{birch}{logo}", "2027-01-29") == ["Move Acme to Tue 2027-01-05."]
+    expect ways_for("{birch}{acme}{logo}", "2027-01-29") == ["Move Acme to Mon 2027-01-11."]
+  })
+}
+
 test "a proposal can be withdrawn, unless it's certain" with scenarios {
   with_tool(() => {
     rest = "due 2027-01-04\nwork 999\njob Logo\nwork 1"

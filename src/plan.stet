@@ -25,7 +25,17 @@ pub fn Job.cut_to(self, percent: Percent) -> Job {
 }
 
 // A job that already has a deadline: a client's, or that of a proposal which has been sent.
-pub data Commitment { job: Job, due: Day, allowed_risk: Chance }
+pub data Commitment {
+  job: Job,
+  due: Day,
+  allowed_risk: Chance,
+  file_order: Size,  // How many commitments the file has above this one.
+}
+
+// Puts commitments in the order in which they're worked on.
+pub fn sort_by_deadline(edit commitments: [Commitment]) {
+  commitments.sort_by(commitment => (commitment.due, commitment.file_order))
+}
 
 pub data PastJob { estimate: Quarters, actual: Quarters } where estimate > 0 and actual > 0
 
@@ -41,6 +51,14 @@ pub data Plan {
   where (every i in 1..commitments.size { commitments[i - 1].due <= commitments[i].due }),
     (every each in commitments { max(each.due, each.job.start) < calendar.day_count }),
     new_job.start < calendar.day_count and new_job.chance == certain
+
+// The commitment takes the place that it would have if the file gave it this deadline.
+pub fn Plan.with_deadline(self, i: Size, due: Day) -> Plan {
+  var commitments = @commitments
+  commitments[i].due = due
+  sort_by_deadline(edit commitments)
+  Plan { ..self, commitments }
+}
 
 pub fn Plan.without(self, i: Size) -> Plan {
   var commitments = @commitments

@@ -1,7 +1,7 @@
 // Reads a plan from its text, which README.md describes. Each line is a keyword and its values.
 import time { Date }
 import ./calendar { Availability, Calendar, Change, Span }
-import ./plan { Commitment, History, Job, PastJob, Plan, Round, Wait }
+import ./plan { Commitment, History, Job, PastJob, Plan, Round, Wait, sort_by_deadline }
 import ./units { Chance, DailyQuarters, Day, Quarters, certain }
 
 // `line` is none for a mistake that isn't on any one line, such as something that's missing.
@@ -154,11 +154,12 @@ fn Draft.finish(take self) -> Plan {
       new_job = job
     } else {
       allowed_risk = section.risk else (certain - confidence)
-      commitments.push(Commitment { job, due: section.due_day(days), allowed_risk })
+      due = section.due_day(days)
+      commitments.push(Commitment { job, due, allowed_risk, file_order: commitments.size })
     }
   }
 
-  commitments.sort_by(commitment => commitment.due)
+  sort_by_deadline(edit commitments)
 
   // allow(slow-guard): the order is checked once in a run.
   Plan {

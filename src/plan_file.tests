@@ -51,8 +51,8 @@ test "every kind of line is read" {
 
   port = Job { name: "C# port #2", start: 2, chance: 4000, rounds: [Round { estimate: 32 }] }
   expect plan.commitments == [
-    Commitment { job: acme, due: 16, allowed_risk: 250 },
-    Commitment { job: port, due: 28, allowed_risk: 2000 },
+    Commitment { job: acme, due: 16, allowed_risk: 250, file_order: 1 },
+    Commitment { job: port, due: 28, allowed_risk: 2000, file_order: 0 },
   ]
 }
 
@@ -78,6 +78,8 @@ fn job_lines(job: Job, days: Calendar) -> Text {
 }
 
 // The latest deadline is written first, and those that tie are written in their order.
+fn as_written(plan: Plan) -> List<Commitment> { plan.commitments.sorted_by(each => -Int(each.due)) }
+
 fn plan_text(plan: Plan, week: Availability) -> Text {
   days = plan.calendar
   var text = "from {days.first}\nconfidence {units.chance_text(plan.confidence)}\n"
@@ -86,7 +88,7 @@ fn plan_text(plan: Plan, week: Availability) -> Text {
     text.add("past {hours_text(past.estimate)} {hours_text(past.actual)}\n")
   }
 
-  for commitment in plan.commitments.sorted_by(each => -Int(each.due)) {
+  for commitment in as_written(plan) {
     job = commitment.job
     text.add(
       if job.chance == certain {
@@ -110,7 +112,11 @@ test "a plan reads back as it's written, up to the limits" (seed: u32) {
   plan = samples.any_extreme(edit rng, week, calendar.max_days)
   parsed = parse(plan_text(plan, week))
   expect parsed.confidence == plan.confidence and parsed.history == plan.history
-  expect parsed.commitments == plan.commitments and parsed.new_job == plan.new_job
+  commitments = plan.commitments.map(each => {
+    Commitment { ..each, file_order: as_written(plan).find(each) else panic("each is written") }
+  })
+
+  expect parsed.commitments == commitments and parsed.new_job == plan.new_job
   expect parsed.calendar.first == plan.calendar.first
     and parsed.calendar.workdays == plan.calendar.workdays
 }

@@ -115,6 +115,7 @@ fn way_text(plan: Plan, way: Way) -> Text {
       hours = plan.new_job.cut_to(percent).rounds.map(round => hours_text(round.estimate))
       "Cut the job to {percent}%, which is {hours.join(" + ")} h"
     }
+    :move(i, due) => "Move {commitment_name(plan, i)} to {date_text(plan, due)}"
     :withdraw(i) => "Withdraw {commitment_name(plan, i)}"
   }
 }

@@ -33,7 +33,7 @@ test "a date that's called safe has no client marked, and is the same date in bo
 test "each figure is in its own column, and is rounded the cautious way" {
   var rng = random.new(1)
   commitments = [("Acme", 9999), ("Birch", certain)].map(((name, chance)) => {
-    Commitment { job: Job { name, chance, rounds: [] }, due: 3, allowed_risk: 3333 }
+    Commitment { job: Job { name, chance, rounds: [] }, due: 3, allowed_risk: 3333, file_order: 0 }
   })
 
   plan = Plan { ..samples.any_plan(edit rng), confidence: 6000, commitments }

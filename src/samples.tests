@@ -20,6 +20,7 @@ pub fn any_plan(edit rng: random.Rng) -> Plan {
     ),
     due: Day(3 * rng.between(1, 6)),
     allowed_risk: any_chance(edit rng),
+    file_order: i,
   })
 
   commitments.sort_by(commitment => commitment.due)
@@ -75,6 +76,7 @@ pub fn any_season(edit rng: random.Rng) -> Plan {
       },
       due: Day(due),
       allowed_risk: [0, 300, 1000, 1000, 3000, certain][rng.below(6)],
+      file_order: i,
     }
   })
 
@@ -119,6 +121,7 @@ pub fn any_extreme(edit rng: random.Rng, availability: Availability, days: DayCo
       job: Job { ..job, chance: if rng.chance(0.6) { certain } else { any_chance(edit rng) } },
       due: Day(min(job.start + near_a_limit(edit rng), days - 1)),
       allowed_risk: [0, 1, 5000, certain, certain][rng.below(5)],
+      file_order: i,
     }
   })
 

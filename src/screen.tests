@@ -56,7 +56,7 @@ fn exact_plan(jobs: [(Job, Day)], new_job: Job) -> Plan {
     calendar: Calendar.new(Availability { weekly: [96; 7] }, first, 3000),
     confidence: certain,
     history: [PastJob { estimate: 1, actual: 1 }],
-    commitments: jobs.map(((job, due)) => Commitment { job, due, allowed_risk: 0 }),
+    commitments: jobs.map(((job, due)) => Commitment { job, due, allowed_risk: 0, file_order: 0 }),
     new_job,
   }
 }

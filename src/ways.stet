@@ -10,9 +10,14 @@ import ./world { World }
 
 const most_extra = 4 * 4  // This is in quarter hours a day.
 const least_percent = 25
+const longest_move = 30  // This is in calendar days.
 
 // A commitment is known by its position in the plan as it was written.
-pub type Way = work_more(extra: Size, through: Day) | cut_job(percent: Percent) | withdraw(i: Size)
+pub type Way =
+  | work_more(extra: Size, through: Day)
+  | cut_job(percent: Percent)
+  | move(i: Size, due: Day)
+  | withdraw(i: Size)
 
 // The plan as it would be with this change alone.
 fn Way.applied_to(self, plan: Plan) -> Plan {
@@ -22,6 +27,7 @@ fn Way.applied_to(self, plan: Plan) -> Plan {
       calendar: plan.calendar.with_extra(extra, through),
     }
     :cut_job(percent) => Plan { ..plan, new_job: plan.new_job.cut_to(percent) }
+    :move(i, due) => plan.with_deadline(i, due)
     :withdraw(i) => plan.without(i)
   }
 }
@@ -34,6 +40,10 @@ pub fn Search.ways(self) -> List<Way> {
   var ways = List<Way>()
   if @least_work() is some(way) { ways.push(way) }
   if @largest_share() is some(percent) { ways.push(:cut_job(percent)) }
+  for i in 0..@plan.commitments.size {
+    if @earliest_move(i) is some(due) { ways.push(:move(i, due)) }
+  }
+
   for i, commitment in @plan.commitments {
     if commitment.job.chance < certain and @works(:withdraw(i)) { ways.push(:withdraw(i)) }
   }
@@ -69,4 +79,10 @@ fn Search.largest_share(self) -> Percent? {
   }
 
   none
+}
+
+fn Search.earliest_move(self, i: Size) -> Day? {
+  (calendar, due) = (@plan.calendar, @plan.commitments[i].due)
+  (first, end) = (calendar.position_from(due + 1), calendar.position_from(due + longest_move + 1))
+  calendar.workdays[first..end].first_where(workday => @works(:move(i, workday.day)))?.day
 }
