@@ -154,6 +154,215 @@ test "a name can't send control characters to the terminal" with scenarios {
   })
 }
 
+test "the example has three ways to make an early date safe" with scenarios {
+  with_tool(() => {
+    expect run_command("- --date 2027-02-12 --ways", input: spring_plan) == CommandResult {
+      exit_code: 1,
+      stdout: """
+        Fri 2027-02-12 isn't safe to offer Harbor Museum.
+        It's on time in 98.78% of futures, and you asked for 90%.
+
+        Client                Due             Allowed  Late without  Late with
+        Alder Dental          Fri 2027-01-22      10%         0.00%      0.00%
+        Birch Legal           Fri 2027-02-05       2%         0.00%      0.00%
+        Cedar Foods           Fri 2027-02-26      10%         0.00%     29.64%  PUT AT RISK
+        Dune Travel           Fri 2027-03-12       5%         0.00%      6.46%  PUT AT RISK
+        Grove Hotel (if won)  Fri 2027-04-02      10%         0.00%      0.00%
+        Elm School            Fri 2027-04-09      20%         0.00%      0.00%
+        Heath Books (if won)  Fri 2027-04-23      10%         0.00%      0.00%
+        Fern Clinic           Fri 2027-04-30      10%         0.00%      0.06%
+        Ivy Bank (if won)     Fri 2027-05-21      10%         0.00%      0.00%
+
+        The earliest safe date is Fri 2027-03-12.
+
+        Any one of these makes Fri 2027-02-12 safe:
+        - Work 0.5 h more each workday through Fri 2027-02-12, 12.5 h in all.
+        - Cut the job to 79%, which is 28.5 + 8 h.
+        - Move Cedar Foods to Mon 2027-03-15.
+
+        Based on 10,000 futures from Mon 2027-01-11.
+
+        """,
+    }
+  })
+}
+
+test "all four kinds of way are listed, in their order" with scenarios {
+  plan = """
+    from 2027-01-11
+    confidence 90%
+    hours mon..fri 4
+    hours 2027-01-14 2
+    off 2027-01-13
+    past 10 12
+    client Alder
+      due 2027-01-22
+      work 15
+    proposal Grove
+      chance 50%
+      due 2027-01-20
+      work 5
+    job Harbor
+      work 8
+      work 2.5
+    """
+
+  with_tool(() => {
+    expect run_command("- --date 2027-01-19 --ways", input: plan) == CommandResult {
+      exit_code: 1,
+      stdout: """
+        Tue 2027-01-19 isn't safe to offer Harbor.
+        It's on time in 100.00% of futures, and you asked for 90%.
+
+        Client          Due             Allowed  Late without  Late with
+        Grove (if won)  Wed 2027-01-20      10%         0.00%      0.00%
+        Alder           Fri 2027-01-22      10%         0.00%     50.06%  PUT AT RISK
+
+        The earliest safe date is Mon 2027-01-25.
+
+        Any one of these makes Tue 2027-01-19 safe:
+        - Work 0.5 h more each workday through Tue 2027-01-19, 3 h in all.
+        - Cut the job to 78%, which is 6.25 + 2 h.
+        - Move Grove to Mon 2027-01-25.
+        - Move Alder to Mon 2027-01-25.
+        - Withdraw Grove.
+
+        Based on 10,000 futures from Mon 2027-01-11.
+
+        """,
+    }
+  })
+}
+
+test "a client who's already over its risk doesn't stop the search" with scenarios {
+  plan = """
+    from 2027-01-11
+    confidence 90%
+    hours mon..fri 4
+    past 10 10
+    client Alder
+      due 2027-01-19
+      work 12
+      wait 6
+      work 4
+    client Birch
+      due 2027-01-13
+      work 12
+    job Harbor
+      work 8
+    """
+
+  with_tool(() => {
+    expect run_command("- --date 2027-01-29 --ways", input: plan) == CommandResult {
+      exit_code: 1,
+      stdout: """
+        Fri 2027-01-29 isn't safe to offer Harbor.
+        It's on time in 100.00% of futures, and you asked for 90%.
+
+        Client  Due             Allowed  Late without  Late with
+        Birch   Wed 2027-01-13      10%         0.00%      0.00%
+        Alder   Tue 2027-01-19      10%       100.00%    100.00%  already at risk
+
+        No date is safe.
+
+        Any one of these makes Fri 2027-01-29 safe:
+        - Work 4 h more each workday through Wed 2027-01-13, 12 h in all.
+        - Move Birch to Tue 2027-01-19.
+        - Move Alder to Mon 2027-01-25.
+
+        Based on 10,000 futures from Mon 2027-01-11.
+
+        """,
+    }
+  })
+}
+
+test "working more can be the only way" with scenarios {
+  plan = """
+    from 2027-01-11
+    confidence 90%
+    hours mon..fri 4
+    past 10 10
+    client Alder
+      due 2027-01-22
+      work 9
+      wait 4
+      work 6
+    client Birch
+      due 2027-01-21
+      work 2
+      wait 2
+      work 11
+    job Harbor
+      work 11
+      wait 1
+      work 9
+    """
+
+  with_tool(() => {
+    expect run_command("- --date 2027-01-18 --ways", input: plan) == CommandResult {
+      exit_code: 1,
+      stdout: """
+        Mon 2027-01-18 isn't safe to offer Harbor.
+        It's on time in 100.00% of futures, and you asked for 90%.
+
+        Client  Due             Allowed  Late without  Late with
+        Birch   Thu 2027-01-21      10%         0.00%    100.00%  PUT AT RISK
+        Alder   Fri 2027-01-22      10%       100.00%    100.00%  already at risk
+
+        No date is safe.
+
+        Any one of these makes Mon 2027-01-18 safe:
+        - Work 2.25 h more each workday through Fri 2027-01-15, 11.25 h in all.
+
+        Based on 10,000 futures from Mon 2027-01-11.
+
+        """,
+    }
+  })
+}
+
+test "the extra time stops on the earliest day that works" with scenarios {
+  plan = """
+    from 2027-01-11
+    confidence 90%
+    hours mon..fri 4
+    past 10 10
+    client Alder
+      due 2027-01-22
+      work 10
+      wait 4
+      work 8
+    job Harbor
+      work 12
+      wait 3
+      work 11
+    """
+
+  with_tool(() => {
+    expect run_command("- --date 2027-01-20 --ways", input: plan) == CommandResult {
+      exit_code: 1,
+      stdout: """
+        Wed 2027-01-20 isn't safe to offer Harbor.
+        It's on time in 100.00% of futures, and you asked for 90%.
+
+        Client  Due             Allowed  Late without  Late with
+        Alder   Fri 2027-01-22      10%         0.00%    100.00%  PUT AT RISK
+
+        The earliest safe date is Wed 2027-01-27.
+
+        Any one of these makes Wed 2027-01-20 safe:
+        - Work 0.5 h more each workday through Thu 2027-01-14, 2 h in all.
+        - Cut the job to 83%, which is 10 + 9.25 h.
+        - Move Alder to Tue 2027-01-26.
+
+        Based on 10,000 futures from Mon 2027-01-11.
+
+        """,
+    }
+  })
+}
+
 // The lines that --ways lists for a plan that begins with `exact`.
 fn ways_for(rest: Str, date: Str) -> List<Text> {
   run = run_exact(rest, "--date {date} --ways")
