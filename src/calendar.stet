@@ -221,6 +221,11 @@ pub fn Calendar.new(availability: Availability, first: Date, day_count: DayCount
 
 // Works out the rest of a calendar from its workdays.
 fn Calendar.of(first: Date, take workdays: List<Workday>, take positions: List<u16>) -> Calendar {
+  proved require 1 <= positions.size <= max_days and is_in_order(workdays)
+  proved require every workday in workdays { workday.day < positions.size and workday.quarters > 0 }
+  proved require every day, position in positions { splits(workdays, position, day) }
+  claim result.first == first and result.day_count == positions.size and result.workdays == workdays
+
   var totals = List.filled(workdays.size + 1, u32(0)), longest_day: DailyQuarters = 0
   var low_bytes = List.filled(workdays.size + low_bytes_padding, u8(0))
   for i, workday in workdays {
@@ -240,6 +245,15 @@ fn Calendar.of(first: Date, take workdays: List<Workday>, take positions: List<u
 
 // Adds quarter hours to each workday up to and including `through`, but takes none past 24 hours.
 pub fn Calendar.with_extra(self, extra: Size, through: Day) -> Calendar {
+  claim result.first == @first and result.day_count == @day_count
+
+  // The workdays are the same dates, so a day off stays one.
+  claim result.workdays.size == @workdays.size and every at, was in @workdays {
+    result.workdays[at].day == was.day
+      and result.workdays[at].quarters
+        == if was.day <= through { min(was.quarters + extra, 24 * 4) } else { was.quarters }
+  }
+
   var workdays = @workdays
   for edit workday in workdays[..@position_from(through + 1)] {
     workday.quarters = DailyQuarters(min(workday.quarters + extra, whole_day))

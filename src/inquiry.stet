@@ -11,9 +11,9 @@ import ./answer { Answer, Question, is_true_between }
 import ./counting { Order, Simulator }
 import ./evidence { Evidence, Verdict }
 import ./forecast { Trials }
-import ./plan { Plan }
+import ./plan { Plan, a_day_is_in_its_place, days_have_their_place }
 import ./units { Day, certain }
-import ./world { World }
+import ./world { World, as_late_as_without }
 
 // Answers a question from the first `trials` futures.
 pub fn run(world: World, trials: Trials, question: Question) -> Answer {
@@ -38,17 +38,37 @@ pub fn run(world: World, trials: Trials, question: Question) -> Answer {
 // The verdict on one date, with no figures and no other dates. It only counts that date's place.
 pub fn is_safe(world: World, trials: Trials, due: Day) -> Bool {
   require due < world.plan.calendar.day_count
+  claim result == world.is_safe(due, trials)
 
   plan = world.plan
   place = advice.place_for(plan, due)
   tally = Simulator.new(world).count(0, trials, [in_full(plan, place)])
   (baseline, outcome) = (tally.baseline, tally.outcomes[0])
+  spec futures = range_list(0, trials)
+  proof days_have_their_place(plan, place)
+  prove outcome.counts(world, in_full(plan, place), futures)
   for i, commitment in plan.commitments {
+    invariant every earlier in 0..i {
+      world.late_with(earlier, due, trials) * 10_000
+        <= plan.commitments[earlier].allowed_risk * world.how_often(:won(earlier), futures)
+    }
+
     late = if i < place { baseline.late[i] } else { outcome.late[i - place] }
+    prove late == world.late_with(i, due, trials) by {
+      if i < place { as_late_as_without(world, place, i, futures) }
+    }
+
     if advice.is_over_risk(late, baseline.doubts.won[i], commitment.allowed_risk) { return false }
   }
 
-  on_time = outcome.done_on.first_items(due - plan.days_of(place).first + 1).sum()
+  days = due - plan.days_of(place).first + 1
+  on_time = outcome.done_on.first_items(days).sum()
+  proof counting.running_total_is_sum(outcome.done_on, days)
+  proof a_day_is_in_its_place(plan, due)
+  prove counting.counts_days(outcome.done_on, world, place, futures)
+  prove counting.running_total(outcome.done_on, days)
+    == world.how_often(:done_by(place, due), futures)
+  prove on_time == world.on_time(due, trials)
   on_time * certain >= trials * plan.confidence
 }
 

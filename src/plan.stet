@@ -17,6 +17,12 @@ pub data Job {
 
 // Each round becomes that share of its estimate, rounded up to a quarter hour.
 pub fn Job.cut_to(self, percent: Percent) -> Job {
+  claim result == Job { ..self, rounds: result.rounds } and result.rounds.size == @rounds.size
+  claim every i, was in @rounds {
+    cut = result.rounds[i]
+    cut.wait == was.wait and (cut.estimate - 1) * 100 < was.estimate * percent <= cut.estimate * 100
+  }
+
   rounds = @rounds.map(round => {
     Round { ..round, estimate: Quarters((Int(round.estimate) * percent).ceil_div(100)) }
   })
@@ -54,6 +60,17 @@ pub data Plan {
 
 // The commitment takes the place that it would have if the file gave it this deadline.
 pub fn Plan.with_deadline(self, i: Size, due: Day) -> Plan {
+  require i < @commitments.size
+  claim identical(result, Plan { ..self, commitments: result.commitments })
+
+  // No other deadline changes, and no job or allowed risk does.
+  spec moved = Commitment { ..@commitments[i], due }
+  claim is_permutation(result.commitments, @commitments[..i] + [moved] + @commitments[i + 1..])
+  claim every at in 1..result.commitments.size {
+    (ahead, behind) = (result.commitments[at - 1], result.commitments[at])
+    ahead.due < behind.due or ahead.due == behind.due and ahead.file_order <= behind.file_order
+  }
+
   var commitments = @commitments
   commitments[i].due = due
   sort_by_deadline(edit commitments)
@@ -61,6 +78,10 @@ pub fn Plan.with_deadline(self, i: Size, due: Day) -> Plan {
 }
 
 pub fn Plan.without(self, i: Size) -> Plan {
+  require i < @commitments.size
+  claim identical(result, Plan { ..self, commitments: result.commitments })
+  claim result.commitments == @commitments[..i] + @commitments[i + 1..]
+
   var commitments = @commitments
   _ = commitments.remove(i)
   Plan { ..self, commitments }
@@ -106,4 +127,20 @@ pub proof fn days_have_their_place(plan: Plan, place: Size) {
     prove behind.count(commitment => commitment.due <= day) == 0
     prove plan.commitments == ahead + behind
   }
+}
+
+// And each day is one of its own place's days.
+pub proof fn a_day_is_in_its_place(plan: Plan, day: Day) {
+  require day < plan.calendar.day_count
+
+  spec days = plan.days_of(plan.ahead_of(day))
+  claim days.first <= day < days.end
+
+  prove every later in 0..plan.commitments.size {
+    every i in 0..later { plan.commitments[i].due <= plan.commitments[later].due }
+  }
+
+  place = plan.commitments.find_where(commitment => commitment.due > day) else plan.commitments.size
+  days_have_their_place(plan, place)
+  prove plan.days_of(place).first <= day < plan.days_of(place).end
 }

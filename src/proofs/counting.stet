@@ -110,3 +110,9 @@ proof fn any_order_will_do(
     world.how_often(event, seen + shuffled) == world.how_often(event, seen + futures)
   }
 }
+
+pub proof fn running_total_is_sum(counts: [Size], size: Size) {
+  claim running_total(counts, size) == counts.first_items(size).sum()
+
+  if size > 0 { running_total_is_sum(counts, size - 1) }
+}
