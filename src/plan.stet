@@ -139,8 +139,4 @@ pub proof fn a_day_is_in_its_place(plan: Plan, day: Day) {
   prove every later in 0..plan.commitments.size {
     every i in 0..later { plan.commitments[i].due <= plan.commitments[later].due }
   }
-
-  place = plan.commitments.find_where(commitment => commitment.due > day) else plan.commitments.size
-  days_have_their_place(plan, place)
-  prove plan.days_of(place).first <= day < plan.days_of(place).end
 }

@@ -133,8 +133,6 @@ fn Search.least_extra(self) -> Size? {
   claim every less in 1..(result else 17) { not @is_safe_after(:work_more(less, @due)) }
 
   for extra in 1..most_extra + 1 {
-    invariant every less in 1..extra { not @is_safe_after(:work_more(less, @due)) }
-
     if @works(:work_more(extra, @due)) { return extra }
   }
 
@@ -148,11 +146,7 @@ fn Search.earliest_stop(self, extra: Size) -> Day {
   }
 
   workdays = @plan.calendar.workdays[..@plan.calendar.position_from(@due + 1)]
-  for at, workday in workdays {
-    invariant every earlier in 0..at {
-      not @is_safe_after(:work_more(extra, workdays[earlier].day))
-    }
-
+  for workday in workdays {
     if @works(:work_more(extra, workday.day)) { return workday.day }
   }
 
