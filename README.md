@@ -5,8 +5,9 @@
 A date is *safe* if the new job meets it with your chosen confidence, and every existing deadline stays within its allowed risk.
 
     stet build -o tmp/canitake
-    tmp/canitake examples/spring.plan                      # find a date
-    tmp/canitake examples/spring.plan --date 2027-02-12    # judge the date that the client wants
+    tmp/canitake examples/spring.plan                             # find a date
+    tmp/canitake examples/spring.plan --date 2027-02-12           # judge the date that the client wants
+    tmp/canitake examples/spring.plan --date 2027-02-12 --ways    # and what would make it safe
 
 [The first answer](examples/spring.out) begins:
 
@@ -47,6 +48,26 @@ A range of dates opens weekend days only if it has no usual workday. So if you w
 
 A job has as many `work` lines as it needs, each with an optional `wait` before it. Begin with a `wait` if the client has a draft now.
 
+## What would make the client's date safe
+
+`--ways` needs a `--date`, and changes nothing if that date is safe. Otherwise the report gains a paragraph, and still exits with 1:
+
+    Any one of these makes Fri 2027-02-12 safe:
+    - Work 0.5 h more each workday through Fri 2027-02-12, 12.5 h in all.
+    - Cut the job to 79%, which is 28.5 + 8 h.
+    - Move Cedar Foods to Mon 2027-03-15.
+
+Each line is one change, made alone to your plan. Write it in, and the date is safe with the same trials and seed. A *workday* is a date on which your plan has free hours. These are tried, and if none works the paragraph says so:
+
+1. **Work more.** The least extra time, from 0.25 to 4 hours, that works on every workday from the plan's first day through the client's date, and then the earliest workday after which that much can stop. No day goes past 24 hours, and "in all" counts only what's really added.
+2. **Cut the job.** The largest whole percentage that works, from 99% down to 25%. Each `work` line becomes that share, rounded up to a quarter hour. The waits and the start stay.
+3. **Move a deadline.** For each client and proposal, the earliest later workday that works, at most 30 calendar days later and within the plan's century. It keeps its allowed risk.
+4. **Withdraw a proposal.** Each one whose removal works, unless its chance is 100%.
+
+Changes aren't tried together. A bigger change than the one listed may fail, since a draft that's finished early can bring its next round back at a worse time. And the smallest that works has little to spare, so with another seed it may fall short.
+
+Every change is judged on all the futures. The busy year takes 0.5 s at 10,000 of them and 30 s at a million, and 600 weekly deadlines take 20 s. Each workday up to the client's date may be tried as the one to stop on, so a date that's a century away can take several minutes.
+
 ## Limits of the answer
 
 - A proposal's risk is counted among the futures in which it's won, however few. At a chance of 1% that's about 100, so the figure can be off by 6 points and the seed can decide whether a date is safe, unless you raise `--trials`.
@@ -67,13 +88,18 @@ On four cores with AVX-512, the example takes 2 ms. [A busy year](examples/year.
 
 ## What's proved, and what's tested
 
-The proofs start from a plan that has been read, and end at the dates and counts that are handed to the report (src/answer.stet). They hold for any plan, seed and number of trials, in any run that finishes. They compare the program with a short rule that takes no shortcuts: src/schedule.stet says how one job is booked, and src/world.stet what happens in one future. Read those two, and the claims on `run` in src/inquiry.stet. src/slack.stet and src/proofs/ only give the reasons.
+The proofs start from a plan that has been read, and end at the dates, counts and ways that are handed to the report (src/answer.stet, src/ways.stet). They hold for any plan, seed and number of trials, in any run that finishes. They compare the program with a short rule that takes no shortcuts: src/schedule.stet says how one job is booked, and src/world.stet what happens in one future. Read those two, and the claims on `run` in src/inquiry.stet. src/slack.stet and src/proofs/ only give the reasons.
 
 Proved of the answer:
 - The date to offer meets your confidence and keeps every existing deadline within its allowed risk in the trials. No earlier date does both, and there's no offer only if no date in the calendar does. So a client who allows no risk is late in none of the trials.
 - The other dates are right too: the first that the job could meet whatever it did to the others, the first unsafe one after the offer, and the verdict on a `--date`.
 - Every count behind a printed figure is the one that living through each future in full would give. The quick bound never clears a late job, and a count that was cut short is never better than the true one.
 - The counts with the job and without it are over the same futures, each taken once, however they're staged, screened, sorted or shared among cores. A future's draws don't depend on its batch, its lane or the new job's place.
+
+Proved of `--ways`, whose claims are in src/ways.stet:
+- After any change that's listed, the date is safe by the same rule, with the same trials and seed.
+- Within the limits above, no way is missed, and each is the least, largest or earliest of its kind that works.
+- Extra time goes on just the workdays up to its last one, and takes none past 24 hours. A cut rounds each `work` line up, and keeps the waits and the start. A move or a withdrawal leaves the other commitments as they were, and a moved deadline takes its place by date, and then by the order that was read from the file.
 
 Proved of each schedule, and of both ways in which the vector code books one:
 - Work comes in whole quarter hours, and all the jobs together never take more than a workday has. A job that's done has had exactly its work, and no round had any before its start or its feedback.
@@ -87,9 +113,12 @@ Proved of the report:
 
 Checked on every run, which would stop with a panic:
 - That the plan's deadlines are in order and in the calendar, and that the counts which the program asks itself for are well formed.
+- That no change tried by `--ways` makes a round too large, and that extra time which works has a workday to stop on.
 
 Only tested:
 - Reading the plan and the options, and so that the proofs are about the plan that you wrote. That includes the file's order among deadlines that tie.
+- That writing a listed way into the plan's text gives the plan that was tried. The ways are compared with a search that edits the text and reads it again (src/ways.tests).
+- The order and the wording of the ways, their total of hours, and that they're only looked for with `--ways` and an unsafe date.
 - The rest of the printing: that each figure is in its column and goes through the right rounding, the marks beside the clients, how dates are spelled, and the exit codes.
 - That the draws have the right odds and are independent, and that changing one job leaves another's draws alone.
 - That a run finishes without a panic. Generated plans go to the limits of a byte, a lane and the century.
