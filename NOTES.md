@@ -29,6 +29,5 @@ None.
 - A proposal that's won in no future is shown as "never won", and holds up no date.
 - A comment is a line that begins with `#`, or the rest of a line after a `#` that stands alone.
 - Two limits come from the 16-bit lanes, and a plan that passes one is refused: deadlines and starts are within a century of `from`, and no `work` line can overrun to more than 16,383.75 hours.
-- `--ways` finds the amount of extra time first, and the day to stop second. So it gives the least for each day, which may not be the least in all.
-- Extra time goes only on dates that already have hours. A deadline only moves to such a date, and its job's `start` stays.
+- The extra time that `--ways` gives is the least for each day, which may not be the least in all.
 - A way has to make the date safe for everyone. So a client who's over its risk without the job has to be rescued by the same change.

@@ -12,7 +12,7 @@ const most_extra = 4 * 4  // This is in quarter hours a day.
 const least_percent = 25
 const longest_move = 30  // This is in calendar days.
 
-// A commitment is known by its position in the plan as it was written.
+// A commitment is known by its position in the report's table, before any change.
 pub type Way =
   | work_more(extra: Size, through: Day)
   | cut_job(percent: Percent)
