@@ -7,19 +7,21 @@ None.
 1. I'm never counted on for more hours than I have free on a day, or for any on a day off, and work comes in whole quarter hours.
 2. In every future I work on the earliest deadline that isn't waiting for feedback.
 3. A date that I'm told to offer keeps every existing deadline within its allowed risk in the trials.
-4. A date that I'm told to offer meets my confidence, and no earlier date would have been safe. If there's a safe date, I'm told one.
+4. A date that I'm told to offer meets my confidence, and no earlier workday would have been safe. If there's a safe date, I'm told one.
 5. The figures with and without the job come from the same futures, so any difference is the job's doing.
 6. Rounding never makes a risk look smaller, or a date look surer, than the trials found.
 7. A report is the one that counting every future in full would give, however much work was skipped.
 8. If I write any change that `--ways` lists into my plan, and ask about the same date with the same trials and seed, I'm told that it's safe.
 9. Within the limits of `--ways`, no way is missed, and no smaller change of its kind would have done, even where a bigger one fails.
 10. `--ways` only adds its paragraph, and only for a date that isn't safe. A run without it does none of its work.
+11. I'm told to offer a day off only when no workday is safe, and then it's the earliest safe date. So an offer moves past a workday that would break rule 3 or 4, and no further than it has to.
+12. Where the earliest safe date is a workday, or there's none, moving offers adds nothing to the report or to its time.
 
 ## Other rules
 - The `from` day counts in full. The clock is never read, so the same plan and seed always give the same answer.
 - Work that's finished on its due date is on time. A late job keeps its place until it's done.
 - When deadlines tie, existing ones go before the new job, and among themselves in the order of the file. That goes for a deadline that `--ways` moves, too.
-- The suggested date can be a day off. That happens when it has to be as late as a client's deadline which is on one.
+- The warning that a later date isn't always safe names the first unsafe date after the offer. So it leaves out any that the offer has moved past.
 - `wait 3` after work that ends on a Monday lets the next round begin on Thursday. A first `wait` counts from the job's start.
 - `off` beats any `hours` line, and hours for a date beat those for a weekday. Otherwise the later line wins.
 - A date or a range that falls wholly on weekdays with no hours opens all its days. Any other range adds nothing to such a weekday, though it can cut what an earlier line gave it.
