@@ -61,6 +61,28 @@ pub fn first_safe_day(plan: Plan, forecast: Forecast) -> Day? {
   none
 }
 
+// The next workday after a safe day off needn't be safe itself, so each is tried.
+pub fn first_safe_workday(plan: Plan, forecast: Forecast, from: Day) -> Day? {
+  require fits(forecast, plan)
+
+  claim if result is some(day) {
+    from <= day and plan.calendar.is_workday(day) and would_do(plan, forecast, day)
+  }
+
+  // No workday before it would do, and there's none only if no workday would.
+  claim every workday in plan.calendar.workdays {
+    if from <= workday.day < day_or_end(plan, result) { not would_do(plan, forecast, workday.day) }
+  }
+
+  all_alike_from = days_to_try(plan, forecast)
+  for workday in plan.calendar.workdays[plan.calendar.position_from(from)..] {
+    if is_safe(plan, forecast, workday.day) { return workday.day }
+    if workday.day >= all_alike_from { break }
+  }
+
+  none
+}
+
 // The first date that the job could meet, whatever that did to the others.
 pub fn first_confident_day(plan: Plan, forecast: Forecast) -> Day? {
   claim if result is some(day) {

@@ -5,6 +5,7 @@ import ./counting { Simulator }
 import ./forecast { Trials }
 import ./inquiry
 import ./model
+import ./plain
 import ./plan { Commitment, Job, PastJob, Round }
 import ./samples
 import ./world { World }
@@ -57,6 +58,23 @@ test "no date is safe if a client is over its risk already, or if the job never 
   expect suggestion(exact_plan([client(11, due: 9)], 1)) is none
   expect suggestion(exact_plan([], 30)) == 29
   expect suggestion(exact_plan([], 31)) is none
+}
+
+// Day 0 is a Monday. With the weekends off, the job fits on day 0, and so on any day that doesn't
+// put it behind the client.
+fn safe_workday_from(day: Day, client_hours: u16, due: Day) -> Day? {
+  daily = exact_plan([client(client_hours, due, allowed_risk: certain)], 1)
+  weekdays = Availability { weekly: [4, 4, 4, 4, 4, 0, 0] }
+  plan = Plan { ..daily, calendar: Calendar.new(weekdays, daily.calendar.first, 30) }
+  first_safe_workday(plan, plain.run(plan, 1, 1), day)
+}
+
+test "the first safe workday skips days off, and workdays that aren't safe" {
+  expect safe_workday_from(4, client_hours: 1, due: 0) == 4
+  expect safe_workday_from(5, client_hours: 1, due: 0) == 7
+  expect safe_workday_from(5, client_hours: 7, due: 7) == 9
+  expect safe_workday_from(5, client_hours: 21, due: 7) == 29
+  expect safe_workday_from(5, client_hours: 22, due: 7) is none
 }
 
 test is_over_risk {

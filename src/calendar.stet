@@ -290,6 +290,11 @@ pub fn Calendar.day_of(self, date: Date) -> Day? {
   if 0 <= day < @day_count { Day(day) } else { none }
 }
 
+// Whether the plan has free hours on this day.
+pub spec fn Calendar.is_workday(self, day: Int) -> Bool {
+  any workday in @workdays { workday.day == day }
+}
+
 // The position in `workdays` of the first one that's on or after `day`.
 pub fn Calendar.position_from(self, day: Day) -> Size {
   claim result == @position(day)

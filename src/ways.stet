@@ -46,9 +46,7 @@ spec fn Search.is_safe_after(self, way: Way) -> Bool {
   false
 }
 
-spec fn Search.is_workday(self, day: Int) -> Bool {
-  any workday in @plan.calendar.workdays { workday.day == day }
-}
+spec fn Search.is_workday(self, day: Int) -> Bool { @plan.calendar.is_workday(day) }
 
 // Whether a change works, is within the limits, and is the smallest of its kind that does.
 spec fn Search.should_list(self, way: Way) -> Bool {
