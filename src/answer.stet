@@ -2,6 +2,7 @@
 part proofs/answer
 
 import ./advice { fits, is_sure_enough, would_do }
+import ./calendar { Calendar }
 import ./forecast { Forecast, Trials }
 import ./plan { Plan }
 import ./units { Day }
@@ -14,8 +15,9 @@ pub type Question = suggest | judge(Day)
 pub data Figures { day: Day, on_time: Size, late: List<Size> }
 
 pub data Suggestion {
-  safe: Figures?,       // The earliest safe date.
-  next_unsafe: Day?,    // The first date after it that isn't safe.
+  first_safe: Day?,
+  offer: Figures?,      // The earliest safe workday, or `first_safe` if no workday is safe.
+  next_unsafe: Day?,    // The first date after the offer that isn't safe.
   confident: Figures?,  // The first date that the job could meet, whatever that did to the others.
 }
 
@@ -38,16 +40,20 @@ pub fn Answer.of(plan: Plan, forecast: Forecast, question: Question) -> Answer {
 
   first_safe = advice.first_safe_day(plan, forecast)
   finding: Finding = match question {
-    :suggest => :suggestion(Suggestion {
-      safe: first_safe.map(day => figures(plan, forecast, day)),
-      next_unsafe: if first_safe is some(day) {
-        advice.next_unsafe_day(plan, forecast, day)
-      } else {
-        none
-      },
-      confident: advice.first_confident_day(plan, forecast)
-        .map(day => figures(plan, forecast, day)),
-    })
+    :suggest => {
+      offer = first_safe.map(day => advice.first_safe_workday(plan, forecast, day) else day)
+      :suggestion(Suggestion {
+        first_safe,
+        offer: offer.map(day => figures(plan, forecast, day)),
+        next_unsafe: if offer is some(day) {
+          advice.next_unsafe_day(plan, forecast, day)
+        } else {
+          none
+        },
+        confident: advice.first_confident_day(plan, forecast)
+          .map(day => figures(plan, forecast, day)),
+      })
+    }
     :judge(due) => :judgment(Judgment {
       asked: figures(plan, forecast, due),
       is_safe: advice.is_safe(plan, forecast, due),
@@ -66,9 +72,14 @@ pub fn Answer.of(plan: Plan, forecast: Forecast, question: Question) -> Answer {
 // The earliest safe date, which both reports give.
 pub fn Answer.first_safe(self) -> Day? {
   match @finding {
-    :suggestion(found) => found.safe?.day
+    :suggestion(found) => found.first_safe
     :judgment(found) => found.first_safe
   }
+}
+
+// The date that he's told to offer. There's none when he asks about a date of his own.
+pub spec fn Answer.offer(self) -> Day? {
+  if @finding is :suggestion(found) { found.offer?.day } else { none }
 }
 
 fn figures(plan: Plan, forecast: Forecast, day: Day) -> Figures {
@@ -97,7 +108,7 @@ pub spec fn Answer.is_true(self, world: World, question: Question) -> Bool {
       @won[i] == world.how_often(:won(i), futures)
         and @late_without[i] == world.how_often(:late(count, i), futures)
     })
-    and @has_dates(question, is_safe, is_sure)
+    and @has_dates(question, world.plan.calendar, is_safe, is_sure)
     and every each in @figures() { each.are_true(world, @trials) }
 }
 
@@ -117,22 +128,41 @@ pub spec fn Answer.is_from(self, plan: Plan, forecast: Forecast, question: Quest
   @trials == forecast.trials
     and @won == forecast.won
     and @late_without == forecast.late_without
-    and @has_dates(question, is_safe, is_sure)
+    and @has_dates(question, plan.calendar, is_safe, is_sure)
     and every each in @figures() { each.are_from(plan, forecast) }
 }
 
 // Whether the dates are the right ones, given which days are safe and which meet the confidence.
-pub spec fn Answer.has_dates(self, question: Question, is_safe: [Bool], is_sure: [Bool]) -> Bool {
+pub spec fn Answer.has_dates(
+  self,
+  question: Question,
+  calendar: Calendar,
+  is_safe: [Bool],
+  is_sure: [Bool],
+) -> Bool {
   is_first(@first_safe(), is_safe, true, 0) and match @finding {
     :suggestion(found) => question is :suggest
       and is_first(found.confident?.day, is_sure, true, 0)
-      and if found.safe is some(safe) {
-        is_first(found.next_unsafe, is_safe, false, safe.day)
+      and if found.offer is some(offer) {
+        is_offer(offer.day, calendar, is_safe)
+          and is_first(found.next_unsafe, is_safe, false, offer.day)
       } else {
-        found.next_unsafe is none
+        found.first_safe is none and found.next_unsafe is none
       }
     :judgment(found) =>
       question == :judge(found.asked.day) and is_safe.get(found.asked.day) == found.is_safe
+  }
+}
+
+// Whether `day` is the first safe workday, or else the first safe day when no workday is safe.
+pub spec fn is_offer(day: Day, calendar: Calendar, is_safe: [Bool]) -> Bool {
+  if calendar.is_workday(day) {
+    is_safe.get(day) == true and every earlier in calendar.workdays {
+      if earlier.day < day { is_safe.get(earlier.day) == false }
+    }
+  } else {
+    is_first(day, is_safe, true, 0)
+      and every workday in calendar.workdays { is_safe.get(workday.day) == false }
   }
 }
 
@@ -149,7 +179,7 @@ pub spec fn is_first(day: Day?, marks: [Bool], wanted: Bool, from: Size) -> Bool
 
 pub spec fn Answer.figures(self) -> [Figures] {
   match @finding {
-    :suggestion(found) => (if found.safe is some(safe) { [safe] } else { [] })
+    :suggestion(found) => (if found.offer is some(offer) { [offer] } else { [] })
       + if found.confident is some(confident) { [confident] } else { [] }
     :judgment(found) => [found.asked]
   }

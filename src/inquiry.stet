@@ -21,6 +21,11 @@ pub fn run(world: World, trials: Trials, question: Question) -> Answer {
   claim result.trials == trials and result.is_true(world, question)
 
   // The date to offer keeps every existing deadline within its risk, and meets the confidence.
+  claim if result.offer() is some(day) {
+    world.keeps_promises(day, trials) and world.meets_confidence(day, trials)
+  }
+
+  // So does the earliest safe date.
   claim if result.first_safe() is some(day) {
     world.keeps_promises(day, trials) and world.meets_confidence(day, trials)
   }
@@ -28,6 +33,22 @@ pub fn run(world: World, trials: Trials, question: Question) -> Answer {
   // No earlier date is safe, and there's no offer only if no date in the calendar is.
   claim every day in 0..advice.day_or_end(world.plan, result.first_safe()) {
     not world.is_safe(day, trials)
+  }
+
+  claim if question is :suggest { (result.offer() is none) == (result.first_safe() is none) }
+
+  // If any workday is safe, he's never told to offer a day off, or a later date than that one.
+  claim if result.offer() is some(day) {
+    every workday in world.plan.calendar.workdays {
+      if world.is_safe(workday.day, trials) {
+        world.plan.calendar.is_workday(day) and day <= workday.day
+      }
+    }
+  }
+
+  // An offer only ever moves to a workday.
+  claim if result.offer() is some(day) {
+    result.first_safe() == day or world.plan.calendar.is_workday(day)
   }
 
   simulator = Simulator.new(world)
@@ -131,6 +152,13 @@ fn open_places(plan: Plan) -> List<Size> {
     .filter(place => plan.is_open(place))
 }
 
+// A job is only ever finished on a workday. So if a place has workdays and is safe on its last day,
+// one of them is safe too.
+fn has_workday(plan: Plan, place: Size) -> Bool {
+  days = plan.days_of(place)
+  plan.calendar.position_from(days.first) < plan.calendar.position_from(days.end)
+}
+
 fn in_full(plan: Plan, place: Size) -> Order { Order { place, end: plan.commitments.size } }
 
 fn job_alone(place: Size) -> Order { Order { place, end: place } }
@@ -153,7 +181,11 @@ fn orders_for(plan: Plan, evidence: Evidence, question: Question) -> List<Order>
     }
 
     if step.order is some(order) { orders.push(order) }
-    goal = if question is :judge(_) and step.goal == :next_unsafe { none } else { step.goal }
+    is_safe_found = goal != :next_unsafe and step.goal == :next_unsafe
+    if is_safe_found and question is :judge(_) { break }
+
+    // If the safe place is all days off, the search goes on for one that has a workday.
+    goal = if is_safe_found and not has_workday(plan, place) { :first_safe } else { step.goal }
   }
 
   if question is :judge(due) {

@@ -12,8 +12,8 @@ import ./report
 import ./ways { Search }
 import ./world { World }
 
-// Finds the earliest delivery date that's safe to offer for a new job. Exits with 0 if there is
-// one, and with 1 if there isn't.
+// Finds the earliest delivery date that's safe to offer for a new job, on a workday if it can.
+// Exits with 0 if there is one, and with 1 if there isn't.
 data Options {
   plan: cli.FileOrDash,
   date: Date?,                       // judge this delivery date instead

@@ -147,6 +147,218 @@ test "it warns if rounding the date up could be unsafe" with scenarios {
   })
 }
 
+// Harbor has to go behind Alder, so the earliest safe date is Alder's deadline.
+fn run_behind_alder(hours: Str, due: Str, options: Str = "") -> CommandResult {
+  jobs = "client Alder\ndue {due}\nwork 4\nwait 4\nwork 4\njob Harbor\nwork 4\n"
+  run_command("- {options}", input: "from 2027-01-11\nconfidence 90%\n{hours}\npast 10 10\n{jobs}")
+}
+
+test "an offer moves from a Sunday to the Monday" with scenarios {
+  with_tool(() => {
+    expect run_behind_alder("hours mon..fri 4", "2027-01-17") == CommandResult {
+      stdout: """
+        Offer Harbor delivery on Mon 2027-01-18.
+        It's on time in 100.00% of futures, and you asked for 90%.
+
+        Client  Due             Allowed  Late without  Late with
+        Alder   Sun 2027-01-17      10%         0.00%      0.00%
+
+        The earliest safe date is Sun 2027-01-17, but you don't work that day.
+
+        You could deliver on Mon 2027-01-11, but not keep your other promises.
+        It's on time in 100.00% of futures, and you asked for 90%.
+
+        Client  Due             Allowed  Late without  Late with
+        Alder   Sun 2027-01-17      10%         0.00%    100.00%  PUT AT RISK
+
+        Based on 10,000 futures from Mon 2027-01-11.
+
+        """,
+    }
+  })
+}
+
+test "an offer skips a holiday, and a date with no hours" with scenarios {
+  hours = "hours mon..fri 4\noff 2027-01-18..2027-01-22\nhours 2027-01-25 0"
+  with_tool(() => {
+    expect run_behind_alder(hours, "2027-01-20") == CommandResult {
+      stdout: """
+        Offer Harbor delivery on Tue 2027-01-26.
+        It's on time in 100.00% of futures, and you asked for 90%.
+
+        Client  Due             Allowed  Late without  Late with
+        Alder   Wed 2027-01-20      10%         0.00%      0.00%
+
+        The earliest safe date is Wed 2027-01-20, but you don't work that day.
+
+        You could deliver on Mon 2027-01-11, but not keep your other promises.
+        It's on time in 100.00% of futures, and you asked for 90%.
+
+        Client  Due             Allowed  Late without  Late with
+        Alder   Wed 2027-01-20      10%         0.00%    100.00%  PUT AT RISK
+
+        Based on 10,000 futures from Mon 2027-01-11.
+
+        """,
+    }
+  })
+}
+
+test "an offer can move to a Saturday that's been opened" with scenarios {
+  hours = "hours mon..fri 4\nhours 2027-01-23 2\noff 2027-01-18..2027-01-22"
+  with_tool(() => {
+    expect run_behind_alder(hours, "2027-01-20") == CommandResult {
+      stdout: """
+        Offer Harbor delivery on Sat 2027-01-23.
+        It's on time in 100.00% of futures, and you asked for 90%.
+
+        Client  Due             Allowed  Late without  Late with
+        Alder   Wed 2027-01-20      10%         0.00%      0.00%
+
+        The earliest safe date is Wed 2027-01-20, but you don't work that day.
+
+        You could deliver on Mon 2027-01-11, but not keep your other promises.
+        It's on time in 100.00% of futures, and you asked for 90%.
+
+        Client  Due             Allowed  Late without  Late with
+        Alder   Wed 2027-01-20      10%         0.00%    100.00%  PUT AT RISK
+
+        Based on 10,000 futures from Mon 2027-01-11.
+
+        """,
+    }
+  })
+}
+
+test "the figures are those of the date that an offer has moved to" with scenarios {
+  plan = spring_plan.utf8_lossy().replace("due 2027-03-12", "due 2027-03-13")
+  with_tool(() => {
+    expect run_command("-", input: plan) == CommandResult {
+      stdout: """
+        Offer Harbor Museum delivery on Mon 2027-03-15.
+        It's on time in 94.96% of futures, and you asked for 90%.
+
+        Client                Due             Allowed  Late without  Late with
+        Alder Dental          Fri 2027-01-22      10%         0.00%      0.00%
+        Birch Legal           Fri 2027-02-05       2%         0.00%      0.00%
+        Cedar Foods           Fri 2027-02-26      10%         0.00%      0.00%
+        Dune Travel           Sat 2027-03-13       5%         0.00%      0.00%
+        Grove Hotel (if won)  Fri 2027-04-02      10%         0.00%      0.00%
+        Elm School            Fri 2027-04-09      20%         0.00%      0.00%
+        Heath Books (if won)  Fri 2027-04-23      10%         0.00%      0.00%
+        Fern Clinic           Fri 2027-04-30      10%         0.00%      0.06%
+        Ivy Bank (if won)     Fri 2027-05-21      10%         0.00%      0.00%
+
+        The earliest safe date is Sat 2027-03-13, but you don't work that day.
+
+        You could deliver on Wed 2027-02-03, but not keep your other promises.
+        It's on time in 99.81% of futures, and you asked for 90%.
+
+        Client                Due             Allowed  Late without  Late with
+        Alder Dental          Fri 2027-01-22      10%         0.00%      0.00%
+        Birch Legal           Fri 2027-02-05       2%         0.00%     48.28%  PUT AT RISK
+        Cedar Foods           Fri 2027-02-26      10%         0.00%     29.64%  PUT AT RISK
+        Dune Travel           Sat 2027-03-13       5%         0.00%      6.46%  PUT AT RISK
+        Grove Hotel (if won)  Fri 2027-04-02      10%         0.00%      0.00%
+        Elm School            Fri 2027-04-09      20%         0.00%      0.00%
+        Heath Books (if won)  Fri 2027-04-23      10%         0.00%      0.00%
+        Fern Clinic           Fri 2027-04-30      10%         0.00%      0.06%
+        Ivy Bank (if won)     Fri 2027-05-21      10%         0.00%      0.00%
+
+        Based on 10,000 futures from Mon 2027-01-11.
+
+        """,
+    }
+  })
+}
+
+test "an offer that's on a workday stays there" with scenarios {
+  with_tool(() => {
+    expect run_behind_alder("hours mon..fri 4", "2027-01-15") == CommandResult {
+      stdout: """
+        Offer Harbor delivery on Fri 2027-01-15.
+        It's on time in 100.00% of futures, and you asked for 90%.
+
+        Client  Due             Allowed  Late without  Late with
+        Alder   Fri 2027-01-15      10%         0.00%      0.00%
+
+        You could deliver on Mon 2027-01-11, but not keep your other promises.
+        It's on time in 100.00% of futures, and you asked for 90%.
+
+        Client  Due             Allowed  Late without  Late with
+        Alder   Fri 2027-01-15      10%         0.00%    100.00%  PUT AT RISK
+
+        Based on 10,000 futures from Mon 2027-01-11.
+
+        """,
+    }
+  })
+}
+
+test "an offer stays on a day off if there are no more workdays" with scenarios {
+  with_tool(() => {
+    expect run_behind_alder("hours 2027-01-11..2027-01-15 4", "2027-01-17") == CommandResult {
+      stdout: """
+        Offer Harbor delivery on Sun 2027-01-17.
+        It's on time in 100.00% of futures, and you asked for 90%.
+
+        Client  Due             Allowed  Late without  Late with
+        Alder   Sun 2027-01-17      10%         0.00%      0.00%
+
+        You could deliver on Mon 2027-01-11, but not keep your other promises.
+        It's on time in 100.00% of futures, and you asked for 90%.
+
+        Client  Due             Allowed  Late without  Late with
+        Alder   Sun 2027-01-17      10%         0.00%    100.00%  PUT AT RISK
+
+        Based on 10,000 futures from Mon 2027-01-11.
+
+        """,
+    }
+  })
+}
+
+test "with --date, a day off can be safe, and can be the earliest safe date" with scenarios {
+  with_tool(() => {
+    expect run_behind_alder("hours mon..fri 4", "2027-01-17", "--date 2027-01-17")
+      == CommandResult {
+        stdout: """
+          Sun 2027-01-17 is safe to offer Harbor.
+          It's on time in 100.00% of futures, and you asked for 90%.
+
+          Client  Due             Allowed  Late without  Late with
+          Alder   Sun 2027-01-17      10%         0.00%      0.00%
+
+          The earliest safe date is Sun 2027-01-17.
+
+          Based on 10,000 futures from Mon 2027-01-11.
+
+          """,
+      }
+
+    expect run_behind_alder("hours mon..fri 4", "2027-01-17", "--date 2027-01-15 --ways")
+      == CommandResult {
+        exit_code: 1,
+        stdout: """
+          Fri 2027-01-15 isn't safe to offer Harbor.
+          It's on time in 100.00% of futures, and you asked for 90%.
+
+          Client  Due             Allowed  Late without  Late with
+          Alder   Sun 2027-01-17      10%         0.00%    100.00%  PUT AT RISK
+
+          The earliest safe date is Sun 2027-01-17.
+
+          Any one of these makes Fri 2027-01-15 safe:
+          - Work 4 h more each workday through Mon 2027-01-11, 4 h in all.
+          - Move Alder to Mon 2027-01-18.
+
+          Based on 10,000 futures from Mon 2027-01-11.
+
+          """,
+      }
+  })
+}
+
 test "a name can't send control characters to the terminal" with scenarios {
   with_tool(() => {
     output = run_exact("client A\u{1b}[2J\ndue 2027-01-04\nwork 7\njob B\u{1b}[2J\nwork 1").stdout

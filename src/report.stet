@@ -13,7 +13,7 @@ pub data Report { text: Text, is_safe: Bool }
 // `ways` is none unless they were looked for.
 pub fn write(plan: Plan, answer: Answer, ways: List<Way>? = none) -> Report {
   claim result.is_safe == match answer.finding {
-    :suggestion(found) => found.safe is not none
+    :suggestion(found) => found.offer is not none
     :judgment(found) => found.is_safe
   }
 
@@ -21,19 +21,19 @@ pub fn write(plan: Plan, answer: Answer, ways: List<Way>? = none) -> Report {
   claim result.text.starts_with(opening(plan, answer.finding))
 
   (text, is_safe) = match answer.finding {
-    :suggestion(found) => (suggest(plan, answer, found), found.safe is not none)
+    :suggestion(found) => (suggest(plan, answer, found), found.offer is not none)
     :judgment(found) => (judge(plan, answer, found, ways), found.is_safe)
   }
 
   Report { text: text + footer(plan, answer), is_safe }
 }
 
-// How a report has to begin: the date that he's told to offer is the safe one, and a date that he
+// How a report has to begin: the date that he's told to offer is the answer's, and a date that he
 // asks about is called safe only if it is.
 spec fn opening(plan: Plan, finding: Finding) -> Text {
   match finding {
-    :suggestion(found) => if found.safe is some(safe) {
-      "Offer {job_name(plan)} delivery on {date_text(plan, safe.day)}.\n"
+    :suggestion(found) => if found.offer is some(offer) {
+      "Offer {job_name(plan)} delivery on {date_text(plan, offer.day)}.\n"
     } else {
       "No date is safe"
     }
@@ -45,14 +45,18 @@ spec fn opening(plan: Plan, finding: Finding) -> Text {
   }
 }
 
-// Gives the earliest safe date, and shows who would pay for an earlier one.
+// Gives the date to offer, and shows who would pay for an earlier one.
 fn suggest(plan: Plan, answer: Answer, found: Suggestion) -> Text {
   claim result.starts_with(opening(plan, :suggestion(found)))
 
   var text = ""
-  if found.safe is some(safe) {
-    text.add("Offer {job_name(plan)} delivery on {date_text(plan, safe.day)}.\n")
-    text.add(outlook(plan, answer, safe))
+  if found.offer is some(offer) {
+    text.add("Offer {job_name(plan)} delivery on {date_text(plan, offer.day)}.\n")
+    text.add(outlook(plan, answer, offer))
+    if found.first_safe is some(day) and day != offer.day {
+      text.add("\nThe earliest safe date is {date_text(plan, day)}, but you don't work that day.\n")
+    }
+
     if found.next_unsafe is some(later) {
       text.add(
         "\nA later date isn't always safe. The first that isn't is {date_text(plan, later)}.\n"
@@ -64,7 +68,7 @@ fn suggest(plan: Plan, answer: Answer, found: Suggestion) -> Text {
   }
 
   if found.confident is some(confident) {
-    if found.safe?.day != confident.day {
+    if found.first_safe != confident.day {
       date = date_text(plan, confident.day)
       text.add("\nYou could deliver on {date}, but not keep your other promises.\n")
       text.add(outlook(plan, answer, confident))

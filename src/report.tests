@@ -10,24 +10,34 @@ test "a date that's called safe has no client marked, and is the same date in bo
   plan = samples.any_plan(edit rng)
   counts = plain.run(plan, rng.between(1, 40), seed)
 
-  var first_safe: Text? = none
+  var first_safe: Text? = none, first_safe_workday: Text? = none
   for day in reverse 0..samples.day_count {
     verdict = write(plan, Answer.of(plan, counts, :judge(Day(day))))
     if verdict.is_safe {
       expect not verdict.text.lower_ascii().contains("at risk")
       first_safe = date_text(plan, Day(day))
+      if plan.calendar.workdays.any(workday => workday.day == day) {
+        first_safe_workday = first_safe
+      }
     }
   }
 
   suggestion = write(plan, Answer.of(plan, counts, :suggest))
   expect suggestion.is_safe == (first_safe is not none)
-  opening = if first_safe is some(date) {
+  opening = if (first_safe_workday else first_safe) is some(date) {
     "Offer New delivery on {date}."
   } else {
     "No date is safe"
   }
 
   expect suggestion.text.starts_with(opening)
+
+  remark = suggestion.text.lines().first_where(line => line.starts_with("The earliest safe date"))
+  if first_safe is some(date) and first_safe_workday is some(workday) and workday != date {
+    expect remark == "The earliest safe date is {date}, but you don't work that day."
+  } else {
+    expect remark is none
+  }
 }
 
 test "each figure is in its own column, and is rounded the cautious way" {
