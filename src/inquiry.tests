@@ -104,6 +104,21 @@ test "a season has the plain version's reports" (seed: u32) {
   expect_plain_reports(plan, rng.between(1, 700), seed, Day(rng.below(plan.calendar.day_count)))
 }
 
+test "with deadlines on days off, the offer is the plain version's first safe workday" (seed: u32) {
+  var rng = random.new(seed)
+  plan = samples.any_season_with_breaks(edit rng)
+  trials = rng.between(1, 700)
+  truth = plain.run(plan, trials, seed)
+  found = Answer.of(plan, counts_for(plan, trials, seed, :suggest), :suggest)
+  expect found == Answer.of(plan, truth, :suggest)
+
+  days = List.filled_by(plan.calendar.day_count, day => Day(day))
+  safe = days.filter(day => advice.is_safe(plan, truth, day))
+  workday = safe.first_where(day => plan.calendar.workdays.any(each => each.day == day))
+  :suggestion(suggestion) = found.finding else panic("that was the question")
+  expect suggestion.offer?.day == (workday else safe.first())
+}
+
 // The proofs are about runs that finish, so this is mainly a search for a panic.
 test "a plan at the limits has the plain version's reports" (seed: u32) {
   set_time_limit(120s)

@@ -318,6 +318,67 @@ test "an offer stays on a day off if there are no more workdays" with scenarios 
   })
 }
 
+// Sunday is safe, but from Monday on Logo is behind all of Big's hours.
+const sunday_then_big = """
+  client Acme
+  due 2027-01-10
+  work 6
+  wait 4
+  work 6
+  client Big
+  due 2027-01-11
+  risk 100%
+  work 60
+  job Logo
+  work 6
+
+  """
+
+test "an offer moves past workdays that aren't safe, and only warns of later ones" with scenarios {
+  with_tool(() => {
+    lines = run_exact(sunday_then_big).stdout.lines()
+    expect lines[0] == "Offer Logo delivery on Wed 2027-01-20."
+    expect lines[7] == "The earliest safe date is Sun 2027-01-10, but you don't work that day."
+    expect lines[9] == "You could deliver on Mon 2027-01-04, but not keep your other promises."
+
+    huge = "client Huge\ndue 2027-01-22\nrisk 100%\nwork 99"
+    expect run_exact("{sunday_then_big}{huge}").stdout.starts_with("""
+      Offer Logo delivery on Wed 2027-01-20.
+      It's on time in 100.00% of futures, and you asked for 90%.
+
+      Client  Due             Allowed  Late without  Late with
+      Acme    Sun 2027-01-10      10%         0.00%      0.00%
+      Big     Mon 2027-01-11     100%       100.00%    100.00%
+      Huge    Fri 2027-01-22     100%       100.00%    100.00%
+
+      The earliest safe date is Sun 2027-01-10, but you don't work that day.
+
+      A later date isn't always safe. The first that isn't is Fri 2027-01-22.
+
+      You could deliver on Mon 2027-01-04, but not keep your other promises.
+      """)
+  })
+}
+
+test "an offer stays on a day off if no workday is safe" with scenarios {
+  with_tool(() => {
+    run = run_exact("{sunday_then_big}off 2027-01-20..9999-12-31")
+    lines = run.stdout.lines()
+    expect run.exit_code == 0 and lines[0] == "Offer Logo delivery on Sun 2027-01-10."
+    expect lines[7] == "A later date isn't always safe. The first that isn't is Mon 2027-01-11."
+    expect not run.stdout.contains("you don't work")
+  })
+}
+
+test "an offer can move to the century's last day, and no further" with scenarios {
+  with_tool(() => {
+    rest = "{sunday_then_big.replace("work 60", "work 1")}off 2027-01-11..2127-01-03"
+    expect run_exact("{rest}\nhours sat..sun 1\noff 2027-01-09..2027-01-10").stdout.lines()[0]
+      == "Offer Logo delivery on Sat 2127-01-04."
+    expect run_exact("{rest}").stdout.lines()[0] == "Offer Logo delivery on Sun 2027-01-10."
+  })
+}
+
 test "with --date, a day off can be safe, and can be the earliest safe date" with scenarios {
   with_tool(() => {
     expect run_behind_alder("hours mon..fri 4", "2027-01-17", "--date 2027-01-17")

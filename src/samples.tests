@@ -96,6 +96,49 @@ pub fn any_season(edit rng: random.Rng) -> Plan {
   }
 }
 
+// A season whose deadlines often fall in a break, which may last to the end of the calendar. Its
+// first client has no days to spare but a long wait, so that deadline is often the first safe date.
+pub fn any_season_with_breaks(edit rng: random.Rng) -> Plan {
+  season = any_season(edit rng)
+  (first, days) = (season.calendar.first, season.calendar.day_count)
+  daily = season.calendar.longest_day
+  rounds: List<Round> = [
+    Round { estimate: daily },
+    Round { wait: Wait { shortest: 11, longest: 12 }, estimate: 1 },
+  ]
+  var commitments = season.commitments
+  commitments[0] = Commitment {
+    job: Job { name: "Tight", rounds },
+    due: 14,
+    allowed_risk: 1000,
+    file_order: commitments[0].file_order,
+  }
+
+  var availability = Availability { weekly: [daily; 7] }
+  for i, edit commitment in commitments {
+    // A large job that's allowed to be late makes the dates behind it unsafe for a while.
+    if i > 0 and rng.chance(0.3) {
+      commitment.job.rounds.push(Round { estimate: daily * u16(rng.between(1, 20)) })
+      commitment.allowed_risk = certain
+    }
+
+    if i == 0 or rng.chance(0.5) {
+      last = commitment.due + if rng.chance(0.05) { days } else { rng.below(15) }
+      availability.days_off.push(Span {
+        first: season.calendar.date_of(commitment.due),
+        last: first.plus_days(last) else panic("that's a date"),
+      })
+    }
+  }
+
+  Plan {
+    ..season,
+    calendar: Calendar.new(availability, first, days),
+    commitments,
+    new_job: Job { name: "New", rounds: any_rounds(edit rng, 5 * daily) },
+  }
+}
+
 fn any_span(edit rng: random.Rng, from: Date) -> Span {
   first = from.plus_days(rng.below(100)) else panic("that's a date")
   Span { first, last: first.plus_days(rng.below(12)) else panic("that's a date") }
