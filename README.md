@@ -1,6 +1,6 @@
 # Can I Take This Job
 
-`canitake` works through a consultant's next months under 10,000 futures of overruns, slow feedback and proposals won or lost. It gives the earliest delivery date that's safe to offer for a new job, and shows which clients an earlier date would put at risk.
+`canitake` works through a consultant's next months under 10,000 futures of overruns, slow feedback and proposals won or lost. It gives the earliest workday on which it's safe to offer delivery of a new job, and shows which clients an earlier date would put at risk.
 
 A date is *safe* if the new job meets it with your chosen confidence, and every existing deadline stays within its allowed risk.
 
@@ -48,6 +48,18 @@ A range of dates opens weekend days only if it has no usual workday. So if you w
 
 A job has as many `work` lines as it needs, each with an optional `wait` before it. Begin with a `wait` if the client has a draft now.
 
+## Days off
+
+A *workday* is a date on which your plan has free hours. So a holiday isn't one, nor is a date with `hours` of 0, but a Saturday that you've opened is.
+
+If a client is due on a day off, the earliest safe date can be that same day. The offer then moves forward to the first workday that's safe. The report is about that date, and says after its table:
+
+    The earliest safe date is Sun 2027-01-17, but you don't work that day.
+
+That's usually the next workday. But a client who's due by then goes ahead of the new job, which can make that day unsafe, and then the offer moves on as far as it has to. If no workday in the plan's century is safe, the offer stays on the day off, without that line.
+
+`--date` moves nothing. A day off is judged like any other date, and that report's earliest safe date may be one.
+
 ## What would make the client's date safe
 
 `--ways` needs a `--date`, and changes nothing if that date is safe. Otherwise the report gains a paragraph, and still exits with 1:
@@ -57,7 +69,7 @@ A job has as many `work` lines as it needs, each with an optional `wait` before 
     - Cut the job to 79%, which is 28.5 + 8 h.
     - Move Cedar Foods to Mon 2027-03-15.
 
-Each line is one change, made alone to your plan. Write it in, and the date is safe with the same trials and seed. A *workday* is a date on which your plan has free hours. These are tried, and if none works the paragraph says so:
+Each line is one change, made alone to your plan. Write it in, and the date is safe with the same trials and seed. These are tried, and if none works the paragraph says so:
 
 1. **Work more.** The least extra time, from 0.25 to 4 hours, that works on every workday from the plan's first day through the client's date, and then the earliest workday after which that much can stop. No day goes past 24 hours, and "in all" counts only what's really added.
 2. **Cut the job.** The largest whole percentage that works, from 99% down to 25%. Each `work` line becomes that share, rounded up to a quarter hour. The waits and the start stay.
@@ -91,8 +103,9 @@ On four cores with AVX-512, the example takes 2 ms. [A busy year](examples/year.
 The proofs start from a plan that has been read, and end at the dates, counts and ways that are handed to the report (src/answer.stet, src/ways.stet). They hold for any plan, seed and number of trials, in any run that finishes. They compare the program with a short rule that takes no shortcuts: src/schedule.stet says how one job is booked, and src/world.stet what happens in one future. Read those two, and the claims on `run` in src/inquiry.stet. src/slack.stet and src/proofs/ only give the reasons.
 
 Proved of the answer:
-- The date to offer meets your confidence and keeps every existing deadline within its allowed risk in the trials. No earlier date does both, and there's no offer only if no date in the calendar does. So a client who allows no risk is late in none of the trials.
-- The other dates are right too: the first that the job could meet whatever it did to the others, the first unsafe one after the offer, and the verdict on a `--date`.
+- The date to offer meets your confidence and keeps every existing deadline within its allowed risk in the trials. So a client who allows no risk is late in none of the trials. There's no offer only if no date in the calendar is safe.
+- The offer is the earliest safe workday. It's a day off only if no workday is safe, and then it's the earliest safe date.
+- The other dates are right too: the earliest safe one, the first that the job could meet whatever it did to the others, the first unsafe one after the offer, and the verdict on a `--date`.
 - Every count behind a printed figure is the one that living through each future in full would give. The quick bound never clears a late job, and a count that was cut short is never better than the true one.
 - The counts with the job and without it are over the same futures, each taken once, however they're staged, screened, sorted or shared among cores. A future's draws don't depend on its batch, its lane or the new job's place.
 
@@ -119,7 +132,7 @@ Only tested:
 - Reading the plan and the options, and so that the proofs are about the plan that you wrote. That includes the file's order among deadlines that tie.
 - That writing a listed way into the plan's text gives the plan that was tried. The ways are compared with a search that edits the text and reads it again (src/ways.tests).
 - The order and the wording of the ways, their total of hours, and that they're only looked for with `--ways` and an unsafe date.
-- The rest of the printing: that each figure is in its column and goes through the right rounding, the marks beside the clients, how dates are spelled, and the exit codes.
+- The rest of the printing: that each figure is in its column and goes through the right rounding, the marks beside the clients, the line that says an offer has moved, how dates are spelled, and the exit codes.
 - That the draws have the right odds and are independent, and that changing one job leaves another's draws alone.
 - That a run finishes without a panic. Generated plans go to the limits of a byte, a lane and the century.
 - That the shortcuts settle the question, so that the program needn't fall back on counting everything. Only the speed depends on that.
