@@ -100,41 +100,47 @@ On four cores with AVX-512, the example takes 2 ms. [A busy year](examples/year.
 
 ## What's proved, and what's tested
 
-The proofs start from a plan that has been read, and end at the dates, counts and ways that are handed to the report (src/answer.stet, src/ways.stet). They hold for any plan, seed and number of trials, in any run that finishes. They compare the program with a short rule that takes no shortcuts: src/schedule.stet says how one job is booked, and src/world.stet what happens in one future. Read those two, and the claims on `run` in src/inquiry.stet. src/slack.stet and src/proofs/ only give the reasons.
+The proofs cover working out the answer, for any plan, seed and number of trials, in any run that finishes. Reading your plan and printing the answer are mostly only tested.
+
+The program is proved to agree with a short rule that takes no shortcuts: src/schedule.stet says how one job is booked, and src/world.stet what happens in one future. To check what's proved, read those two, and the claims on `run` in src/inquiry.stet.
 
 Proved of the answer:
 - The date to offer meets your confidence and keeps every existing deadline within its allowed risk in the trials. So a client who allows no risk is late in none of the trials. There's no offer only if no date in the calendar is safe.
 - The offer is the earliest safe workday. It's a day off only if no workday is safe, and then it's the earliest safe date.
 - The other dates are right too: the earliest safe one, the first that the job could meet whatever it did to the others, the first unsafe one after the offer, and the verdict on a `--date`.
-- Every count behind a printed figure is the one that living through each future in full would give. The quick bound never clears a late job, and a count that was cut short is never better than the true one.
-- The counts with the job and without it are over the same futures, each taken once, however they're staged, screened, sorted or shared among cores. A future's draws don't depend on its batch, its lane or the new job's place.
+- Every count behind a printed figure is the one that living through each future in full would give. No shortcut changes it.
+- The counts with the job and without it are over the same futures, each taken once. A future has the same overruns, waits and wins whatever date the new job is given.
 
 Proved of `--ways`, whose claims are in src/ways.stet:
 - After any change that's listed, the date is safe by the same rule, with the same trials and seed.
 - Within the limits above, no way is missed, and each is the least, largest or earliest of its kind that works.
-- Extra time goes on just the workdays up to its last one, and takes none past 24 hours. A cut rounds each `work` line up, and keeps the waits and the start. A move or a withdrawal leaves the other commitments as they were, and a moved deadline takes its place by date, and then by the order that was read from the file.
+- Extra time is only added to workdays, through the date that's given, and takes no day past 24 hours.
+- A cut rounds each `work` line up, and keeps the waits and the start.
+- A move or a withdrawal leaves the other clients and proposals as they were. A moved deadline is worked on in order of date, and then of the file.
 
-Proved of each schedule, and of both ways in which the vector code books one:
+Proved of the schedule in each future:
 - Work comes in whole quarter hours, and all the jobs together never take more than a workday has. A job that's done has had exactly its work, and no round had any before its start or its feedback.
 - Jobs are booked in the order of their deadlines, and an existing one wins a tie with the new job. While a job is ready and unfinished, it leaves no time for a later deadline.
-- The calendar's workdays are just the dates that have hours, with those hours, so none is a day off. `off` beats `hours`. No date has more hours than the last line that covers it, and a date that no line covers has its weekday's.
-- In a future, a job is lost, or has each wait within its range and the overrun of one past job, rounded up to a quarter hour.
+- The workdays are just the dates that have hours. A date that's `off` has none, whatever `hours` says.
+- If `hours` lines name a date, alone or in a range, it has no more than the last of them gives. That may be more than its weekday has, even if the weekday's line comes later. Any other date that isn't `off` has its weekday's hours.
+- Each wait is within its range, and each job overruns as one past job did, rounded up to a quarter hour. A proposal that's lost takes no time.
 
 Proved of the report:
-- It opens with the offered date, or says that none is safe. With `--date`, it opens by saying rightly whether that date is safe.
-- The functions that round take a risk up, and a chance of being on time down, by less than 0.01 of a point.
+- It opens with the offer, or says that no date is safe. With `--date`, it opens by saying rightly whether that date is safe.
+- The rounding for a risk goes up, and the rounding for a chance of being on time goes down, by less than 0.01 of a point.
 
 Checked on every run, which would stop with a panic:
 - That the plan's deadlines are in order and in the calendar, and that the counts which the program asks itself for are well formed.
 - That no change tried by `--ways` makes a round too large, and that extra time which works has a workday to stop on.
 
 Only tested:
-- Reading the plan and the options, and so that the proofs are about the plan that you wrote. That includes the file's order among deadlines that tie.
-- That writing a listed way into the plan's text gives the plan that was tried. The ways are compared with a search that edits the text and reads it again (src/ways.tests).
+- That the plan and the options are read as you wrote them, including the file's order among deadlines that tie.
+- That a listed way describes the change that was tried, so that writing it into your plan gives the same result. The ways are compared with a search that edits the text and reads it again (src/ways.tests).
 - The order and the wording of the ways, their total of hours, and that they're only looked for with `--ways` and an unsafe date.
-- The rest of the printing: that each figure is in its column and goes through the right rounding, the marks beside the clients, the line that says an offer has moved, how dates are spelled, and the exit codes.
+- That each date in the report is printed as the day that was found, even in the opening line.
+- The rest of the printing: that each figure is in its column and goes through the right rounding, the marks beside the clients, the line that says an offer has moved, and the exit codes.
 - That the draws have the right odds and are independent, and that changing one job leaves another's draws alone.
-- That a run finishes without a panic. Generated plans go to the limits of a byte, a lane and the century.
+- That a run finishes without a panic. The tests include plans at the limits on hours and dates.
 - That the shortcuts settle the question, so that the program needn't fall back on counting everything. Only the speed depends on that.
 - That the rule is what the spec means. The program is also compared with a version that chooses its work afresh each quarter hour (src/model.tests), and with one that counts everything (src/plain.tests).
 
