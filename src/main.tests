@@ -51,6 +51,33 @@ test "hours for a range that's just a weekend are worked" with scenarios {
   })
 }
 
+// Runs a plan that begins on Monday the 11th, with estimates that are always right.
+fn run_from_11th(rest: Str, options: Str = "") -> CommandResult {
+  run_command("- {options}", input: "from 2027-01-11\nconfidence 90%\npast 10 10\n{rest}")
+}
+
+// The whole report for such a plan, if Harbor is its only job.
+fn sure_offer(date: Str) -> CommandResult {
+  CommandResult {
+    stdout: """
+      Offer Harbor delivery on {date}.
+      It's on time in 100.00% of futures, and you asked for 90%.
+
+      Based on 10,000 futures from Mon 2027-01-11.
+
+      """,
+  }
+}
+
+test "a range doesn't open a closed weekend, but a line of its own does" with scenarios {
+  (range, closed) = ("hours 2027-01-11..2027-03-31 6\n", "hours sat..sun 0\n")
+  with_tool(() => {
+    expect run_from_11th("{range}{closed}job Harbor\nwork 42") == sure_offer("Tue 2027-01-19")
+    expect run_from_11th("{closed}{range}hours 2027-01-16..2027-01-17 4\njob Harbor\nwork 72")
+      == sure_offer("Mon 2027-01-25")
+  })
+}
+
 test "it names the client who would pay for an earlier date" with scenarios {
   with_tool(() => {
     expect run_exact("client Acme\ndue 2027-01-08\nwork 27\njob Logo\nwork 6") == CommandResult {
