@@ -13,18 +13,22 @@ pub fn Span.has(self, date: Date) -> Bool { @first <= date <= @last }
 pub data Change { span: Span, quarters: DailyQuarters }
 
 pub data Availability {
-  weekly: [DailyQuarters; 7] = [0; 7],  // Monday is first.
+  // Monday is first. A weekday that no line names has none, and one that's given 0 is *closed*.
+  weekly: [DailyQuarters?; 7] = [none; 7],
   changes: List<Change> = [],
   days_off: List<Span> = [],
 }
 
+// The hours of a weekday, counted from a Monday, where no date has its own.
+fn Availability.usual(self, weekday: Size) -> DailyQuarters { @weekly[weekday % 7] else 0 }
+
 // Whether any of these days falls on a weekday that has hours.
 fn Availability.usually_works_in(self, span: Span) -> Bool {
   claim result != span.has_no_usual_hours(@weekly)
-  claim if span.first == span.last { result == (@weekly[span.first.weekday() - 1] > 0) }
+  claim if span.first == span.last { result == (@usual(span.first.weekday() - 1) > 0) }
 
   for step in 0..=min(time.days_between(span.first, span.last), 6) {
-    if @weekly[(span.first.weekday() - 1 + step) % 7] > 0 { return true }
+    if @usual(span.first.weekday() - 1 + step) > 0 { return true }
   }
 
   false
@@ -36,7 +40,7 @@ pub fn Availability.quarters_on(self, date: Date) -> DailyQuarters {
 
   // Hours are never made up: the user gave them for this weekday or for this date.
   claim result == 0
-    or result == @weekly[date.weekday() - 1]
+    or result == (@weekly[date.weekday() - 1] else 0)
     or @changes.any(change => change.span.has(date) and change.quarters == result)
 
   // He's never counted on for more hours than the last line that covers the date gives.
@@ -50,7 +54,7 @@ pub fn Availability.quarters_on(self, date: Date) -> DailyQuarters {
   // A date that isn't off, and that no line gives other hours, has its weekday's.
   claim if (every change in @changes { not change.names(date, @weekly) })
       and not @days_off.any(off => off.first <= date <= off.last) {
-    result == @weekly[date.weekday() - 1]
+    result == (@weekly[date.weekday() - 1] else 0)
   }
 
   // Otherwise the last line that can give a date hours wins, unless a range after it gives fewer.
@@ -67,7 +71,7 @@ pub fn Availability.quarters_on(self, date: Date) -> DailyQuarters {
   }
 
   if @days_off.any(off => off.has(date)) { return 0 }
-  usual = @weekly[date.weekday() - 1]
+  usual = @usual(date.weekday() - 1)
   var quarters = usual
   for change in @changes {
     if not change.span.has(date) { continue }
@@ -81,20 +85,20 @@ pub fn Availability.quarters_on(self, date: Date) -> DailyQuarters {
   quarters
 }
 
-spec fn Change.names(self, date: Date, weekly: [DailyQuarters; 7]) -> Bool {
+spec fn Change.names(self, date: Date, weekly: [DailyQuarters?; 7]) -> Bool {
   if @span.first == @span.last {
     date == @span.first
   } else {
     @span.first <= date <= @span.last
-      and (weekly[date.weekday() - 1] > 0 or @span.has_no_usual_hours(weekly))
+      and ((weekly[date.weekday() - 1] else 0) > 0 or @span.has_no_usual_hours(weekly))
   }
 }
 
-spec fn Span.has_no_usual_hours(self, weekly: [DailyQuarters; 7]) -> Bool {
+spec fn Span.has_no_usual_hours(self, weekly: [DailyQuarters?; 7]) -> Bool {
   opaque
 
   every step in 0..=time.days_between(@first, @last) {
-    weekly[(@first.weekday() - 1 + step) % 7] == 0
+    (weekly[(@first.weekday() - 1 + step) % 7] else 0) == 0
   }
 }
 
@@ -206,7 +210,7 @@ pub fn Calendar.new(availability: Availability, first: Date, day_count: DayCount
     quarters = if day < unusual_days {
       availability.quarters_on(first.plus_days(day) else panic("it's before the last date"))
     } else {
-      availability.weekly[(first_weekday + day) % 7]
+      availability.usual(first_weekday + day)
     }
 
     prove quarters == availability.quarters_after(first, day) by {
@@ -267,8 +271,7 @@ proof fn is_usual_later(availability: Availability, first: Date, day: Int) {
   require 0 <= day <= time.days_between(first, last_date())
   require every off in availability.days_off { time.days_between(first, off.last) < day }
   require every change in availability.changes { time.days_between(first, change.span.last) < day }
-  claim availability.quarters_after(first, day)
-    == availability.weekly[(first.weekday() - 1 + day) % 7]
+  claim availability.quarters_after(first, day) == availability.usual(first.weekday() - 1 + day)
 
   date = time.date_of_epoch_day(time.epoch_day(first) + day)
   prove time.epoch_day(date) == time.epoch_day(first) + day

@@ -5,7 +5,7 @@ fn january(day: Int) -> Date { Date.of(2027, 1, day) else panic("January has tha
 
 fn span(first: Int, last: Int) -> Span { Span { first: january(first), last: january(last) } }
 
-const weekdays: [DailyQuarters; 7] = [24, 24, 24, 24, 16, 0, 0]
+const weekdays: [DailyQuarters?; 7] = [24, 24, 24, 24, 16, none, none]
 
 // Lists each workday of the nine days from Monday the 4th, as its date in January and its quarters.
 fn workdays_of(availability: Availability) -> List<(Int, Int)> {
@@ -68,9 +68,18 @@ test "the weeks go on as usual after the last change" {
   }
 }
 
+// A weekday is as likely to have no line, or to be closed, as to have hours.
+fn any_weekday(edit rng: random.Rng, most: Int) -> DailyQuarters? {
+  match rng.below(3) {
+    0 => none
+    1 => 0
+    else => DailyQuarters(rng.between(1, most))
+  }
+}
+
 test "every day has the hours of its date, whatever is changed or off" (seed: u32) {
   var rng = random.new(seed), availability = Availability {}
-  for edit quarters in availability.weekly { quarters = u16(rng.below(3)) }
+  for edit quarters in availability.weekly { quarters = any_weekday(edit rng, 2) }
   for _ in 0..rng.below(5) {
     first = rng.between(1, 31)
     days = span(first, min(first + rng.below(2) * rng.below(9), 31))
@@ -82,12 +91,12 @@ test "every day has the hours of its date, whatever is changed or off" (seed: u3
   }
 
   // The rules in NOTES.md, applied a line at a time.
-  var expected = List.filled_by(31, i => Int(availability.weekly[(i + 4) % 7]))
+  var expected = List.filled_by(31, i => Int(availability.weekly[(i + 4) % 7] else 0))
   for change in availability.changes {
     (first, last) = (Int(change.span.first.day), Int(change.span.last.day))
     usual_days = List
       .filled_by(last - first + 1, i => first + i)
-      .filter(day => availability.weekly[(day + 3) % 7] > 0)
+      .filter(day => (availability.weekly[(day + 3) % 7] else 0) > 0)
     for day in first..=last {
       if usual_days.is_empty() or usual_days.has(day) or change.quarters < expected[day - 1] {
         expected[day - 1] = change.quarters
@@ -110,7 +119,7 @@ test "every day has the hours of its date, whatever is changed or off" (seed: u3
 
 test "a line of hours is never ignored: the last one sets at least one of its dates" (seed: u32) {
   var rng = random.new(seed), availability = Availability {}
-  for edit quarters in availability.weekly { quarters = u16(rng.below(2) * rng.below(97)) }
+  for edit quarters in availability.weekly { quarters = any_weekday(edit rng, 96) }
   availability.changes = List.filled_by(rng.between(1, 3), _ => {
     first = rng.between(1, 14)
     Change { span: span(first, first + rng.below(9)), quarters: u16(rng.below(97)) }

@@ -83,7 +83,10 @@ fn as_written(plan: Plan) -> List<Commitment> { plan.commitments.sorted_by(each 
 fn plan_text(plan: Plan, week: Availability) -> Text {
   days = plan.calendar
   var text = "from {days.first}\nconfidence {units.chance_text(plan.confidence)}\n"
-  for i, name in calendar.weekday_names { text.add("hours {name} {hours_text(week.weekly[i])}\n") }
+  for i, name in calendar.weekday_names {
+    if week.weekly[i] is some(quarters) { text.add("hours {name} {hours_text(quarters)}\n") }
+  }
+
   for past in plan.history {
     text.add("past {hours_text(past.estimate)} {hours_text(past.actual)}\n")
   }
