@@ -51,6 +51,15 @@ pub fn Availability.quarters_on(self, date: Date) -> DailyQuarters {
     }
   }
 
+  // He's only counted on for a weekday that he's closed if a line for closed days alone says so.
+  claim if @weekly[date.weekday() - 1] == 0 and result > 0 {
+    any change in @changes {
+      change.span.first <= date <= change.span.last
+        and change.span.is_all_closed(@weekly)
+        and result <= change.quarters
+    }
+  }
+
   // A date that isn't off, and that no line gives other hours, has its weekday's.
   claim if (every change in @changes { not change.names(date, @weekly) })
       and not @days_off.any(off => off.first <= date <= off.last) {
@@ -99,6 +108,14 @@ spec fn Span.has_no_usual_hours(self, weekly: [DailyQuarters?; 7]) -> Bool {
 
   every step in 0..=time.days_between(@first, @last) {
     (weekly[(@first.weekday() - 1 + step) % 7] else 0) == 0
+  }
+}
+
+spec fn Span.is_all_closed(self, weekly: [DailyQuarters?; 7]) -> Bool {
+  opaque
+
+  every step in 0..=time.days_between(@first, @last) {
+    weekly[(@first.weekday() - 1 + step) % 7] == 0
   }
 }
 
