@@ -16,6 +16,7 @@ None.
 10. `--ways` only adds its paragraph, and only for a date that isn't safe. A run without it does none of its work.
 11. I'm told to offer a day off only when no workday is safe, and then it's the earliest safe date. So an offer moves past a workday that would break rule 3 or 4, and no further than it has to.
 12. Where the earliest safe date is a workday, or there's none, moving offers adds nothing to the report or to its time.
+13. A range never counts on me for a weekday that I've closed, unless all its dates fall on closed weekdays.
 
 ## Other rules
 - The `from` day counts in full. The clock is never read, so the same plan and seed always give the same answer.
@@ -23,8 +24,6 @@ None.
 - When deadlines tie, existing ones go before the new job, and among themselves in the order of the file. That goes for a deadline that `--ways` moves, too.
 - The warning that a later date isn't always safe names the first unsafe date after the offer. So it leaves out any that the offer has moved past.
 - `wait 3` after work that ends on a Monday lets the next round begin on Thursday. A first `wait` counts from the job's start.
-- `off` beats any `hours` line, and hours for a date beat those for a weekday. Otherwise the later line wins.
-- A date or a range that falls wholly on weekdays with no hours opens all its days. Any other range adds nothing to such a weekday, though it can cut what an earlier line gave it.
 - `from`, `confidence`, `hours`, `off` and `past` are about the whole plan, even below a client's heading.
 - A `start` before `from` counts as `from`. A `due` before `from` is refused, as that client needs a new date.
 - Names must differ. A job's futures come from its name, so adding or removing a job leaves the others' draws alone, and renaming one draws it afresh.

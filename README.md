@@ -44,9 +44,16 @@ A date is *safe* if the new job meets it with your chosen confidence, and every 
     job Harbor Museum             # the one that you're asking about
       work 36
 
-A range of dates opens weekend days only if it has no usual workday. So if you work Monday to Friday, a range from Friday to Sunday sets only the Friday, with no warning. To work a weekend, give it a line of its own, as in `hours 2027-01-30..2027-01-31 4`.
-
 A job has as many `work` lines as it needs, each with an optional `wait` before it. Begin with a `wait` if the client has a draft now.
+
+### When lines of hours overlap
+
+`off` beats any `hours` line, and hours for a date beat those for a weekday. Otherwise the later line wins. But in these cases a range of dates can only cut a day's hours, and adds none, with no warning:
+
+- **The weekday has no hours, and the range includes a usual workday.** A range can skip any weekday in this way, not only a weekend. If you work Monday to Thursday, a range from Monday to Friday leaves the Friday free.
+- **The weekday is closed, and the range has a date that isn't.** A weekday is *closed* if the last weekday line that names it gives 0. So `hours sat..sun 0` keeps your weekends out of `hours 2027-01-11..2027-03-31 6`, whichever comes first.
+
+To work a Saturday or a weekend, give it a line of its own, as in `hours 2027-01-30..2027-01-31 4`. If only one of those two days is closed, give that one a line of its own too.
 
 ## Days off
 

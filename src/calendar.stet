@@ -34,6 +34,18 @@ fn Availability.usually_works_in(self, span: Span) -> Bool {
   false
 }
 
+// Whether all of these days fall on closed weekdays.
+fn Availability.is_closed_for(self, span: Span) -> Bool {
+  claim result == span.is_all_closed(@weekly)
+  claim if span.first == span.last { result == (@weekly[span.first.weekday() - 1] == 0) }
+
+  for step in 0..=min(time.days_between(span.first, span.last), 6) {
+    if @weekly[(span.first.weekday() - 1 + step) % 7] != 0 { return false }
+  }
+
+  true
+}
+
 pub fn Availability.quarters_on(self, date: Date) -> DailyQuarters {
   // A day off has no hours, whatever else is said about it.
   claim if @days_off.any(off => off.first <= date <= off.last) { result == 0 }
@@ -80,14 +92,19 @@ pub fn Availability.quarters_on(self, date: Date) -> DailyQuarters {
   }
 
   if @days_off.any(off => off.has(date)) { return 0 }
-  usual = @usual(date.weekday() - 1)
-  var quarters = usual
+  weekday = date.weekday() - 1
+  var quarters = @usual(weekday)
   for change in @changes {
     if not change.span.has(date) { continue }
 
     // A fortnight of short days doesn't take the weekend between them, but a change for the
     // weekend alone does.
-    is_skipped = usual == 0 and @usually_works_in(change.span)
+    is_skipped = match @weekly[weekday] {
+      none => @usually_works_in(change.span)
+      some(0) => not @is_closed_for(change.span)
+      else => false
+    }
+
     quarters = if is_skipped { min(quarters, change.quarters) } else { change.quarters }
   }
 
@@ -99,7 +116,11 @@ spec fn Change.names(self, date: Date, weekly: [DailyQuarters?; 7]) -> Bool {
     date == @span.first
   } else {
     @span.first <= date <= @span.last
-      and ((weekly[date.weekday() - 1] else 0) > 0 or @span.has_no_usual_hours(weekly))
+      and if weekly[date.weekday() - 1] is some(usual) {
+        usual > 0 or @span.is_all_closed(weekly)
+      } else {
+        @span.has_no_usual_hours(weekly)
+      }
   }
 }
 

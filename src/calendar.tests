@@ -35,6 +35,17 @@ test "a change that includes workdays can shorten a weekend, but doesn't open it
     == [(4, 4), (8, 4), (10, left), (11, 4), (12, 24)]
 }
 
+test "a range only opens a closed weekday if all its dates are closed, but can always cut it" {
+  changes: List<Change> = [
+    Change { span: span(9, 10), quarters: 8 },
+    Change { span: span(8, 9), quarters: 4 },
+  ]
+  expect workdays_of(Availability { weekly: [none, none, none, none, none, 0, 0], changes })
+    == [(8, 4), (9, 4), (10, 8)]
+  expect workdays_of(Availability { weekly: [none, none, none, none, none, none, 0], changes })
+    == [(8, 4), (9, 4)]
+}
+
 test "days are counted from the first, and end with the calendar" {
   calendar = Calendar.new(Availability { weekly: weekdays }, january(4), 9)
   expect [3, 4, 12, 13].map(day => calendar.day_of(january(day))) == [none, 0, 8, none]
@@ -90,15 +101,18 @@ test "every day has the hours of its date, whatever is changed or off" (seed: u3
     }
   }
 
-  // The rules in NOTES.md, applied a line at a time.
+  // The rules in README.md, applied a line at a time.
   var expected = List.filled_by(31, i => Int(availability.weekly[(i + 4) % 7] else 0))
   for change in availability.changes {
     (first, last) = (Int(change.span.first.day), Int(change.span.last.day))
-    usual_days = List
-      .filled_by(last - first + 1, i => first + i)
-      .filter(day => (availability.weekly[(day + 3) % 7] else 0) > 0)
+    weekdays_of_line =
+      List.filled_by(last - first + 1, i => availability.weekly[(first + i + 3) % 7])
+    has_usual_workday = weekdays_of_line.any(given => (given else 0) > 0)
+    is_all_closed = weekdays_of_line.all(given => given == 0)
     for day in first..=last {
-      if usual_days.is_empty() or usual_days.has(day) or change.quarters < expected[day - 1] {
+      given = weekdays_of_line[day - first]
+      adds_nothing = given == 0 and not is_all_closed or (given else 0) == 0 and has_usual_workday
+      if not adds_nothing or change.quarters < expected[day - 1] {
         expected[day - 1] = change.quarters
       }
     }

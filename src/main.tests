@@ -78,6 +78,15 @@ test "a range doesn't open a closed weekend, but a line of its own does" with sc
   })
 }
 
+test "the last line that names a weekday says whether it's closed" with scenarios {
+  rest = "hours 2027-01-11..2027-01-17 6\njob Harbor\nwork 12"
+  with_tool(() => {
+    expect run_from_11th("hours mon 6\nhours sun..mon 0\n{rest}") == sure_offer("Wed 2027-01-13")
+    expect run_from_11th("hours sun..mon 0\nhours mon..tue 1\n{rest}")
+      == sure_offer("Tue 2027-01-12")
+  })
+}
+
 test "it names the client who would pay for an earlier date" with scenarios {
   with_tool(() => {
     expect run_exact("client Acme\ndue 2027-01-08\nwork 27\njob Logo\nwork 6") == CommandResult {
