@@ -87,6 +87,44 @@ test "the last line that names a weekday says whether it's closed" with scenario
   })
 }
 
+test "a longer range doesn't undo a day that's set above it" with scenarios {
+  with_tool(() => {
+    hours = "hours mon..fri 6\nhours 2027-01-14 {each(0, 2)}\nhours 2027-01-11..2027-01-22 4"
+    expect run_from_11th("{hours}\njob Harbor\nwork 16") == sure_offer("Fri 2027-01-15")
+  })
+}
+
+test "a longer range cuts the days that are set above it, and raises none" with scenarios {
+  plan = """
+    hours mon..fri 6
+    hours 2027-01-12..2027-01-13 2
+    hours 2027-01-14 10
+    hours 2027-01-11..2027-01-22 8
+    hours 2027-01-15 9
+    job Harbor
+      work 30.25
+    """
+
+  with_tool(() => {
+    expect run_from_11th(plan, "--date 2027-01-15 --ways") == CommandResult {
+      exit_code: 1,
+      stdout: """
+        Fri 2027-01-15 isn't safe to offer Harbor.
+        It's on time in 0.00% of futures, and you asked for 90%.
+
+        The earliest safe date is Mon 2027-01-18.
+
+        Any one of these makes Fri 2027-01-15 safe:
+        - Work 0.25 h more each workday through Fri 2027-01-15, 1.25 h in all.
+        - Cut the job to 95%, which is 28.75 h.
+
+        Based on 10,000 futures from Mon 2027-01-11.
+
+        """,
+    }
+  })
+}
+
 test "it names the client who would pay for an earlier date" with scenarios {
   with_tool(() => {
     expect run_exact("client Acme\ndue 2027-01-08\nwork 27\njob Logo\nwork 6") == CommandResult {
