@@ -63,6 +63,15 @@ pub fn Availability.quarters_on(self, date: Date) -> DailyQuarters {
     }
   }
 
+  // Nor for more than an earlier line gives, if only longer ranges cover the date after it.
+  claim every i, change in @changes {
+    if change.span.first <= date <= change.span.last and every later in @changes[i + 1..] {
+      if later.span.first <= date <= later.span.last { change.span.is_shorter_than(later.span) }
+    } {
+      result <= change.quarters
+    }
+  }
+
   // He's only counted on for a weekday that he's closed if a line for closed days alone says so.
   claim if @weekly[date.weekday() - 1] == 0 and result > 0 {
     any change in @changes {
@@ -122,6 +131,10 @@ spec fn Change.names(self, date: Date, weekly: [DailyQuarters?; 7]) -> Bool {
         @span.has_no_usual_hours(weekly)
       }
   }
+}
+
+spec fn Span.is_shorter_than(self, other: Span) -> Bool {
+  time.days_between(@first, @last) < time.days_between(other.first, other.last)
 }
 
 spec fn Span.has_no_usual_hours(self, weekly: [DailyQuarters?; 7]) -> Bool {
