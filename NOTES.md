@@ -17,6 +17,7 @@ None.
 11. I'm told to offer a day off only when no workday is safe, and then it's the earliest safe date. So an offer moves past a workday that would break rule 3 or 4, and no further than it has to.
 12. Where the earliest safe date is a workday, or there's none, moving offers adds nothing to the report or to its time.
 13. A range never counts on me for a weekday that I've closed, unless all its dates fall on closed weekdays.
+14. A dated line never raises the hours of a date that an earlier, shorter dated line covers.
 
 ## Other rules
 - The `from` day counts in full. The clock is never read, so the same plan and seed always give the same answer.

@@ -52,6 +52,7 @@ A job has as many `work` lines as it needs, each with an optional `wait` before 
 
 - **The weekday has no hours, and the range includes a usual workday.** A range can skip any weekday in this way, not only a weekend. If you work Monday to Thursday, a range from Monday to Friday leaves the Friday free.
 - **The weekday is closed, and the range has a date that isn't.** A weekday is *closed* if the last weekday line that names it gives 0. So `hours sat..sun 0` keeps your weekends out of `hours 2027-01-11..2027-03-31 6`, whichever comes first.
+- **An earlier, shorter dated line covers the day.** Shorter means fewer dates, as written. So `hours 2027-01-14 2` isn't undone by `hours 2027-01-11..2027-01-22 4` below it.
 
 To work a Saturday or a weekend, give it a line of its own, as in `hours 2027-01-30..2027-01-31 4`. If only one of those two days is closed, give that one a line of its own too.
 
@@ -76,7 +77,7 @@ That's usually the next workday. But a client who's due by then goes ahead of th
     - Cut the job to 79%, which is 28.5 + 8 h.
     - Move Cedar Foods to Mon 2027-03-15.
 
-Each line is one change, made alone to your plan. Write it in, and the date is safe with the same trials and seed. These are tried, and if none works the paragraph says so:
+Each line is one change, made alone to your plan. Write it in, and the date is safe with the same trials and seed. (A range can't raise a shorter line above it, so add extra time to such a line itself.) These are tried, and if none works the paragraph says so:
 
 1. **Work more.** The least extra time, from 0.25 to 4 hours, that works on every workday from the plan's first day through the client's date, and then the earliest workday after which that much can stop. No day goes past 24 hours, and "in all" counts only what's really added.
 2. **Cut the job.** The largest whole percentage that works, from 99% down to 25%. Each `work` line becomes that share, rounded up to a quarter hour. The waits and the start stay.

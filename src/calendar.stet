@@ -1,5 +1,5 @@
 // Which days the consultant can work, and for how long.
-import time { Date }
+import time { Date, DayNumber }
 import ./units { DailyQuarters, Day, Quarters, total, whole_day }
 
 pub const weekday_names: [Str; 7] = ["Mon", "Tue", "Wed", "Thu", "Fri", "Sat", "Sun"]
@@ -10,7 +10,20 @@ pub data Span { first: Date, last: Date }
 pub fn Span.has(self, date: Date) -> Bool { @first <= date <= @last }
 
 // Hours that replace the usual ones for a while.
-pub data Change { span: Span, quarters: DailyQuarters }
+pub type Change {
+  pub readonly span: Span,
+  pub readonly quarters: DailyQuarters,
+  // The span's ends as numbers, since each date is compared with them.
+  first_day: DayNumber,
+  last_day: DayNumber,
+}
+  claim @first_day == time.epoch_day(@span.first) and @last_day == time.epoch_day(@span.last)
+
+pub fn Change.new(span: Span, quarters: DailyQuarters) -> Change {
+  Change { span, quarters, first_day: span.first.day_number(), last_day: span.last.day_number() }
+}
+
+fn Change.date_count(self) -> Int { @last_day - @first_day + 1 }
 
 pub data Availability {
   // Monday is first. A weekday that no line names has none, and one that's given 0 is *closed*.
@@ -44,6 +57,16 @@ fn Availability.is_closed_for(self, span: Span) -> Bool {
   }
 
   true
+}
+
+// Whether a change for these days adds nothing to this weekday. A fortnight of short days doesn't
+// take the weekend between them, but a change for the weekend alone does.
+fn Availability.skips(self, span: Span, weekday: Size) -> Bool {
+  match @weekly[weekday] {
+    none => @usually_works_in(span)
+    some(0) => not @is_closed_for(span)
+    else => false
+  }
 }
 
 pub fn Availability.quarters_on(self, date: Date) -> DailyQuarters {
@@ -82,15 +105,15 @@ pub fn Availability.quarters_on(self, date: Date) -> DailyQuarters {
   }
 
   // A date that isn't off, and that no line gives other hours, has its weekday's.
-  claim if (every change in @changes { not change.names(date, @weekly) })
+  claim if (every i in 0..@changes.size { not @can_raise(i, date) })
       and not @days_off.any(off => off.first <= date <= off.last) {
     result == (@weekly[date.weekday() - 1] else 0)
   }
 
   // Otherwise the last line that can give a date hours wins, unless a range after it gives fewer.
   claim every i, change in @changes {
-    if change.names(date, @weekly)
-        and (every later in @changes[i + 1..] { not later.names(date, @weekly) })
+    if @can_raise(i, date)
+        and (every later in i + 1..@changes.size { not @can_raise(later, date) })
         and not @days_off.any(off => off.first <= date <= off.last) {
       result <= change.quarters
         and (every later in @changes[i + 1..] {
@@ -101,23 +124,58 @@ pub fn Availability.quarters_on(self, date: Date) -> DailyQuarters {
   }
 
   if @days_off.any(off => off.has(date)) { return 0 }
-  weekday = date.weekday() - 1
-  var quarters = @usual(weekday)
-  for change in @changes {
-    if not change.span.has(date) { continue }
-
-    // A fortnight of short days doesn't take the weekend between them, but a change for the
-    // weekend alone does.
-    is_skipped = match @weekly[weekday] {
-      none => @usually_works_in(change.span)
-      some(0) => not @is_closed_for(change.span)
-      else => false
+  (day, weekday) = (date.day_number(), date.weekday() - 1)
+  var quarters = @usual(weekday), fewest_dates = Int.max_value()
+  for at, change in @changes {
+    invariant every earlier in @changes[..at] {
+      if earlier.span.has(date) { fewest_dates <= earlier.date_count() }
     }
 
-    quarters = if is_skipped { min(quarters, change.quarters) } else { change.quarters }
+    invariant fewest_dates == Int.max_value() or any earlier in @changes[..at] {
+      earlier.span.has(date) and fewest_dates == earlier.date_count()
+    }
+
+    invariant every i in 0..at {
+      if @can_raise(i, date) and every later in i + 1..at { not @can_raise(later, date) } {
+        (every later in i..at {
+          if @changes[later].span.has(date) { quarters <= @changes[later].quarters }
+        })
+          and any each in i..at {
+            @changes[each].span.has(date) and quarters == @changes[each].quarters
+          }
+      }
+    }
+
+    prove change.span.has(date) == (change.first_day <= day <= change.last_day)
+    if day < change.first_day or day > change.last_day { continue }
+    prove @can_raise(at, date)
+      == (change.date_count() <= fewest_dates and not @skips(change.span, weekday))
+
+    // Any line can cut the hours, but none can raise them after a shorter one has covered the date.
+    if change.date_count() > fewest_dates {
+      quarters = min(quarters, change.quarters)
+      continue
+    }
+
+    fewest_dates = change.date_count()
+    if change.quarters <= quarters or not @skips(change.span, weekday) {
+      quarters = change.quarters
+    }
   }
 
   quarters
+}
+
+// Whether the change at `i` can add to a date's hours, and not only cut them.
+spec fn Availability.can_raise(self, i: Int, date: Date) -> Bool {
+  opaque
+
+  require 0 <= i < @changes.size
+
+  @changes[i].names(date, @weekly) and every earlier in @changes[..i] {
+    not (earlier.span.first <= date <= earlier.span.last
+      and earlier.span.is_shorter_than(@changes[i].span))
+  }
 }
 
 spec fn Change.names(self, date: Date, weekly: [DailyQuarters?; 7]) -> Bool {

@@ -19,7 +19,7 @@ test "the week repeats, without its empty days" {
 }
 
 test "a day off includes both its ends, and beats a change of hours" {
-  changes: List<Change> = [Change { span: span(6, 6), quarters: 40 }]
+  changes: List<Change> = [Change(span(6, 6), 40)]
   expect workdays_of(Availability { weekly: weekdays, changes, days_off: [span(5, 11)] })
     == [(4, 24), (12, 24)]
 }
@@ -27,23 +27,36 @@ test "a day off includes both its ends, and beats a change of hours" {
 test "a change that includes workdays can shorten a weekend, but doesn't open it" {
   (sunday, left) = each((u16(8), 4), (2, 2))
   changes: List<Change> = [
-    Change { span: span(10, 10), quarters: sunday },
-    Change { span: span(1, 11), quarters: 4 },
-    Change { span: span(5, 7), quarters: 0 },
+    Change(span(10, 10), sunday),
+    Change(span(1, 11), 4),
+    Change(span(5, 7), 0),
   ]
   expect workdays_of(Availability { weekly: weekdays, changes })
     == [(4, 4), (8, 4), (10, left), (11, 4), (12, 24)]
 }
 
 test "a range only opens a closed weekday if all its dates are closed, but can always cut it" {
-  changes: List<Change> = [
-    Change { span: span(9, 10), quarters: 8 },
-    Change { span: span(8, 9), quarters: 4 },
-  ]
+  changes: List<Change> = [Change(span(9, 10), 8), Change(span(8, 9), 4)]
   expect workdays_of(Availability { weekly: [none, none, none, none, none, 0, 0], changes })
     == [(8, 4), (9, 4), (10, 8)]
   expect workdays_of(Availability { weekly: [none, none, none, none, none, none, 0], changes })
     == [(8, 4), (9, 4)]
+}
+
+test "a line is shorter by its dates as written, and one as long can raise it" {
+  (earlier, later, monday) = each(
+    (span(4, 5), span(2, 4), 4),  // Only one of the longer line's dates is in the calendar.
+    (span(1, 4), span(4, 6), 8),
+    (span(3, 4), span(4, 5), 8),
+  )
+
+  changes: List<Change> = [Change(earlier, 4), Change(later, 8)]
+  expect workdays_of(Availability { weekly: weekdays, changes })[0] == (4, monday)
+}
+
+test "a day that's been cut isn't raised again, even as far as the shorter line's hours" {
+  changes: List<Change> = [Change(span(4, 4), 8), Change(span(4, 6), 2), Change(span(4, 5), 6)]
+  expect workdays_of(Availability { weekly: weekdays, changes })[..3] == [(4, 2), (5, 6), (6, 2)]
 }
 
 test "days are counted from the first, and end with the calendar" {
@@ -53,7 +66,7 @@ test "days are counted from the first, and end with the calendar" {
 }
 
 test "extra time goes on workdays alone, stops after its last day and stays within 24 hours" {
-  changes: List<Change> = [Change { span: span(5, 5), quarters: 94 }]
+  changes: List<Change> = [Change(span(5, 5), 94)]
   availability = Availability { weekly: weekdays, changes, days_off: [span(6, 7)] }
   longer = Calendar.new(availability, january(4), 9).with_extra(4, 7)
   expect longer.workdays.map(workday => (Int(workday.day), Int(workday.quarters)))
@@ -69,7 +82,7 @@ test "a calendar stops at the last date there is" {
 test "the weeks go on as usual after the last change" {
   (changed, off) =
     each((span(6, 8), span(1, 5)), (span(1, 2), span(7, 12)), (span(1, 1), span(2, 3)))
-  changes: List<Change> = [Change { span: changed, quarters: 1 }]
+  changes: List<Change> = [Change(changed, 1)]
   availability = Availability { weekly: [1, 2, 3, 4, 5, 0, 7], changes, days_off: [off] }
   calendar = Calendar.new(availability, january(each(4..11)), 30)
   for day in 0..30 {
@@ -88,6 +101,14 @@ fn any_weekday(edit rng: random.Rng, most: Int) -> DailyQuarters? {
   }
 }
 
+fn Span.dates(self) -> List<Date> { @first.through(@last) }
+
+fn Availability.has_shorter_above(self, at: Int, date: Date) -> Bool {
+  @changes[..at].any(above => {
+    above.span.dates().has(date) and above.span.dates().size < @changes[at].span.dates().size
+  })
+}
+
 test "every day has the hours of its date, whatever is changed or off" (seed: u32) {
   var rng = random.new(seed), availability = Availability {}
   for edit quarters in availability.weekly { quarters = any_weekday(edit rng, 2) }
@@ -97,13 +118,13 @@ test "every day has the hours of its date, whatever is changed or off" (seed: u3
     if rng.chance(0.4) {
       availability.days_off.push(days)
     } else {
-      availability.changes.push(Change { span: days, quarters: u16(rng.below(97)) })
+      availability.changes.push(Change(days, u16(rng.below(97))))
     }
   }
 
   // The rules in README.md, applied a line at a time.
   var expected = List.filled_by(31, i => Int(availability.weekly[(i + 4) % 7] else 0))
-  for change in availability.changes {
+  for at, change in availability.changes {
     (first, last) = (Int(change.span.first.day), Int(change.span.last.day))
     weekdays_of_line =
       List.filled_by(last - first + 1, i => availability.weekly[(first + i + 3) % 7])
@@ -111,7 +132,9 @@ test "every day has the hours of its date, whatever is changed or off" (seed: u3
     is_all_closed = weekdays_of_line.all(given => given == 0)
     for day in first..=last {
       given = weekdays_of_line[day - first]
-      adds_nothing = given == 0 and not is_all_closed or (given else 0) == 0 and has_usual_workday
+      adds_nothing = given == 0 and not is_all_closed
+        or (given else 0) == 0 and has_usual_workday
+        or availability.has_shorter_above(at, january(day))
       if not adds_nothing or change.quarters < expected[day - 1] {
         expected[day - 1] = change.quarters
       }
@@ -136,10 +159,16 @@ test "a line of hours is never ignored: the last one sets at least one of its da
   for edit quarters in availability.weekly { quarters = any_weekday(edit rng, 96) }
   availability.changes = List.filled_by(rng.between(1, 3), _ => {
     first = rng.between(1, 14)
-    Change { span: span(first, first + rng.below(9)), quarters: u16(rng.below(97)) }
+    Change(span(first, first + rng.below(9)), u16(rng.below(97)))
   })
 
-  line = availability.changes[availability.changes.size - 1]
-  dates = line.span.first.through(line.span.last)
-  expect dates.any(date => availability.quarters_on(date) == line.quarters)
+  last = availability.changes.size - 1
+  line = availability.changes[last]
+  dates = line.span.dates()
+  is_set = dates.any(date => availability.quarters_on(date) == line.quarters)
+
+  // Or else a shorter line above it has kept one of them lower.
+  expect is_set or dates.any(date => {
+    availability.has_shorter_above(last, date) and availability.quarters_on(date) < line.quarters
+  })
 }

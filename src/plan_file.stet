@@ -94,7 +94,7 @@ fn Draft.add_line(edit self, line: Int, word: Str, values: [Str]) {
 
 fn Draft.set_hours(edit self, days: Str, quarters: DailyQuarters) {
   if days[0].is_digit() {
-    @availability.changes.push(Change { span: read_span(days), quarters })
+    @availability.changes.push(Change(read_span(days), quarters))
     return
   }
 

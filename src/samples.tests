@@ -56,10 +56,7 @@ pub fn any_season(edit rng: random.Rng) -> Plan {
   }
 
   availability.days_off.push(any_span(edit rng, first))
-  availability.changes.push(Change {
-    span: any_span(edit rng, first),
-    quarters: u16(rng.below(97)),
-  })
+  availability.changes.push(Change(any_span(edit rng, first), u16(rng.below(97))))
 
   spacing = rng.between(4, 12)
   size = max(daily * spacing * rng.between(15, 45) / 100, 3)
