@@ -125,6 +125,58 @@ test "a longer range cuts the days that are set above it, and raises none" with 
   })
 }
 
+test "a holiday in the wrong year is mentioned" with scenarios {
+  (plan, skiing) = (spring_plan.utf8_lossy(), "off 2027-02-15..2027-02-19")
+  with_tool(() => {
+    without = run_command("-", input: plan.replace(skiing, "")).stdout
+    expect without.starts_with("Offer Harbor Museum delivery on Wed 2027-02-10.")
+    expect run_command("-", input: plan.replace(skiing, "off 2026-02-15..2026-02-19"))
+      == CommandResult { stdout: "{without}Line 8 is ignored, as it ends on Thu 2026-02-19.\n" }
+  })
+}
+
+test "old lines are mentioned in the file's order, but not one that ends on `from`" with scenarios {
+  plan = """
+    # Moved on a week.
+
+    hours 2027-01-04..2027-01-10 8
+    from 2027-01-11
+    confidence 90%
+    hours mon..fri 6
+    off 2027-01-08..2027-01-11
+    past 10 10
+    client Alder
+      start 2027-01-04
+      due 2027-01-22
+      work 6
+      wait 2
+      work 6
+    off 2026-12-25
+    job Harbor
+      work 12
+    """
+
+  with_tool(() => {
+    expect run_command("- --date 2027-01-12", input: plan) == CommandResult {
+      exit_code: 1,
+      stdout: """
+        Tue 2027-01-12 isn't safe to offer Harbor.
+        It's on time in 0.00% of futures, and you asked for 90%.
+
+        Client  Due             Allowed  Late without  Late with
+        Alder   Fri 2027-01-22      10%         0.00%      0.00%
+
+        The earliest safe date is Wed 2027-01-13.
+
+        Based on 10,000 futures from Mon 2027-01-11.
+        Line 3 is ignored, as it ends on Sun 2027-01-10.
+        Line 15 is ignored, as it ends on Fri 2026-12-25.
+
+        """,
+    }
+  })
+}
+
 test "it names the client who would pay for an earlier date" with scenarios {
   with_tool(() => {
     expect run_exact("client Acme\ndue 2027-01-08\nwork 27\njob Logo\nwork 6") == CommandResult {
