@@ -1,4 +1,5 @@
 // These tests run the real main on a simulated machine.
+import random
 import server/scenarios { CommandResult, run_command, start_command }
 
 const spring_plan: [u8] = embed "../examples/spring.plan"
@@ -174,6 +175,49 @@ test "old lines are mentioned in the file's order, but not one that ends on `fro
 
         """,
     }
+  })
+}
+
+// The 1st is a Wednesday. The calendar ends with this month, so it's quick to build.
+fn last_december(day: Int) -> Text { "9999-12-{day.zero_pad(2)}" }
+
+test "any report ends with just the dated lines that are over, and they change nothing else" (
+  seed: u32,
+) with scenarios {
+  var rng = random.new(seed)
+  from = rng.between(5, 11)
+  var lines: List<Text> = ["from {last_december(from)}", "confidence 90%", "past 1 1"]
+  lines.append(["hours mon..sun 6", "", "# off 2026-01-01", "job Logo"])
+  var last_days = Map<Text, Int>()
+  for _ in 0..rng.below(6) {
+    last = from + rng.between(-3, 2)
+    dates = "{last_december(rng.between(1, last))}..{last_december(last)}"
+    days = if rng.chance(0.5) { dates } else { last_december(last) }
+    line = if rng.chance(0.5) { "off {days}" } else { "hours {days} {rng.below(9)}" }
+    lines.push(line)
+    last_days[line] = last
+  }
+
+  rng.shuffle(edit lines)
+  lines.push("work {[6, 20, 999][rng.below(3)]}")
+
+  var still_in_force = "", mentions = ""
+  for i, line in lines {
+    if last_days.get(line) is some(last) and last < from {
+      weekday = ["Tue", "Wed", "Thu", "Fri", "Sat", "Sun", "Mon"][last % 7]
+      mentions.add("Line {i + 1} is ignored, as it ends on {weekday} {last_december(last)}.\n")
+    } else {
+      still_in_force.add("{line}\n")
+    }
+  }
+
+  date = "--date {last_december(from + 2)}"
+  command = "- --trials 1 {["", date, "{date} --ways"][rng.below(3)]}"
+  with_tool(() => {
+    without = run_command(command, input: still_in_force)
+    expect without.stdout.lines().last()?.starts_with("Based on") == true
+    expect run_command(command, input: lines.join("\n"))
+      == CommandResult { ..without, stdout: without.stdout + mentions }
   })
 }
 
