@@ -18,6 +18,7 @@ None.
 12. Where the earliest safe date is a workday, or there's none, moving offers adds nothing to the report or to its time.
 13. A range never counts on me for a weekday that I've closed, unless all its dates fall on closed weekdays.
 14. A dated line never raises the hours of a date that an earlier, shorter dated line covers.
+15. Every dated line that ends before `from` is mentioned in the report, and no other is.
 
 ## Other rules
 - The `from` day counts in full. The clock is never read, so the same plan and seed always give the same answer.

@@ -56,6 +56,13 @@ A job has as many `work` lines as it needs, each with an optional `wait` before 
 
 To work a Saturday or a weekend, give it a line of its own, as in `hours 2027-01-30..2027-01-31 4`. If only one of those two days is closed, give that one a line of its own too.
 
+### When `from` moves forward
+
+Old lines can stay. But each `off` line or dated `hours` line that ends before `from` is mentioned at the end of any report, in the file's order, in case its year is wrong. The exit code stays the same.
+
+    Based on 10,000 futures from Mon 2027-01-11.
+    Line 8 is ignored, as it ends on Thu 2026-02-19.
+
 ## Days off
 
 A *workday* is a date on which your plan has free hours. So a holiday isn't one, nor is a date with `hours` of 0, but a Saturday that you've opened is.

@@ -1,4 +1,5 @@
 // All that the consultant tells us.
+import time { Date }
 import ./calendar { Calendar }
 import ./units { Chance, Day, Percent, Quarters, certain }
 
@@ -47,12 +48,17 @@ pub data PastJob { estimate: Quarters, actual: Quarters } where estimate > 0 and
 
 pub type History = List<PastJob> where it.size > 0
 
+// An `off` line or a dated `hours` line, by its number in the file.
+pub data DatedLine { number: Int, last: Date }
+
 pub data Plan {
   calendar: Calendar,
   confidence: Chance,
   history: History,
   commitments: List<Commitment>,  // They're worked on in this order.
   new_job: Job,
+  // These end before the calendar begins, and are in the file's order.
+  ignored: List<DatedLine> = [],
 }
   where (every i in 1..commitments.size { commitments[i - 1].due <= commitments[i].due }),
     (every each in commitments { max(each.due, each.job.start) < calendar.day_count }),

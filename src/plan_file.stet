@@ -1,7 +1,7 @@
 // Reads a plan from its text, which README.md describes. Each line is a keyword and its values.
 import time { Date }
 import ./calendar { Availability, Calendar, Change, Span }
-import ./plan { Commitment, History, Job, PastJob, Plan, Round, Wait, sort_by_deadline }
+import ./plan { Commitment, DatedLine, History, Job, PastJob, Plan, Round, Wait, sort_by_deadline }
 import ./units { Chance, DailyQuarters, Day, Quarters, certain }
 
 // `line` is none for a mistake that isn't on any one line, such as something that's missing.
@@ -47,6 +47,7 @@ type Draft {
   from: Date? = none,
   confidence: Chance? = none,
   availability: Availability = Availability {},
+  dated_lines: List<DatedLine> = [],
   history: List<PastJob> = [],
   sections: List<Section> = [],
 }
@@ -74,8 +75,11 @@ fn Draft.add_line(edit self, line: Int, word: Str, values: [Str]) {
   match (keyword, values) {
     (:from, [date]) => set_once(edit @from, read_date(date), keyword)
     (:confidence, [percent]) => set_once(edit @confidence, read_confidence(percent), keyword)
-    (:hours, [days, hours]) => @set_hours(days, read_daily_hours(hours))
-    (:off, [dates]) => @availability.days_off.push(read_span(dates))
+    (:hours, [days, hours]) => @set_hours(days, read_daily_hours(hours), line)
+    (:off, [dates]) => {
+      span = @read_dates(dates, line)
+      @availability.days_off.push(span)
+    }
     (:past, [estimate, actual]) => {
       @history.push(PastJob { estimate: read_work(estimate), actual: read_work(actual) })
     }
@@ -92,9 +96,10 @@ fn Draft.add_line(edit self, line: Int, word: Str, values: [Str]) {
   }
 }
 
-fn Draft.set_hours(edit self, days: Str, quarters: DailyQuarters) {
+fn Draft.set_hours(edit self, days: Str, quarters: DailyQuarters, line: Int) {
   if days[0].is_digit() {
-    @availability.changes.push(Change(read_span(days), quarters))
+    span = @read_dates(days, line)
+    @availability.changes.push(Change(span, quarters))
     return
   }
 
@@ -104,6 +109,13 @@ fn Draft.set_hours(edit self, days: Str, quarters: DailyQuarters) {
   for step in 0..=(read_weekday(last_name) - first).floor_mod(7) {
     @availability.weekly[(first + step) % 7] = quarters
   }
+}
+
+// Also notes when the line ends, as `from` may not have been read yet.
+fn Draft.read_dates(edit self, text: Str, line: Int) -> Span {
+  span = read_span(text)
+  @dated_lines.push(DatedLine { number: line, last: span.last })
+  span
 }
 
 fn Draft.begin_section(edit self, kind: Kind, words: [Str], line: Int) {
@@ -168,6 +180,7 @@ fn Draft.finish(take self) -> Plan {
     history,
     commitments,
     new_job: new_job else fail missing(:job),
+    ignored: @dated_lines.filter(line => line.last < first),
   }
 }
 

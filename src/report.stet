@@ -1,5 +1,6 @@
 // Puts the advice into words.
 import printf
+import time { Date }
 import unicode
 import ./advice
 import ./answer { Answer, Figures, Finding, Judgment, Suggestion }
@@ -126,7 +127,12 @@ fn way_text(plan: Plan, way: Way) -> Text {
 
 fn footer(plan: Plan, answer: Answer) -> Text {
   futures = if answer.trials == 1 { "future" } else { "futures" }
-  "\nBased on {answer.trials.with_commas()} {futures} from {date_text(plan, 0)}.\n"
+  var text = "\nBased on {answer.trials.with_commas()} {futures} from {date_text(plan, 0)}.\n"
+  for line in plan.ignored {
+    text.add("Line {line.number} is ignored, as it ends on {with_weekday(line.last)}.\n")
+  }
+
+  text
 }
 
 // What happens to the new job and to each commitment, if the job is due on one day.
@@ -196,10 +202,9 @@ fn share_rounded_down(part: Size, whole: Size) -> Int {
 
 fn percent_text(hundredths: Int) -> Text { "{hundredths / 100}.{(hundredths % 100).zero_pad(2)}%" }
 
-fn date_text(plan: Plan, day: Day) -> Text {
-  date = plan.calendar.date_of(day)
-  "{calendar.weekday_names[date.weekday() - 1]} {date}"
-}
+fn date_text(plan: Plan, day: Day) -> Text { with_weekday(plan.calendar.date_of(day)) }
+
+fn with_weekday(date: Date) -> Text { "{calendar.weekday_names[date.weekday() - 1]} {date}" }
 
 fn job_name(plan: Plan) -> Text { printf.replace_control_chars(plan.new_job.name) }
 
