@@ -925,6 +925,16 @@ test "bad input exits with 2" with scenarios {
   })
 }
 
+test "a first wait that began before the plan did is refused" with scenarios {
+  alder = "client Alder\nstart 2027-01-04\ndue 2027-01-15\nwait 7\nwork 6\n"
+  with_tool(() => {
+    expect run_from_11th("hours mon..fri 6\n{alder}job Harbor\nwork 6") == refusal(
+      "line 5: Alder began to wait before the plan begins, "
+        + "so remove the start and give the days that are left"
+    )
+  })
+}
+
 test "a reader that goes away ends the tool with 141" with scenarios {
   with_tool(() => {
     process = start_command("plan --trials 1")
