@@ -189,6 +189,15 @@ fn missing(keyword: Keyword) -> Mistake {
 }
 
 fn Section.to_job(self, days: Calendar) -> Job {
+  // Wherever the plan begins, a job's first round is ready on the day that its lines say, or on the
+  // plan's first day if that has passed.
+  claim if succeeds and @start is some(written) {
+    wait = @rounds[0].wait
+    result.rounds == @rounds and every waited in wait.shortest..=wait.longest {
+      result.start + waited == max(time.days_between(days.first, written) + waited, 0)
+    }
+  }
+
   if @rounds.is_empty() { fail @lacks(:work) }
   if @wait is not none {
     fail @mistake("ends with a wait, which needs some work after it")
