@@ -63,6 +63,8 @@ Old lines can stay. But each `off` line or dated `hours` line that ends before `
     Based on 10,000 futures from Mon 2027-01-11.
     Line 8 is ignored, as it ends on Thu 2026-02-19.
 
+A `start` before `from` counts as `from`, unless the first `work` of that client, proposal or job has a `wait` before it that can be above 0. The plan can't say how much of that wait is left, so it's refused as bad input. Remove the `start`, and give the days that are left.
+
 ## Days off
 
 A *workday* is a date on which your plan has free hours. So a holiday isn't one, nor is a date with `hours` of 0, but a Saturday that you've opened is.

@@ -204,6 +204,14 @@ fn Section.to_job(self, days: Calendar) -> Job {
   }
 
   chance = if @kind is :proposal { @chance else fail @lacks(:chance) } else { certain }
+
+  // The plan can't say how much of such a wait is left.
+  if @start is some(date) and date < days.first and @rounds[0].wait.longest > 0 {
+    fail @mistake(
+      "began to wait before the plan begins, so remove the start and give the days that are left"
+    )
+  }
+
   start = if @start is some(date) and date > days.first { @day_of(days, date) } else { 0 }
   Job { name: @name, start, chance, rounds: @rounds }
 }

@@ -165,6 +165,25 @@ test mistake_after_settings {
   "client A\nwork 1\ndue 2027-01-05\nstart 2027-01-06" => "5: A is due before it starts"
 }
 
+test "an old start is refused just where the first work may have to wait" {
+  heading = each("job A", "client A\ndue 2027-02-01", "proposal A\nchance 0%\ndue 2027-02-01")
+  (start, is_old) = each(("start 2027-01-03", true), ("start 2027-01-04", false), ("", false))
+  (rounds, may_wait) = each(
+    ("wait 1\nwork 1", true),
+    ("wait 0..1\nwork 1", true),
+    ("wait 0\nwork 1", false),
+    ("work 1\nwait 1\nwork 1", false),
+  )
+
+  job = if heading == "job A" { "" } else { "job B\nwork 1" }
+  expect mistake_after_settings("{heading}\n{rounds}\n{start}\n{job}")
+    == if is_old and may_wait {
+      "5: A began to wait before the plan begins, so remove the start and give the days that are left"
+    } else {
+      "no mistake"
+    }
+}
+
 test "a misspelled keyword isn't skipped" {
   expect mistake_in("of 2027-01-05").starts_with(`1: "of" isn't one of from, confidence, hours`)
 }
