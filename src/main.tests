@@ -488,6 +488,49 @@ test "an offer stays on a day off if there are no more workdays" with scenarios 
   })
 }
 
+test "an offer that has moved past workdays says that they aren't safe" with scenarios {
+  plan = """
+    hours mon..fri 6
+    client Alder
+      due 2027-01-17
+      work 12
+      wait 3
+      work 6
+    client Birch
+      due 2027-01-18
+      risk 100%
+      work 60
+    job Harbor
+      work 12
+    """
+
+  with_tool(() => {
+    expect run_from_11th(plan) == CommandResult {
+      stdout: """
+        Offer Harbor delivery on Fri 2027-01-29.
+        It's on time in 100.00% of futures, and you asked for 90%.
+
+        Client  Due             Allowed  Late without  Late with
+        Alder   Sun 2027-01-17      10%         0.00%      0.00%
+        Birch   Mon 2027-01-18     100%       100.00%    100.00%
+
+        The earliest safe date is Sun 2027-01-17, but you don't work that day.
+        No workday before Fri 2027-01-29 is safe.
+
+        You could deliver on Tue 2027-01-12, but not keep your other promises.
+        It's on time in 100.00% of futures, and you asked for 90%.
+
+        Client  Due             Allowed  Late without  Late with
+        Alder   Sun 2027-01-17      10%         0.00%    100.00%  PUT AT RISK
+        Birch   Mon 2027-01-18     100%       100.00%    100.00%
+
+        Based on 10,000 futures from Mon 2027-01-11.
+
+        """,
+    }
+  })
+}
+
 // Sunday is safe, but from Monday on Logo is behind all of Big's hours.
 const sunday_then_big = """
   client Acme
