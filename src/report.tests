@@ -1,6 +1,7 @@
 import random
 import ./plain
 import ./plan { Commitment, Job }
+import ./plan_file
 import ./samples
 
 test "a date that's called safe has no client marked, and is the same date in both reports" (
@@ -37,6 +38,43 @@ test "a date that's called safe has no client marked, and is the same date in bo
     expect remark == "The earliest safe date is {date}, but you don't work that day."
   } else {
     expect remark is none
+  }
+}
+
+test "a report warns of unsafe workdays just when there are some between its two dates" {
+  // Logo has to go behind Acme, who's due from Friday to Sunday. Big may then hold it up.
+  plan = plan_file.parse("""
+    from 9999-12-06
+    confidence 90%
+    hours mon..fri 6
+    {each("", "off 9999-12-13", "off 9999-12-14..9999-12-16", "hours 9999-12-12 0.25")}
+    past 1 1
+    client Acme
+      due 9999-12-{each(10..13)}
+      work 6
+      wait 4
+      work 6
+    client Big
+      due 9999-12-{each(12..15)}
+      risk 100%
+      work {each(1, 18, 24, 30, 999)}
+    job Logo
+      work 6
+    """)
+
+  counts = plain.run(plan, 1, 1)
+  found = Answer.of(plan, counts, :suggest)
+  :suggestion(suggestion) = found.finding else panic("that was the question")
+  warnings = write(plan, found).text.lines().filter(line => line.starts_with("No workday"))
+
+  if suggestion.first_safe is some(first)
+      and suggestion.offer is some(offer)
+      and plan.calendar.workdays.any(workday => {
+        first <= workday.day <= offer.day and not advice.is_safe(plan, counts, workday.day)
+      }) {
+    expect warnings == ["No workday before {date_text(plan, offer.day)} is safe."]
+  } else {
+    expect warnings.is_empty()
   }
 }
 
