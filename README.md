@@ -73,7 +73,11 @@ If a client is due on a day off, the earliest safe date can be that same day. Th
 
     The earliest safe date is Sun 2027-01-17, but you don't work that day.
 
-That's usually the next workday. But a client who's due by then goes ahead of the new job, which can make that day unsafe, and then the offer moves on as far as it has to. If no workday in the plan's century is safe, the offer stays on the day off, without that line.
+That's usually the next workday. But a client who's due by then goes ahead of the new job, which can make that day unsafe, and then the offer moves on as far as it has to. Once it has moved past a workday, the paragraph gains a line with the offer's date:
+
+    No workday before Fri 2027-01-29 is safe.
+
+If no workday in the plan's century is safe, the offer stays on the day off, without that paragraph.
 
 `--date` moves nothing. A day off is judged like any other date, and that report's earliest safe date may be one.
 

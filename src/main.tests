@@ -547,12 +547,13 @@ const sunday_then_big = """
 
   """
 
-test "an offer moves past workdays that aren't safe, and only warns of later ones" with scenarios {
+test "an offer moves past unsafe workdays, and warns of later dates separately" with scenarios {
   with_tool(() => {
     lines = run_exact(sunday_then_big).stdout.lines()
     expect lines[0] == "Offer Logo delivery on Wed 2027-01-20."
     expect lines[7] == "The earliest safe date is Sun 2027-01-10, but you don't work that day."
-    expect lines[9] == "You could deliver on Mon 2027-01-04, but not keep your other promises."
+    expect lines[8] == "No workday before Wed 2027-01-20 is safe."
+    expect lines[10] == "You could deliver on Mon 2027-01-04, but not keep your other promises."
 
     huge = "client Huge\ndue 2027-01-22\nrisk 100%\nwork 99"
     expect run_exact("{sunday_then_big}{huge}").stdout.starts_with("""
@@ -565,6 +566,7 @@ test "an offer moves past workdays that aren't safe, and only warns of later one
       Huge    Fri 2027-01-22     100%       100.00%    100.00%
 
       The earliest safe date is Sun 2027-01-10, but you don't work that day.
+      No workday before Wed 2027-01-20 is safe.
 
       A later date isn't always safe. The first that isn't is Fri 2027-01-22.
 

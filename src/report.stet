@@ -56,6 +56,9 @@ fn suggest(plan: Plan, answer: Answer, found: Suggestion) -> Text {
     text.add(outlook(plan, answer, offer))
     if found.first_safe is some(day) and day != offer.day {
       text.add("\nThe earliest safe date is {date_text(plan, day)}, but you don't work that day.\n")
+      if plan.calendar.position_from(day) < plan.calendar.position_from(offer.day) {
+        text.add("No workday before {date_text(plan, offer.day)} is safe.\n")
+      }
     }
 
     if found.next_unsafe is some(later) {
