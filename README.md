@@ -144,7 +144,12 @@ Proved of the schedule in each future:
 - Jobs are booked in the order of their deadlines, and an existing one wins a tie with the new job. While a job is ready and unfinished, it leaves no time for a later deadline.
 - The workdays are just the dates that have hours. A date that's `off` has none, whatever `hours` says.
 - If `hours` lines name a date, alone or in a range, it has no more than the last of them gives. That may be more than its weekday has, even if the weekday's line comes later. Any other date that isn't `off` has its weekday's hours.
+- A closed weekday only has hours from a line whose dates all fall on closed weekdays, and no more than that line gives. Reading which weekdays you closed is only tested.
+- A dated line never raises the hours of a date that an earlier, shorter one covers. So if only longer ranges follow a line, its dates have no more than it gives.
 - Each wait is within its range, and each job overruns as one past job did, rounded up to a quarter hour. A proposal that's lost takes no time.
+
+Proved of reading the plan:
+- If a job with a `start` is accepted, its first `work` is ready when its wait from that date is over, or on `from` if that's later. So that wait never starts again. That no other old `start` is refused is only tested.
 
 Proved of the report:
 - It opens with the offer, or says that no date is safe. With `--date`, it opens by saying rightly whether that date is safe.
@@ -159,7 +164,8 @@ Only tested:
 - That a listed way describes the change that was tried, so that writing it into your plan gives the same result. The ways are compared with a search that edits the text and reads it again (src/ways.tests).
 - The order and the wording of the ways, their total of hours, and that they're only looked for with `--ways` and an unsafe date.
 - That each date in the report is printed as the day that was found, even in the opening line.
-- The rest of the printing: that each figure is in its column and goes through the right rounding, the marks beside the clients, the line that says an offer has moved, and the exit codes.
+- The rest of the printing: that each figure is in its column and goes through the right rounding, the marks beside the clients, the lines that say an offer has moved and has passed unsafe workdays, and the exit codes.
+- That every dated line which ends before `from` is mentioned, that no other is, and that such a line changes nothing else in the report.
 - That the draws have the right odds and are independent, and that changing one job leaves another's draws alone.
 - That a run finishes without a panic. The tests include plans at the limits on hours and dates.
 - That the shortcuts settle the question, so that the program needn't fall back on counting everything. Only the speed depends on that.

@@ -1,5 +1,7 @@
 # Reviews
 
+The owner has settled all fifteen questions below. Items 1, 3, 10 and 11 were fixed, and so was item 9's closed weekend. The rest stay as they're described. README.md and NOTES.md give today's rules.
+
 ## 2027-01-09, at 13fe87d
 
 No bug found.
