@@ -149,7 +149,7 @@ Proved of the schedule in each future:
 - Each wait is within its range, and each job overruns as one past job did, rounded up to a quarter hour. A proposal that's lost takes no time.
 
 Proved of reading the plan:
-- If a job with a `start` is accepted, its first `work` is ready when its wait from that date is over, or on `from` if that's later. So that wait never starts again. That no other old `start` is refused is only tested.
+- If a job with a `start` is accepted, its first `work` is ready when its wait from that date is over, or on `from` if that's later. So moving `from` past a `start` never begins that wait again. Reading those lines, and accepting an old `start` that has no such wait, are only tested.
 
 Proved of the report:
 - It opens with the offer, or says that no date is safe. With `--date`, it opens by saying rightly whether that date is safe.
