@@ -6,19 +6,13 @@ None.
 ## Rules that must always hold
 1. I'm never counted on for more hours than I have free on a day, or for any on a day off, and work comes in whole quarter hours.
 2. In every future I work on the earliest deadline that isn't waiting for feedback.
-3. A date that I'm told to offer keeps every existing deadline within its allowed risk in the trials.
-4. A date that I'm told to offer meets my confidence, and no earlier workday would have been safe. If there's a safe date, I'm told one.
-5. The figures with and without the job come from the same futures, so any difference is the job's doing.
-6. Rounding never makes a risk look smaller, or a date look surer, than the trials found.
-7. A report is the one that counting every future in full would give, however much work was skipped.
-8. If I write any change that `--ways` lists into my plan, and ask about the same date with the same trials and seed, I'm told that it's safe.
-9. Within the limits of `--ways`, no way is missed, and no smaller change of its kind would have done, even where a bigger one fails.
-10. `--ways` only adds its paragraph, and only for a date that isn't safe. A run without it does none of its work.
-11. I'm told to offer a day off only when no workday is safe, and then it's the earliest safe date. So an offer moves past a workday that would break rule 3 or 4, and no further than it has to.
-12. Where the earliest safe date is a workday, or there's none, moving offers adds nothing to the report or to its time.
-13. A range never counts on me for a weekday that I've closed, unless all its dates fall on closed weekdays.
-14. A dated line never raises the hours of a date that an earlier, shorter dated line covers.
-15. Every dated line that ends before `from` is mentioned in the report, and no other is.
+3. A date that I'm told to offer is safe: it meets my confidence, and keeps every existing deadline within its allowed risk in the trials. It's the earliest safe workday, or the earliest safe date if no workday is safe. If there's a safe date, I'm told one.
+4. The figures with and without the job come from the same futures, so any difference is the job's doing.
+5. Rounding never makes a risk look smaller, or a date look surer, than the trials found.
+6. A report is the one that counting every future in full would give, however much work was skipped.
+7. If I write any change that `--ways` lists into my plan, and ask about the same date with the same trials and seed, I'm told that it's safe. Within its limits no way is missed, and no smaller change of its kind would have done, even where a bigger one fails.
+8. A dated line never gives back hours that I've ruled out. It adds none to a weekday that I've closed, unless all its dates fall on closed weekdays, and none to a date that an earlier, shorter dated line covers.
+9. Every dated line that ends before `from` is mentioned in the report, and no other is.
 
 ## Other rules
 - The `from` day counts in full. The clock is never read, so the same plan and seed always give the same answer.
