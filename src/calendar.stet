@@ -9,8 +9,8 @@ pub data Span { first: Date, last: Date }
 
 pub fn Span.has(self, date: Date) -> Bool { @first <= date <= @last }
 
-// Hours that replace the usual ones for a while.
-pub type Change {
+// An `hours` line for a date, or for a range of dates.
+pub type DatedHours {
   pub readonly span: Span,
   pub readonly quarters: DailyQuarters,
   // The span's ends as numbers, since each date is compared with them.
@@ -19,16 +19,21 @@ pub type Change {
 }
   claim @first_day == time.epoch_day(@span.first) and @last_day == time.epoch_day(@span.last)
 
-pub fn Change.new(span: Span, quarters: DailyQuarters) -> Change {
-  Change { span, quarters, first_day: span.first.day_number(), last_day: span.last.day_number() }
+pub fn DatedHours.new(span: Span, quarters: DailyQuarters) -> DatedHours {
+  DatedHours {
+    span,
+    quarters,
+    first_day: span.first.day_number(),
+    last_day: span.last.day_number(),
+  }
 }
 
-fn Change.date_count(self) -> Int { @last_day - @first_day + 1 }
+fn DatedHours.date_count(self) -> Int { @last_day - @first_day + 1 }
 
 pub data Availability {
   // Monday is first. A weekday that no line names has none, and one that's given 0 is *closed*.
   weekly: [DailyQuarters?; 7] = [none; 7],
-  changes: List<Change> = [],
+  dated: List<DatedHours> = [],
   days_off: List<Span> = [],
 }
 
@@ -59,8 +64,8 @@ fn Availability.is_closed_for(self, span: Span) -> Bool {
   true
 }
 
-// Whether a change for these days adds nothing to this weekday. A fortnight of short days doesn't
-// take the weekend between them, but a change for the weekend alone does.
+// Whether a line for these days adds nothing to this weekday. A fortnight of short days doesn't
+// take the weekend between them, but a line for the weekend alone does.
 fn Availability.skips(self, span: Span, weekday: Size) -> Bool {
   match @weekly[weekday] {
     none => @usually_works_in(span)
@@ -76,109 +81,107 @@ pub fn Availability.quarters_on(self, date: Date) -> DailyQuarters {
   // Hours are never made up: the user gave them for this weekday or for this date.
   claim result == 0
     or result == (@weekly[date.weekday() - 1] else 0)
-    or @changes.any(change => change.span.has(date) and change.quarters == result)
+    or @dated.any(line => line.span.has(date) and line.quarters == result)
 
   // He's never counted on for more hours than the last line that covers the date gives.
-  claim every i, change in @changes {
-    if change.span.first <= date <= change.span.last
-        and every later in @changes[i + 1..] { not (later.span.first <= date <= later.span.last) } {
-      result <= change.quarters
+  claim every i, line in @dated {
+    if line.span.first <= date <= line.span.last
+        and every later in @dated[i + 1..] { not (later.span.first <= date <= later.span.last) } {
+      result <= line.quarters
     }
   }
 
   // Nor for more than an earlier line gives, if only longer ranges cover the date after it.
-  claim every i, change in @changes {
-    if change.span.first <= date <= change.span.last and every later in @changes[i + 1..] {
-      if later.span.first <= date <= later.span.last { change.span.is_shorter_than(later.span) }
+  claim every i, line in @dated {
+    if line.span.first <= date <= line.span.last and every later in @dated[i + 1..] {
+      if later.span.first <= date <= later.span.last { line.span.is_shorter_than(later.span) }
     } {
-      result <= change.quarters
+      result <= line.quarters
     }
   }
 
   // He's only counted on for a weekday that he's closed if a line for closed days alone says so.
   claim if @weekly[date.weekday() - 1] == 0 and result > 0 {
-    any change in @changes {
-      change.span.first <= date <= change.span.last
-        and change.span.is_all_closed(@weekly)
-        and result <= change.quarters
+    any line in @dated {
+      line.span.first <= date <= line.span.last
+        and line.span.is_all_closed(@weekly)
+        and result <= line.quarters
     }
   }
 
   // A date that isn't off, and that no line gives other hours, has its weekday's.
-  claim if (every i in 0..@changes.size { not @can_raise(i, date) })
+  claim if (every i in 0..@dated.size { not @can_raise(i, date) })
       and not @days_off.any(off => off.first <= date <= off.last) {
     result == (@weekly[date.weekday() - 1] else 0)
   }
 
   // Otherwise the last line that can give a date hours wins, unless a range after it gives fewer.
-  claim every i, change in @changes {
+  claim every i, line in @dated {
     if @can_raise(i, date)
-        and (every later in i + 1..@changes.size { not @can_raise(later, date) })
+        and (every later in i + 1..@dated.size { not @can_raise(later, date) })
         and not @days_off.any(off => off.first <= date <= off.last) {
-      result <= change.quarters
-        and (every later in @changes[i + 1..] {
+      result <= line.quarters
+        and (every later in @dated[i + 1..] {
           if later.span.has(date) { result <= later.quarters }
         })
-        and any each in @changes[i..] { each.span.has(date) and result == each.quarters }
+        and any each in @dated[i..] { each.span.has(date) and result == each.quarters }
     }
   }
 
   if @days_off.any(off => off.has(date)) { return 0 }
   (day, weekday) = (date.day_number(), date.weekday() - 1)
   var quarters = @usual(weekday), fewest_dates = Int.max_value()
-  for at, change in @changes {
-    invariant every earlier in @changes[..at] {
+  for at, line in @dated {
+    invariant every earlier in @dated[..at] {
       if earlier.span.has(date) { fewest_dates <= earlier.date_count() }
     }
 
-    invariant fewest_dates == Int.max_value() or any earlier in @changes[..at] {
+    invariant fewest_dates == Int.max_value() or any earlier in @dated[..at] {
       earlier.span.has(date) and fewest_dates == earlier.date_count()
     }
 
     invariant every i in 0..at {
       if @can_raise(i, date) and every later in i + 1..at { not @can_raise(later, date) } {
         (every later in i..at {
-          if @changes[later].span.has(date) { quarters <= @changes[later].quarters }
+          if @dated[later].span.has(date) { quarters <= @dated[later].quarters }
         })
           and any each in i..at {
-            @changes[each].span.has(date) and quarters == @changes[each].quarters
+            @dated[each].span.has(date) and quarters == @dated[each].quarters
           }
       }
     }
 
-    prove change.span.has(date) == (change.first_day <= day <= change.last_day)
-    if day < change.first_day or day > change.last_day { continue }
+    prove line.span.has(date) == (line.first_day <= day <= line.last_day)
+    if day < line.first_day or day > line.last_day { continue }
     prove @can_raise(at, date)
-      == (change.date_count() <= fewest_dates and not @skips(change.span, weekday))
+      == (line.date_count() <= fewest_dates and not @skips(line.span, weekday))
 
     // Any line can cut the hours, but none can raise them after a shorter one has covered the date.
-    if change.date_count() > fewest_dates {
-      quarters = min(quarters, change.quarters)
+    if line.date_count() > fewest_dates {
+      quarters = min(quarters, line.quarters)
       continue
     }
 
-    fewest_dates = change.date_count()
-    if change.quarters <= quarters or not @skips(change.span, weekday) {
-      quarters = change.quarters
-    }
+    fewest_dates = line.date_count()
+    if line.quarters <= quarters or not @skips(line.span, weekday) { quarters = line.quarters }
   }
 
   quarters
 }
 
-// Whether the change at `i` can add to a date's hours, and not only cut them.
+// Whether the line at `i` can add to a date's hours, and not only cut them.
 spec fn Availability.can_raise(self, i: Int, date: Date) -> Bool {
   opaque
 
-  require 0 <= i < @changes.size
+  require 0 <= i < @dated.size
 
-  @changes[i].names(date, @weekly) and every earlier in @changes[..i] {
+  @dated[i].names(date, @weekly) and every earlier in @dated[..i] {
     not (earlier.span.first <= date <= earlier.span.last
-      and earlier.span.is_shorter_than(@changes[i].span))
+      and earlier.span.is_shorter_than(@dated[i].span))
   }
 }
 
-spec fn Change.names(self, date: Date, weekly: [DailyQuarters?; 7]) -> Bool {
+spec fn DatedHours.names(self, date: Date, weekly: [DailyQuarters?; 7]) -> Bool {
   if @span.first == @span.last {
     date == @span.first
   } else {
@@ -211,14 +214,14 @@ spec fn Span.is_all_closed(self, weekly: [DailyQuarters?; 7]) -> Bool {
   }
 }
 
-// How many days there are from `first` to the last one that's off, or has a change of hours.
+// How many days there are from `first` to the last one that's off, or has a dated line.
 fn Availability.days_until_usual(self, first: Date) -> Int {
   claim every off in @days_off { time.days_between(first, off.last) < result }
-  claim every change in @changes { time.days_between(first, change.span.last) < result }
+  claim every line in @dated { time.days_between(first, line.span.last) < result }
 
   var days = 0
-  for change in @changes {
-    days = max(days, time.days_between(first, change.span.last) + 1)
+  for line in @dated {
+    days = max(days, time.days_between(first, line.span.last) + 1)
   }
 
   for off in @days_off { days = max(days, time.days_between(first, off.last) + 1) }
@@ -379,7 +382,7 @@ pub fn Calendar.with_extra(self, extra: Size, through: Day) -> Calendar {
 proof fn is_usual_later(availability: Availability, first: Date, day: Int) {
   require 0 <= day <= time.days_between(first, last_date())
   require every off in availability.days_off { time.days_between(first, off.last) < day }
-  require every change in availability.changes { time.days_between(first, change.span.last) < day }
+  require every line in availability.dated { time.days_between(first, line.span.last) < day }
   claim availability.quarters_after(first, day) == availability.usual(first.weekday() - 1 + day)
 
   date = time.date_of_epoch_day(time.epoch_day(first) + day)

@@ -18,28 +18,28 @@ test "the week repeats, without its empty days" {
     == [(4, 24), (5, 24), (6, 24), (7, 24), (8, 16), (11, 24), (12, 24)]
 }
 
-test "a day off includes both its ends, and beats a change of hours" {
-  changes: List<Change> = [Change(span(6, 6), 40)]
-  expect workdays_of(Availability { weekly: weekdays, changes, days_off: [span(5, 11)] })
+test "a day off includes both its ends, and beats a dated line" {
+  dated: List<DatedHours> = [DatedHours(span(6, 6), 40)]
+  expect workdays_of(Availability { weekly: weekdays, dated, days_off: [span(5, 11)] })
     == [(4, 24), (12, 24)]
 }
 
-test "a change that includes workdays can shorten a weekend, but doesn't open it" {
+test "a range that includes workdays can shorten a weekend, but doesn't open it" {
   (sunday, left) = each((u16(8), 4), (2, 2))
-  changes: List<Change> = [
-    Change(span(10, 10), sunday),
-    Change(span(1, 11), 4),
-    Change(span(5, 7), 0),
+  dated: List<DatedHours> = [
+    DatedHours(span(10, 10), sunday),
+    DatedHours(span(1, 11), 4),
+    DatedHours(span(5, 7), 0),
   ]
-  expect workdays_of(Availability { weekly: weekdays, changes })
+  expect workdays_of(Availability { weekly: weekdays, dated })
     == [(4, 4), (8, 4), (10, left), (11, 4), (12, 24)]
 }
 
 test "a range only opens a closed weekday if all its dates are closed, but can always cut it" {
-  changes: List<Change> = [Change(span(9, 10), 8), Change(span(8, 9), 4)]
-  expect workdays_of(Availability { weekly: [none, none, none, none, none, 0, 0], changes })
+  dated: List<DatedHours> = [DatedHours(span(9, 10), 8), DatedHours(span(8, 9), 4)]
+  expect workdays_of(Availability { weekly: [none, none, none, none, none, 0, 0], dated })
     == [(8, 4), (9, 4), (10, 8)]
-  expect workdays_of(Availability { weekly: [none, none, none, none, none, none, 0], changes })
+  expect workdays_of(Availability { weekly: [none, none, none, none, none, none, 0], dated })
     == [(8, 4), (9, 4)]
 }
 
@@ -50,13 +50,17 @@ test "a line is shorter by its dates as written, and one as long can raise it" {
     (span(3, 4), span(4, 5), 8),
   )
 
-  changes: List<Change> = [Change(earlier, 4), Change(later, 8)]
-  expect workdays_of(Availability { weekly: weekdays, changes })[0] == (4, monday)
+  dated: List<DatedHours> = [DatedHours(earlier, 4), DatedHours(later, 8)]
+  expect workdays_of(Availability { weekly: weekdays, dated })[0] == (4, monday)
 }
 
 test "a day that's been cut isn't raised again, even as far as the shorter line's hours" {
-  changes: List<Change> = [Change(span(4, 4), 8), Change(span(4, 6), 2), Change(span(4, 5), 6)]
-  expect workdays_of(Availability { weekly: weekdays, changes })[..3] == [(4, 2), (5, 6), (6, 2)]
+  dated: List<DatedHours> = [
+    DatedHours(span(4, 4), 8),
+    DatedHours(span(4, 6), 2),
+    DatedHours(span(4, 5), 6),
+  ]
+  expect workdays_of(Availability { weekly: weekdays, dated })[..3] == [(4, 2), (5, 6), (6, 2)]
 }
 
 test "days are counted from the first, and end with the calendar" {
@@ -66,8 +70,8 @@ test "days are counted from the first, and end with the calendar" {
 }
 
 test "extra time goes on workdays alone, stops after its last day and stays within 24 hours" {
-  changes: List<Change> = [Change(span(5, 5), 94)]
-  availability = Availability { weekly: weekdays, changes, days_off: [span(6, 7)] }
+  dated: List<DatedHours> = [DatedHours(span(5, 5), 94)]
+  availability = Availability { weekly: weekdays, dated, days_off: [span(6, 7)] }
   longer = Calendar.new(availability, january(4), 9).with_extra(4, 7)
   expect longer.workdays.map(workday => (Int(workday.day), Int(workday.quarters)))
     == [(0, 28), (1, 96), (4, 20), (7, 28), (8, 24)]
@@ -79,11 +83,11 @@ test "a calendar stops at the last date there is" {
   expect Calendar.new(Availability { weekly: weekdays }, first, max_days).day_count == 2
 }
 
-test "the weeks go on as usual after the last change" {
-  (changed, off) =
+test "the weeks go on as usual after the last dated line" {
+  (with_hours, off) =
     each((span(6, 8), span(1, 5)), (span(1, 2), span(7, 12)), (span(1, 1), span(2, 3)))
-  changes: List<Change> = [Change(changed, 1)]
-  availability = Availability { weekly: [1, 2, 3, 4, 5, 0, 7], changes, days_off: [off] }
+  dated: List<DatedHours> = [DatedHours(with_hours, 1)]
+  availability = Availability { weekly: [1, 2, 3, 4, 5, 0, 7], dated, days_off: [off] }
   calendar = Calendar.new(availability, january(each(4..11)), 30)
   for day in 0..30 {
     before = calendar.quarters_before(calendar.position_from(Day(day)))
@@ -104,12 +108,12 @@ fn any_weekday(edit rng: random.Rng, most: Int) -> DailyQuarters? {
 fn Span.dates(self) -> List<Date> { @first.through(@last) }
 
 fn Availability.has_shorter_above(self, at: Int, date: Date) -> Bool {
-  @changes[..at].any(above => {
-    above.span.dates().has(date) and above.span.dates().size < @changes[at].span.dates().size
+  @dated[..at].any(above => {
+    above.span.dates().has(date) and above.span.dates().size < @dated[at].span.dates().size
   })
 }
 
-test "every day has the hours of its date, whatever is changed or off" (seed: u32) {
+test "every day has the hours of its date, whatever is dated or off" (seed: u32) {
   var rng = random.new(seed), availability = Availability {}
   for edit quarters in availability.weekly { quarters = any_weekday(edit rng, 2) }
   for _ in 0..rng.below(5) {
@@ -118,14 +122,14 @@ test "every day has the hours of its date, whatever is changed or off" (seed: u3
     if rng.chance(0.4) {
       availability.days_off.push(days)
     } else {
-      availability.changes.push(Change(days, u16(rng.below(97))))
+      availability.dated.push(DatedHours(days, u16(rng.below(97))))
     }
   }
 
   // The rules in README.md, applied a line at a time.
   var expected = List.filled_by(31, i => Int(availability.weekly[(i + 4) % 7] else 0))
-  for at, change in availability.changes {
-    (first, last) = (Int(change.span.first.day), Int(change.span.last.day))
+  for at, line in availability.dated {
+    (first, last) = (Int(line.span.first.day), Int(line.span.last.day))
     weekdays_of_line =
       List.filled_by(last - first + 1, i => availability.weekly[(first + i + 3) % 7])
     has_usual_workday = weekdays_of_line.any(given => (given else 0) > 0)
@@ -135,9 +139,7 @@ test "every day has the hours of its date, whatever is changed or off" (seed: u3
       adds_nothing = given == 0 and not is_all_closed
         or (given else 0) == 0 and has_usual_workday
         or availability.has_shorter_above(at, january(day))
-      if not adds_nothing or change.quarters < expected[day - 1] {
-        expected[day - 1] = change.quarters
-      }
+      if not adds_nothing or line.quarters < expected[day - 1] { expected[day - 1] = line.quarters }
     }
   }
 
@@ -157,13 +159,13 @@ test "every day has the hours of its date, whatever is changed or off" (seed: u3
 test "a line of hours is never ignored: the last one sets at least one of its dates" (seed: u32) {
   var rng = random.new(seed), availability = Availability {}
   for edit quarters in availability.weekly { quarters = any_weekday(edit rng, 96) }
-  availability.changes = List.filled_by(rng.between(1, 3), _ => {
+  availability.dated = List.filled_by(rng.between(1, 3), _ => {
     first = rng.between(1, 14)
-    Change(span(first, first + rng.below(9)), u16(rng.below(97)))
+    DatedHours(span(first, first + rng.below(9)), u16(rng.below(97)))
   })
 
-  last = availability.changes.size - 1
-  line = availability.changes[last]
+  last = availability.dated.size - 1
+  line = availability.dated[last]
   dates = line.span.dates()
   is_set = dates.any(date => availability.quarters_on(date) == line.quarters)
 

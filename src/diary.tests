@@ -1,6 +1,6 @@
 import random
 import time { Date }
-import ./calendar { Availability, Change, Span }
+import ./calendar { Availability, DatedHours, Span }
 import ./futures { DrawnJob, DrawnRound }
 import ./model
 
@@ -80,7 +80,7 @@ fn any_availability(edit rng: random.Rng) -> Availability {
   var availability = Availability {}
   for edit quarters in availability.weekly { quarters = u16(rng.below(3) * rng.below(6)) }
   extra = any_span(edit rng)
-  availability.changes.push(Change(extra, u16(rng.below(12))))
+  availability.dated.push(DatedHours(extra, u16(rng.below(12))))
   availability.days_off.push(any_span(edit rng))
   availability
 }

@@ -1,6 +1,6 @@
 // Reads a plan from its text, which README.md describes. Each line is a keyword and its values.
 import time { Date }
-import ./calendar { Availability, Calendar, Change, Span }
+import ./calendar { Availability, Calendar, DatedHours, Span }
 import ./plan { Commitment, DatedLine, History, Job, PastJob, Plan, Round, Wait, sort_by_deadline }
 import ./units { Chance, DailyQuarters, Day, Quarters, certain }
 
@@ -99,7 +99,7 @@ fn Draft.add_line(edit self, line: Int, word: Str, values: [Str]) {
 fn Draft.set_hours(edit self, days: Str, quarters: DailyQuarters, line: Int) {
   if days[0].is_digit() {
     span = @read_dates(days, line)
-    @availability.changes.push(Change(span, quarters))
+    @availability.dated.push(DatedHours(span, quarters))
     return
   }
 

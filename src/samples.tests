@@ -1,7 +1,7 @@
 // Generates small plans in which jobs compete, deadlines tie and some work never fits.
 import random
 import time { Date }
-import ./calendar { Availability, Calendar, Change, DayCount, Span }
+import ./calendar { Availability, Calendar, DatedHours, DayCount, Span }
 import ./plan { Commitment, Job, PastJob, Plan, Round, Wait }
 import ./units { Chance, Day, certain }
 
@@ -56,7 +56,7 @@ pub fn any_season(edit rng: random.Rng) -> Plan {
   }
 
   availability.days_off.push(any_span(edit rng, first))
-  availability.changes.push(Change(any_span(edit rng, first), u16(rng.below(97))))
+  availability.dated.push(DatedHours(any_span(edit rng, first), u16(rng.below(97))))
 
   spacing = rng.between(4, 12)
   size = max(daily * spacing * rng.between(15, 45) / 100, 3)
