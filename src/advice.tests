@@ -1,31 +1,21 @@
 import random
-import time { Date }
 import ./calendar { Availability, Calendar }
 import ./counting { Simulator }
 import ./forecast { Trials }
 import ./inquiry
 import ./model
 import ./plain
-import ./plan { Commitment, Job, PastJob, Round }
-import ./samples
+import ./plan { Commitment }
+import ./samples { every_day, exact_plan, job_of }
 import ./world { World }
 
-fn job_of(name: Str, hours: u16) -> Job { Job { name, rounds: [Round { estimate: 4 * hours }] } }
-
 fn client(hours: u16, due: Day, allowed_risk: Chance = 0) -> Commitment {
-  Commitment { job: job_of("Due on {due}", hours), due, allowed_risk, file_order: 0 }
+  Commitment { job: job_of("Due on {due}", [(0, 4 * hours)]), due, allowed_risk, file_order: 0 }
 }
 
-// There's one hour on each of 30 days, and every estimate is exact.
-fn exact_plan(commitments: List<Commitment>, new_hours: u16) -> Plan {
-  first = Date.of(2027, 1, 4) else panic("that's a date")
-  Plan {
-    calendar: Calendar.new(Availability { weekly: [4; 7] }, first, 30),
-    confidence: certain,
-    history: [PastJob { estimate: 1, actual: 1 }],
-    commitments,
-    new_job: job_of("New", new_hours),
-  }
+// There's one hour on each of 30 days.
+fn hour_a_day(commitments: List<Commitment>, new_hours: u16) -> Plan {
+  exact_plan(every_day(4, days: 30), commitments, job_of("New", [(0, 4 * new_hours)]))
 }
 
 fn suggestion(plan: Plan, trials: Trials = 10, seed: Int = 1) -> Day? {
@@ -33,19 +23,19 @@ fn suggestion(plan: Plan, trials: Trials = 10, seed: Int = 1) -> Day? {
 }
 
 test "the job goes first if the others can spare the time, and otherwise waits" {
-  expect suggestion(exact_plan([], 3)) == 2
-  expect suggestion(exact_plan([client(7, due: 9)], 3)) == 2
-  expect suggestion(exact_plan([client(8, due: 9)], 3)) == 10
-  expect suggestion(exact_plan([client(8, due: 9, allowed_risk: certain)], 3)) == 2
+  expect suggestion(hour_a_day([], 3)) == 2
+  expect suggestion(hour_a_day([client(7, due: 9)], 3)) == 2
+  expect suggestion(hour_a_day([client(8, due: 9)], 3)) == 10
+  expect suggestion(hour_a_day([client(8, due: 9, allowed_risk: certain)], 3)) == 2
 }
 
 test "an existing client wins a tie" {
-  plan = exact_plan([client(8, due: 9, allowed_risk: certain)], 10)
+  plan = hour_a_day([client(8, due: 9, allowed_risk: certain)], 10)
   expect suggestion(plan) == 17
 }
 
 test "a later date can be unsafe, as it puts the job behind a large one" {
-  plan = exact_plan([client(12, due: 9, allowed_risk: certain)], 3)
+  plan = hour_a_day([client(12, due: 9, allowed_risk: certain)], 3)
   world = World.new(plan, 1)
   simulator = Simulator.new(world)
   counts = inquiry.gather(simulator, 10, :suggest).forecast(:worst)
@@ -55,15 +45,15 @@ test "a later date can be unsafe, as it puts the job behind a large one" {
 }
 
 test "no date is safe if a client is over its risk already, or if the job never fits" {
-  expect suggestion(exact_plan([client(11, due: 9)], 1)) is none
-  expect suggestion(exact_plan([], 30)) == 29
-  expect suggestion(exact_plan([], 31)) is none
+  expect suggestion(hour_a_day([client(11, due: 9)], 1)) is none
+  expect suggestion(hour_a_day([], 30)) == 29
+  expect suggestion(hour_a_day([], 31)) is none
 }
 
 // Day 0 is a Monday. With the weekends off, the job fits on day 0, and so on any day that doesn't
 // put it behind the client.
 fn safe_workday_from(day: Day, client_hours: u16, due: Day) -> Day? {
-  daily = exact_plan([client(client_hours, due, allowed_risk: certain)], 1)
+  daily = hour_a_day([client(client_hours, due, allowed_risk: certain)], 1)
   weekdays = Availability { weekly: [4, 4, 4, 4, 4, 0, 0] }
   plan = Plan { ..daily, calendar: Calendar.new(weekdays, daily.calendar.first, 30) }
   first_safe_workday(plan, plain.run(plan, 1, 1), day)

@@ -1,7 +1,5 @@
 import random
-
-// The 4th of January 2027 is a Monday.
-fn january(day: Int) -> Date { Date.of(2027, 1, day) else panic("January has that day") }
+import ./samples { january }
 
 fn span(first: Int, last: Int) -> Span { Span { first: january(first), last: january(last) } }
 

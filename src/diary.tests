@@ -1,14 +1,12 @@
 import random
-import time { Date }
-import ./calendar { Availability, DatedHours, Span }
+import ./calendar { Availability, DatedHours }
 import ./futures { DrawnJob, DrawnRound }
 import ./model
+import ./samples { any_span, every_day, january }
 
-fn monday() -> Date { Date.of(2027, 1, 4) else panic("that's a date") }
-
-// Four weeks, with two hours on each day from Monday to Friday.
+// Four weeks from a Monday, with two hours on each day from Monday to Friday.
 fn short_days() -> Calendar {
-  Calendar.new(Availability { weekly: [8, 8, 8, 8, 8, 0, 0] }, monday(), 28)
+  Calendar.new(Availability { weekly: [8, 8, 8, 8, 8, 0, 0] }, january(4), 28)
 }
 
 // A job whose rounds, given as a wait and some work, are the same in every future.
@@ -70,7 +68,7 @@ test "a round is done on the right day, on both sides of each limit of a byte" {
     (200, 166),
   )
 
-  calendar = Calendar.new(Availability { weekly: [3; 7] }, monday(), 600)
+  calendar = every_day(3, days: 600)
   var diary = Diary {}
   done = diary.cut_and_book(calendar, 5, fixed_job([(wait, work)]))
   expect done == [5 + wait + (work - 1) / 3; lanes]
@@ -79,15 +77,10 @@ test "a round is done on the right day, on both sides of each limit of a byte" {
 fn any_availability(edit rng: random.Rng) -> Availability {
   var availability = Availability {}
   for edit quarters in availability.weekly { quarters = u16(rng.below(3) * rng.below(6)) }
-  extra = any_span(edit rng)
+  extra = any_span(edit rng, january(4), within: 30, most_dates: 5)
   availability.dated.push(DatedHours(extra, u16(rng.below(12))))
-  availability.days_off.push(any_span(edit rng))
+  availability.days_off.push(any_span(edit rng, january(4), within: 30, most_dates: 5))
   availability
-}
-
-fn any_span(edit rng: random.Rng) -> Span {
-  first = monday().plus_days(rng.below(30)) else panic("that's a date")
-  Span { first, last: first.plus_days(rng.below(5)) else panic("that's a date") }
 }
 
 // Every lane differs from the others, and some don't win the job.
@@ -121,7 +114,7 @@ test "so do rounds that are cut in pieces, or are too large or too long for byte
 fn expect_plain_lives(seed: u32, day_count: Int, most_work: Int, longest_wait: Int) {
   var rng = random.new(seed), diary = Diary {}
   availability = any_availability(edit rng)
-  calendar = Calendar.new(availability, monday(), day_count)
+  calendar = Calendar.new(availability, january(4), day_count)
   available =
     List.filled_by(day_count, day => Int(availability.quarters_on(calendar.date_of(Day(day)))))
 

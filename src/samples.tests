@@ -1,16 +1,46 @@
-// Generates small plans in which jobs compete, deadlines tie and some work never fits.
+// Dates, jobs and plans that the tests share. Those whose names begin with `any` are drawn at
+// random.
 import random
 import time { Date }
 import ./calendar { Availability, Calendar, DatedHours, DayCount, Span }
-import ./plan { Commitment, Job, PastJob, Plan, Round, Wait }
-import ./units { Chance, Day, certain }
+import ./plan { Commitment, History, Job, PastJob, Plan, Round, Wait }
+import ./units { Chance, DailyQuarters, Day, certain }
 
+// A date in January 2027, whose 4th is a Monday.
+pub fn january(day: Int) -> Date { Date.of(2027, 1, day) else panic("January has that day") }
+
+pub fn days_after(date: Date, days: Int) -> Date {
+  date.plus_days(days) else panic("it's within the years 1 to 9999")
+}
+
+// Each round is given as its days of waiting and its quarter hours of work.
+pub fn job_of(name: Str, rounds: [(u16, u16)], start: Day = 0) -> Job {
+  rounds_with_waits = rounds.map(((days, estimate)) => {
+    Round { wait: Wait { shortest: days, longest: days }, estimate }
+  })
+
+  Job { name, start, rounds: rounds_with_waits }
+}
+
+// A calendar from Monday the 4th of January, with the same quarter hours on every day.
+pub fn every_day(quarters: DailyQuarters, days: DayCount) -> Calendar {
+  Calendar.new(Availability { weekly: [quarters; 7] }, january(4), days)
+}
+
+// A plan whose estimates are always right, and whose new job has to be on time in every future.
+pub fn exact_plan(calendar: Calendar, commitments: List<Commitment>, new_job: Job) -> Plan {
+  history: History = [PastJob { estimate: 1, actual: 1 }]
+  Plan { calendar, confidence: certain, history, commitments, new_job }
+}
+
+// How many days `any_plan` covers.
 pub const day_count = 20
 
+// A small plan, in which jobs compete, deadlines tie and some work never fits.
 pub fn any_plan(edit rng: random.Rng) -> Plan {
   var availability = Availability {}
   for edit quarters in availability.weekly { quarters = u16(rng.below(7)) }
-  first = Date.of(2027, 1, rng.between(1, 7)) else panic("that's a date")
+  first = january(rng.between(1, 7))
 
   var commitments = List.filled_by(rng.below(5), i => Commitment {
     job: any_job(
@@ -48,15 +78,17 @@ fn any_job(edit rng: random.Rng, name: Str, chance: Chance) -> Job {
 // A longer plan, with about as much work as there are hours. Its risks are often near their limits,
 // and its later clients often have time to spare.
 pub fn any_season(edit rng: random.Rng) -> Plan {
-  first = Date.of(2027, 1, rng.between(1, 7)) else panic("that's a date")
+  first = january(rng.between(1, 7))
   daily = rng.between(4, 60)
   var availability = Availability {}
   for edit quarters in availability.weekly {
     quarters = if rng.chance(0.25) { 0 } else { u16(rng.between(daily / 2, daily * 3 / 2)) }
   }
 
-  availability.days_off.push(any_span(edit rng, first))
-  availability.dated.push(DatedHours(any_span(edit rng, first), u16(rng.below(97))))
+  availability.days_off.push(any_span(edit rng, first, within: 100, most_dates: 12))
+  availability.dated.push(
+    DatedHours(any_span(edit rng, first, within: 100, most_dates: 12), u16(rng.below(97)))
+  )
 
   spacing = rng.between(4, 12)
   size = max(daily * spacing * rng.between(15, 45) / 100, 3)
@@ -123,7 +155,7 @@ pub fn any_season_with_breaks(edit rng: random.Rng) -> Plan {
       last = commitment.due + if rng.chance(0.05) { days } else { rng.below(15) }
       availability.days_off.push(Span {
         first: season.calendar.date_of(commitment.due),
-        last: first.plus_days(last) else panic("that's a date"),
+        last: days_after(first, last),
       })
     }
   }
@@ -136,9 +168,10 @@ pub fn any_season_with_breaks(edit rng: random.Rng) -> Plan {
   }
 }
 
-fn any_span(edit rng: random.Rng, from: Date) -> Span {
-  first = from.plus_days(rng.below(100)) else panic("that's a date")
-  Span { first, last: first.plus_days(rng.below(12)) else panic("that's a date") }
+// It begins on one of the first `within` days, counted from `from`.
+pub fn any_span(edit rng: random.Rng, from: Date, within: Int, most_dates: Int) -> Span {
+  first = days_after(from, rng.below(within))
+  Span { first, last: days_after(first, rng.below(most_dates)) }
 }
 
 // Up to four rounds, which come to about `size` quarter hours.
@@ -154,7 +187,7 @@ fn any_rounds(edit rng: random.Rng, size: Int) -> List<Round> {
 
 // A plan that the parser would take, whose numbers are often at the limits of a byte or a lane.
 pub fn any_extreme(edit rng: random.Rng, availability: Availability, days: DayCount) -> Plan {
-  first = Date.of(2027, 1, rng.between(1, 7)) else panic("that's a date")
+  first = january(rng.between(1, 7))
   var commitments = List.filled_by(rng.below(5), i => {
     job = extreme_job(edit rng, "Client {i}", days)
     Commitment {

@@ -1,10 +1,8 @@
 import random
-import time { Date }
-import ./calendar { Availability, Calendar }
 import ./plain
-import ./plan { Commitment, PastJob, Round, Wait }
-import ./samples
-import ./units { Day, certain }
+import ./plan { Commitment }
+import ./samples { every_day, exact_plan, job_of }
+import ./units { Day }
 
 // Returns the doubts about some futures, and the reach of each.
 fn screen_futures(plan: Plan, seed: Int, first: u32, size: Size) -> (Doubts, List<Reach>) {
@@ -41,54 +39,40 @@ test "nothing that's late gets past the screen" (seed: u32) {
   expect_sound(samples.any_season(edit rng), seed, 24)
 }
 
-fn job_of(name: Str, start: Day, rounds: [(u16, u16)]) -> Job {
-  rounds_with_waits = rounds.map(((days, estimate)) => {
-    Round { wait: Wait { shortest: days, longest: days }, estimate }
-  })
-
-  Job { name, start, rounds: rounds_with_waits }
-}
-
-// Every day has 24 hours, and every estimate is exact.
-fn exact_plan(jobs: [(Job, Day)], new_job: Job) -> Plan {
-  first = Date.of(2027, 1, 4) else panic("that's a date")
-  Plan {
-    calendar: Calendar.new(Availability { weekly: [96; 7] }, first, 3000),
-    confidence: certain,
-    history: [PastJob { estimate: 1, actual: 1 }],
-    commitments: jobs.map(((job, due)) => Commitment { job, due, allowed_risk: 0, file_order: 0 }),
-    new_job,
-  }
+// Every day has 24 hours. Each job is given with its deadline, and allows no risk.
+fn nonstop(jobs: [(Job, Day)], new_job: Job) -> Plan {
+  commitments = jobs.map(((job, due)) => Commitment { job, due, allowed_risk: 0, file_order: 0 })
+  exact_plan(every_day(96, days: 3000), commitments, new_job)
 }
 
 test "a job that just fits is cleared, and one more quarter hour leaves it in doubt" {
   (work, doubted) = each((u16(96), 0), (97, 1))
-  plan = exact_plan([(job_of("Acme", 0, [(0, 90), (2, work)]), 3)], job_of("New", 0, [(0, 6)]))
+  plan = nonstop([(job_of("Acme", [(0, 90), (2, work)]), 3)], job_of("New", [(0, 6)]))
   expect screen_futures(plan, 1, 0, 1).0.commitments == [doubted]
 }
 
 test "work that's done long before a later start doesn't count against it" {
-  early = job_of("Early", 0, [(0, 500), (3, 500)])
+  early = job_of("Early", [(0, 500), (3, 500)])
   (work, doubted) = each((u16(96), 0), (97, 1))
-  jobs = [(early, Day(30)), (job_of("Late", 50, [(0, work)]), Day(50))]
-  plan = exact_plan(jobs, job_of("New", 0, [(0, 300), (5, 300)]))
+  jobs = [(early, Day(30)), (job_of("Late", [(0, work)], start: 50), Day(50))]
+  plan = nonstop(jobs, job_of("New", [(0, 300), (5, 300)]))
   expect screen_futures(plan, 1, 0, 1).0.commitments == [0, doubted]
 }
 
 test "times that are too large for a lane are left in doubt" {
   start = each(Day(0), 680, 683, 1500)
-  big = job_of("Big", 0, [(0, each(100, 40_000)), (0, 40_000)])
-  jobs = [(big, Day(700)), (job_of("Next", start, [(0, 200)]), start + 1)]
-  expect_sound(exact_plan(jobs.sorted_by(job => job.1), job_of("New", 0, [(0, 1)])), 1, 1)
+  big = job_of("Big", [(0, each(100, 40_000)), (0, 40_000)])
+  jobs = [(big, Day(700)), (job_of("Next", [(0, 200)], start), start + 1)]
+  expect_sound(nonstop(jobs.sorted_by(job => job.1), job_of("New", [(0, 1)])), 1, 1)
 }
 
 test "with more reaches than grades, a reach is rounded up" {
   late = each(64, 65, 66, 69)
   jobs = List.filled_by(70, i => {
-    (job_of("Client {i}", 0, [(0, 1), (if i == late { 200 } else { 0 }, 1)]), Day(10 + i))
+    (job_of("Client {i}", [(0, 1), (if i == late { 200 } else { 0 }, 1)]), Day(10 + i))
   })
 
-  expect_sound(exact_plan(jobs, job_of("New", 0, [(0, 1)])), 1, 1)
+  expect_sound(nonstop(jobs, job_of("New", [(0, 1)])), 1, 1)
 }
 
 // Works through `(ready, work)` pairs as they come, and counts the idle time before `end`.
