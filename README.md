@@ -169,6 +169,6 @@ Only tested:
 - That the draws have the right odds and are independent, and that changing one job leaves another's draws alone.
 - That a run finishes without a panic. The tests include plans at the limits on hours and dates.
 - That the shortcuts settle the question, so that the program needn't fall back on counting everything. Only the speed depends on that.
-- That the rule is what the spec means. The program is also compared with a version that chooses its work afresh each quarter hour (src/model.tests), and with one that counts everything (src/plain.tests).
+- That the rule is what the spec means. The program is also compared with the quarter-hour model, which chooses its work afresh each quarter hour (src/quarter_hour_model.tests), and with the full-count model, which counts everything (src/full_count_model.tests).
 
 All of this is about the trials. A figure near 90% from 10,000 futures can be off by about 0.6 of a point. And real life may hold things that your past jobs didn't.

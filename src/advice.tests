@@ -2,10 +2,10 @@ import random
 import ./calendar { Availability, Calendar }
 import ./counting { Simulator }
 import ./forecast { Trials }
+import ./full_count_model
 import ./inquiry
-import ./model
-import ./plain
 import ./plan { Commitment }
+import ./quarter_hour_model
 import ./samples { every_day, exact_plan, job_of }
 import ./world { World }
 
@@ -56,7 +56,7 @@ fn safe_workday_from(day: Day, client_hours: u16, due: Day) -> Day? {
   daily = hour_a_day([client(client_hours, due, allowed_risk: certain)], 1)
   weekdays = Availability { weekly: [4, 4, 4, 4, 4, 0, 0] }
   plan = Plan { ..daily, calendar: Calendar.new(weekdays, daily.calendar.first, 30) }
-  first_safe_workday(plan, plain.run(plan, 1, 1), day)
+  first_safe_workday(plan, full_count_model.run(plan, 1, 1), day)
 }
 
 test "the first safe workday skips days off, and workdays that aren't safe" {
@@ -74,14 +74,14 @@ test is_over_risk {
   0, 0, 0         => false
 }
 
-test "the suggestion is the first date that the plain version finds safe" (seed: u32) {
+test "the suggestion is the first date that the quarter-hour model finds safe" (seed: u32) {
   var rng = random.new(seed)
   plan = samples.any_plan(edit rng)
   trials = rng.between(1, 8)
 
   var expected: Day? = none
   for day in reverse 0..samples.day_count {
-    counts = model.count_futures(plan, trials, seed, day)
+    counts = quarter_hour_model.count_futures(plan, trials, seed, day)
     var is_good = counts.on_time * 10_000 >= plan.confidence * trials
     for i, commitment in plan.commitments {
       if counts.late[i] * 10_000 > commitment.allowed_risk * counts.won[i] { is_good = false }

@@ -1,7 +1,7 @@
 import random
 import ./calendar { Availability, DatedHours }
 import ./futures { DrawnJob, DrawnRound }
-import ./model
+import ./quarter_hour_model
 import ./samples { any_span, every_day, january }
 
 // Four weeks from a Monday, with two hours on each day from Monday to Friday.
@@ -101,17 +101,19 @@ fn any_job(edit rng: random.Rng, most_work: Int, longest_wait: Int) -> DrawnJob 
   job
 }
 
-test "every lane agrees with the plain version, and fits in the hours of each day" (seed: u32) {
-  expect_plain_lives(seed, day_count: 40, most_work: 16, longest_wait: 6)
+test "every lane agrees with the quarter-hour model, and fits in the hours of each day" (
+  seed: u32,
+) {
+  expect_quarter_hour_lives(seed, day_count: 40, most_work: 16, longest_wait: 6)
 }
 
 test "so do rounds that are cut in pieces, or are too large or too long for bytes" (seed: u32) {
   (most_work, longest_wait) =
     [(255, 3), (256, 3), (300, 300), (16, 300), (16, 12), (800, 3)][seed % 6]
-  expect_plain_lives(seed, day_count: 700, most_work, longest_wait)
+  expect_quarter_hour_lives(seed, day_count: 700, most_work, longest_wait)
 }
 
-fn expect_plain_lives(seed: u32, day_count: Int, most_work: Int, longest_wait: Int) {
+fn expect_quarter_hour_lives(seed: u32, day_count: Int, most_work: Int, longest_wait: Int) {
   var rng = random.new(seed), diary = Diary {}
   availability = any_availability(edit rng)
   calendar = Calendar.new(availability, january(4), day_count)
@@ -126,9 +128,12 @@ fn expect_plain_lives(seed: u32, day_count: Int, most_work: Int, longest_wait: I
   }
 
   for lane in 0..lanes {
-    var tasks = List<model.Task>()
-    for due, (start, job, _) in jobs { tasks.push(model.task_in_lane(job, lane, start, due)) }
-    life = model.live(available, tasks)
+    var tasks = List<quarter_hour_model.Task>()
+    for due, (start, job, _) in jobs {
+      tasks.push(quarter_hour_model.task_in_lane(job, lane, start, due))
+    }
+
+    life = quarter_hour_model.live(available, tasks)
     for i, (_, job, done) in jobs {
       if job.is_won[lane] == 1 { expect done[lane] == (life.done[i] else never_done) }
     }

@@ -1,4 +1,4 @@
-import ./plain
+import ./full_count_model
 
 // One job in one future.
 data Future { is_won: Bool, waits: List<Int>, work: List<Int> }
@@ -75,7 +75,7 @@ test "work that a lane can't count is refused" {
   expect Dice.new(too_large, history(), 1) fails TooMuchWork { name: "Dam" }
 }
 
-test "any futures are drawn as the plain version draws them, from any number of past jobs" {
+test "any futures are drawn as the full-count model draws them, from any number of past jobs" {
   count = each(1, 2, 64, 65, 512, 513, 65_535, 65_536, 70_000)
   var rng = random.new(count), drawn = DrawnJob {}
   past_jobs: History = List.filled_by(count, _ => {
@@ -90,8 +90,12 @@ test "any futures are drawn as the plain version draws them, from any number of 
   numbers = List.filled_by(lanes, _ => u32(rng.below(1 << 32)))
   Dice.new(job, past_jobs, 5).draw(Batch.of(lanes, lane => numbers[lane]), edit drawn)
   for lane, number in numbers {
-    steps = drawn.rounds.map(round => plain.Step { wait: round.wait[lane], work: round.work[lane] })
-    expect plain.steps_of(job, past_jobs, 5, number)
+    steps = drawn.rounds.map(round => full_count_model.Step {
+      wait: round.wait[lane],
+      work: round.work[lane],
+    })
+
+    expect full_count_model.steps_of(job, past_jobs, 5, number)
       == if drawn.is_won[lane] == 1 { steps } else { [] }
   }
 }

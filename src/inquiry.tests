@@ -1,8 +1,8 @@
 import random
 import ./forecast { Forecast }
-import ./model
-import ./plain
+import ./full_count_model
 import ./plan_file
+import ./quarter_hour_model
 import ./report
 import ./rows { lanes }
 import ./samples
@@ -18,27 +18,27 @@ fn counts_for(plan: Plan, trials: Trials, seed: Int, question: Question) -> Fore
   evidence.forecast(:worst)
 }
 
-fn expect_plain_counts(plan: Plan, trials: Trials, seed: Int, due: Day) {
+fn expect_quarter_hour_counts(plan: Plan, trials: Trials, seed: Int, due: Day) {
   forecast = counts_for(plan, trials, seed, :judge(due))
-  without = model.count_futures(plan, trials, seed, none)
+  without = quarter_hour_model.count_futures(plan, trials, seed, none)
   expect forecast.won == without.won and forecast.late_without == without.late
 
-  with_job = model.count_futures(plan, trials, seed, due)
+  with_job = quarter_hour_model.count_futures(plan, trials, seed, due)
   late = forecast.late_with[plan.commitments.count(commitment => commitment.due <= due)]
   expect late == with_job.late and forecast.on_time(due) == with_job.on_time
 }
 
-test "the counts for any date are the plain version's" (seed: u32) {
+test "the counts for any date are the quarter-hour model's" (seed: u32) {
   var rng = random.new(seed)
   plan = samples.any_plan(edit rng)
-  expect_plain_counts(plan, rng.between(1, 70), seed, Day(rng.below(samples.day_count)))
+  expect_quarter_hour_counts(plan, rng.between(1, 70), seed, Day(rng.below(samples.day_count)))
 }
 
 test "each future is counted once, however the batches are shared out" {
   var rng = random.new(3)
   plan = samples.any_plan(edit rng)
   expect plan.commitments.size >= 2
-  expect_plain_counts(
+  expect_quarter_hour_counts(
     plan,
     each(1, 31, lanes - 1, lanes, lanes + 1, 16 * lanes, 37 * lanes + 5),
     1,
@@ -68,9 +68,9 @@ fn report_of(plan: Plan, forecast: Forecast, question: Question) -> report.Repor
   report.write(plan, Answer.of(plan, forecast, question))
 }
 
-// Both reports are the plain version's, and no count is better than the true one.
-fn expect_plain_reports(plan: Plan, trials: Trials, seed: Int, due: Day) {
-  truth = plain.run(plan, trials, seed)
+// Both reports are the full-count model's, and no count is better than the true one.
+fn expect_full_count_reports(plan: Plan, trials: Trials, seed: Int, due: Day) {
+  truth = full_count_model.run(plan, trials, seed)
   suggested = counts_for(plan, trials, seed, :suggest)
   judged = counts_for(plan, trials, seed, :judge(due))
   expect report_of(plan, suggested, :suggest) == report_of(plan, truth, :suggest)
@@ -88,27 +88,34 @@ fn expect_plain_reports(plan: Plan, trials: Trials, seed: Int, due: Day) {
   }
 }
 
-test "a busy year has the plain version's reports" {
-  expect_plain_reports(plan_file.parse(year_plan.utf8_lossy()), 300, 1, 200)
+test "a busy year has the full-count model's reports" {
+  expect_full_count_reports(plan_file.parse(year_plan.utf8_lossy()), 300, 1, 200)
 }
 
-test "a small plan has the plain version's reports" (seed: u32) {
+test "a small plan has the full-count model's reports" (seed: u32) {
   var rng = random.new(seed)
   plan = samples.any_plan(edit rng)
-  expect_plain_reports(plan, rng.between(1, 600), seed, Day(rng.below(samples.day_count)))
+  expect_full_count_reports(plan, rng.between(1, 600), seed, Day(rng.below(samples.day_count)))
 }
 
-test "a season has the plain version's reports" (seed: u32) {
+test "a season has the full-count model's reports" (seed: u32) {
   var rng = random.new(seed)
   plan = samples.any_season(edit rng)
-  expect_plain_reports(plan, rng.between(1, 700), seed, Day(rng.below(plan.calendar.day_count)))
+  expect_full_count_reports(
+    plan,
+    rng.between(1, 700),
+    seed,
+    Day(rng.below(plan.calendar.day_count)),
+  )
 }
 
-test "with deadlines on days off, the offer is the plain version's first safe workday" (seed: u32) {
+test "with deadlines on days off, the offer is the full-count model's first safe workday" (
+  seed: u32,
+) {
   var rng = random.new(seed)
   plan = samples.any_season_with_breaks(edit rng)
   trials = rng.between(1, 700)
-  truth = plain.run(plan, trials, seed)
+  truth = full_count_model.run(plan, trials, seed)
   found = Answer.of(plan, counts_for(plan, trials, seed, :suggest), :suggest)
   expect found == Answer.of(plan, truth, :suggest)
 
@@ -120,19 +127,19 @@ test "with deadlines on days off, the offer is the plain version's first safe wo
 }
 
 // The proofs are about runs that finish, so this is mainly a search for a panic.
-test "a plan at the limits has the plain version's reports" (seed: u32) {
+test "a plan at the limits has the full-count model's reports" (seed: u32) {
   set_time_limit(120s)
   var rng = random.new(seed)
   week = samples.extreme_week(edit rng)
   plan = samples.any_extreme(edit rng, week, [1, 300, 3000, 3000, 36_525][rng.below(5)])
-  expect_plain_reports(plan, rng.between(1, 6), seed, Day(rng.below(plan.calendar.day_count)))
+  expect_full_count_reports(plan, rng.between(1, 6), seed, Day(rng.below(plan.calendar.day_count)))
 }
 
-test "the verdict on one date is the plain version's" (seed: u32) {
+test "the verdict on one date is the full-count model's" (seed: u32) {
   var rng = random.new(seed)
   plan = if rng.chance(0.5) { samples.any_plan(edit rng) } else { samples.any_season(edit rng) }
   trials = rng.between(1, 300)
-  (truth, world) = (plain.run(plan, trials, seed), World.new(plan, seed))
+  (truth, world) = (full_count_model.run(plan, trials, seed), World.new(plan, seed))
 
   // The verdict is likeliest to be wrong where it changes.
   turn = advice.first_safe_day(plan, truth) else 0
@@ -155,7 +162,7 @@ test "if the guesses are for another question, or there are none, the answer is 
   var rng = random.new(seed)
   plan = samples.any_season(edit rng)
   (trials, due) = (rng.between(1, 700), Day(rng.below(plan.calendar.day_count)))
-  truth = plain.run(plan, trials, seed)
+  truth = full_count_model.run(plan, trials, seed)
   world = World.new(plan, seed)
   simulator = Simulator.new(world)
 

@@ -1,5 +1,5 @@
 import random
-import ./plain
+import ./full_count_model
 import ./plan { Commitment, Job }
 import ./plan_file
 import ./samples
@@ -9,7 +9,7 @@ test "a date that's called safe has no client marked, and is the same date in bo
 ) {
   var rng = random.new(seed)
   plan = samples.any_plan(edit rng)
-  counts = plain.run(plan, rng.between(1, 40), seed)
+  counts = full_count_model.run(plan, rng.between(1, 40), seed)
 
   var first_safe: Text? = none, first_safe_workday: Text? = none
   for day in reverse 0..samples.day_count {
@@ -62,7 +62,7 @@ test "a report warns of unsafe workdays just when there are some between its two
       work 6
     """)
 
-  counts = plain.run(plan, 1, 1)
+  counts = full_count_model.run(plan, 1, 1)
   found = Answer.of(plan, counts, :suggest)
   :suggestion(suggestion) = found.finding else panic("that was the question")
   warnings = write(plan, found).text.lines().filter(line => line.starts_with("No workday"))

@@ -1,5 +1,5 @@
 import random
-import ./plain
+import ./full_count_model
 import ./plan { Commitment }
 import ./samples { every_day, exact_plan, job_of }
 import ./units { Day }
@@ -13,12 +13,12 @@ fn screen_futures(plan: Plan, seed: Int, first: u32, size: Size) -> (Doubts, Lis
   (doubts, findings.grades[..size].map(grade => screen.reach_of(grade)))
 }
 
-// Whatever is late in the plain version, in any place, was left in doubt and is within reach.
+// Whatever is late in the full-count model, in any place, was left in doubt and is within reach.
 fn expect_sound(plan: Plan, seed: Int, size: Size) {
   (_, reaches) = screen_futures(plan, seed, 0, size)
   for future, reach in reaches {
     (doubts, _) = screen_futures(plan, seed, u32(future), 1)
-    truth = plain.run(plan, 1, seed, first: future)
+    truth = full_count_model.run(plan, 1, seed, first: future)
     expect doubts.won == truth.won
     for place, late in truth.late_with {
       days = plan.days_of(place)
@@ -76,7 +76,7 @@ test "with more reaches than grades, a reach is rounded up" {
 }
 
 // Works through `(ready, work)` pairs as they come, and counts the idle time before `end`.
-fn plain_idle(work: [(Int, Int)], end: Int) -> Int {
+fn true_idle(work: [(Int, Int)], end: Int) -> Int {
   var now = 0, idle = 0
   for (ready, amount) in work.sorted() {
     idle += max(min(ready, end) - now, 0)
@@ -105,7 +105,7 @@ test "the bound on idle time is never under the truth, or over it by more than a
 
     end = rng.between(0, 2000)
     for lane, bound in idleness.before(Time(end)) {
-      expect 0 <= bound - plain_idle(by_lane[lane], end) <= slice_length
+      expect 0 <= bound - true_idle(by_lane[lane], end) <= slice_length
     }
   }
 }

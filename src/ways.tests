@@ -1,9 +1,9 @@
-// Compares the search with one that's done by hand, in the ticket's words: edit the plan's text,
-// read it afresh, and judge the date by counting everything.
+// Compares the search with one that's done as a user would do it by hand: edit the plan's text,
+// read it afresh, and judge the date with the full-count model.
 import random
 import time { Date }
 import ./advice
-import ./plain
+import ./full_count_model
 import ./plan_file
 import ./report
 import ./units { hours_text }
@@ -67,7 +67,7 @@ const trials = 4
 
 fn Sheet.is_safe(self, due: Day, seed: Int) -> Bool {
   plan = @read()
-  advice.is_safe(plan, plain.run(plan, trials, seed), due)
+  advice.is_safe(plan, full_count_model.run(plan, trials, seed), due)
 }
 
 fn Sheet.with_extra(self, extra: Int, through: Int) -> Sheet {

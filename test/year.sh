@@ -1,6 +1,6 @@
 #!/bin/sh
-# Runs the built program on a busy year. The answer was recorded before any tuning, when
-# every count was made in full.
+# Runs the built program on a busy year. The expected report came from counting every future in
+# full, with no shortcuts, so don't replace it with what the program prints.
 set -eu
 examples=$(dirname "$0")/../examples
 

@@ -1,5 +1,6 @@
-// The forecast as it was before any tuning. It takes one future at a time, tries the new job in
-// every place, and counts everything. It shares no code with the fast version.
+// The full-count model checks the program's shortcuts. It draws one future at a time, books whole
+// jobs in the order of their deadlines, tries the new job in every place, and counts everything. It
+// shares no code with the program's own drawing, booking or counting.
 import fnv
 import random
 import ./calendar { Calendar }

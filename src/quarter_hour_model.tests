@@ -1,7 +1,8 @@
-// The plain version of the simulation, written from the words of the spec. It lives through one
-// future, a quarter hour at a time, and chooses what to work on afresh each time.
+// The quarter-hour model checks the rule of who is worked on when. It lives through one future, a
+// quarter hour at a time, and chooses what to work on afresh each time, as SPEC.md describes. It
+// takes its draws from the full-count model, and is too slow for any but small plans.
+import ./full_count_model { Step }
 import ./futures { DrawnJob }
-import ./plain { Step }
 import ./plan { Job, Plan }
 
 pub data Task { due: Int, start: Int, steps: List<Step> }
@@ -82,5 +83,5 @@ pub fn count_futures(plan: Plan, trials: Int, seed: Int, due: Int?) -> Counts {
 }
 
 fn task_in_future(plan: Plan, job: Job, due: Int, seed: Int, future: Int) -> Task {
-  Task { due, start: job.start, steps: plain.steps_of(job, plan.history, seed, future) }
+  Task { due, start: job.start, steps: full_count_model.steps_of(job, plan.history, seed, future) }
 }
