@@ -1,5 +1,6 @@
 import random
-import ./calendar { Availability, Calendar }
+import ./availability { Availability }
+import ./calendar { Calendar }
 import ./counting { Simulator }
 import ./forecast { Trials }
 import ./full_count_model

@@ -1,232 +1,7 @@
-// Which days the consultant can work, and for how long.
-import time { Date, DayNumber }
+// The table of workdays, which is worked out once from the plan's availability.
+import time { Date }
+import ./availability { Availability }
 import ./units { DailyQuarters, Day, Quarters, total, whole_day }
-
-pub const weekday_names: [Str; 7] = ["Mon", "Tue", "Wed", "Thu", "Fri", "Sat", "Sun"]
-
-// The days from `first` to `last`, including both.
-pub data Span { first: Date, last: Date }
-
-pub fn Span.has(self, date: Date) -> Bool { @first <= date <= @last }
-
-// An `hours` line for a date, or for a range of dates.
-pub type DatedHours {
-  pub readonly span: Span,
-  pub readonly quarters: DailyQuarters,
-  // The span's ends as numbers, since each date is compared with them.
-  first_day: DayNumber,
-  last_day: DayNumber,
-}
-  claim @first_day == time.epoch_day(@span.first) and @last_day == time.epoch_day(@span.last)
-
-pub fn DatedHours.new(span: Span, quarters: DailyQuarters) -> DatedHours {
-  DatedHours {
-    span,
-    quarters,
-    first_day: span.first.day_number(),
-    last_day: span.last.day_number(),
-  }
-}
-
-fn DatedHours.date_count(self) -> Int { @last_day - @first_day + 1 }
-
-pub data Availability {
-  // Monday is first. A weekday that no line names has none, and one that's given 0 is *closed*.
-  weekly: [DailyQuarters?; 7] = [none; 7],
-  dated: List<DatedHours> = [],
-  days_off: List<Span> = [],
-}
-
-// The hours of a weekday, counted from a Monday, where no date has its own.
-fn Availability.usual(self, weekday: Size) -> DailyQuarters { @weekly[weekday % 7] else 0 }
-
-// Whether any of these days falls on a weekday that has hours.
-fn Availability.usually_works_in(self, span: Span) -> Bool {
-  claim result != span.has_no_usual_hours(@weekly)
-  claim if span.first == span.last { result == (@usual(span.first.weekday() - 1) > 0) }
-
-  for step in 0..=min(time.days_between(span.first, span.last), 6) {
-    if @usual(span.first.weekday() - 1 + step) > 0 { return true }
-  }
-
-  false
-}
-
-// Whether all of these days fall on closed weekdays.
-fn Availability.is_closed_for(self, span: Span) -> Bool {
-  claim result == span.is_all_closed(@weekly)
-  claim if span.first == span.last { result == (@weekly[span.first.weekday() - 1] == 0) }
-
-  for step in 0..=min(time.days_between(span.first, span.last), 6) {
-    if @weekly[(span.first.weekday() - 1 + step) % 7] != 0 { return false }
-  }
-
-  true
-}
-
-// Whether a line for these days adds nothing to this weekday. A fortnight of short days doesn't
-// take the weekend between them, but a line for the weekend alone does.
-fn Availability.skips(self, span: Span, weekday: Size) -> Bool {
-  match @weekly[weekday] {
-    none => @usually_works_in(span)
-    some(0) => not @is_closed_for(span)
-    else => false
-  }
-}
-
-pub fn Availability.quarters_on(self, date: Date) -> DailyQuarters {
-  // A day off has no hours, whatever else is said about it.
-  claim if @days_off.any(off => off.first <= date <= off.last) { result == 0 }
-
-  // Hours are never made up: the user gave them for this weekday or for this date.
-  claim result == 0
-    or result == (@weekly[date.weekday() - 1] else 0)
-    or @dated.any(line => line.span.has(date) and line.quarters == result)
-
-  // He's never counted on for more hours than the last line that covers the date gives.
-  claim every i, line in @dated {
-    if line.span.first <= date <= line.span.last
-        and every later in @dated[i + 1..] { not (later.span.first <= date <= later.span.last) } {
-      result <= line.quarters
-    }
-  }
-
-  // Nor for more than an earlier line gives, if only longer ranges cover the date after it.
-  claim every i, line in @dated {
-    if line.span.first <= date <= line.span.last and every later in @dated[i + 1..] {
-      if later.span.first <= date <= later.span.last { line.span.is_shorter_than(later.span) }
-    } {
-      result <= line.quarters
-    }
-  }
-
-  // He's only counted on for a weekday that he's closed if a line for closed days alone says so.
-  claim if @weekly[date.weekday() - 1] == 0 and result > 0 {
-    any line in @dated {
-      line.span.first <= date <= line.span.last
-        and line.span.is_all_closed(@weekly)
-        and result <= line.quarters
-    }
-  }
-
-  // A date that isn't off, and that no line gives other hours, has its weekday's.
-  claim if (every i in 0..@dated.size { not @can_raise(i, date) })
-      and not @days_off.any(off => off.first <= date <= off.last) {
-    result == (@weekly[date.weekday() - 1] else 0)
-  }
-
-  // Otherwise the last line that can give a date hours wins, unless a range after it gives fewer.
-  claim every i, line in @dated {
-    if @can_raise(i, date)
-        and (every later in i + 1..@dated.size { not @can_raise(later, date) })
-        and not @days_off.any(off => off.first <= date <= off.last) {
-      result <= line.quarters
-        and (every later in @dated[i + 1..] {
-          if later.span.has(date) { result <= later.quarters }
-        })
-        and any each in @dated[i..] { each.span.has(date) and result == each.quarters }
-    }
-  }
-
-  if @days_off.any(off => off.has(date)) { return 0 }
-  (day, weekday) = (date.day_number(), date.weekday() - 1)
-  var quarters = @usual(weekday), fewest_dates = Int.max_value()
-  for at, line in @dated {
-    invariant every earlier in @dated[..at] {
-      if earlier.span.has(date) { fewest_dates <= earlier.date_count() }
-    }
-
-    invariant fewest_dates == Int.max_value() or any earlier in @dated[..at] {
-      earlier.span.has(date) and fewest_dates == earlier.date_count()
-    }
-
-    invariant every i in 0..at {
-      if @can_raise(i, date) and every later in i + 1..at { not @can_raise(later, date) } {
-        (every later in i..at {
-          if @dated[later].span.has(date) { quarters <= @dated[later].quarters }
-        })
-          and any each in i..at {
-            @dated[each].span.has(date) and quarters == @dated[each].quarters
-          }
-      }
-    }
-
-    prove line.span.has(date) == (line.first_day <= day <= line.last_day)
-    if day < line.first_day or day > line.last_day { continue }
-    prove @can_raise(at, date)
-      == (line.date_count() <= fewest_dates and not @skips(line.span, weekday))
-
-    // Any line can cut the hours, but none can raise them after a shorter one has covered the date.
-    if line.date_count() > fewest_dates {
-      quarters = min(quarters, line.quarters)
-      continue
-    }
-
-    fewest_dates = line.date_count()
-    if line.quarters <= quarters or not @skips(line.span, weekday) { quarters = line.quarters }
-  }
-
-  quarters
-}
-
-// Whether the line at `i` can add to a date's hours, and not only cut them.
-spec fn Availability.can_raise(self, i: Int, date: Date) -> Bool {
-  opaque
-
-  require 0 <= i < @dated.size
-
-  @dated[i].names(date, @weekly) and every earlier in @dated[..i] {
-    not (earlier.span.first <= date <= earlier.span.last
-      and earlier.span.is_shorter_than(@dated[i].span))
-  }
-}
-
-spec fn DatedHours.names(self, date: Date, weekly: [DailyQuarters?; 7]) -> Bool {
-  if @span.first == @span.last {
-    date == @span.first
-  } else {
-    @span.first <= date <= @span.last
-      and if weekly[date.weekday() - 1] is some(usual) {
-        usual > 0 or @span.is_all_closed(weekly)
-      } else {
-        @span.has_no_usual_hours(weekly)
-      }
-  }
-}
-
-spec fn Span.is_shorter_than(self, other: Span) -> Bool {
-  time.days_between(@first, @last) < time.days_between(other.first, other.last)
-}
-
-spec fn Span.has_no_usual_hours(self, weekly: [DailyQuarters?; 7]) -> Bool {
-  opaque
-
-  every step in 0..=time.days_between(@first, @last) {
-    (weekly[(@first.weekday() - 1 + step) % 7] else 0) == 0
-  }
-}
-
-spec fn Span.is_all_closed(self, weekly: [DailyQuarters?; 7]) -> Bool {
-  opaque
-
-  every step in 0..=time.days_between(@first, @last) {
-    weekly[(@first.weekday() - 1 + step) % 7] == 0
-  }
-}
-
-// How many days there are from `first` to the last one that's off, or has a dated line.
-fn Availability.days_until_usual(self, first: Date) -> Int {
-  claim every off in @days_off { time.days_between(first, off.last) < result }
-  claim every line in @dated { time.days_between(first, line.span.last) < result }
-
-  var days = 0
-  for line in @dated {
-    days = max(days, time.days_between(first, line.span.last) + 1)
-  }
-
-  for off in @days_off { days = max(days, time.days_between(first, off.last) + 1) }
-  days
-}
 
 fn last_date() -> Date { Date.of(9999, 12, 31) else panic("that's a date") }
 
@@ -273,12 +48,6 @@ spec fn is_in_order(workdays: [Workday]) -> Bool {
 spec fn splits(workdays: [Workday], position: Int, day: Int) -> Bool {
   0 <= position <= workdays.size
     and every at in 0..workdays.size { (at < position) == (workdays[at].day < day) }
-}
-
-// The quarter hours of the date that's `day` days after `first`.
-pub spec fn Availability.quarters_after(self, first: Date, day: Int) -> Int {
-  opaque
-  @quarters_on(time.date_of_epoch_day(time.epoch_day(first) + day))
 }
 
 // Covers `day_count` days from `first`, or fewer if that would pass the year 9999.

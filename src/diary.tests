@@ -1,5 +1,5 @@
 import random
-import ./calendar { Availability, DatedHours }
+import ./availability { Availability, DatedHours }
 import ./futures { DrawnJob, DrawnRound }
 import ./quarter_hour_model
 import ./samples { any_span, every_day, january }

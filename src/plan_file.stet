@@ -1,6 +1,7 @@
 // Reads a plan from its text, which README.md describes. Each line is a keyword and its values.
 import time { Date }
-import ./calendar { Availability, Calendar, DatedHours, Span }
+import ./availability { Availability, DatedHours, Span, weekday_names }
+import ./calendar { Calendar }
 import ./plan { Commitment, DatedLine, History, Job, PastJob, Plan, Round, Wait, sort_by_deadline }
 import ./units { Chance, DailyQuarters, Day, Quarters, certain }
 
@@ -257,7 +258,7 @@ fn read_span(text: Str) -> Span {
 }
 
 fn read_weekday(text: Str) -> Int {
-  calendar.weekday_names.find_where(name => name.equals_no_case_ascii(text))
+  weekday_names.find_where(name => name.equals_no_case_ascii(text))
     else fail expected("a date, a weekday like mon, or a range like mon..fri", text)
 }
 

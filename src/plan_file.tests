@@ -83,7 +83,7 @@ fn as_written(plan: Plan) -> List<Commitment> { plan.commitments.sorted_by(each 
 fn plan_text(plan: Plan, week: Availability) -> Text {
   days = plan.calendar
   var text = "from {days.first}\nconfidence {units.chance_text(plan.confidence)}\n"
-  for i, name in calendar.weekday_names {
+  for i, name in weekday_names {
     if week.weekly[i] is some(quarters) { text.add("hours {name} {hours_text(quarters)}\n") }
   }
 

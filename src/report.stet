@@ -4,7 +4,7 @@ import time { Date }
 import unicode
 import ./advice
 import ./answer { Answer, Figures, Finding, Judgment, Suggestion }
-import ./calendar
+import ./availability { weekday_names }
 import ./plan { Plan }
 import ./units { Day, certain, chance_text, hours_text }
 import ./ways { Way }
@@ -207,7 +207,7 @@ fn percent_text(hundredths: Int) -> Text { "{hundredths / 100}.{(hundredths % 10
 
 fn date_text(plan: Plan, day: Day) -> Text { with_weekday(plan.calendar.date_of(day)) }
 
-fn with_weekday(date: Date) -> Text { "{calendar.weekday_names[date.weekday() - 1]} {date}" }
+fn with_weekday(date: Date) -> Text { "{weekday_names[date.weekday() - 1]} {date}" }
 
 fn job_name(plan: Plan) -> Text { printf.replace_control_chars(plan.new_job.name) }
 

@@ -2,12 +2,17 @@
 // random.
 import random
 import time { Date }
-import ./calendar { Availability, Calendar, DatedHours, DayCount, Span }
+import ./availability { Availability, DatedHours, Span }
+import ./calendar { Calendar, DayCount }
 import ./plan { Commitment, History, Job, PastJob, Plan, Round, Wait }
 import ./units { Chance, DailyQuarters, Day, certain }
 
 // A date in January 2027, whose 4th is a Monday.
 pub fn january(day: Int) -> Date { Date.of(2027, 1, day) else panic("January has that day") }
+
+pub fn january_span(first: Int, last: Int) -> Span {
+  Span { first: january(first), last: january(last) }
+}
 
 pub fn days_after(date: Date, days: Int) -> Date {
   date.plus_days(days) else panic("it's within the years 1 to 9999")
