@@ -7,7 +7,7 @@ import ./full_count_model
 import ./inquiry
 import ./plan { Commitment }
 import ./quarter_hour_model
-import ./samples { every_day, exact_plan, job_of }
+import ./samples { every_day, exact_plan, job_of, week_of }
 import ./world { World }
 
 fn client(hours: u16, due: Day, allowed_risk: Chance = 0) -> Commitment {
@@ -55,7 +55,7 @@ test "no date is safe if a client is over its risk already, or if the job never 
 // put it behind the client.
 fn safe_workday_from(day: Day, client_hours: u16, due: Day) -> Day? {
   daily = hour_a_day([client(client_hours, due, allowed_risk: certain)], 1)
-  weekdays = Availability { weekly: [4, 4, 4, 4, 4, 0, 0] }
+  weekdays = Availability { weekly: week_of([4, 4, 4, 4, 4, 0, 0]) }
   plan = Plan { ..daily, calendar: Calendar.new(weekdays, daily.calendar.first, 30) }
   first_safe_workday(plan, full_count_model.run(plan, 1, 1), day)
 }

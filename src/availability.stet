@@ -30,15 +30,32 @@ pub fn DatedHours.new(span: Span, quarters: DailyQuarters) -> DatedHours {
 
 fn DatedHours.date_count(self) -> Int { @last_day - @first_day + 1 }
 
+pub type OpenQuarters = DailyQuarters where it > 0
+
+// What the last `hours` line for a weekday says. One that no line names has no hours either, but
+// is easier for a dated line to open than one that's given 0.
+pub type WeekdayHours = unnamed | closed | open(OpenQuarters)
+
+pub fn WeekdayHours.given(quarters: DailyQuarters) -> WeekdayHours {
+  claim result.quarters() == quarters and (result is :closed) == (quarters == 0)
+
+  if quarters == 0 { :closed } else { :open(quarters) }
+}
+
+pub fn WeekdayHours.quarters(self) -> DailyQuarters {
+  if self is :open(quarters) { quarters } else { 0 }
+}
+
+pub type Week = [WeekdayHours; 7]  // Monday is first.
+
 pub data Availability {
-  // Monday is first. A weekday that no line names has none, and one that's given 0 is *closed*.
-  weekly: [DailyQuarters?; 7] = [none; 7],
+  weekly: Week = [:unnamed; 7],
   dated: List<DatedHours> = [],
   days_off: List<Span> = [],
 }
 
 // The hours of a weekday, counted from a Monday, where no date has its own.
-pub fn Availability.usual(self, weekday: Size) -> DailyQuarters { @weekly[weekday % 7] else 0 }
+pub fn Availability.usual(self, weekday: Size) -> DailyQuarters { @weekly[weekday % 7].quarters() }
 
 // Whether any of these days falls on a weekday that has hours.
 fn Availability.usually_works_in(self, span: Span) -> Bool {
@@ -55,10 +72,10 @@ fn Availability.usually_works_in(self, span: Span) -> Bool {
 // Whether all of these days fall on closed weekdays.
 fn Availability.is_closed_for(self, span: Span) -> Bool {
   claim result == span.is_all_closed(@weekly)
-  claim if span.first == span.last { result == (@weekly[span.first.weekday() - 1] == 0) }
+  claim if span.first == span.last { result == (@weekly[span.first.weekday() - 1] is :closed) }
 
   for step in 0..=min(time.days_between(span.first, span.last), 6) {
-    if @weekly[(span.first.weekday() - 1 + step) % 7] != 0 { return false }
+    if @weekly[(span.first.weekday() - 1 + step) % 7] is not :closed { return false }
   }
 
   true
@@ -68,9 +85,9 @@ fn Availability.is_closed_for(self, span: Span) -> Bool {
 // take the weekend between them, but a line for the weekend alone does.
 fn Availability.skips(self, span: Span, weekday: Size) -> Bool {
   match @weekly[weekday] {
-    none => @usually_works_in(span)
-    some(0) => not @is_closed_for(span)
-    else => false
+    :unnamed => @usually_works_in(span)
+    :closed => not @is_closed_for(span)
+    :open(_) => false
   }
 }
 
@@ -80,7 +97,7 @@ pub fn Availability.quarters_on(self, date: Date) -> DailyQuarters {
 
   // Hours are never made up: the user gave them for this weekday or for this date.
   claim result == 0
-    or result == (@weekly[date.weekday() - 1] else 0)
+    or result == @weekly[date.weekday() - 1].quarters()
     or @dated.any(line => line.span.has(date) and line.quarters == result)
 
   // He's never counted on for more hours than the last line that covers the date gives.
@@ -101,7 +118,7 @@ pub fn Availability.quarters_on(self, date: Date) -> DailyQuarters {
   }
 
   // He's only counted on for a weekday that he's closed if a line for closed days alone says so.
-  claim if @weekly[date.weekday() - 1] == 0 and result > 0 {
+  claim if @weekly[date.weekday() - 1] is :closed and result > 0 {
     any line in @dated {
       line.span.first <= date <= line.span.last
         and line.span.is_all_closed(@weekly)
@@ -112,7 +129,7 @@ pub fn Availability.quarters_on(self, date: Date) -> DailyQuarters {
   // A date that isn't off, and that no line gives other hours, has its weekday's.
   claim if (every i in 0..@dated.size { not @can_raise(i, date) })
       and not @days_off.any(off => off.first <= date <= off.last) {
-    result == (@weekly[date.weekday() - 1] else 0)
+    result == @weekly[date.weekday() - 1].quarters()
   }
 
   // Otherwise the last line that can give a date hours wins, unless a range after it gives fewer.
@@ -181,16 +198,15 @@ spec fn Availability.can_raise(self, i: Int, date: Date) -> Bool {
   }
 }
 
-spec fn DatedHours.names(self, date: Date, weekly: [DailyQuarters?; 7]) -> Bool {
+spec fn DatedHours.names(self, date: Date, weekly: Week) -> Bool {
   if @span.first == @span.last {
     date == @span.first
   } else {
-    @span.first <= date <= @span.last
-      and if weekly[date.weekday() - 1] is some(usual) {
-        usual > 0 or @span.is_all_closed(weekly)
-      } else {
-        @span.has_no_usual_hours(weekly)
-      }
+    @span.first <= date <= @span.last and match weekly[date.weekday() - 1] {
+      :open(_) => true
+      :closed => @span.is_all_closed(weekly)
+      :unnamed => @span.has_no_usual_hours(weekly)
+    }
   }
 }
 
@@ -198,19 +214,19 @@ spec fn Span.is_shorter_than(self, other: Span) -> Bool {
   time.days_between(@first, @last) < time.days_between(other.first, other.last)
 }
 
-spec fn Span.has_no_usual_hours(self, weekly: [DailyQuarters?; 7]) -> Bool {
+spec fn Span.has_no_usual_hours(self, weekly: Week) -> Bool {
   opaque
 
   every step in 0..=time.days_between(@first, @last) {
-    (weekly[(@first.weekday() - 1 + step) % 7] else 0) == 0
+    weekly[(@first.weekday() - 1 + step) % 7] is not :open(_)
   }
 }
 
-spec fn Span.is_all_closed(self, weekly: [DailyQuarters?; 7]) -> Bool {
+spec fn Span.is_all_closed(self, weekly: Week) -> Bool {
   opaque
 
   every step in 0..=time.days_between(@first, @last) {
-    weekly[(@first.weekday() - 1 + step) % 7] == 0
+    weekly[(@first.weekday() - 1 + step) % 7] is :closed
   }
 }
 

@@ -21,10 +21,12 @@ test "a range that includes workdays can shorten a weekend, but doesn't open it"
 
 test "a range only opens a closed weekday if all its dates are closed, but can always cut it" {
   dated: List<DatedHours> = [DatedHours(january_span(9, 10), 8), DatedHours(january_span(8, 9), 4)]
-  expect workdays_of(Availability { weekly: [none, none, none, none, none, 0, 0], dated })
-    == [(8, 4), (9, 4), (10, 8)]
-  expect workdays_of(Availability { weekly: [none, none, none, none, none, none, 0], dated })
-    == [(8, 4), (9, 4)]
+  var availability = Availability { dated }
+  availability.weekly[6] = :closed
+  expect workdays_of(availability) == [(8, 4), (9, 4)]
+
+  availability.weekly[5] = :closed
+  expect workdays_of(availability) == [(8, 4), (9, 4), (10, 8)]
 }
 
 test "a line is shorter by its dates as written, and one as long can raise it" {
@@ -49,11 +51,11 @@ test "a day that's been cut isn't raised again, even as far as the shorter line'
 }
 
 // A weekday is as likely to have no line, or to be closed, as to have hours.
-fn any_weekday(edit rng: random.Rng, most: Int) -> DailyQuarters? {
+fn any_weekday(edit rng: random.Rng, most: Int) -> WeekdayHours {
   match rng.below(3) {
-    0 => none
-    1 => 0
-    else => DailyQuarters(rng.between(1, most))
+    0 => :unnamed
+    1 => :closed
+    else => :open(OpenQuarters(rng.between(1, most)))
   }
 }
 
@@ -67,7 +69,7 @@ fn Availability.has_shorter_above(self, at: Int, date: Date) -> Bool {
 
 test "every day has the hours of its date, whatever is dated or off" (seed: u32) {
   var rng = random.new(seed), availability = Availability {}
-  for edit quarters in availability.weekly { quarters = any_weekday(edit rng, 2) }
+  for edit hours in availability.weekly { hours = any_weekday(edit rng, 2) }
   for _ in 0..rng.below(5) {
     first = rng.between(1, 31)
     days = january_span(first, min(first + rng.below(2) * rng.below(9), 31))
@@ -79,17 +81,17 @@ test "every day has the hours of its date, whatever is dated or off" (seed: u32)
   }
 
   // The rules in README.md, applied a line at a time.
-  var expected = List.filled_by(31, i => Int(availability.weekly[(i + 4) % 7] else 0))
+  var expected = List.filled_by(31, i => Int(availability.weekly[(i + 4) % 7].quarters()))
   for at, line in availability.dated {
     (first, last) = (Int(line.span.first.day), Int(line.span.last.day))
     weekdays_of_line =
       List.filled_by(last - first + 1, i => availability.weekly[(first + i + 3) % 7])
-    has_usual_workday = weekdays_of_line.any(given => (given else 0) > 0)
-    is_all_closed = weekdays_of_line.all(given => given == 0)
+    has_usual_workday = weekdays_of_line.any(given => given is :open(_))
+    is_all_closed = weekdays_of_line.all(given => given is :closed)
     for day in first..=last {
       given = weekdays_of_line[day - first]
-      adds_nothing = given == 0 and not is_all_closed
-        or (given else 0) == 0 and has_usual_workday
+      adds_nothing = given is :closed and not is_all_closed
+        or given is not :open(_) and has_usual_workday
         or availability.has_shorter_above(at, january(day))
       if not adds_nothing or line.quarters < expected[day - 1] { expected[day - 1] = line.quarters }
     }
@@ -110,7 +112,7 @@ test "every day has the hours of its date, whatever is dated or off" (seed: u32)
 
 test "a line of hours is never ignored: the last one sets at least one of its dates" (seed: u32) {
   var rng = random.new(seed), availability = Availability {}
-  for edit quarters in availability.weekly { quarters = any_weekday(edit rng, 96) }
+  for edit hours in availability.weekly { hours = any_weekday(edit rng, 96) }
   availability.dated = List.filled_by(rng.between(1, 3), _ => {
     first = rng.between(1, 14)
     DatedHours(january_span(first, first + rng.below(9)), u16(rng.below(97)))

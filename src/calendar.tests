@@ -1,7 +1,15 @@
-import ./availability { DatedHours }
-import ./samples { january, january_span }
+import ./availability { DatedHours, Week }
+import ./samples { january, january_span, week_of }
 
-pub const weekdays: [DailyQuarters?; 7] = [24, 24, 24, 24, 16, none, none]
+pub const weekdays: Week = [
+  :open(24),
+  :open(24),
+  :open(24),
+  :open(24),
+  :open(16),
+  :unnamed,
+  :unnamed,
+]
 
 // Lists each workday of the nine days from Monday the 4th, as its date in January and its quarters.
 pub fn workdays_of(availability: Availability) -> List<(Int, Int)> {
@@ -41,7 +49,7 @@ test "the weeks go on as usual after the last dated line" {
     (january_span(1, 1), january_span(2, 3)),
   )
   dated: List<DatedHours> = [DatedHours(with_hours, 1)]
-  availability = Availability { weekly: [1, 2, 3, 4, 5, 0, 7], dated, days_off: [off] }
+  availability = Availability { weekly: week_of([1, 2, 3, 4, 5, 0, 7]), dated, days_off: [off] }
   calendar = Calendar.new(availability, january(each(4..11)), 30)
   for day in 0..30 {
     before = calendar.quarters_before(calendar.position_from(Day(day)))

@@ -1,12 +1,12 @@
 import random
-import ./availability { Availability, DatedHours }
+import ./availability { Availability, DatedHours, WeekdayHours }
 import ./futures { DrawnJob, DrawnRound }
 import ./quarter_hour_model
-import ./samples { any_span, every_day, january }
+import ./samples { any_span, every_day, january, week_of }
 
 // Four weeks from a Monday, with two hours on each day from Monday to Friday.
 fn short_days() -> Calendar {
-  Calendar.new(Availability { weekly: [8, 8, 8, 8, 8, 0, 0] }, january(4), 28)
+  Calendar.new(Availability { weekly: week_of([8, 8, 8, 8, 8, 0, 0]) }, january(4), 28)
 }
 
 // A job whose rounds, given as a wait and some work, are the same in every future.
@@ -76,7 +76,10 @@ test "a round is done on the right day, on both sides of each limit of a byte" {
 
 fn any_availability(edit rng: random.Rng) -> Availability {
   var availability = Availability {}
-  for edit quarters in availability.weekly { quarters = u16(rng.below(3) * rng.below(6)) }
+  for edit hours in availability.weekly {
+    hours = WeekdayHours.given(u16(rng.below(3) * rng.below(6)))
+  }
+
   extra = any_span(edit rng, january(4), within: 30, most_dates: 5)
   availability.dated.push(DatedHours(extra, u16(rng.below(12))))
   availability.days_off.push(any_span(edit rng, january(4), within: 30, most_dates: 5))

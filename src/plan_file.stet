@@ -1,6 +1,6 @@
 // Reads a plan from its text, which README.md describes. Each line is a keyword and its values.
 import time { Date }
-import ./availability { Availability, DatedHours, Span, weekday_names }
+import ./availability { Availability, DatedHours, Span, WeekdayHours, weekday_names }
 import ./calendar { Calendar }
 import ./plan { Commitment, DatedLine, History, Job, PastJob, Plan, Round, Wait, sort_by_deadline }
 import ./units { Chance, DailyQuarters, Day, Quarters, certain }
@@ -108,7 +108,7 @@ fn Draft.set_hours(edit self, days: Str, quarters: DailyQuarters, line: Int) {
   (first_name, last_name) = ends_of(days)
   first = read_weekday(first_name)
   for step in 0..=(read_weekday(last_name) - first).floor_mod(7) {
-    @availability.weekly[(first + step) % 7] = quarters
+    @availability.weekly[(first + step) % 7] = WeekdayHours.given(quarters)
   }
 }
 

@@ -84,7 +84,8 @@ fn plan_text(plan: Plan, week: Availability) -> Text {
   days = plan.calendar
   var text = "from {days.first}\nconfidence {units.chance_text(plan.confidence)}\n"
   for i, name in weekday_names {
-    if week.weekly[i] is some(quarters) { text.add("hours {name} {hours_text(quarters)}\n") }
+    hours = week.weekly[i]
+    if hours is not :unnamed { text.add("hours {name} {hours_text(hours.quarters())}\n") }
   }
 
   for past in plan.history {

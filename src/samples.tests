@@ -1,8 +1,9 @@
 // Dates, jobs and plans that the tests share. Those whose names begin with `any` are drawn at
 // random.
+import arrays
 import random
 import time { Date }
-import ./availability { Availability, DatedHours, Span }
+import ./availability { Availability, DatedHours, Span, Week, WeekdayHours }
 import ./calendar { Calendar, DayCount }
 import ./plan { Commitment, History, Job, PastJob, Plan, Round, Wait }
 import ./units { Chance, DailyQuarters, Day, certain }
@@ -27,9 +28,12 @@ pub fn job_of(name: Str, rounds: [(u16, u16)], start: Day = 0) -> Job {
   Job { name, start, rounds: rounds_with_waits }
 }
 
+// A week in which a line gives each weekday its quarter hours, so that one with 0 is closed.
+pub fn week_of(quarters: [DailyQuarters; 7]) -> Week { arrays.map(quarters, WeekdayHours.given) }
+
 // A calendar from Monday the 4th of January, with the same quarter hours on every day.
 pub fn every_day(quarters: DailyQuarters, days: DayCount) -> Calendar {
-  Calendar.new(Availability { weekly: [quarters; 7] }, january(4), days)
+  Calendar.new(Availability { weekly: week_of([quarters; 7]) }, january(4), days)
 }
 
 // A plan whose estimates are always right, and whose new job has to be on time in every future.
@@ -44,7 +48,7 @@ pub const day_count = 20
 // A small plan, in which jobs compete, deadlines tie and some work never fits.
 pub fn any_plan(edit rng: random.Rng) -> Plan {
   var availability = Availability {}
-  for edit quarters in availability.weekly { quarters = u16(rng.below(7)) }
+  for edit hours in availability.weekly { hours = WeekdayHours.given(u16(rng.below(7))) }
   first = january(rng.between(1, 7))
 
   var commitments = List.filled_by(rng.below(5), i => Commitment {
@@ -86,8 +90,9 @@ pub fn any_season(edit rng: random.Rng) -> Plan {
   first = january(rng.between(1, 7))
   daily = rng.between(4, 60)
   var availability = Availability {}
-  for edit quarters in availability.weekly {
+  for edit hours in availability.weekly {
     quarters = if rng.chance(0.25) { 0 } else { u16(rng.between(daily / 2, daily * 3 / 2)) }
+    hours = WeekdayHours.given(quarters)
   }
 
   availability.days_off.push(any_span(edit rng, first, within: 100, most_dates: 12))
@@ -148,7 +153,7 @@ pub fn any_season_with_breaks(edit rng: random.Rng) -> Plan {
     file_order: commitments[0].file_order,
   }
 
-  var availability = Availability { weekly: [daily; 7] }
+  var availability = Availability { weekly: week_of([daily; 7]) }
   for i, edit commitment in commitments {
     // A large job that's allowed to be late makes the dates behind it unsafe for a while.
     if i > 0 and rng.chance(0.3) {
@@ -222,8 +227,11 @@ pub fn any_extreme(edit rng: random.Rng, availability: Availability, days: DayCo
 // Some weekday always has hours.
 pub fn extreme_week(edit rng: random.Rng) -> Availability {
   var availability = Availability {}
-  for edit quarters in availability.weekly { quarters = [u16(0), 0, 1, 95, 96][rng.below(5)] }
-  availability.weekly[rng.below(7)] = [u16(1), 96][rng.below(2)]
+  for edit hours in availability.weekly {
+    hours = WeekdayHours.given([u16(0), 0, 1, 95, 96][rng.below(5)])
+  }
+
+  availability.weekly[rng.below(7)] = WeekdayHours.given([u16(1), 96][rng.below(2)])
   availability
 }
 
