@@ -1,4 +1,6 @@
 // The rule for how many hours a date has, given the plan's `hours` and `off` lines.
+part proofs/availability
+
 import time { Date, DayNumber }
 import ./units { DailyQuarters }
 
@@ -57,95 +59,29 @@ pub data Availability {
 // The hours of a weekday, counted from a Monday, where no date has its own.
 pub fn Availability.usual(self, weekday: Size) -> DailyQuarters { @weekly[weekday % 7].quarters() }
 
-// Whether any of these days falls on a weekday that has hours.
-fn Availability.usually_works_in(self, span: Span) -> Bool {
-  claim result != span.has_no_usual_hours(@weekly)
-  claim if span.first == span.last { result == (@usual(span.first.weekday() - 1) > 0) }
-
-  for step in 0..=min(time.days_between(span.first, span.last), 6) {
-    if @usual(span.first.weekday() - 1 + step) > 0 { return true }
-  }
-
-  false
-}
-
-// Whether all of these days fall on closed weekdays.
-fn Availability.is_closed_for(self, span: Span) -> Bool {
-  claim result == span.is_all_closed(@weekly)
-  claim if span.first == span.last { result == (@weekly[span.first.weekday() - 1] is :closed) }
-
-  for step in 0..=min(time.days_between(span.first, span.last), 6) {
-    if @weekly[(span.first.weekday() - 1 + step) % 7] is not :closed { return false }
-  }
-
-  true
-}
-
-// Whether a line for these days adds nothing to this weekday. A fortnight of short days doesn't
-// take the weekend between them, but a line for the weekend alone does.
-fn Availability.skips(self, span: Span, weekday: Size) -> Bool {
-  match @weekly[weekday] {
-    :unnamed => @usually_works_in(span)
-    :closed => not @is_closed_for(span)
-    :open(_) => false
-  }
-}
-
+// Starts from the weekday's hours, and takes the dated lines in the file's order. Any line that
+// covers the date can cut its hours, but only some can raise them, as `can_raise` says.
 pub fn Availability.quarters_on(self, date: Date) -> DailyQuarters {
+  // These three claims are the whole rule. What follows from them is at the end of this file.
+  spec is_off = @days_off.any(off => off.first <= date <= off.last)
+
   // A day off has no hours, whatever else is said about it.
-  claim if @days_off.any(off => off.first <= date <= off.last) { result == 0 }
+  claim if is_off { result == 0 }
 
-  // Hours are never made up: the user gave them for this weekday or for this date.
-  claim result == 0
-    or result == @weekly[date.weekday() - 1].quarters()
-    or @dated.any(line => line.span.has(date) and line.quarters == result)
-
-  // He's never counted on for more hours than the last line that covers the date gives.
-  claim every i, line in @dated {
-    if line.span.first <= date <= line.span.last
-        and every later in @dated[i + 1..] { not (later.span.first <= date <= later.span.last) } {
-      result <= line.quarters
-    }
+  // If no line can raise the date's hours, it has its weekday's.
+  claim if not is_off and @none_can_raise(0, @dated.size, date) {
+    result == if @weekly[date.weekday() - 1] is :open(usual) { usual } else { 0 }
   }
 
-  // Nor for more than an earlier line gives, if only longer ranges cover the date after it.
-  claim every i, line in @dated {
-    if line.span.first <= date <= line.span.last and every later in @dated[i + 1..] {
-      if later.span.first <= date <= later.span.last { line.span.is_shorter_than(later.span) }
-    } {
-      result <= line.quarters
-    }
-  }
-
-  // He's only counted on for a weekday that he's closed if a line for closed days alone says so.
-  claim if @weekly[date.weekday() - 1] is :closed and result > 0 {
-    any line in @dated {
-      line.span.first <= date <= line.span.last
-        and line.span.is_all_closed(@weekly)
-        and result <= line.quarters
-    }
-  }
-
-  // A date that isn't off, and that no line gives other hours, has its weekday's.
-  claim if (every i in 0..@dated.size { not @can_raise(i, date) })
-      and not @days_off.any(off => off.first <= date <= off.last) {
-    result == @weekly[date.weekday() - 1].quarters()
-  }
-
-  // Otherwise the last line that can give a date hours wins, unless a range after it gives fewer.
-  claim every i, line in @dated {
-    if @can_raise(i, date)
-        and (every later in i + 1..@dated.size { not @can_raise(later, date) })
-        and not @days_off.any(off => off.first <= date <= off.last) {
-      result <= line.quarters
-        and (every later in @dated[i + 1..] {
-          if later.span.has(date) { result <= later.quarters }
-        })
-        and any each in @dated[i..] { each.span.has(date) and result == each.quarters }
+  // Otherwise the last line that can raise them wins, unless a line after it gives fewer.
+  claim every i in 0..@dated.size {
+    if not is_off and @can_raise(i, date) and @none_can_raise(i + 1, @dated.size, date) {
+      @is_least_given(result, i, @dated.size, date)
     }
   }
 
   if @days_off.any(off => off.has(date)) { return 0 }
+
   (day, weekday) = (date.day_number(), date.weekday() - 1)
   var quarters = @usual(weekday), fewest_dates = Int.max_value()
   for at, line in @dated {
@@ -158,57 +94,111 @@ pub fn Availability.quarters_on(self, date: Date) -> DailyQuarters {
     }
 
     invariant every i in 0..at {
-      if @can_raise(i, date) and every later in i + 1..at { not @can_raise(later, date) } {
-        (every later in i..at {
-          if @dated[later].span.has(date) { quarters <= @dated[later].quarters }
-        })
-          and any each in i..at {
-            @dated[each].span.has(date) and quarters == @dated[each].quarters
-          }
+      if @can_raise(i, date) and @none_can_raise(i + 1, at, date) {
+        @is_least_given(quarters, i, at, date)
       }
     }
 
     prove line.span.has(date) == (line.first_day <= day <= line.last_day)
     if day < line.first_day or day > line.last_day { continue }
-    prove @can_raise(at, date)
-      == (line.date_count() <= fewest_dates and not @skips(line.span, weekday))
 
-    // Any line can cut the hours, but none can raise them after a shorter one has covered the date.
-    if line.date_count() > fewest_dates {
-      quarters = min(quarters, line.quarters)
-      continue
+    is_shortest = line.date_count() <= fewest_dates
+    prove @can_raise(at, date) == (is_shortest and @can_raise_weekday(line.span, weekday))
+    if line.quarters <= quarters or (is_shortest and @can_raise_weekday(line.span, weekday)) {
+      quarters = line.quarters
     }
 
-    fewest_dates = line.date_count()
-    if line.quarters <= quarters or not @skips(line.span, weekday) { quarters = line.quarters }
+    fewest_dates = min(fewest_dates, line.date_count())
   }
 
   quarters
 }
 
-// Whether the line at `i` can add to a date's hours, and not only cut them.
+// Whether a line for these days can add hours to this weekday. A fortnight of short days doesn't
+// open the weekend between them, but a line for the weekend alone does.
+fn Availability.can_raise_weekday(self, span: Span, weekday: Size) -> Bool {
+  match @weekly[weekday] {
+    :open(_) => true
+    :closed => @is_closed_for(span)
+    :unnamed => not @usually_works_in(span)
+  }
+}
+
+// Whether all of these days fall on closed weekdays.
+fn Availability.is_closed_for(self, span: Span) -> Bool {
+  claim result == span.is_all_closed(@weekly)
+
+  for step in 0..=min(time.days_between(span.first, span.last), 6) {
+    if @weekly[(span.first.weekday() - 1 + step) % 7] is not :closed { return false }
+  }
+
+  true
+}
+
+// Whether any of these days falls on a weekday that has hours.
+fn Availability.usually_works_in(self, span: Span) -> Bool {
+  claim result != span.has_no_usual_hours(@weekly)
+
+  for step in 0..=min(time.days_between(span.first, span.last), 6) {
+    if @usual(span.first.weekday() - 1 + step) > 0 { return true }
+  }
+
+  false
+}
+
+// How many days there are from `first` to the last one that's off, or has a dated line.
+pub fn Availability.days_until_usual(self, first: Date) -> Int {
+  claim every off in @days_off { time.days_between(first, off.last) < result }
+  claim every line in @dated { time.days_between(first, line.span.last) < result }
+
+  var days = 0
+  for line in @dated {
+    days = max(days, time.days_between(first, line.span.last) + 1)
+  }
+
+  for off in @days_off { days = max(days, time.days_between(first, off.last) + 1) }
+  days
+}
+
+// The rule's terms. They're for the claims, and share no code with the functions above.
+
+// Whether the dated line at `i` can add to a date's hours, and not only cut them.
 spec fn Availability.can_raise(self, i: Int, date: Date) -> Bool {
   opaque
 
   require 0 <= i < @dated.size
 
-  @dated[i].names(date, @weekly) and every earlier in @dated[..i] {
-    not (earlier.span.first <= date <= earlier.span.last
-      and earlier.span.is_shorter_than(@dated[i].span))
-  }
+  span = @dated[i].span
+  span.covers(date)
+    and (every earlier in @dated[..i] {
+      not (earlier.span.covers(date) and earlier.span.is_shorter_than(span))
+    })
+    and match @weekly[date.weekday() - 1] {
+      :open(_) => true
+      :closed => span.is_all_closed(@weekly)
+      :unnamed => span.has_no_usual_hours(@weekly)
+    }
 }
 
-spec fn DatedHours.names(self, date: Date, weekly: Week) -> Bool {
-  if @span.first == @span.last {
-    date == @span.first
-  } else {
-    @span.first <= date <= @span.last and match weekly[date.weekday() - 1] {
-      :open(_) => true
-      :closed => @span.is_all_closed(weekly)
-      :unnamed => @span.has_no_usual_hours(weekly)
-    }
-  }
+spec fn Availability.none_can_raise(self, first: Int, end: Int, date: Date) -> Bool {
+  require 0 <= first and end <= @dated.size
+
+  every i in first..end { not @can_raise(i, date) }
 }
+
+// Whether `quarters` is the least that the dated lines from `first` up to `end` give this date.
+spec fn Availability.is_least_given(self, quarters: Int, first: Int, end: Int, date: Date) -> Bool {
+  require 0 <= first and end <= @dated.size
+
+  (every i in first..end {
+    if @dated[i].span.covers(date) { quarters <= @dated[i].quarters }
+  })
+    and any i in first..end {
+      @dated[i].span.covers(date) and quarters == @dated[i].quarters
+    }
+}
+
+spec fn Span.covers(self, date: Date) -> Bool { @first <= date <= @last }
 
 spec fn Span.is_shorter_than(self, other: Span) -> Bool {
   time.days_between(@first, @last) < time.days_between(other.first, other.last)
@@ -230,22 +220,62 @@ spec fn Span.is_all_closed(self, weekly: Week) -> Bool {
   }
 }
 
-// How many days there are from `first` to the last one that's off, or has a dated line.
-pub fn Availability.days_until_usual(self, first: Date) -> Int {
-  claim every off in @days_off { time.days_between(first, off.last) < result }
-  claim every line in @dated { time.days_between(first, line.span.last) < result }
-
-  var days = 0
-  for line in @dated {
-    days = max(days, time.days_between(first, line.span.last) + 1)
-  }
-
-  for off in @days_off { days = max(days, time.days_between(first, off.last) + 1) }
-  days
-}
-
 // The quarter hours of the date that's `day` days after `first`.
 pub spec fn Availability.quarters_after(self, first: Date, day: Int) -> Int {
   opaque
   @quarters_on(time.date_of_epoch_day(time.epoch_day(first) + day))
+}
+
+// What follows from the rule. These say what would harm the consultant, in terms of his lines.
+
+// Hours are never made up: he gave them for this weekday or for this date.
+pub proof fn hours_are_never_made_up(availability: Availability, date: Date) {
+  spec quarters = availability.quarters_on(date)
+  claim quarters == 0
+    or availability.weekly[date.weekday() - 1] == :open(quarters)
+    or availability.dated.any(line => line.span.covers(date) and line.quarters == quarters)
+
+  some_line_is_last_to_raise(availability, date, availability.dated.size)
+}
+
+pub proof fn a_line_limits_its_dates(availability: Availability, date: Date, i: Size) {
+  require i < availability.dated.size and availability.dated[i].span.covers(date)
+
+  spec (line, below) = (availability.dated[i], availability.dated[i + 1..])
+
+  // He's never counted on for more hours than the last line that covers the date gives.
+  claim if every later in below { not later.span.covers(date) } {
+    availability.quarters_on(date) <= line.quarters
+  }
+
+  // Nor for more than an earlier line gives, if only longer ranges cover the date after it.
+  claim if every later in below {
+    if later.span.covers(date) { line.span.is_shorter_than(later.span) }
+  } {
+    availability.quarters_on(date) <= line.quarters
+  }
+
+  some_line_is_last_to_raise(availability, date, availability.dated.size)
+  some_line_raises_an_open_weekday(availability, date, i)
+}
+
+// He's only counted on for a weekday that he's closed if a line for closed days alone says so.
+pub proof fn a_closed_weekday_stays_closed(availability: Availability, date: Date) {
+  require availability.weekly[date.weekday() - 1] is :closed
+
+  spec quarters = availability.quarters_on(date)
+  claim quarters == 0 or any line in availability.dated {
+    line.span.covers(date)
+      and line.span.is_all_closed(availability.weekly)
+      and quarters <= line.quarters
+  }
+
+  some_line_is_last_to_raise(availability, date, availability.dated.size)
+}
+
+// A line for one date can always raise its hours, whatever its weekday has.
+pub proof fn a_single_date_can_always_be_raised(availability: Availability, date: Date, i: Size) {
+  require i < availability.dated.size
+  require availability.dated[i].span == Span { first: date, last: date }
+  claim availability.can_raise(i, date)
 }
