@@ -179,6 +179,16 @@ pub spec fn Calendar.is_workday(self, day: Int) -> Bool {
   any workday in @workdays { workday.day == day }
 }
 
+// Whether any day from `first` up to `end` is a workday.
+pub fn Calendar.has_workday_in(self, first: Day, end: Day) -> Bool {
+  claim result == any workday in @workdays { first <= workday.day < end }
+
+  // If there is one, it's the next from `first` on, and it makes the count before `end` larger.
+  spec next = @position(first)
+  prove if next < @position(end) { first <= @workdays[next].day < end }
+  @position_from(first) < @position_from(end)
+}
+
 // The position in `workdays` of the first one that's on or after `day`.
 pub fn Calendar.position_from(self, day: Day) -> Size {
   claim result == @position(day)

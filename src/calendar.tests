@@ -28,6 +28,12 @@ test "days are counted from the first, and end with the calendar" {
   expect [Day(0), 4, 5, 7, 9].map(day => calendar.position_from(day)) == [0, 4, 5, 5, 7]
 }
 
+test "a weekend has no workday in it, but has with a day on either side" {
+  calendar = Calendar.new(Availability { weekly: weekdays }, january(4), 9)
+  expect not calendar.has_workday_in(5, 7) and not calendar.has_workday_in(4, 4)
+  expect calendar.has_workday_in(4, 7) and calendar.has_workday_in(5, 8)
+}
+
 test "extra time goes on workdays alone, stops after its last day and stays within 24 hours" {
   dated: List<DatedHours> = [DatedHours(january_span(5, 5), 94)]
   availability = Availability { weekly: weekdays, dated, days_off: [january_span(6, 7)] }

@@ -156,7 +156,7 @@ fn open_places(plan: Plan) -> List<Size> {
 // one of them is safe too.
 fn has_workday(plan: Plan, place: Size) -> Bool {
   days = plan.days_of(place)
-  plan.calendar.position_from(days.first) < plan.calendar.position_from(days.end)
+  plan.calendar.has_workday_in(days.first, days.end)
 }
 
 fn in_full(plan: Plan, place: Size) -> Order { Order { place, end: plan.commitments.size } }
