@@ -50,40 +50,54 @@ spec fn opening(plan: Plan, finding: Finding) -> Text {
 fn suggest(plan: Plan, answer: Answer, found: Suggestion) -> Text {
   claim result.starts_with(opening(plan, :suggestion(found)))
 
-  var text = ""
-  if found.offer is some(offer) {
-    text.add("Offer {job_name(plan)} delivery on {date_text(plan, offer.day)}.\n")
-    text.add(outlook(plan, answer, offer))
-    if found.first_safe is some(day) and day != offer.day {
-      text.add("\nThe earliest safe date is {date_text(plan, day)}, but you don't work that day.\n")
-      if plan.calendar.position_from(day) < plan.calendar.position_from(offer.day) {
-        text.add("No workday before {date_text(plan, offer.day)} is safe.\n")
-      }
-    }
-
-    if found.next_unsafe is some(later) {
-      text.add(
-        "\nA later date isn't always safe. The first that isn't is {date_text(plan, later)}.\n"
-      )
-    }
+  advised = if found.offer is some(offer) {
+    offer_text(plan, answer, offer)
+      + why_it_moved(plan, found.first_safe, offer.day)
+      + later_date_warning(plan, found.next_unsafe)
   } else {
-    text.add("No date is safe to offer {job_name(plan)}.\n")
-    text.add(already_over(plan, answer))
+    "No date is safe to offer {job_name(plan)}.\n" + already_over(plan, answer)
   }
 
-  if found.confident is some(confident) {
-    if found.first_safe != confident.day {
-      date = date_text(plan, confident.day)
-      text.add("\nYou could deliver on {date}, but not keep your other promises.\n")
-      text.add(outlook(plan, answer, confident))
-    }
-  } else {
-    last = date_text(plan, Day(plan.calendar.day_count - 1))
-    text.add("Your free hours up to {last} aren't enough to be {chance_text(plan.confidence)} ")
-    text.add("sure of it.\n")
+  confident = found.confident else return advised + too_few_hours(plan)
+  if confident.day == found.first_safe { return advised }
+  advised + cost_of_earlier_date(plan, answer, confident)
+}
+
+fn offer_text(plan: Plan, answer: Answer, offer: Figures) -> Text {
+  "Offer {job_name(plan)} delivery on {date_text(plan, offer.day)}.\n"
+    + outlook(plan, answer, offer)
+}
+
+// This is empty unless the offer has moved on from a day off.
+fn why_it_moved(plan: Plan, first_safe: Day?, offer: Day) -> Text {
+  day_off = first_safe else panic("with an offer, some date is safe")
+  if day_off == offer { return "" }
+
+  var text =
+    "\nThe earliest safe date is {date_text(plan, day_off)}, but you don't work that day.\n"
+
+  // The offer is the first safe workday, so any workday that it has passed is unsafe.
+  if plan.calendar.has_workday_in(day_off, offer) {
+    text.add("No workday before {date_text(plan, offer)} is safe.\n")
   }
 
   text
+}
+
+// This is empty if every date after the offer is safe.
+fn later_date_warning(plan: Plan, next_unsafe: Day?) -> Text {
+  day = next_unsafe else return ""
+  "\nA later date isn't always safe. The first that isn't is {date_text(plan, day)}.\n"
+}
+
+fn cost_of_earlier_date(plan: Plan, answer: Answer, earlier: Figures) -> Text {
+  "\nYou could deliver on {date_text(plan, earlier.day)}, but not keep your other promises.\n"
+    + outlook(plan, answer, earlier)
+}
+
+fn too_few_hours(plan: Plan) -> Text {
+  last = date_text(plan, Day(plan.calendar.day_count - 1))
+  "Your free hours up to {last} aren't enough to be {chance_text(plan.confidence)} sure of it.\n"
 }
 
 // Says whether a date that the client has asked for is safe, and who would pay for it.
