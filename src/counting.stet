@@ -18,6 +18,12 @@ import ./world {
 // Asks for the new job to be booked in a place, and then the commitments behind it up to `end`.
 pub data Order { place: Size, end: Size }
 
+pub fn Order.in_full(plan: Plan, place: Size) -> Order {
+  Order { place, end: plan.commitments.size }
+}
+
+pub fn Order.job_alone(place: Size) -> Order { Order { place, end: place } }
+
 // Whether each order is for a later place than the one before it, and is within `count`
 // commitments.
 pub fn are_in_order(orders: [Order], count: Size) -> Bool {

@@ -1,6 +1,7 @@
 import random
 import ./forecast { Forecast }
 import ./full_count_model
+import ./plan { Plan }
 import ./plan_file
 import ./quarter_hour_model
 import ./report
@@ -58,7 +59,7 @@ test "the futures without the job don't depend on the job" (seed: u32) {
 test "a job that takes no time changes nobody's count, in any place" (seed: u32) {
   var rng = random.new(seed), sample = samples.any_plan(edit rng)
   sample.new_job.rounds.clear()
-  for place in open_places(sample) {
+  for place in sample.open_places() {
     forecast = counts_for(sample, 100, seed, :judge(sample.days_of(place).first))
     expect forecast.late_with[place] == forecast.late_without
   }

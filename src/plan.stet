@@ -107,6 +107,10 @@ pub fn Plan.days_of(self, place: Size) -> Days {
 // No date puts the new job between two commitments that are due on the same day.
 pub fn Plan.is_open(self, place: Size) -> Bool { @days_of(place).first < @days_of(place).end }
 
+pub fn Plan.open_places(self) -> List<Size> {
+  List<Size>.filled_by(@commitments.size + 1, place => place).filter(place => @is_open(place))
+}
+
 // How many commitments come before the new job if it's due on `due`, as the spec's rule has it.
 pub spec fn Plan.ahead_of(self, due: Int) -> Int {
   claim 0 <= result <= @commitments.size
