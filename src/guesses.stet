@@ -12,13 +12,6 @@ import ./evidence { Evidence, Verdict }
 import ./plan { Plan }
 import ./units { Day }
 
-// A job is only ever finished on a workday. So if a place has workdays and is safe on its last day,
-// one of them is safe too.
-fn has_workday(plan: Plan, place: Size) -> Bool {
-  days = plan.days_of(place)
-  plan.calendar.has_workday_in(days.first, days.end)
-}
-
 // The dates that a report looks for, in the order in which they come.
 type Goal = first_confident | first_safe | next_unsafe
 
@@ -32,17 +25,13 @@ pub fn orders_for(plan: Plan, evidence: Evidence, question: Question) -> List<Or
     if place > first_over and goal != :first_confident { break }
 
     guess = match goal else break {
-      :first_confident => seek_confident(plan, evidence, place)
-      :first_safe => seek_safe(plan, evidence, place)
+      :first_confident => seek_confident(plan, evidence, place, question)
+      :first_safe => seek_safe(plan, evidence, place, question)
       :next_unsafe => seek_unsafe(plan, evidence, place)
     }
 
     if guess.order is some(order) { orders.push(order) }
-    is_safe_found = goal != :next_unsafe and guess.goal == :next_unsafe
-    if is_safe_found and question is :judge(_) { break }
-
-    // If the safe place is all days off, the search goes on for one that has a workday.
-    goal = if is_safe_found and not has_workday(plan, place) { :first_safe } else { guess.goal }
+    goal = guess.goal
   }
 
   if question is :judge(due) {
@@ -55,11 +44,11 @@ pub fn orders_for(plan: Plan, evidence: Evidence, question: Question) -> List<Or
   orders.filter(order => not evidence.is_last(evidence.next_stage_for(order)))
 }
 
-// What has yet to be counted in one place, and what to look for in the next.
+// What has yet to be counted in one place, and what to look for in the next, if anything.
 data Guess { order: Order?, goal: Goal? }
 
 // Within a place, a later day is at least as sure as an earlier one, and has the same risks.
-fn seek_confident(plan: Plan, evidence: Evidence, place: Size) -> Guess {
+fn seek_confident(plan: Plan, evidence: Evidence, place: Size, question: Question) -> Guess {
   confident = evidence.is_confident(place, Day(plan.days_of(place).end - 1))
   if not confident.is_yes {
     return Guess { order: to_settle(confident, place), goal: :first_confident }
@@ -68,18 +57,29 @@ fn seek_confident(plan: Plan, evidence: Evidence, place: Size) -> Guess {
   is_safe = promises(plan, evidence, place).are_kept
   Guess {
     order: Order.in_full(plan, place),
-    goal: if is_safe { :next_unsafe } else { :first_safe },
+    goal: if is_safe { goal_after_safe(plan, place, question) } else { :first_safe },
   }
 }
 
-fn seek_safe(plan: Plan, evidence: Evidence, place: Size) -> Guess {
+fn seek_safe(plan: Plan, evidence: Evidence, place: Size, question: Question) -> Guess {
   confident = evidence.is_confident(place, Day(plan.days_of(place).end - 1))
   found = promises(plan, evidence, place)
   if confident.is_yes and found.are_kept {
-    return Guess { order: Order.in_full(plan, place), goal: :next_unsafe }
+    return Guess { order: Order.in_full(plan, place), goal: goal_after_safe(plan, place, question) }
   }
 
   Guess { order: to_show_unsafe(confident, found, place), goal: :first_safe }
+}
+
+// What's left to look for once a place is safe on its last day.
+fn goal_after_safe(plan: Plan, place: Size, question: Question) -> Goal? {
+  // With --date, the earliest safe date is the last one that's needed, even on a day off.
+  if question is :judge(_) { return none }
+
+  // A job is only ever finished on a workday. So if the place has workdays, one of them is safe
+  // too, and is the offer. If it's all days off, the offer is in a later place.
+  days = plan.days_of(place)
+  if plan.calendar.has_workday_in(days.first, days.end) { :next_unsafe } else { :first_safe }
 }
 
 fn seek_unsafe(plan: Plan, evidence: Evidence, place: Size) -> Guess {
