@@ -14,8 +14,12 @@ pub fn is_over_risk(late: Size, won: Size, allowed: Chance) -> Bool {
   i128(late) * certain > i128(won) * allowed
 }
 
+pub fn is_confident(on_time: Size, trials: Size, confidence: Chance) -> Bool {
+  i128(on_time) * certain >= i128(trials) * confidence
+}
+
 fn meets_confidence(plan: Plan, forecast: Forecast, due: Day) -> Bool {
-  i128(forecast.on_time(due)) * certain >= forecast.trials * plan.confidence
+  is_confident(forecast.on_time(due), forecast.trials, plan.confidence)
 }
 
 fn keeps_promises(plan: Plan, forecast: Forecast, due: Day) -> Bool {

@@ -75,6 +75,12 @@ test is_over_risk {
   0, 0, 0         => false
 }
 
+test is_confident {
+  900, 1000, 9000             => true
+  899, 1000, 9000             => false
+  999_999, 1_000_000, certain => false
+}
+
 test "the suggestion is the first date that the quarter-hour model finds safe" (seed: u32) {
   var rng = random.new(seed)
   plan = samples.any_plan(edit rng)

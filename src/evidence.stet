@@ -258,9 +258,9 @@ pub fn Evidence.is_confident(self, place: Size, due: Day) -> Verdict {
   seen = @ends[counts.stages]
   confidence = @world.plan.confidence
   verdict(
-    is_surely: (on_time + @sure_of_job(place)) * certain >= @trials * confidence,
-    is_possibly: (on_time + @trials - seen) * certain >= @trials * confidence,
-    is_probably: on_time * certain >= seen * confidence,
+    is_surely: advice.is_confident(on_time + @sure_of_job(place), @trials, confidence),
+    is_possibly: advice.is_confident(on_time + @trials - seen, @trials, confidence),
+    is_probably: advice.is_confident(on_time, seen, confidence),
   )
 }
 

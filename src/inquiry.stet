@@ -9,7 +9,7 @@ import ./evidence { Evidence }
 import ./forecast { Trials }
 import ./guesses
 import ./plan { a_day_is_in_its_place, days_have_their_place }
-import ./units { Day, certain }
+import ./units { Day }
 import ./world { World, as_late_as_without }
 
 // Answers a question from the first `trials` futures.
@@ -87,7 +87,7 @@ pub fn is_safe(world: World, trials: Trials, due: Day) -> Bool {
   prove counting.running_total(outcome.done_on, days)
     == world.how_often(:done_by(place, due), futures)
   prove on_time == world.on_time(due, trials)
-  on_time * certain >= trials * plan.confidence
+  advice.is_confident(on_time, trials, plan.confidence)
 }
 
 // Makes the counts that seem to be needed. Every stage is screened, and counted without the job.
