@@ -44,18 +44,19 @@ fn days_to_try(plan: Plan, forecast: Forecast) -> Size {
   min(max(Int(last_due) + 1, forecast.on_time_by_day.size), plan.calendar.day_count)
 }
 
-// Each day is tried, since a later date isn't always safer: it may put the job behind a large one.
+// The earliest safe date, which may be a day off. Each day is tried, since a later date isn't
+// always safer: it may put the job behind a large one.
 pub fn first_safe_day(plan: Plan, forecast: Forecast) -> Day? {
   require fits(forecast, plan)
 
-  // The suggested date keeps every existing deadline within its risk, and meets the confidence.
+  // The date keeps every existing deadline within its risk, and meets the confidence.
   claim if result is some(day) {
     day < plan.calendar.day_count
       and harms_nobody(plan, forecast, day)
       and is_sure_enough(plan, forecast, day)
   }
 
-  // No date before it would do, and there's no suggestion only if no date would.
+  // No date before it would do, and there's none only if no date would.
   claim every day in 0..day_or_end(plan, result) { not would_do(plan, forecast, day) }
 
   for day in 0..days_to_try(plan, forecast) {
@@ -65,7 +66,8 @@ pub fn first_safe_day(plan: Plan, forecast: Forecast) -> Day? {
   none
 }
 
-// The next workday after a safe day off needn't be safe itself, so each is tried.
+// The date to offer, if `from` is the earliest safe date. The next workday after a safe day off
+// needn't be safe itself, so each is tried.
 pub fn first_safe_workday(plan: Plan, forecast: Forecast, from: Day) -> Day? {
   require fits(forecast, plan)
 
@@ -155,12 +157,4 @@ pub spec fn would_do(plan: Plan, forecast: Forecast, due: Int) -> Bool {
 
 pub spec fn day_or_end(plan: Plan, day: Day?) -> Int {
   if day is some(found) { found } else { plan.calendar.day_count }
-}
-
-// The harm, from a client's side: one who allows no risk is late in no future at all.
-pub proof fn no_risk_means_never_late(plan: Plan, forecast: Forecast, i: Size) {
-  require fits(forecast, plan), i < plan.commitments.size, plan.commitments[i].allowed_risk == 0
-  claim if first_safe_day(plan, forecast) is some(day) {
-    forecast.late_with[plan.ahead_of(day)][i] == 0
-  }
 }

@@ -19,20 +19,20 @@ fn hour_a_day(commitments: List<Commitment>, new_hours: u16) -> Plan {
   exact_plan(every_day(4, days: 30), commitments, job_of("New", [(0, 4 * new_hours)]))
 }
 
-fn suggestion(plan: Plan, trials: Trials = 10, seed: Int = 1) -> Day? {
+fn earliest_safe(plan: Plan, trials: Trials = 10, seed: Int = 1) -> Day? {
   inquiry.run(World.new(plan, seed), trials, :suggest).first_safe()
 }
 
 test "the job goes first if the others can spare the time, and otherwise waits" {
-  expect suggestion(hour_a_day([], 3)) == 2
-  expect suggestion(hour_a_day([client(7, due: 9)], 3)) == 2
-  expect suggestion(hour_a_day([client(8, due: 9)], 3)) == 10
-  expect suggestion(hour_a_day([client(8, due: 9, allowed_risk: certain)], 3)) == 2
+  expect earliest_safe(hour_a_day([], 3)) == 2
+  expect earliest_safe(hour_a_day([client(7, due: 9)], 3)) == 2
+  expect earliest_safe(hour_a_day([client(8, due: 9)], 3)) == 10
+  expect earliest_safe(hour_a_day([client(8, due: 9, allowed_risk: certain)], 3)) == 2
 }
 
 test "an existing client wins a tie" {
   plan = hour_a_day([client(8, due: 9, allowed_risk: certain)], 10)
-  expect suggestion(plan) == 17
+  expect earliest_safe(plan) == 17
 }
 
 test "a later date can be unsafe, as it puts the job behind a large one" {
@@ -46,9 +46,9 @@ test "a later date can be unsafe, as it puts the job behind a large one" {
 }
 
 test "no date is safe if a client is over its risk already, or if the job never fits" {
-  expect suggestion(hour_a_day([client(11, due: 9)], 1)) is none
-  expect suggestion(hour_a_day([], 30)) == 29
-  expect suggestion(hour_a_day([], 31)) is none
+  expect earliest_safe(hour_a_day([client(11, due: 9)], 1)) is none
+  expect earliest_safe(hour_a_day([], 30)) == 29
+  expect earliest_safe(hour_a_day([], 31)) is none
 }
 
 // Day 0 is a Monday. With the weekends off, the job fits on day 0, and so on any day that doesn't
@@ -81,7 +81,7 @@ test is_confident {
   999_999, 1_000_000, certain => false
 }
 
-test "the suggestion is the first date that the quarter-hour model finds safe" (seed: u32) {
+test "the earliest safe date is the first that the quarter-hour model finds safe" (seed: u32) {
   var rng = random.new(seed)
   plan = samples.any_plan(edit rng)
   trials = rng.between(1, 8)
@@ -97,5 +97,5 @@ test "the suggestion is the first date that the quarter-hour model finds safe" (
     if is_good { expected = Day(day) }
   }
 
-  expect suggestion(plan, trials, seed) == expected
+  expect earliest_safe(plan, trials, seed) == expected
 }
