@@ -5,16 +5,42 @@ import server/scenarios { CommandResult, run_command, start_command }
 const spring_plan: [u8] = embed "../examples/spring.plan"
 const spring_out: [u8] = embed "../examples/spring.out"
 
-// Thirty hours a week from Monday the 4th, and estimates that are always right.
-const exact = "from 2027-01-04\nconfidence 90%\nhours mon..fri 6\npast 1 1\n"
-
-fn with_tool(scene: fn()) {
-  scenarios.run(main, autostart: false, files: [("plan", "{exact}job Logo\nwork 6\n")], scene)
+// The lines that come above the jobs in a test's plan, and the options that it's always run with.
+data Setup {
+  from: Text,
+  hours: Text = "hours mon..fri 6",
+  past: Text = "10 10",  // Estimates are always right, unless a test says otherwise.
+  options: Text = "",
 }
 
-// Runs a plan that begins with `exact`.
-fn run_exact(rest: Str, options: Str = "") -> CommandResult {
-  run_command("- --trials 50 {options}", input: "{exact}{rest}")
+// Each is named after the Monday in 2027 on which its plans begin.
+const january_4 = Setup { from: "2027-01-04", past: "1 1", options: "--trials 50" }
+const january_11 = Setup { from: "2027-01-11" }
+
+const four_hour_days = january_11.with_hours("hours mon..fri 4")
+
+fn Setup.with_hours(self, hours: Str) -> Setup { Setup { ..self, hours } }
+
+fn Setup.plan(self, rest: Str) -> Text {
+  "from {@from}\nconfidence 90%\n{@hours}\npast {@past}\n{rest}"
+}
+
+fn Setup.run(self, rest: Str, options: Str = "") -> CommandResult {
+  run_command("- {@options} {options}", input: @plan(rest))
+}
+
+// The machine has one file, called "plan".
+fn with_tool(scene: fn()) {
+  scenarios.run(
+    main,
+    autostart: false,
+    files: [("plan", january_4.plan("job Logo\nwork 6\n"))],
+    scene,
+  )
+}
+
+fn refusal(message: Str) -> CommandResult {
+  CommandResult { exit_code: 2, stderr: "canitake: {message}\n" }
 }
 
 test "the example gives the answer that's kept beside it" with scenarios {
@@ -25,7 +51,7 @@ test "the example gives the answer that's kept beside it" with scenarios {
 
 test "with no other work, the date is the day that the hours add up" with scenarios {
   with_tool(() => {
-    expect run_exact("off 2027-01-11\njob Logo\nwork 30.25") == CommandResult {
+    expect january_4.run("off 2027-01-11\njob Logo\nwork 30.25") == CommandResult {
       stdout: """
         Offer Logo delivery on Tue 2027-01-12.
         It's on time in 100.00% of futures, and you asked for 90%.
@@ -40,24 +66,19 @@ test "with no other work, the date is the day that the hours add up" with scenar
 test "a Saturday's hours are gone once a later line takes the whole fortnight's" with scenarios {
   with_tool(() => {
     hours = "hours 2027-01-09 8\nhours 2027-01-04..2027-01-17 0\n"
-    expect run_exact("{hours}job Logo\nwork 6").stdout.lines()[0]
+    expect january_4.run("{hours}job Logo\nwork 6").stdout.lines()[0]
       == "Offer Logo delivery on Mon 2027-01-18."
   })
 }
 
 test "hours for a range that's just a weekend are worked" with scenarios {
   with_tool(() => {
-    expect run_exact("hours 2027-01-09..2027-01-10 8\njob Logo\nwork 46").stdout.lines()[0]
+    expect january_4.run("hours 2027-01-09..2027-01-10 8\njob Logo\nwork 46").stdout.lines()[0]
       == "Offer Logo delivery on Sun 2027-01-10."
   })
 }
 
-// Runs a plan that begins on Monday the 11th, with estimates that are always right.
-fn run_from_11th(rest: Str, options: Str = "") -> CommandResult {
-  run_command("- {options}", input: "from 2027-01-11\nconfidence 90%\npast 10 10\n{rest}")
-}
-
-// The whole report for such a plan, if Harbor is its only job.
+// The whole report for a plan from the 11th, if Harbor is its only job.
 fn sure_offer(date: Str) -> CommandResult {
   CommandResult {
     stdout: """
@@ -71,10 +92,12 @@ fn sure_offer(date: Str) -> CommandResult {
 }
 
 test "a range doesn't open a closed weekend, but a line of its own does" with scenarios {
-  (range, closed) = ("hours 2027-01-11..2027-03-31 6\n", "hours sat..sun 0\n")
+  (range, closed) = ("hours 2027-01-11..2027-03-31 6", "hours sat..sun 0")
+  own_line = "hours 2027-01-16..2027-01-17 4"
   with_tool(() => {
-    expect run_from_11th("{range}{closed}job Harbor\nwork 42") == sure_offer("Tue 2027-01-19")
-    expect run_from_11th("{closed}{range}hours 2027-01-16..2027-01-17 4\njob Harbor\nwork 72")
+    expect january_11.with_hours("{range}\n{closed}").run("job Harbor\nwork 42")
+      == sure_offer("Tue 2027-01-19")
+    expect january_11.with_hours("{closed}\n{range}\n{own_line}").run("job Harbor\nwork 72")
       == sure_offer("Mon 2027-01-25")
   })
 }
@@ -82,8 +105,9 @@ test "a range doesn't open a closed weekend, but a line of its own does" with sc
 test "the last line that names a weekday says whether it's closed" with scenarios {
   rest = "hours 2027-01-11..2027-01-17 6\njob Harbor\nwork 12"
   with_tool(() => {
-    expect run_from_11th("hours mon 6\nhours sun..mon 0\n{rest}") == sure_offer("Wed 2027-01-13")
-    expect run_from_11th("hours sun..mon 0\nhours mon..tue 1\n{rest}")
+    expect january_11.with_hours("hours mon 6\nhours sun..mon 0").run(rest)
+      == sure_offer("Wed 2027-01-13")
+    expect january_11.with_hours("hours sun..mon 0\nhours mon..tue 1").run(rest)
       == sure_offer("Tue 2027-01-12")
   })
 }
@@ -91,13 +115,12 @@ test "the last line that names a weekday says whether it's closed" with scenario
 test "a longer range doesn't undo a day that's set above it" with scenarios {
   with_tool(() => {
     hours = "hours mon..fri 6\nhours 2027-01-14 {each(0, 2)}\nhours 2027-01-11..2027-01-22 4"
-    expect run_from_11th("{hours}\njob Harbor\nwork 16") == sure_offer("Fri 2027-01-15")
+    expect january_11.with_hours(hours).run("job Harbor\nwork 16") == sure_offer("Fri 2027-01-15")
   })
 }
 
 test "a longer range cuts the days that are set above it, and raises none" with scenarios {
   plan = """
-    hours mon..fri 6
     hours 2027-01-12..2027-01-13 2
     hours 2027-01-14 10
     hours 2027-01-11..2027-01-22 8
@@ -107,7 +130,7 @@ test "a longer range cuts the days that are set above it, and raises none" with 
     """
 
   with_tool(() => {
-    expect run_from_11th(plan, "--date 2027-01-15 --ways") == CommandResult {
+    expect january_11.run(plan, "--date 2027-01-15 --ways") == CommandResult {
       exit_code: 1,
       stdout: """
         Fri 2027-01-15 isn't safe to offer Harbor.
@@ -223,31 +246,32 @@ test "any report ends with just the dated lines that are over, and they change n
 
 test "it names the client who would pay for an earlier date" with scenarios {
   with_tool(() => {
-    expect run_exact("client Acme\ndue 2027-01-08\nwork 27\njob Logo\nwork 6") == CommandResult {
-      stdout: """
-        Offer Logo delivery on Mon 2027-01-11.
-        It's on time in 100.00% of futures, and you asked for 90%.
+    expect january_4.run("client Acme\ndue 2027-01-08\nwork 27\njob Logo\nwork 6")
+      == CommandResult {
+        stdout: """
+          Offer Logo delivery on Mon 2027-01-11.
+          It's on time in 100.00% of futures, and you asked for 90%.
 
-        Client  Due             Allowed  Late without  Late with
-        Acme    Fri 2027-01-08      10%         0.00%      0.00%
+          Client  Due             Allowed  Late without  Late with
+          Acme    Fri 2027-01-08      10%         0.00%      0.00%
 
-        You could deliver on Mon 2027-01-04, but not keep your other promises.
-        It's on time in 100.00% of futures, and you asked for 90%.
+          You could deliver on Mon 2027-01-04, but not keep your other promises.
+          It's on time in 100.00% of futures, and you asked for 90%.
 
-        Client  Due             Allowed  Late without  Late with
-        Acme    Fri 2027-01-08      10%         0.00%    100.00%  PUT AT RISK
+          Client  Due             Allowed  Late without  Late with
+          Acme    Fri 2027-01-08      10%         0.00%    100.00%  PUT AT RISK
 
-        Based on 50 futures from Mon 2027-01-04.
+          Based on 50 futures from Mon 2027-01-04.
 
-        """,
-    }
+          """,
+      }
   })
 }
 
 test "an unlikely proposal that can't be delivered leaves no safe date" with scenarios {
   with_tool(() => {
     bid = "proposal Bid\nchance 8%\ndue 2027-01-08\nwork 31\n"
-    expect run_exact("{bid}job Logo\nwork 6") == CommandResult {
+    expect january_4.run("{bid}job Logo\nwork 6") == CommandResult {
       exit_code: 1,
       stdout: """
         No date is safe to offer Logo.
@@ -268,7 +292,7 @@ test "an unlikely proposal that can't be delivered leaves no safe date" with sce
 
 test "there's no date if the free hours run out" with scenarios {
   with_tool(() => {
-    expect run_exact("off 2027-01-05..9999-12-31\njob Logo\nwork 6.25") == CommandResult {
+    expect january_4.run("off 2027-01-05..9999-12-31\njob Logo\nwork 6.25") == CommandResult {
       exit_code: 1,
       stdout: """
         No date is safe to offer Logo.
@@ -284,7 +308,7 @@ test "there's no date if the free hours run out" with scenarios {
 test "--date judges a date that the client asks for" with scenarios {
   with_tool(() => {
     jobs = "client Acme\ndue 2027-01-08\nwork 27\njob Logo\nwork 6"
-    expect run_exact(jobs, "--date 2027-01-07") == CommandResult {
+    expect january_4.run(jobs, "--date 2027-01-07") == CommandResult {
       exit_code: 1,
       stdout: """
         Thu 2027-01-07 isn't safe to offer Logo.
@@ -300,32 +324,32 @@ test "--date judges a date that the client asks for" with scenarios {
         """,
     }
 
-    too_soon = run_exact(jobs, "--date 2027-01-10")
+    too_soon = january_4.run(jobs, "--date 2027-01-10")
     expect too_soon.exit_code == 1 and too_soon.stdout.contains("on time in 0.00%")
-    later = run_exact(jobs, "--date 2027-01-12")
+    later = january_4.run(jobs, "--date 2027-01-12")
     expect later.exit_code == 0 and later.stdout.starts_with("Tue 2027-01-12 is safe to offer")
-    expect run_exact(jobs, "--date 2027-01-03")
+    expect january_4.run(jobs, "--date 2027-01-03")
       == refusal("--date must be in the century from 2027-01-04, when the plan begins")
   })
 }
 
 test "it warns if rounding the date up could be unsafe" with scenarios {
   with_tool(() => {
-    output = run_exact("client Big\ndue 2027-01-08\nrisk 100%\nwork 60\njob Logo\nwork 6").stdout
+    output =
+      january_4.run("client Big\ndue 2027-01-08\nrisk 100%\nwork 60\njob Logo\nwork 6").stdout
     expect output.starts_with("Offer Logo delivery on Mon 2027-01-04.")
     expect output.contains("The first that isn't is Fri 2027-01-08.")
   })
 }
 
 // Harbor has to go behind Alder, so the earliest safe date is Alder's deadline.
-fn run_behind_alder(hours: Str, due: Str, options: Str = "") -> CommandResult {
-  jobs = "client Alder\ndue {due}\nwork 4\nwait 4\nwork 4\njob Harbor\nwork 4\n"
-  run_command("- {options}", input: "from 2027-01-11\nconfidence 90%\n{hours}\npast 10 10\n{jobs}")
+fn behind_alder(due: Str) -> Text {
+  "client Alder\ndue {due}\nwork 4\nwait 4\nwork 4\njob Harbor\nwork 4\n"
 }
 
 test "an offer moves from a Sunday to the Monday" with scenarios {
   with_tool(() => {
-    expect run_behind_alder("hours mon..fri 4", "2027-01-17") == CommandResult {
+    expect four_hour_days.run(behind_alder("2027-01-17")) == CommandResult {
       stdout: """
         Offer Harbor delivery on Mon 2027-01-18.
         It's on time in 100.00% of futures, and you asked for 90%.
@@ -351,7 +375,7 @@ test "an offer moves from a Sunday to the Monday" with scenarios {
 test "an offer skips a holiday, and a date with no hours" with scenarios {
   hours = "hours mon..fri 4\noff 2027-01-18..2027-01-22\nhours 2027-01-25 0"
   with_tool(() => {
-    expect run_behind_alder(hours, "2027-01-20") == CommandResult {
+    expect january_11.with_hours(hours).run(behind_alder("2027-01-20")) == CommandResult {
       stdout: """
         Offer Harbor delivery on Tue 2027-01-26.
         It's on time in 100.00% of futures, and you asked for 90%.
@@ -377,7 +401,7 @@ test "an offer skips a holiday, and a date with no hours" with scenarios {
 test "an offer can move to a Saturday that's been opened" with scenarios {
   hours = "hours mon..fri 4\nhours 2027-01-23 2\noff 2027-01-18..2027-01-22"
   with_tool(() => {
-    expect run_behind_alder(hours, "2027-01-20") == CommandResult {
+    expect january_11.with_hours(hours).run(behind_alder("2027-01-20")) == CommandResult {
       stdout: """
         Offer Harbor delivery on Sat 2027-01-23.
         It's on time in 100.00% of futures, and you asked for 90%.
@@ -444,7 +468,7 @@ test "the figures are those of the date that an offer has moved to" with scenari
 
 test "an offer that's on a workday stays there" with scenarios {
   with_tool(() => {
-    expect run_behind_alder("hours mon..fri 4", "2027-01-15") == CommandResult {
+    expect four_hour_days.run(behind_alder("2027-01-15")) == CommandResult {
       stdout: """
         Offer Harbor delivery on Fri 2027-01-15.
         It's on time in 100.00% of futures, and you asked for 90%.
@@ -467,30 +491,30 @@ test "an offer that's on a workday stays there" with scenarios {
 
 test "an offer stays on a day off if there are no more workdays" with scenarios {
   with_tool(() => {
-    expect run_behind_alder("hours 2027-01-11..2027-01-15 4", "2027-01-17") == CommandResult {
-      stdout: """
-        Offer Harbor delivery on Sun 2027-01-17.
-        It's on time in 100.00% of futures, and you asked for 90%.
+    expect january_11.with_hours("hours 2027-01-11..2027-01-15 4").run(behind_alder("2027-01-17"))
+      == CommandResult {
+        stdout: """
+          Offer Harbor delivery on Sun 2027-01-17.
+          It's on time in 100.00% of futures, and you asked for 90%.
 
-        Client  Due             Allowed  Late without  Late with
-        Alder   Sun 2027-01-17      10%         0.00%      0.00%
+          Client  Due             Allowed  Late without  Late with
+          Alder   Sun 2027-01-17      10%         0.00%      0.00%
 
-        You could deliver on Mon 2027-01-11, but not keep your other promises.
-        It's on time in 100.00% of futures, and you asked for 90%.
+          You could deliver on Mon 2027-01-11, but not keep your other promises.
+          It's on time in 100.00% of futures, and you asked for 90%.
 
-        Client  Due             Allowed  Late without  Late with
-        Alder   Sun 2027-01-17      10%         0.00%    100.00%  PUT AT RISK
+          Client  Due             Allowed  Late without  Late with
+          Alder   Sun 2027-01-17      10%         0.00%    100.00%  PUT AT RISK
 
-        Based on 10,000 futures from Mon 2027-01-11.
+          Based on 10,000 futures from Mon 2027-01-11.
 
-        """,
-    }
+          """,
+      }
   })
 }
 
 test "an offer that has moved past workdays says that they aren't safe" with scenarios {
   plan = """
-    hours mon..fri 6
     client Alder
       due 2027-01-17
       work 12
@@ -505,7 +529,7 @@ test "an offer that has moved past workdays says that they aren't safe" with sce
     """
 
   with_tool(() => {
-    expect run_from_11th(plan) == CommandResult {
+    expect january_11.run(plan) == CommandResult {
       stdout: """
         Offer Harbor delivery on Fri 2027-01-29.
         It's on time in 100.00% of futures, and you asked for 90%.
@@ -549,14 +573,14 @@ const sunday_then_big = """
 
 test "an offer moves past unsafe workdays, and warns of later dates separately" with scenarios {
   with_tool(() => {
-    lines = run_exact(sunday_then_big).stdout.lines()
+    lines = january_4.run(sunday_then_big).stdout.lines()
     expect lines[0] == "Offer Logo delivery on Wed 2027-01-20."
     expect lines[7] == "The earliest safe date is Sun 2027-01-10, but you don't work that day."
     expect lines[8] == "No workday before Wed 2027-01-20 is safe."
     expect lines[10] == "You could deliver on Mon 2027-01-04, but not keep your other promises."
 
     huge = "client Huge\ndue 2027-01-22\nrisk 100%\nwork 99"
-    expect run_exact("{sunday_then_big}{huge}").stdout.starts_with("""
+    expect january_4.run("{sunday_then_big}{huge}").stdout.starts_with("""
       Offer Logo delivery on Wed 2027-01-20.
       It's on time in 100.00% of futures, and you asked for 90%.
 
@@ -577,7 +601,7 @@ test "an offer moves past unsafe workdays, and warns of later dates separately" 
 
 test "an offer stays on a day off if no workday is safe" with scenarios {
   with_tool(() => {
-    run = run_exact("{sunday_then_big}off 2027-01-20..9999-12-31")
+    run = january_4.run("{sunday_then_big}off 2027-01-20..9999-12-31")
     lines = run.stdout.lines()
     expect run.exit_code == 0 and lines[0] == "Offer Logo delivery on Sun 2027-01-10."
     expect lines[7] == "A later date isn't always safe. The first that isn't is Mon 2027-01-11."
@@ -588,31 +612,30 @@ test "an offer stays on a day off if no workday is safe" with scenarios {
 test "an offer can move to the century's last day, and no further" with scenarios {
   with_tool(() => {
     rest = "{sunday_then_big.replace("work 60", "work 1")}off 2027-01-11..2127-01-03"
-    expect run_exact("{rest}\nhours sat..sun 1\noff 2027-01-09..2027-01-10").stdout.lines()[0]
+    expect january_4.run("{rest}\nhours sat..sun 1\noff 2027-01-09..2027-01-10").stdout.lines()[0]
       == "Offer Logo delivery on Sat 2127-01-04."
-    expect run_exact("{rest}").stdout.lines()[0] == "Offer Logo delivery on Sun 2027-01-10."
+    expect january_4.run("{rest}").stdout.lines()[0] == "Offer Logo delivery on Sun 2027-01-10."
   })
 }
 
 test "with --date, a day off can be safe, and can be the earliest safe date" with scenarios {
   with_tool(() => {
-    expect run_behind_alder("hours mon..fri 4", "2027-01-17", "--date 2027-01-17")
-      == CommandResult {
-        stdout: """
-          Sun 2027-01-17 is safe to offer Harbor.
-          It's on time in 100.00% of futures, and you asked for 90%.
+    expect four_hour_days.run(behind_alder("2027-01-17"), "--date 2027-01-17") == CommandResult {
+      stdout: """
+        Sun 2027-01-17 is safe to offer Harbor.
+        It's on time in 100.00% of futures, and you asked for 90%.
 
-          Client  Due             Allowed  Late without  Late with
-          Alder   Sun 2027-01-17      10%         0.00%      0.00%
+        Client  Due             Allowed  Late without  Late with
+        Alder   Sun 2027-01-17      10%         0.00%      0.00%
 
-          The earliest safe date is Sun 2027-01-17.
+        The earliest safe date is Sun 2027-01-17.
 
-          Based on 10,000 futures from Mon 2027-01-11.
+        Based on 10,000 futures from Mon 2027-01-11.
 
-          """,
-      }
+        """,
+    }
 
-    expect run_behind_alder("hours mon..fri 4", "2027-01-17", "--date 2027-01-15 --ways")
+    expect four_hour_days.run(behind_alder("2027-01-17"), "--date 2027-01-15 --ways")
       == CommandResult {
         exit_code: 1,
         stdout: """
@@ -637,7 +660,8 @@ test "with --date, a day off can be safe, and can be the earliest safe date" wit
 
 test "a name can't send control characters to the terminal" with scenarios {
   with_tool(() => {
-    output = run_exact("client A\u{1b}[2J\ndue 2027-01-04\nwork 7\njob B\u{1b}[2J\nwork 1").stdout
+    output =
+      january_4.run("client A\u{1b}[2J\ndue 2027-01-04\nwork 7\njob B\u{1b}[2J\nwork 1").stdout
     expect output.contains("risk to A") and not output.contains("\u{1b}")
   })
 }
@@ -676,13 +700,9 @@ test "the example has three ways to make an early date safe" with scenarios {
 }
 
 test "all four kinds of way are listed, in their order" with scenarios {
-  plan = """
-    from 2027-01-11
-    confidence 90%
-    hours mon..fri 4
-    hours 2027-01-14 2
-    off 2027-01-13
-    past 10 12
+  hours = "hours mon..fri 4\nhours 2027-01-14 2\noff 2027-01-13"
+  setup = Setup { ..january_11, hours, past: "10 12" }
+  jobs = """
     client Alder
       due 2027-01-22
       work 15
@@ -696,7 +716,7 @@ test "all four kinds of way are listed, in their order" with scenarios {
     """
 
   with_tool(() => {
-    expect run_command("- --date 2027-01-19 --ways", input: plan) == CommandResult {
+    expect setup.run(jobs, "--date 2027-01-19 --ways") == CommandResult {
       exit_code: 1,
       stdout: """
         Tue 2027-01-19 isn't safe to offer Harbor.
@@ -723,11 +743,7 @@ test "all four kinds of way are listed, in their order" with scenarios {
 }
 
 test "a client who's already over its risk doesn't stop the search" with scenarios {
-  plan = """
-    from 2027-01-11
-    confidence 90%
-    hours mon..fri 4
-    past 10 10
+  jobs = """
     client Alder
       due 2027-01-19
       work 12
@@ -741,7 +757,7 @@ test "a client who's already over its risk doesn't stop the search" with scenari
     """
 
   with_tool(() => {
-    expect run_command("- --date 2027-01-29 --ways", input: plan) == CommandResult {
+    expect four_hour_days.run(jobs, "--date 2027-01-29 --ways") == CommandResult {
       exit_code: 1,
       stdout: """
         Fri 2027-01-29 isn't safe to offer Harbor.
@@ -766,11 +782,7 @@ test "a client who's already over its risk doesn't stop the search" with scenari
 }
 
 test "working more can be the only way" with scenarios {
-  plan = """
-    from 2027-01-11
-    confidence 90%
-    hours mon..fri 4
-    past 10 10
+  jobs = """
     client Alder
       due 2027-01-22
       work 9
@@ -788,7 +800,7 @@ test "working more can be the only way" with scenarios {
     """
 
   with_tool(() => {
-    expect run_command("- --date 2027-01-18 --ways", input: plan) == CommandResult {
+    expect four_hour_days.run(jobs, "--date 2027-01-18 --ways") == CommandResult {
       exit_code: 1,
       stdout: """
         Mon 2027-01-18 isn't safe to offer Harbor.
@@ -811,11 +823,7 @@ test "working more can be the only way" with scenarios {
 }
 
 test "the extra time stops on the earliest day that works" with scenarios {
-  plan = """
-    from 2027-01-11
-    confidence 90%
-    hours mon..fri 4
-    past 10 10
+  jobs = """
     client Alder
       due 2027-01-22
       work 10
@@ -828,7 +836,7 @@ test "the extra time stops on the earliest day that works" with scenarios {
     """
 
   with_tool(() => {
-    expect run_command("- --date 2027-01-20 --ways", input: plan) == CommandResult {
+    expect four_hour_days.run(jobs, "--date 2027-01-20 --ways") == CommandResult {
       exit_code: 1,
       stdout: """
         Wed 2027-01-20 isn't safe to offer Harbor.
@@ -851,27 +859,27 @@ test "the extra time stops on the earliest day that works" with scenarios {
   })
 }
 
-// The lines that --ways lists for a plan that begins with `exact`.
+// The lines that --ways lists for a plan from the 4th.
 fn ways_for(rest: Str, date: Str) -> List<Text> {
-  run = run_exact(rest, "--date {date} --ways")
+  run = january_4.run(rest, "--date {date} --ways")
   expect run.exit_code == 1
   run.stdout.lines().filter_map(line => line.strip_prefix("- ").map(way => "{way}"))
 }
 
 test "--ways changes nothing if the date is safe, and is refused without one" with scenarios {
   with_tool(() => {
-    safe = run_exact("job Logo\nwork 30", "--date 2027-01-08")
+    safe = january_4.run("job Logo\nwork 30", "--date 2027-01-08")
     expect safe.exit_code == 0
-    expect run_exact("job Logo\nwork 30", "--date 2027-01-08 --ways") == safe
+    expect january_4.run("job Logo\nwork 30", "--date 2027-01-08 --ways") == safe
 
-    refused = run_exact("job Logo\nwork 30", "--ways")
+    refused = january_4.run("job Logo\nwork 30", "--ways")
     expect refused.exit_code == 2 and refused.stdout == "" and refused.stderr.contains("--date")
   })
 }
 
 test "--ways says so if nothing works" with scenarios {
   with_tool(() => {
-    expect run_exact("job Logo\nwork 2\nwait 10\nwork 2", "--date 2027-01-08 --ways")
+    expect january_4.run("job Logo\nwork 2\nwait 10\nwork 2", "--date 2027-01-08 --ways")
       == CommandResult {
         exit_code: 1,
         stdout: """
@@ -954,17 +962,13 @@ test "a proposal can be withdrawn, unless it's certain" with scenarios {
   })
 }
 
-fn refusal(message: Str) -> CommandResult {
-  CommandResult { exit_code: 2, stderr: "canitake: {message}\n" }
-}
-
 test "bad input exits with 2" with scenarios {
   with_tool(() => {
     expect run_command("x") == refusal(`"x": no such file or folder`)
     expect run_command("-", input: [0xff]) == refusal("the plan isn't UTF-8 text")
-    expect run_exact("job") == refusal(`line 5: expected a line like "job NAME"`)
-    expect run_exact("") == refusal(`the plan needs a line like "job NAME"`)
-    expect run_exact("past 1 2\njob Dam\nwork 9000")
+    expect january_4.run("job") == refusal(`line 5: expected a line like "job NAME"`)
+    expect january_4.run("") == refusal(`the plan needs a line like "job NAME"`)
+    expect january_4.run("past 1 2\njob Dam\nwork 9000")
       == refusal("a round of Dam could overrun to more than 16383.75 hours")
     expect run_command("plan --trials 0").exit_code == 2
   })
@@ -973,7 +977,7 @@ test "bad input exits with 2" with scenarios {
 test "a first wait that began before the plan did is refused" with scenarios {
   alder = "client Alder\nstart 2027-01-04\ndue 2027-01-15\nwait 7\nwork 6\n"
   with_tool(() => {
-    expect run_from_11th("hours mon..fri 6\n{alder}job Harbor\nwork 6") == refusal(
+    expect january_11.run("{alder}job Harbor\nwork 6") == refusal(
       "line 5: Alder began to wait before the plan begins, "
         + "so remove the start and give the days that are left"
     )
