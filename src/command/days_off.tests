@@ -1,0 +1,319 @@
+// What's offered when the earliest safe date is a day off.
+import server/scenarios { CommandResult, run_command }
+import ../main { four_hour_days, january_11, january_4, spring_plan, with_tool }
+
+// Harbor has to go behind Alder, so the earliest safe date is Alder's deadline.
+fn behind_alder(due: Str) -> Text {
+  "client Alder\ndue {due}\nwork 4\nwait 4\nwork 4\njob Harbor\nwork 4\n"
+}
+
+test "an offer that's on a workday stays there" with scenarios {
+  with_tool(() => {
+    expect four_hour_days.run(behind_alder("2027-01-15")) == CommandResult {
+      stdout: """
+        Offer Harbor delivery on Fri 2027-01-15.
+        It's on time in 100.00% of futures, and you asked for 90%.
+
+        Client  Due             Allowed  Late without  Late with
+        Alder   Fri 2027-01-15      10%         0.00%      0.00%
+
+        You could deliver on Mon 2027-01-11, but not keep your other promises.
+        It's on time in 100.00% of futures, and you asked for 90%.
+
+        Client  Due             Allowed  Late without  Late with
+        Alder   Fri 2027-01-15      10%         0.00%    100.00%  PUT AT RISK
+
+        Based on 10,000 futures from Mon 2027-01-11.
+
+        """,
+    }
+  })
+}
+
+test "an offer moves from a Sunday to the Monday" with scenarios {
+  with_tool(() => {
+    expect four_hour_days.run(behind_alder("2027-01-17")) == CommandResult {
+      stdout: """
+        Offer Harbor delivery on Mon 2027-01-18.
+        It's on time in 100.00% of futures, and you asked for 90%.
+
+        Client  Due             Allowed  Late without  Late with
+        Alder   Sun 2027-01-17      10%         0.00%      0.00%
+
+        The earliest safe date is Sun 2027-01-17, but you don't work that day.
+
+        You could deliver on Mon 2027-01-11, but not keep your other promises.
+        It's on time in 100.00% of futures, and you asked for 90%.
+
+        Client  Due             Allowed  Late without  Late with
+        Alder   Sun 2027-01-17      10%         0.00%    100.00%  PUT AT RISK
+
+        Based on 10,000 futures from Mon 2027-01-11.
+
+        """,
+    }
+  })
+}
+
+test "an offer skips a holiday, and a date with no hours" with scenarios {
+  hours = "hours mon..fri 4\noff 2027-01-18..2027-01-22\nhours 2027-01-25 0"
+  with_tool(() => {
+    expect january_11.with_hours(hours).run(behind_alder("2027-01-20")) == CommandResult {
+      stdout: """
+        Offer Harbor delivery on Tue 2027-01-26.
+        It's on time in 100.00% of futures, and you asked for 90%.
+
+        Client  Due             Allowed  Late without  Late with
+        Alder   Wed 2027-01-20      10%         0.00%      0.00%
+
+        The earliest safe date is Wed 2027-01-20, but you don't work that day.
+
+        You could deliver on Mon 2027-01-11, but not keep your other promises.
+        It's on time in 100.00% of futures, and you asked for 90%.
+
+        Client  Due             Allowed  Late without  Late with
+        Alder   Wed 2027-01-20      10%         0.00%    100.00%  PUT AT RISK
+
+        Based on 10,000 futures from Mon 2027-01-11.
+
+        """,
+    }
+  })
+}
+
+test "an offer can move to a Saturday that's been opened" with scenarios {
+  hours = "hours mon..fri 4\nhours 2027-01-23 2\noff 2027-01-18..2027-01-22"
+  with_tool(() => {
+    expect january_11.with_hours(hours).run(behind_alder("2027-01-20")) == CommandResult {
+      stdout: """
+        Offer Harbor delivery on Sat 2027-01-23.
+        It's on time in 100.00% of futures, and you asked for 90%.
+
+        Client  Due             Allowed  Late without  Late with
+        Alder   Wed 2027-01-20      10%         0.00%      0.00%
+
+        The earliest safe date is Wed 2027-01-20, but you don't work that day.
+
+        You could deliver on Mon 2027-01-11, but not keep your other promises.
+        It's on time in 100.00% of futures, and you asked for 90%.
+
+        Client  Due             Allowed  Late without  Late with
+        Alder   Wed 2027-01-20      10%         0.00%    100.00%  PUT AT RISK
+
+        Based on 10,000 futures from Mon 2027-01-11.
+
+        """,
+    }
+  })
+}
+
+test "an offer stays on a day off if there are no more workdays" with scenarios {
+  with_tool(() => {
+    expect january_11.with_hours("hours 2027-01-11..2027-01-15 4").run(behind_alder("2027-01-17"))
+      == CommandResult {
+        stdout: """
+          Offer Harbor delivery on Sun 2027-01-17.
+          It's on time in 100.00% of futures, and you asked for 90%.
+
+          Client  Due             Allowed  Late without  Late with
+          Alder   Sun 2027-01-17      10%         0.00%      0.00%
+
+          You could deliver on Mon 2027-01-11, but not keep your other promises.
+          It's on time in 100.00% of futures, and you asked for 90%.
+
+          Client  Due             Allowed  Late without  Late with
+          Alder   Sun 2027-01-17      10%         0.00%    100.00%  PUT AT RISK
+
+          Based on 10,000 futures from Mon 2027-01-11.
+
+          """,
+      }
+  })
+}
+
+test "with --date, a day off can be safe, and can be the earliest safe date" with scenarios {
+  with_tool(() => {
+    expect four_hour_days.run(behind_alder("2027-01-17"), "--date 2027-01-17") == CommandResult {
+      stdout: """
+        Sun 2027-01-17 is safe to offer Harbor.
+        It's on time in 100.00% of futures, and you asked for 90%.
+
+        Client  Due             Allowed  Late without  Late with
+        Alder   Sun 2027-01-17      10%         0.00%      0.00%
+
+        The earliest safe date is Sun 2027-01-17.
+
+        Based on 10,000 futures from Mon 2027-01-11.
+
+        """,
+    }
+
+    expect four_hour_days.run(behind_alder("2027-01-17"), "--date 2027-01-15 --ways")
+      == CommandResult {
+        exit_code: 1,
+        stdout: """
+          Fri 2027-01-15 isn't safe to offer Harbor.
+          It's on time in 100.00% of futures, and you asked for 90%.
+
+          Client  Due             Allowed  Late without  Late with
+          Alder   Sun 2027-01-17      10%         0.00%    100.00%  PUT AT RISK
+
+          The earliest safe date is Sun 2027-01-17.
+
+          Any one of these makes Fri 2027-01-15 safe:
+          - Work 4 h more each workday through Mon 2027-01-11, 4 h in all.
+          - Move Alder to Mon 2027-01-18.
+
+          Based on 10,000 futures from Mon 2027-01-11.
+
+          """,
+      }
+  })
+}
+
+test "the figures are those of the date that an offer has moved to" with scenarios {
+  plan = spring_plan.utf8_lossy().replace("due 2027-03-12", "due 2027-03-13")
+  with_tool(() => {
+    expect run_command("-", input: plan) == CommandResult {
+      stdout: """
+        Offer Harbor Museum delivery on Mon 2027-03-15.
+        It's on time in 94.96% of futures, and you asked for 90%.
+
+        Client                Due             Allowed  Late without  Late with
+        Alder Dental          Fri 2027-01-22      10%         0.00%      0.00%
+        Birch Legal           Fri 2027-02-05       2%         0.00%      0.00%
+        Cedar Foods           Fri 2027-02-26      10%         0.00%      0.00%
+        Dune Travel           Sat 2027-03-13       5%         0.00%      0.00%
+        Grove Hotel (if won)  Fri 2027-04-02      10%         0.00%      0.00%
+        Elm School            Fri 2027-04-09      20%         0.00%      0.00%
+        Heath Books (if won)  Fri 2027-04-23      10%         0.00%      0.00%
+        Fern Clinic           Fri 2027-04-30      10%         0.00%      0.06%
+        Ivy Bank (if won)     Fri 2027-05-21      10%         0.00%      0.00%
+
+        The earliest safe date is Sat 2027-03-13, but you don't work that day.
+
+        You could deliver on Wed 2027-02-03, but not keep your other promises.
+        It's on time in 99.81% of futures, and you asked for 90%.
+
+        Client                Due             Allowed  Late without  Late with
+        Alder Dental          Fri 2027-01-22      10%         0.00%      0.00%
+        Birch Legal           Fri 2027-02-05       2%         0.00%     48.28%  PUT AT RISK
+        Cedar Foods           Fri 2027-02-26      10%         0.00%     29.64%  PUT AT RISK
+        Dune Travel           Sat 2027-03-13       5%         0.00%      6.46%  PUT AT RISK
+        Grove Hotel (if won)  Fri 2027-04-02      10%         0.00%      0.00%
+        Elm School            Fri 2027-04-09      20%         0.00%      0.00%
+        Heath Books (if won)  Fri 2027-04-23      10%         0.00%      0.00%
+        Fern Clinic           Fri 2027-04-30      10%         0.00%      0.06%
+        Ivy Bank (if won)     Fri 2027-05-21      10%         0.00%      0.00%
+
+        Based on 10,000 futures from Mon 2027-01-11.
+
+        """,
+    }
+  })
+}
+
+test "an offer that has moved past workdays says that they aren't safe" with scenarios {
+  plan = """
+    client Alder
+      due 2027-01-17
+      work 12
+      wait 3
+      work 6
+    client Birch
+      due 2027-01-18
+      risk 100%
+      work 60
+    job Harbor
+      work 12
+    """
+
+  with_tool(() => {
+    expect january_11.run(plan) == CommandResult {
+      stdout: """
+        Offer Harbor delivery on Fri 2027-01-29.
+        It's on time in 100.00% of futures, and you asked for 90%.
+
+        Client  Due             Allowed  Late without  Late with
+        Alder   Sun 2027-01-17      10%         0.00%      0.00%
+        Birch   Mon 2027-01-18     100%       100.00%    100.00%
+
+        The earliest safe date is Sun 2027-01-17, but you don't work that day.
+        No workday before Fri 2027-01-29 is safe.
+
+        You could deliver on Tue 2027-01-12, but not keep your other promises.
+        It's on time in 100.00% of futures, and you asked for 90%.
+
+        Client  Due             Allowed  Late without  Late with
+        Alder   Sun 2027-01-17      10%         0.00%    100.00%  PUT AT RISK
+        Birch   Mon 2027-01-18     100%       100.00%    100.00%
+
+        Based on 10,000 futures from Mon 2027-01-11.
+
+        """,
+    }
+  })
+}
+
+// Sunday is safe, but from Monday on Logo is behind all of Big's hours.
+const sunday_then_big = """
+  client Acme
+  due 2027-01-10
+  work 6
+  wait 4
+  work 6
+  client Big
+  due 2027-01-11
+  risk 100%
+  work 60
+  job Logo
+  work 6
+
+  """
+
+test "an offer moves past unsafe workdays, and warns of later dates separately" with scenarios {
+  with_tool(() => {
+    lines = january_4.run(sunday_then_big).stdout.lines()
+    expect lines[0] == "Offer Logo delivery on Wed 2027-01-20."
+    expect lines[7] == "The earliest safe date is Sun 2027-01-10, but you don't work that day."
+    expect lines[8] == "No workday before Wed 2027-01-20 is safe."
+    expect lines[10] == "You could deliver on Mon 2027-01-04, but not keep your other promises."
+
+    huge = "client Huge\ndue 2027-01-22\nrisk 100%\nwork 99"
+    expect january_4.run("{sunday_then_big}{huge}").stdout.starts_with("""
+      Offer Logo delivery on Wed 2027-01-20.
+      It's on time in 100.00% of futures, and you asked for 90%.
+
+      Client  Due             Allowed  Late without  Late with
+      Acme    Sun 2027-01-10      10%         0.00%      0.00%
+      Big     Mon 2027-01-11     100%       100.00%    100.00%
+      Huge    Fri 2027-01-22     100%       100.00%    100.00%
+
+      The earliest safe date is Sun 2027-01-10, but you don't work that day.
+      No workday before Wed 2027-01-20 is safe.
+
+      A later date isn't always safe. The first that isn't is Fri 2027-01-22.
+
+      You could deliver on Mon 2027-01-04, but not keep your other promises.
+      """)
+  })
+}
+
+test "an offer stays on a day off if no workday is safe" with scenarios {
+  with_tool(() => {
+    run = january_4.run("{sunday_then_big}off 2027-01-20..9999-12-31")
+    lines = run.stdout.lines()
+    expect run.exit_code == 0 and lines[0] == "Offer Logo delivery on Sun 2027-01-10."
+    expect lines[7] == "A later date isn't always safe. The first that isn't is Mon 2027-01-11."
+    expect not run.stdout.contains("you don't work")
+  })
+}
+
+test "an offer can move to the century's last day, and no further" with scenarios {
+  with_tool(() => {
+    rest = "{sunday_then_big.replace("work 60", "work 1")}off 2027-01-11..2127-01-03"
+    expect january_4.run("{rest}\nhours sat..sun 1\noff 2027-01-09..2027-01-10").stdout.lines()[0]
+      == "Offer Logo delivery on Sat 2127-01-04."
+    expect january_4.run("{rest}").stdout.lines()[0] == "Offer Logo delivery on Sun 2027-01-10."
+  })
+}
