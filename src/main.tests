@@ -31,13 +31,11 @@ pub fn Setup.run(self, rest: Str, options: Str = "") -> CommandResult {
 
 // The machine has one file, called "plan".
 pub fn with_tool(scene: fn()) {
-  scenarios.run(
-    main,
-    autostart: false,
-    files: [("plan", january_4.plan("job Logo\nwork 6\n"))],
-    scene,
-  )
+  plan = january_4.plan("job Logo\nwork 6\n")
+  scenarios.run(main, autostart: false, files: [("plan", plan)], scene)
 }
+
+pub fn first_line(run: CommandResult) -> Text { run.stdout.cut('\n').0 }
 
 pub fn refusal(message: Str) -> CommandResult {
   CommandResult { exit_code: 2, stderr: "canitake: {message}\n" }

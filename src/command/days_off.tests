@@ -1,133 +1,78 @@
 // What's offered when the earliest safe date is a day off.
 import server/scenarios { CommandResult, run_command }
-import ../main { four_hour_days, january_11, january_4, spring_plan, with_tool }
+import ../main { first_line, four_hour_days, january_11, january_4, spring_plan, with_tool }
 
 // Harbor has to go behind Alder, so the earliest safe date is Alder's deadline.
 fn behind_alder(due: Str) -> Text {
   "client Alder\ndue {due}\nwork 4\nwait 4\nwork 4\njob Harbor\nwork 4\n"
 }
 
+// The whole report for those jobs. `remark` is the paragraph between its two tables, if it has one.
+fn alder_report(due: Str, offer: Str, remark: Str = "") -> CommandResult {
+  paragraph = if remark.is_empty() { "" } else { "\n{remark}\n" }
+  CommandResult {
+    stdout: """
+      Offer Harbor delivery on {offer}.
+      It's on time in 100.00% of futures, and you asked for 90%.
+
+      Client  Due             Allowed  Late without  Late with
+      Alder   {due}      10%         0.00%      0.00%
+      {paragraph}
+      You could deliver on Mon 2027-01-11, but not keep your other promises.
+      It's on time in 100.00% of futures, and you asked for 90%.
+
+      Client  Due             Allowed  Late without  Late with
+      Alder   {due}      10%         0.00%    100.00%  PUT AT RISK
+
+      Based on 10,000 futures from Mon 2027-01-11.
+
+      """,
+  }
+}
+
 test "an offer that's on a workday stays there" with scenarios {
   with_tool(() => {
-    expect four_hour_days.run(behind_alder("2027-01-15")) == CommandResult {
-      stdout: """
-        Offer Harbor delivery on Fri 2027-01-15.
-        It's on time in 100.00% of futures, and you asked for 90%.
-
-        Client  Due             Allowed  Late without  Late with
-        Alder   Fri 2027-01-15      10%         0.00%      0.00%
-
-        You could deliver on Mon 2027-01-11, but not keep your other promises.
-        It's on time in 100.00% of futures, and you asked for 90%.
-
-        Client  Due             Allowed  Late without  Late with
-        Alder   Fri 2027-01-15      10%         0.00%    100.00%  PUT AT RISK
-
-        Based on 10,000 futures from Mon 2027-01-11.
-
-        """,
-    }
+    expect four_hour_days.run(behind_alder("2027-01-15"))
+      == alder_report(due: "Fri 2027-01-15", offer: "Fri 2027-01-15")
   })
 }
 
 test "an offer moves from a Sunday to the Monday" with scenarios {
   with_tool(() => {
-    expect four_hour_days.run(behind_alder("2027-01-17")) == CommandResult {
-      stdout: """
-        Offer Harbor delivery on Mon 2027-01-18.
-        It's on time in 100.00% of futures, and you asked for 90%.
-
-        Client  Due             Allowed  Late without  Late with
-        Alder   Sun 2027-01-17      10%         0.00%      0.00%
-
-        The earliest safe date is Sun 2027-01-17, but you don't work that day.
-
-        You could deliver on Mon 2027-01-11, but not keep your other promises.
-        It's on time in 100.00% of futures, and you asked for 90%.
-
-        Client  Due             Allowed  Late without  Late with
-        Alder   Sun 2027-01-17      10%         0.00%    100.00%  PUT AT RISK
-
-        Based on 10,000 futures from Mon 2027-01-11.
-
-        """,
-    }
+    expect four_hour_days.run(behind_alder("2027-01-17")) == alder_report(
+      due: "Sun 2027-01-17",
+      offer: "Mon 2027-01-18",
+      remark: "The earliest safe date is Sun 2027-01-17, but you don't work that day.",
+    )
   })
 }
 
 test "an offer skips a holiday, and a date with no hours" with scenarios {
   hours = "hours mon..fri 4\noff 2027-01-18..2027-01-22\nhours 2027-01-25 0"
   with_tool(() => {
-    expect january_11.with_hours(hours).run(behind_alder("2027-01-20")) == CommandResult {
-      stdout: """
-        Offer Harbor delivery on Tue 2027-01-26.
-        It's on time in 100.00% of futures, and you asked for 90%.
-
-        Client  Due             Allowed  Late without  Late with
-        Alder   Wed 2027-01-20      10%         0.00%      0.00%
-
-        The earliest safe date is Wed 2027-01-20, but you don't work that day.
-
-        You could deliver on Mon 2027-01-11, but not keep your other promises.
-        It's on time in 100.00% of futures, and you asked for 90%.
-
-        Client  Due             Allowed  Late without  Late with
-        Alder   Wed 2027-01-20      10%         0.00%    100.00%  PUT AT RISK
-
-        Based on 10,000 futures from Mon 2027-01-11.
-
-        """,
-    }
+    expect january_11.with_hours(hours).run(behind_alder("2027-01-20")) == alder_report(
+      due: "Wed 2027-01-20",
+      offer: "Tue 2027-01-26",
+      remark: "The earliest safe date is Wed 2027-01-20, but you don't work that day.",
+    )
   })
 }
 
 test "an offer can move to a Saturday that's been opened" with scenarios {
   hours = "hours mon..fri 4\nhours 2027-01-23 2\noff 2027-01-18..2027-01-22"
   with_tool(() => {
-    expect january_11.with_hours(hours).run(behind_alder("2027-01-20")) == CommandResult {
-      stdout: """
-        Offer Harbor delivery on Sat 2027-01-23.
-        It's on time in 100.00% of futures, and you asked for 90%.
-
-        Client  Due             Allowed  Late without  Late with
-        Alder   Wed 2027-01-20      10%         0.00%      0.00%
-
-        The earliest safe date is Wed 2027-01-20, but you don't work that day.
-
-        You could deliver on Mon 2027-01-11, but not keep your other promises.
-        It's on time in 100.00% of futures, and you asked for 90%.
-
-        Client  Due             Allowed  Late without  Late with
-        Alder   Wed 2027-01-20      10%         0.00%    100.00%  PUT AT RISK
-
-        Based on 10,000 futures from Mon 2027-01-11.
-
-        """,
-    }
+    expect january_11.with_hours(hours).run(behind_alder("2027-01-20")) == alder_report(
+      due: "Wed 2027-01-20",
+      offer: "Sat 2027-01-23",
+      remark: "The earliest safe date is Wed 2027-01-20, but you don't work that day.",
+    )
   })
 }
 
 test "an offer stays on a day off if there are no more workdays" with scenarios {
   with_tool(() => {
     expect january_11.with_hours("hours 2027-01-11..2027-01-15 4").run(behind_alder("2027-01-17"))
-      == CommandResult {
-        stdout: """
-          Offer Harbor delivery on Sun 2027-01-17.
-          It's on time in 100.00% of futures, and you asked for 90%.
-
-          Client  Due             Allowed  Late without  Late with
-          Alder   Sun 2027-01-17      10%         0.00%      0.00%
-
-          You could deliver on Mon 2027-01-11, but not keep your other promises.
-          It's on time in 100.00% of futures, and you asked for 90%.
-
-          Client  Due             Allowed  Late without  Late with
-          Alder   Sun 2027-01-17      10%         0.00%    100.00%  PUT AT RISK
-
-          Based on 10,000 futures from Mon 2027-01-11.
-
-          """,
-      }
+      == alder_report(due: "Sun 2027-01-17", offer: "Sun 2027-01-17")
   })
 }
 
@@ -273,11 +218,20 @@ const sunday_then_big = """
 
 test "an offer moves past unsafe workdays, and warns of later dates separately" with scenarios {
   with_tool(() => {
-    lines = january_4.run(sunday_then_big).stdout.lines()
-    expect lines[0] == "Offer Logo delivery on Wed 2027-01-20."
-    expect lines[7] == "The earliest safe date is Sun 2027-01-10, but you don't work that day."
-    expect lines[8] == "No workday before Wed 2027-01-20 is safe."
-    expect lines[10] == "You could deliver on Mon 2027-01-04, but not keep your other promises."
+    expect january_4.run(sunday_then_big).stdout.starts_with("""
+      Offer Logo delivery on Wed 2027-01-20.
+      It's on time in 100.00% of futures, and you asked for 90%.
+
+      Client  Due             Allowed  Late without  Late with
+      Acme    Sun 2027-01-10      10%         0.00%      0.00%
+      Big     Mon 2027-01-11     100%       100.00%    100.00%
+
+      The earliest safe date is Sun 2027-01-10, but you don't work that day.
+      No workday before Wed 2027-01-20 is safe.
+
+      You could deliver on Mon 2027-01-04, but not keep your other promises.
+
+      """)
 
     huge = "client Huge\ndue 2027-01-22\nrisk 100%\nwork 99"
     expect january_4.run("{sunday_then_big}{huge}").stdout.starts_with("""
@@ -302,18 +256,26 @@ test "an offer moves past unsafe workdays, and warns of later dates separately" 
 test "an offer stays on a day off if no workday is safe" with scenarios {
   with_tool(() => {
     run = january_4.run("{sunday_then_big}off 2027-01-20..9999-12-31")
-    lines = run.stdout.lines()
-    expect run.exit_code == 0 and lines[0] == "Offer Logo delivery on Sun 2027-01-10."
-    expect lines[7] == "A later date isn't always safe. The first that isn't is Mon 2027-01-11."
-    expect not run.stdout.contains("you don't work")
+    expect run.exit_code == 0 and not run.stdout.contains("you don't work")
+    expect run.stdout.starts_with("""
+      Offer Logo delivery on Sun 2027-01-10.
+      It's on time in 100.00% of futures, and you asked for 90%.
+
+      Client  Due             Allowed  Late without  Late with
+      Acme    Sun 2027-01-10      10%         0.00%      0.00%
+      Big     Mon 2027-01-11     100%       100.00%    100.00%
+
+      A later date isn't always safe. The first that isn't is Mon 2027-01-11.
+
+      """)
   })
 }
 
 test "an offer can move to the century's last day, and no further" with scenarios {
   with_tool(() => {
     rest = "{sunday_then_big.replace("work 60", "work 1")}off 2027-01-11..2127-01-03"
-    expect january_4.run("{rest}\nhours sat..sun 1\noff 2027-01-09..2027-01-10").stdout.lines()[0]
+    expect first_line(january_4.run("{rest}\nhours sat..sun 1\noff 2027-01-09..2027-01-10"))
       == "Offer Logo delivery on Sat 2127-01-04."
-    expect january_4.run("{rest}").stdout.lines()[0] == "Offer Logo delivery on Sun 2027-01-10."
+    expect first_line(january_4.run(rest)) == "Offer Logo delivery on Sun 2027-01-10."
   })
 }

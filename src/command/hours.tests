@@ -1,6 +1,6 @@
 // Which hours are worked when lines of hours overlap.
 import server/scenarios { CommandResult }
-import ../main { january_11, january_4, with_tool }
+import ../main { first_line, january_11, january_4, with_tool }
 
 // The whole report for a plan from the 11th, if Harbor is its only job.
 fn sure_offer(date: Str) -> CommandResult {
@@ -17,7 +17,7 @@ fn sure_offer(date: Str) -> CommandResult {
 
 test "hours for a range that's just a weekend are worked" with scenarios {
   with_tool(() => {
-    expect january_4.run("hours 2027-01-09..2027-01-10 8\njob Logo\nwork 46").stdout.lines()[0]
+    expect first_line(january_4.run("hours 2027-01-09..2027-01-10 8\njob Logo\nwork 46"))
       == "Offer Logo delivery on Sun 2027-01-10."
   })
 }
@@ -25,7 +25,7 @@ test "hours for a range that's just a weekend are worked" with scenarios {
 test "a Saturday's hours are gone once a later line takes the whole fortnight's" with scenarios {
   with_tool(() => {
     hours = "hours 2027-01-09 8\nhours 2027-01-04..2027-01-17 0\n"
-    expect january_4.run("{hours}job Logo\nwork 6").stdout.lines()[0]
+    expect first_line(january_4.run("{hours}job Logo\nwork 6"))
       == "Offer Logo delivery on Mon 2027-01-18."
   })
 }
