@@ -1,6 +1,6 @@
 // The report on a date that's given with --date.
 import server/scenarios { CommandResult }
-import ../main { january_4, refusal, with_tool }
+import ../main { january_11, january_4, refusal, with_tool }
 
 test "--date judges a date that the client asks for" with scenarios {
   with_tool(() => {
@@ -27,5 +27,12 @@ test "--date judges a date that the client asks for" with scenarios {
     expect later.exit_code == 0 and later.stdout.starts_with("Tue 2027-01-12 is safe to offer")
     expect january_4.run(jobs, "--date 2027-01-03")
       == refusal("--date must be in the century from 2027-01-04, when the plan begins")
+  })
+}
+
+test "a date before the plan begins is refused" with scenarios {
+  with_tool(() => {
+    expect january_11.run("job Harbor\nwork 6", "--date 2027-01-10")
+      == refusal("--date must be in the century from 2027-01-11, when the plan begins")
   })
 }

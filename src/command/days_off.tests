@@ -279,3 +279,97 @@ test "an offer can move to the century's last day, and no further" with scenario
     expect first_line(january_4.run(rest)) == "Offer Logo delivery on Sun 2027-01-10."
   })
 }
+
+test "a report with every paragraph has them in their order" with scenarios {
+  plan = """
+    off 2026-12-25
+    client Alder
+      due 2027-01-17
+      work 6
+      wait 4
+      work 6
+    client Birch
+      due 2027-01-18
+      risk 100%
+      work 60
+    client Cedar
+      due 2027-01-29
+      risk 100%
+      work 99
+    job Harbor
+      work 6
+    """
+
+  with_tool(() => {
+    expect january_11.run(plan) == CommandResult {
+      stdout: """
+        Offer Harbor delivery on Wed 2027-01-27.
+        It's on time in 100.00% of futures, and you asked for 90%.
+
+        Client  Due             Allowed  Late without  Late with
+        Alder   Sun 2027-01-17      10%         0.00%      0.00%
+        Birch   Mon 2027-01-18     100%       100.00%    100.00%
+        Cedar   Fri 2027-01-29     100%       100.00%    100.00%
+
+        The earliest safe date is Sun 2027-01-17, but you don't work that day.
+        No workday before Wed 2027-01-27 is safe.
+
+        A later date isn't always safe. The first that isn't is Fri 2027-01-29.
+
+        You could deliver on Mon 2027-01-11, but not keep your other promises.
+        It's on time in 100.00% of futures, and you asked for 90%.
+
+        Client  Due             Allowed  Late without  Late with
+        Alder   Sun 2027-01-17      10%         0.00%    100.00%  PUT AT RISK
+        Birch   Mon 2027-01-18     100%       100.00%    100.00%
+        Cedar   Fri 2027-01-29     100%       100.00%    100.00%
+
+        Based on 10,000 futures from Mon 2027-01-11.
+        Line 5 is ignored, as it ends on Fri 2026-12-25.
+
+        """,
+    }
+  })
+}
+
+test "an offer that stays on a day off still warns of the next date" with scenarios {
+  plan = """
+    off 2027-01-27..9999-12-31
+    client Alder
+      due 2027-01-17
+      work 6
+      wait 4
+      work 6
+    client Birch
+      due 2027-01-18
+      risk 100%
+      work 60
+    job Harbor
+      work 6
+    """
+
+  with_tool(() => {
+    expect january_11.run(plan) == CommandResult {
+      stdout: """
+        Offer Harbor delivery on Sun 2027-01-17.
+        It's on time in 100.00% of futures, and you asked for 90%.
+
+        Client  Due             Allowed  Late without  Late with
+        Alder   Sun 2027-01-17      10%         0.00%      0.00%
+        Birch   Mon 2027-01-18     100%       100.00%    100.00%
+
+        A later date isn't always safe. The first that isn't is Mon 2027-01-18.
+
+        You could deliver on Mon 2027-01-11, but not keep your other promises.
+        It's on time in 100.00% of futures, and you asked for 90%.
+
+        Client  Due             Allowed  Late without  Late with
+        Alder   Sun 2027-01-17      10%         0.00%    100.00%  PUT AT RISK
+        Birch   Mon 2027-01-18     100%       100.00%    100.00%
+
+        Based on 10,000 futures from Mon 2027-01-11.
+
+        """,
+    }
+  })
+}

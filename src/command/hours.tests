@@ -87,3 +87,40 @@ test "a longer range cuts the days that are set above it, and raises none" with 
     }
   })
 }
+
+test "a weekend's line opens just the Saturday if only the Sunday is closed" with scenarios {
+  hours = "hours mon..fri 6\nhours sun 0\nhours 2027-01-16..2027-01-17 4"
+  with_tool(() => {
+    expect january_11.with_hours(hours).run("job Harbor\nwork 38") == sure_offer("Mon 2027-01-18")
+  })
+}
+
+test "a range raises one that's as long, and beats a later line for a weekday" with scenarios {
+  plan = """
+    hours 2027-01-11..2027-01-12 2
+    hours 2027-01-12..2027-01-13 8
+    hours 2027-01-14..2027-01-15 5
+    hours fri 1
+    job Harbor
+      work 28.25
+    """
+
+  with_tool(() => {
+    expect january_11.run(plan, "--date 2027-01-15 --ways") == CommandResult {
+      exit_code: 1,
+      stdout: """
+        Fri 2027-01-15 isn't safe to offer Harbor.
+        It's on time in 0.00% of futures, and you asked for 90%.
+
+        The earliest safe date is Mon 2027-01-18.
+
+        Any one of these makes Fri 2027-01-15 safe:
+        - Work 0.25 h more each workday through Mon 2027-01-11, 0.25 h in all.
+        - Cut the job to 99%, which is 28 h.
+
+        Based on 10,000 futures from Mon 2027-01-11.
+
+        """,
+    }
+  })
+}

@@ -297,3 +297,42 @@ test "a proposal can be withdrawn, unless it's certain" with scenarios {
     expect not escaped.contains("\u{1b}")
   })
 }
+
+test "a deadline that's moved behind another client has to wait for that client's work"
+    with scenarios {
+  jobs = """
+    client Birch
+      due 2027-01-12
+      risk 100%
+      work 24
+    client Alder
+      due 2027-01-11
+      work 1
+      wait 1
+      work 1
+    job Harbor
+      work 1
+    """
+
+  with_tool(() => {
+    expect january_11.run(jobs, "--date 2027-02-05 --ways") == CommandResult {
+      exit_code: 1,
+      stdout: """
+        Fri 2027-02-05 isn't safe to offer Harbor.
+        It's on time in 100.00% of futures, and you asked for 90%.
+
+        Client  Due             Allowed  Late without  Late with
+        Alder   Mon 2027-01-11      10%       100.00%    100.00%  already at risk
+        Birch   Tue 2027-01-12     100%       100.00%    100.00%
+
+        No date is safe.
+
+        Any one of these makes Fri 2027-02-05 safe:
+        - Move Alder to Mon 2027-01-18.
+
+        Based on 10,000 futures from Mon 2027-01-11.
+
+        """,
+    }
+  })
+}
