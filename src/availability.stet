@@ -102,13 +102,19 @@ pub fn Availability.quarters_on(self, date: Date) -> DailyQuarters {
     prove line.span.has(date) == (line.first_day <= day <= line.last_day)
     if day < line.first_day or day > line.last_day { continue }
 
-    is_shortest = line.date_count() <= fewest_dates
-    prove @can_raise(at, date) == (is_shortest and @can_raise_weekday(line.span, weekday))
-    if line.quarters <= quarters or (is_shortest and @can_raise_weekday(line.span, weekday)) {
-      quarters = line.quarters
-    }
+    prove @can_raise(at, date)
+      == (line.date_count() <= fewest_dates and @can_raise_weekday(line.span, weekday))
 
-    fewest_dates = min(fewest_dates, line.date_count())
+    // Any line cuts the hours.
+    quarters = min(quarters, line.quarters)
+
+    // It only raises them if no shorter line has covered the date, and the weekday allows it.
+    if line.date_count() <= fewest_dates {
+      fewest_dates = line.date_count()
+      if line.quarters > quarters and @can_raise_weekday(line.span, weekday) {
+        quarters = line.quarters
+      }
+    }
   }
 
   quarters
