@@ -18,12 +18,10 @@ None.
 - The `from` day counts in full. The clock is never read, so the same plan and seed always give the same answer.
 - Work that's finished on its due date is on time. A late job keeps its place until it's done.
 - When deadlines tie, existing ones go before the new job, and among themselves in the order of the file. That goes for a deadline that `--ways` moves, too.
-- The warning that a later date isn't always safe names the first unsafe date after the offer. So it leaves out any that the offer has moved past.
 - `wait 3` after work that ends on a Monday lets the next round begin on Thursday. A first `wait` counts from the job's `start`, or from `from` if it has none.
 - `from`, `confidence`, `hours`, `off` and `past` are about the whole plan, even below a client's heading.
 - A `due` before `from` is refused, as that client needs a new date.
 - Names must differ. A job's futures come from its name, so adding or removing a job leaves the others' draws alone, and renaming one draws it afresh.
-- A proposal that's won in no future is shown as "never won", and holds up no date.
 - A comment is a line that begins with `#`, or the rest of a line after a `#` that stands alone.
 - Two limits come from the 16-bit lanes, and a plan that passes one is refused: deadlines and starts are within a century of `from`, and no `work` line can overrun to more than 16,383.75 hours.
 - The extra time that `--ways` gives is the least for each day, which may not be the least in all.

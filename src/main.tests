@@ -2,6 +2,8 @@
 // input and output. src/command/ has a file of tests for each other subject.
 import server/scenarios { CommandResult, run_command, start_command }
 
+const readme: [u8] = embed "../README.md"
+const week_plan: [u8] = embed "../examples/week.plan"
 pub const spring_plan: [u8] = embed "../examples/spring.plan"
 const spring_out: [u8] = embed "../examples/spring.out"
 
@@ -39,6 +41,21 @@ pub fn first_line(run: CommandResult) -> Text { run.stdout.cut('\n').0 }
 
 pub fn refusal(message: Str) -> CommandResult {
   CommandResult { exit_code: 2, stderr: "canitake: {message}\n" }
+}
+
+// Markdown shows these lines as a block of code.
+fn as_block(text: Str) -> Text {
+  lines = text.lines().map(line => if line.is_empty() { "\n" } else { "    {line}\n" })
+  "\n\n{lines.join("")}\n"
+}
+
+test "README.md shows its first plan whole, and the whole report for it" with scenarios {
+  with_tool(() => {
+    run = run_command("-", input: week_plan)
+    expect run.exit_code == 0
+    expect readme.contains(as_block(week_plan.utf8_lossy()))
+      and readme.contains(as_block(run.stdout))
+  })
 }
 
 test "the example gives the answer that's kept beside it" with scenarios {
