@@ -1,6 +1,5 @@
 // Dates, jobs and plans that the tests share. Those whose names begin with `any` are drawn at
 // random.
-import arrays
 import random
 import time { Date }
 import ./availability { Availability, DatedHours, Span, Week, WeekdayHours }
@@ -29,7 +28,11 @@ pub fn job_of(name: Str, rounds: [(u16, u16)], start: Day = 0) -> Job {
 }
 
 // A week in which a line gives each weekday its quarter hours, so that one with 0 is closed.
-pub fn week_of(quarters: [DailyQuarters; 7]) -> Week { arrays.map(quarters, WeekdayHours.given) }
+pub fn week_of(quarters: [DailyQuarters; 7]) -> Week {
+  var week: Week = [:unnamed; 7]
+  for i, edit hours in week { hours = WeekdayHours.given(quarters[i]) }
+  week
+}
 
 // A calendar from Monday the 4th of January, with the same quarter hours on every day.
 pub fn every_day(quarters: DailyQuarters, days: DayCount) -> Calendar {
